@@ -1,0 +1,64 @@
+// What is known about the gateways and their laptops, and the routes that follow from it.
+import ./records { Records }
+
+pub type Generation = Int where 0 <= it
+pub type Generations = List<Generation> where it.size <= 2, "can't be more than two"
+pub type Role = wireless | remote_access | management
+
+// Whether a gateway answered the latest survey, only an earlier one, or none at all.
+pub type Contact = current | stale | unknown
+
+pub data Gateway {
+  role: Role,
+  contact: Contact = :unknown,
+  accepted: Generations = [],
+  // The generation of each laptop's latest successful connection. Only the gateway's own word goes
+  // in here, which is why a switch can't count before the laptop has connected.
+  laptops: Frozen<Map<Text, Generation>> = Frozen.of(Map()),
+}
+
+pub data Fleet { gateways: Map<Text, Gateway>, records: Records = Records {} }
+
+// Whether a laptop that has another route to management still keeps its generation alive.
+pub type SpareRoutes = keep | cut
+
+pub fn Fleet.is_written_off(self, laptop: Str) -> Bool { @records.write_offs.has(laptop) }
+
+// Whether the gateway can be relied on to let the laptop through.
+fn Fleet.admits(self, name: Str, gateway: Gateway, laptop: Str) -> Bool {
+  generation = gateway.laptops.get(laptop) else return false
+  gateway.contact is :current
+    and gateway.accepted.has(generation)
+    and not @records.has_retirement(name, generation)
+}
+
+// Whether the laptop can reach management without going through this gateway.
+pub fn Fleet.has_route_around(self, avoided: Str, laptop: Str) -> Bool {
+  has_access = @gateways.any((name, gateway) => {
+    name != avoided and gateway.role is not :management and @admits(name, gateway, laptop)
+  })
+
+  has_management = @gateways.any((name, gateway) => {
+    name != avoided and gateway.role is :management and @admits(name, gateway, laptop)
+  })
+
+  has_access and has_management
+}
+
+// Returns the laptops that keep a gateway's generation alive.
+pub fn Fleet.keepers(
+  self,
+  name: Str,
+  generation: Generation,
+  spare_routes: SpareRoutes,
+) -> List<Text> {
+  require @gateways.has(name)
+
+  var keepers = List<Text>()
+  for laptop, used in @gateways[name].laptops {
+    if used != generation or @is_written_off(laptop) { continue }
+    if spare_routes is :keep or not @has_route_around(name, laptop) { keepers.push(laptop) }
+  }
+
+  keepers
+}

@@ -1,0 +1,42 @@
+fn gateway(role: Role, accepted: Generations, laptops: [(Text, Generation)]) -> Gateway {
+  Gateway { role, contact: :current, accepted, laptops: Frozen.of(Map.of_pairs(laptops)) }
+}
+
+// Ann has switched. Bo hasn't, and has two ways in. Cy hasn't either, and has only the wireless.
+fn halfway() -> Fleet {
+  Fleet {
+    gateways: Map.of_pairs([
+      ("wifi", gateway(:wireless, [1, 2], [("ann", 2), ("bo", 1), ("cy", 1)])),
+      ("vpn", gateway(:remote_access, [1, 2], [("ann", 2), ("bo", 1)])),
+      ("mdm", gateway(:management, [1, 2], [("ann", 2), ("bo", 1), ("cy", 1)])),
+    ]),
+  }
+}
+
+test "every laptop on a generation keeps it alive, until it's written off" {
+  var fleet = halfway()
+  expect fleet.keepers("wifi", 1, :keep) == ["bo", "cy"]
+  fleet.records.write_offs["cy"] = "stolen"
+  expect fleet.keepers("wifi", 1, :keep) == ["bo"]
+}
+
+test "where spare routes may be cut, only a last route keeps a generation alive" {
+  expect halfway().keepers("wifi", 1, :cut) == ["cy"]
+  expect halfway().keepers("vpn", 1, :cut).is_empty()
+  expect halfway().keepers("mdm", 1, :cut) == ["bo", "cy"]
+}
+
+test "a route isn't spare if the other one is in doubt" {
+  var fleet = halfway()
+  match each("silent", "not accepted", "being retired") {
+    "silent" => fleet.gateways["vpn"].contact = :stale
+    "not accepted" => fleet.gateways["vpn"].accepted = [2]
+    else => fleet.records.retirements.push(records.Retirement {
+      gateway: "vpn",
+      generation: 1,
+      ordered_at: Moment.epoch(),
+    })
+  }
+
+  expect fleet.keepers("wifi", 1, :cut) == ["bo", "cy"]
+}

@@ -1,0 +1,16 @@
+// What has to be remembered between runs. The gateways know everything else.
+import ./fleet { Generation }
+
+pub data Records {
+  // The reason that the operator gave for each laptop.
+  write_offs: Map<Text, Text> = Map(),
+  retirements: List<Retirement> = [],
+}
+
+// An order to retire a generation. A gateway may carry one out late, or without replying, so from
+// the moment that it's recorded no route may rely on that generation.
+pub data Retirement { gateway: Text, generation: Generation, ordered_at: Moment }
+
+pub fn Records.has_retirement(self, gateway: Str, generation: Generation) -> Bool {
+  @retirements.any(order => order.gateway == gateway and order.generation == generation)
+}
