@@ -62,3 +62,14 @@ pub fn Fleet.keepers(
 
   keepers
 }
+
+// A gateway that has a later generation belongs to a later rotation.
+pub fn Gateway.is_ahead_of(self, new_generation: Generation) -> Bool {
+  @accepted.any(generation => generation > new_generation)
+}
+
+pub fn Fleet.has_retired_all(self, new_generation: Generation) -> Bool {
+  @gateways.all(
+    (_, gateway) => gateway.contact is :current and gateway.accepted == [new_generation]
+  )
+}

@@ -1,0 +1,83 @@
+// A fake company: three gateways, a management server and the laptops, as PROTOCOL.md has them.
+// It shares no logic with the program.
+import json { Json }
+import server/scenarios { FakeResponse, PeerRequest, Peers, peer_address }
+
+pub const gateway_names: List<Text> = ["wifi", "vpn", "mdm"]
+
+pub data Laptop {
+  is_awake: Bool,
+  // For each gateway that it uses, the generation of its latest connection.
+  connected: Map<Text, Int>,
+}
+
+pub shared type Company {
+  pub accepted: Map<Text, List<Int>> = Map.of(gateway_names, name => (name, [1])),
+  pub laptops: Map<Text, Laptop> = Map(),
+}
+
+pub fn Company.enroll(
+  edit self,
+  name: Str,
+  is_awake: Bool,
+  gateways: [Text] = gateway_names,
+  generation: Int = 1,
+) {
+  @laptops[name] = Laptop {
+    is_awake,
+    connected: Map.of(gateways, gateway => (gateway, generation)),
+  }
+}
+
+data Status is Json { gateway: Text, generations: List<Int>, laptops: Map<Text, Int> }
+data Awake is Json { laptops: List<Text> }
+
+pub Company is Peers {
+  fn respond(edit self, request: PeerRequest) -> FakeResponse {
+    if request.header("authorization") != "Bearer key-of-{request.peer}" {
+      return FakeResponse { status: 401 }
+    }
+
+    if request.peer == "server" {
+      @respond_as_server(request)
+    } else {
+      @respond_as_gateway(request)
+    }
+  }
+}
+
+fn Company.respond_as_gateway(edit self, request: PeerRequest) -> FakeResponse {
+  gateway = request.peer
+  match request.route {
+    ["GET", "status"] => {
+      var laptops = Map<Text, Int>()
+      for name, laptop in @laptops {
+        if laptop.connected.get(gateway) is some(generation) { laptops[name] = generation }
+      }
+
+      FakeResponse {
+        body: json.encode(Status { gateway, generations: @accepted[gateway], laptops }),
+      }
+    }
+    else => panic("a gateway has no such call")
+  }
+}
+
+fn Company.respond_as_server(edit self, request: PeerRequest) -> FakeResponse {
+  match request.route {
+    ["GET", "awake"] => {
+      laptops = @laptops.keys().filter(name => @laptops[name].is_awake)
+      FakeResponse { body: json.encode(Awake { laptops }) }
+    }
+    else => panic("the server has no such call")
+  }
+}
+
+pub fn config_text(new_generation: Int) -> Text {
+  """
+    \{"new_generation": {new_generation}, "server": "{peer_address("server")}", "gateways": [
+      \{"name": "wifi", "role": "wireless", "url": "{peer_address("wifi")}"\},
+      \{"name": "vpn", "role": "remote_access", "url": "{peer_address("vpn")}"\},
+      \{"name": "mdm", "role": "management", "url": "{peer_address("mdm")}"\}]\}
+    """
+}

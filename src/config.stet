@@ -1,0 +1,65 @@
+// Reads rotation.json and the keys beside it.
+import error
+import json { Json }
+import settings
+import web
+import client/credential_file
+import ./fleet { Fleet, Gateway, Generation, Role }
+import ./gateway_api { GatewayApi }
+import ./server_api { ServerApi }
+
+const call_timeout = 10s
+const name_characters = ascii_set_where(c => c is 'a'..='z' | 'A'..='Z' | '0'..='9' | '-' | '_')
+
+// The name is also part of its key's file name.
+type GatewayName = Text
+  where it.size > 0 and it.bytes.all(c => name_characters.has(c)),
+    "must be letters, digits, - and _"
+
+data GatewayEntry { name: GatewayName, role: Role, url: Setting }
+
+data ConfigFile is Json {
+  new_generation: Generation,
+  server: Setting,
+  gateways: List<GatewayEntry>,
+}
+
+pub data Config {
+  new_generation: Generation,
+  server: ServerApi,
+  gateways: List<GatewayApi>,
+  // The gateways, before any has been surveyed.
+  fleet: Fleet,
+}
+
+pub fn load() -> Config {
+  file = settings.load(() => settings.read_json<ConfigFile>("rotation.json"))
+  if not file.gateways.any(entry => entry.role is :management)
+      or file.gateways.all(entry => entry.role is :management) {
+    fail error.other(
+      "rotation.json needs a management gateway, and a wireless or remote_access one"
+    )
+  }
+
+  var gateways = List<GatewayApi>(), fleet = Fleet { gateways: Map() }
+  for entry in file.gateways {
+    if fleet.gateways.has(entry.name) { fail error.other("rotation.json lists {entry.name} twice") }
+    fleet.gateways[entry.name] = Gateway { role: entry.role }
+    gateways.push(GatewayApi {
+      name: entry.name,
+      client: connect(entry.url, "gateway-{entry.name}"),
+    })
+  }
+
+  server = ServerApi { client: connect(file.server, "server") }
+  Config { new_generation: file.new_generation, server, gateways, fleet }
+}
+
+fn connect(address: Setting, service: Str) -> web.Client {
+  url = settings.parse_url(address) else fail error.other("{service} needs an http or https URL")
+  auth = credential_file.read("keys/{service}", url, :bearer) catch e {
+    fail error.other("can't use keys/{service}: {e}")
+  }
+
+  web.Client { site: web.site(url), auth, timeout: call_timeout }
+}

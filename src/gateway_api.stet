@@ -1,0 +1,27 @@
+// The calls that a gateway answers. PROTOCOL.md says what each one promises.
+import error
+import json { Json }
+import system
+import web
+import ./fleet { Generation, Generations }
+
+pub data GatewayApi { name: Text, client: web.Client }
+
+// No field has a default, since a missing list of laptops would look as if none needed a token.
+pub data Survey is Json { gateway: Text, generations: Generations, laptops: Map<Text, Generation> }
+
+pub fn GatewayApi.survey(self) -> Survey {
+  survey =
+    @client.request("/status", web.Request { max_body: system.no_limit }).parse_json<Survey>()
+
+  // One gateway that was listed under two names would look like two routes.
+  if survey.gateway != @name {
+    fail error.other("the gateway at that URL is {survey.gateway}")
+  }
+
+  if survey.generations is [first, second] and first >= second {
+    fail error.other("its generations aren't in ascending order")
+  }
+
+  survey
+}

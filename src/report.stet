@@ -1,0 +1,83 @@
+// Words the report. Laptops' names come from the gateways, so each line is made safe to print.
+import printf
+import ./fleet { Fleet, Gateway, Generation, SpareRoutes }
+
+pub data Report {
+  fleet: Fleet,
+  new_generation: Generation,
+  spare_routes: SpareRoutes = :keep,
+  // This is none if the management server didn't answer.
+  awake: Set<Text>?,
+}
+
+pub fn Report.text(self) -> Text {
+  var lines = List<Text>()
+  for name, gateway in @fleet.gateways { lines.append(@gateway_lines(name, gateway)) }
+  lines.push(
+    if @fleet.has_retired_all(@new_generation) {
+      "Every old generation is retired."
+    } else {
+      "The rotation is unfinished."
+    }
+  )
+
+  lines.map(line => "{printf.replace_control_chars(line)}\n").join("")
+}
+
+fn Report.gateway_lines(self, name: Str, gateway: Gateway) -> List<Text> {
+  accepted = match gateway.accepted {
+    [only] => "generation {only}"
+    [older, newer] => "generations {older} and {newer}"
+    else => "no generation"
+  }
+
+  var lines: List<Text> = match gateway.contact {
+    :current => ["{name} accepts {accepted}."]
+    :stale => ["{name} didn't answer. When it last did, it accepted {accepted}."]
+    :unknown => return ["{name} didn't answer."]
+  }
+
+  if gateway.is_ahead_of(@new_generation) {
+    lines.push("  It is already past generation {@new_generation}, so it is left alone.")
+    return lines
+  }
+
+  if not gateway.accepted.has(@new_generation) {
+    lines.push(match gateway.accepted {
+      [older, _] =>
+        "  Generation {@new_generation} has no room until generation {older} is retired."
+      else => "  Generation {@new_generation} hasn't been added."
+    })
+  }
+
+  for generation in gateway.accepted {
+    if generation != @new_generation { lines.append(@keeper_lines(name, generation)) }
+  }
+
+  lines
+}
+
+fn Report.keeper_lines(self, name: Str, generation: Generation) -> List<Text> {
+  keepers = @fleet.keepers(name, generation, @spare_routes)
+  if keepers.is_empty() { return ["  No laptop keeps generation {generation} alive."] }
+  heading =
+    "  Generation {generation} is kept alive by {keepers.size.with_noun("laptop", "laptops")}:"
+  [heading] + @laptop_lines(name, keepers)
+}
+
+fn Report.laptop_lines(self, gateway: Str, laptops: [Text]) -> List<Text> {
+  laptops.sorted().map(laptop => {
+    route = if @fleet.has_route_around(gateway, laptop) {
+      "has another route"
+    } else {
+      "no other route"
+    }
+
+    "    {laptop}: {@presence(laptop)}, {route}"
+  })
+}
+
+fn Report.presence(self, laptop: Str) -> Text {
+  awake = @awake else return "not known to be awake"
+  if awake.has(laptop) { "awake" } else { "absent" }
+}
