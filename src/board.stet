@@ -1,13 +1,16 @@
 // What the tasks of one run have learned so far.
 import ./fleet { Fleet }
 import ./gateway_api { GatewayApi, Survey }
+import ./records { Records }
 
-pub shared port Board = Findings { fleet, set_survey, set_silent }
+pub shared port Board = Findings { fleet, set_records, set_survey, set_silent }
 
 pub data Findings { latest: Fleet }
 
 // The copy is cheap, because it shares the lists of laptops.
 pub fn Findings.fleet(self) -> Fleet { @latest }
+
+pub fn Findings.set_records(edit self, take saved: Records) { @latest.records = saved }
 
 pub fn Findings.set_survey(edit self, take survey: Survey) {
   Survey { gateway: name, generations, laptops } = take survey

@@ -24,6 +24,10 @@ pub type SpareRoutes = keep | cut
 
 pub fn Fleet.is_written_off(self, laptop: Str) -> Bool { @records.write_offs.has(laptop) }
 
+pub fn Fleet.knows(self, laptop: Str) -> Bool {
+  @gateways.any((_, gateway) => gateway.laptops.has(laptop))
+}
+
 // Whether the gateway can be relied on to let the laptop through.
 fn Fleet.admits(self, name: Str, gateway: Gateway, laptop: Str) -> Bool {
   generation = gateway.laptops.get(laptop) else return false

@@ -1,7 +1,7 @@
 // These tests run the real main against the fake company, on a simulated network, disk and clock.
 import server/scenarios {
-  Behavior, CommandResult, Peers, peer_address, remove_file, run_command, set_peer,
-  set_peer_behavior, write_file,
+  Behavior, CommandResult, Peers, check_all_or_nothing, check_concurrent, read_file, peer_address,
+  remove_file, run_command, set_peer, set_peer_behavior, write_file,
 }
 import ./company { Company, config_text, gateway_names }
 
@@ -97,4 +97,43 @@ test "a mistake in the setup is named" {
     result = run_command("status")
     expect result.exit_code == 2 and result.stderr.contains(message)
   })
+}
+
+// ## Write-offs
+
+test "a laptop that's written off keeps nothing alive, until it's reinstated" {
+  Peers.enroll("bo", is_awake: false)
+  with_company(2, () => {
+    before = run_command("status")
+    expect run_command("write-off bo b0 --reason stolen") == CommandResult {}
+    report = run_command("status").stdout
+    expect not report.contains("kept alive")
+    expect report.contains("Written off: bo: stolen\n")
+    expect report.contains("Written off: b0: stolen (no gateway has listed this laptop)\n")
+
+    expect run_command("reinstate bo cy")
+      == CommandResult { exit_code: 2, stderr: "rotate: cy isn't written off\n" }
+    expect run_command("reinstate bo b0") == CommandResult {}
+    expect run_command("status") == before
+  })
+}
+
+test "damaged records are refused, and not overwritten" {
+  with_company(2, () => {
+    write_file("state/records.json", "\{")
+    result = run_command(each("status", "write-off bo --reason lost", "reinstate bo"))
+    expect result.exit_code == 3 and result.stderr.contains("state/records.json is damaged")
+    expect read_file("state/records.json") == "\{"
+  })
+}
+
+test "two write-offs at once are both kept" {
+  with_company(
+    2,
+    () => check_concurrent("write-off ann --reason lost", "write-off bo --reason sold"),
+  )
+}
+
+test "whatever fails, a write-off is saved whole or not at all" {
+  with_company(2, () => check_all_or_nothing("write-off ann bo --reason lost", reads: ["status"]))
 }

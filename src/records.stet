@@ -1,4 +1,5 @@
 // What has to be remembered between runs. The gateways know everything else.
+import json { Json }
 import ./fleet { Generation }
 
 pub data Records {
@@ -6,6 +7,8 @@ pub data Records {
   write_offs: Map<Text, Text> = Map(),
   retirements: List<Retirement> = [],
 }
+
+pub Records is Json { is_saved = true }
 
 // An order to retire a generation. A gateway may carry one out late, or without replying, so from
 // the moment that it's recorded no route may rely on that generation.

@@ -13,6 +13,11 @@ pub data Report {
 pub fn Report.text(self) -> Text {
   var lines = List<Text>()
   for name, gateway in @fleet.gateways { lines.append(@gateway_lines(name, gateway)) }
+  for laptop, reason in @fleet.records.write_offs {
+    warning = if @fleet.knows(laptop) { "" } else { " (no gateway has listed this laptop)" }
+    lines.push("Written off: {laptop}: {reason}{warning}")
+  }
+
   lines.push(
     if @fleet.has_retired_all(@new_generation) {
       "Every old generation is retired."

@@ -1,0 +1,24 @@
+// Keeps the records on disk, where a run and the write-off command both change them.
+import error
+import io
+import json
+import ./records { Records }
+
+const records_file: Path = "state/records.json"
+
+pub fn load() -> Records {
+  saved = io.read(records_file) catch io.Error { reason: :missing, .. } { return Records {} }
+  json.decode_saved<Records>(saved) catch e {
+    fail error.other("state/records.json is damaged: {e}")
+  }
+}
+
+// No other change comes between the read and the save, and the result survives a power cut.
+pub fn update<T: Owned, E>(change: fn(edit Records) -> T fails E) -> T {
+  io.make_folders("state")
+  _lock = io.lock("state/records.lock")
+  var now = load()
+  answer = change(edit now)
+  io.save(records_file, "{json.pretty(json.encode(now))}\n")
+  answer
+}
