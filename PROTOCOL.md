@@ -15,6 +15,10 @@ gateway and generation, and has the same name at every service.
   successful connection, even if that has been retired. One that has never connected has the
   generation that it was enrolled on. New laptops are enrolled on the newest generation.
 
+`PUT /generations/2` starts accepting that generation. The gateway refuses a third.
+
+`DELETE /generations/1` stops accepting that generation.
+
 ## The management server
 
 `GET /awake` answers `{"laptops": ["ann"]}`, the laptops that it can reach now.

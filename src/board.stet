@@ -1,4 +1,5 @@
 // What the tasks of one run have learned so far.
+import system
 import ./fleet { Fleet }
 import ./gateway_api { GatewayApi, Survey }
 import ./records { Records }
@@ -33,3 +34,6 @@ pub fn survey(gateway: GatewayApi) {
 
   Board.set_survey(answer)
 }
+
+// Progress goes to standard error, so that standard output has only the report.
+pub fn log(message: Str) { Log.line("{Clock.now()} {system.unquoted_line(message)}") }

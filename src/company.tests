@@ -14,6 +14,8 @@ pub data Laptop {
 pub shared type Company {
   pub accepted: Map<Text, List<Int>> = Map.of(gateway_names, name => (name, [1])),
   pub laptops: Map<Text, Laptop> = Map(),
+  // The laptops that the test has written off.
+  pub written_off: Set<Text> = Set(),
 }
 
 pub fn Company.enroll(
@@ -27,6 +29,14 @@ pub fn Company.enroll(
     is_awake,
     connected: Map.of(gateways, gateway => (gateway, generation)),
   }
+}
+
+pub fn Company.can_use(self, name: Str, gateway: Str) -> Bool {
+  @laptops[name].connected.get(gateway) is some(generation) and @accepted[gateway].has(generation)
+}
+
+fn Company.has_route(self, name: Str) -> Bool {
+  @can_use(name, "mdm") and (@can_use(name, "wifi") or @can_use(name, "vpn"))
 }
 
 data Status is Json { gateway: Text, generations: List<Int>, laptops: Map<Text, Int> }
@@ -58,6 +68,18 @@ fn Company.respond_as_gateway(edit self, request: PeerRequest) -> FakeResponse {
       FakeResponse {
         body: json.encode(Status { gateway, generations: @accepted[gateway], laptops }),
       }
+    }
+    ["PUT", "generations", number] => {
+      generation = number.to_int() else panic("a generation is a number")
+      @accepted[gateway].push_unique(generation)
+      expect @accepted[gateway].size <= 2
+      FakeResponse {}
+    }
+    ["DELETE", "generations", number] => {
+      expect number.to_int() != @accepted[gateway].max()
+      @accepted[gateway].retain(generation => generation != number.to_int())
+      for name, _ in @laptops { expect @has_route(name) or @written_off.has(name) }
+      FakeResponse {}
     }
     else => panic("a gateway has no such call")
   }

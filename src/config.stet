@@ -61,5 +61,10 @@ fn connect(address: Setting, service: Str) -> web.Client {
     fail error.other("can't use keys/{service}: {e}")
   }
 
-  web.Client { site: web.site(url), auth, timeout: call_timeout }
+  web.Client {
+    site: web.site(url),
+    auth,
+    timeout: call_timeout,
+    retry: web.Retry { max_attempts: 3 },
+  }
 }

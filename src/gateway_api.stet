@@ -25,3 +25,11 @@ pub fn GatewayApi.survey(self) -> Survey {
 
   survey
 }
+
+pub fn GatewayApi.add(self, generation: Generation) {
+  _ = @client.request("/generations/{generation}", web.Request { method: "PUT" })
+}
+
+pub fn GatewayApi.retire(self, generation: Generation) {
+  _ = @client.request("/generations/{generation}", web.Request { method: "DELETE" })
+}

@@ -2,18 +2,20 @@
 import cli
 import client
 import io
-import system
-import tasks
+import sockets
+import time
 import ./board { Board, Findings }
 import ./config { Config }
 import ./report { Report }
+import ./rotation { Schedule }
 import ./store
 
 // Replaces a laptop fleet's tokens, as rotation.json in this folder says, without locking any out.
 data Options { command: Command }
 
 type Command =
-  | status  // print the report, and change nothing
+  | run(Run)  // rotate until the work is done or the deadline comes, and print the report
+  | status    // print the report, and change nothing
   // stop waiting for these laptops, and let them be locked out
   | write_off(laptops: Laptops, WriteOff)
   | reinstate(laptops: Laptops)  // undo a write-off
@@ -21,27 +23,29 @@ type Command =
 type Laptops = List<Text> where it.size > 0
 type Reason = Text where not it.is_blank(), "can't be blank"
 
+type Interval = Duration where it > 0s, "must be more than 0s"
+
+data Run {
+  deadline: Text,       // a length of time, as in 8h, or a time, as in 2027-03-05T17:00:00Z
+  poll: Interval = 5s,  // how often to ask the gateways and the management server for news
+}
+
 data WriteOff {
   reason: Reason,  // why, for the report
 }
 
 Options is cli.Cli { command as "COMMAND" }
+Run is cli.Cli { deadline as "--deadline WHEN" }
 WriteOff is cli.Cli { reason as "--reason TEXT" }
 
 const exit_unfinished: u8 = 1
 const exit_bad_setup: u8 = 2
 const exit_io_failed: u8 = 3
 
-fn survey_all(setup: Config) {
-  _ = tasks.map(setup.gateways, gateway => board.survey(gateway) catch e {
-    Log.line("{gateway.name}: {e}")
-  })
-}
-
 fn print_report(setup: Config) -> u8 {
   Board.set_records(store.load() catch e { return io.report(exit_io_failed, "rotate: {e}") })
   awake: Set<Text>? = setup.server.awake_laptops() catch e {
-    Log.line("management server: {e}")
+    board.log("management server: {e}")
     none
   }
 
@@ -55,8 +59,47 @@ fn print_report(setup: Config) -> u8 {
 
 fn status(setup: Config) -> u8 {
   with Board = Findings { latest: setup.fleet } {
-    survey_all(setup)
+    rotation.survey_all(setup)
     print_report(setup)
+  }
+}
+
+// Returns none for a time that has passed, which is likelier to be a slip than a wish.
+fn parse_deadline(text: Str, now: Moment) -> Moment? {
+  deadline = if time.parse_duration(text) is some(length) {
+    now + length
+  } else {
+    try time.parse(text)
+  }
+
+  if deadline >= now { deadline } else { none }
+}
+
+fn run(setup: Config, options: Run) -> u8 {
+  deadline = parse_deadline(options.deadline, Clock.now()) else return io.report(
+    exit_bad_setup,
+    "rotate: --deadline must be a length of time, or a time in the future",
+  )
+  lock = store.lock_run() catch e { return io.report(exit_io_failed, "rotate: {e}") }
+  if lock is none {
+    return io.report(exit_bad_setup, "rotate: another run is using this folder")
+  }
+
+  schedule = Schedule { deadline, poll: options.poll }
+  with Board = Findings { latest: setup.fleet } {
+    (_, signal) = sockets.until_signal(
+      [:int, :term, :hup],
+      5s,
+      () => rotation.work(setup, schedule),
+    ) catch e {
+      return io.report(exit_io_failed, "rotate: {e}")
+    }
+
+    rotation.survey_all(setup)
+    if signal is none { rotation.retire_remaining(setup) }
+    exit_code = print_report(setup)
+    if signal is some(received) { Signals.exit_with_signal(received) }
+    exit_code
   }
 }
 
@@ -97,6 +140,7 @@ fn main() -> u8 {
   setup = config.load() catch e { return io.report(exit_bad_setup, "rotate: {e}") }
   with Http = client.new_pool(quiet: true) {
     match options.command {
+      :run(details) => run(setup, details)
       :status => status(setup)
       :write_off(laptops, details) => write_off(laptops, details.reason)
       :reinstate(laptops) => reinstate(laptops)

@@ -1,7 +1,7 @@
 // These tests run the real main against the fake company, on a simulated network, disk and clock.
 import server/scenarios {
-  Behavior, CommandResult, Peers, check_all_or_nothing, check_concurrent, read_file, peer_address,
-  remove_file, run_command, set_peer, set_peer_behavior, write_file,
+  Behavior, CommandResult, Peers, check_all_or_nothing, check_concurrent, read_file, start_command,
+  wait, peer_address, remove_file, run_command, set_peer, set_peer_behavior, write_file,
 }
 import ./company { Company, config_text, gateway_names }
 
@@ -136,4 +136,97 @@ test "two write-offs at once are both kept" {
 
 test "whatever fails, a write-off is saved whole or not at all" {
   with_company(2, () => check_all_or_nothing("write-off ann bo --reason lost", reads: ["status"]))
+}
+
+// ## Adding and retiring generations
+
+// Returns the report without the times of the retirements.
+fn untimed(report: Str) -> Text {
+  report.lines()
+    .map(line => if line.cut_text(" (ordered at") is (start, some(_)) {
+      "{start}."
+    } else {
+      "{line}"
+    })
+    .join("\n")
+}
+
+fn write_off_laptop(name: Str) {
+  Peers.written_off.add(name)
+  expect run_command("write-off {name} --reason lost") == CommandResult {}
+}
+
+test "an absent laptop keeps its own generations alive, and the others are retired" {
+  Peers.enroll("cy", is_awake: false, gateways: ["wifi", "mdm"])
+  with_company(2, () => {
+    started = Clock.now()
+    result = run_command("run --deadline 1m")
+    expect 1m <= Clock.now() - started < 65s
+    expect result.exit_code == 1
+    expect untimed(result.stdout) == """
+      wifi accepts generations 1 and 2.
+        Generation 1 is kept alive by 1 laptop:
+          cy: absent, no other route
+      vpn accepts generation 2.
+        Generation 1 is retired.
+      mdm accepts generations 1 and 2.
+        Generation 1 is kept alive by 1 laptop:
+          cy: absent, no other route
+      The rotation is unfinished.
+      """
+    expect run_command("status").stdout == result.stdout
+  })
+}
+
+test "a write-off lets a waiting run finish" {
+  Peers.enroll("cy", is_awake: false)
+  with_company(2, () => {
+    process = start_command("run --deadline 8h")
+    wait(1m)
+    expect run_command("run --deadline 1m")
+      == CommandResult { exit_code: 2, stderr: "rotate: another run is using this folder\n" }
+    write_off_laptop("cy")
+    expect process.wait_for_exit(20s) == 0
+    expect Peers.accepted.all((_, accepted) => accepted == [2])
+  })
+}
+
+test "a full gateway gets the new generation once it has room, and a later one is left alone" {
+  Peers.accepted = Map.of_pairs([("wifi", [1, 2]), ("vpn", [2, 4]), ("mdm", [1, 2])])
+  Peers.enroll("cy", is_awake: false, gateways: ["mdm"])
+  Peers.laptops["cy"].connected["vpn"] = 4
+  with_company(3, () => {
+    report = run_command("run --deadline 1m").stdout
+    expect Peers.accepted == Map.of_pairs([("wifi", [3]), ("vpn", [2, 4]), ("mdm", [1, 2])])
+    expect report.contains("already past generation 3") and report.contains("has no room")
+  })
+}
+
+test "a retirement that the gateway hasn't carried out isn't reported as done" {
+  with_company(2, () => {
+    set_peer_behavior("vpn", Behavior { path: "/generations/1", response: :status(500) })
+    result = run_command("run --deadline 1m")
+    expect result.exit_code == 1
+    expect result.stdout.contains(
+      "vpn accepts generations 1 and 2.\n  Generation 1 may be retired at"
+    )
+  })
+}
+
+test "Ctrl-C prints the report" {
+  Peers.enroll("cy", is_awake: false)
+  with_company(2, () => {
+    process = start_command("run --deadline 8h")
+    wait(1m)
+    process.signal(:int)
+    expect process.wait_for_exit(5s) == 130
+    expect process.stdout() == run_command("status").stdout
+  })
+}
+
+test "a deadline is a length of time, or a time that's still to come" {
+  now = time.parse("2027-03-01T09:00:00Z") else panic("it's a time")
+  expect parse_deadline("2d", now) == now + 48h
+  expect parse_deadline("2027-03-01T12:00:00+01:00", now) == now + 2h
+  expect parse_deadline(each("2026-03-01T12:00:00Z", "-1s", "Friday", ""), now) is none
 }

@@ -42,6 +42,17 @@ fn Report.gateway_lines(self, name: Str, gateway: Gateway) -> List<Text> {
     :unknown => return ["{name} didn't answer."]
   }
 
+  for order in @fleet.records.retirements {
+    if order.gateway != name { continue }
+    outcome = if gateway.accepted.has(order.generation) {
+      "may be retired at any moment"
+    } else {
+      "is retired"
+    }
+
+    lines.push("  Generation {order.generation} {outcome} (ordered at {order.ordered_at}).")
+  }
+
   if gateway.is_ahead_of(@new_generation) {
     lines.push("  It is already past generation {@new_generation}, so it is left alone.")
     return lines

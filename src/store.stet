@@ -22,3 +22,9 @@ pub fn update<T: Owned, E>(change: fn(edit Records) -> T fails E) -> T {
   io.save(records_file, "{json.pretty(json.encode(now))}\n")
   answer
 }
+
+// Keeps other runs out until the result is dropped. It's none if another run has the lock.
+pub fn lock_run() -> io.Lock? {
+  io.make_folders("state")
+  io.lock("state/run.lock", wait: 0s) catch io.Error { reason: :busy, .. } { none }
+}

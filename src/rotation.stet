@@ -1,0 +1,46 @@
+// The course of one run: the tasks that work until the deadline, and the last round after it.
+import tasks
+import ./board { Board }
+import ./config { Config }
+import ./store
+import ./tending
+
+pub data Schedule { deadline: Moment, poll: Duration }
+
+// Returns when the rotation is finished, the deadline has come, or the caller is canceled.
+pub fn work(setup: Config, schedule: Schedule) {
+  tasks.cancel_when(
+    () => wait_for_end(setup, schedule),
+    () => _ = tasks.map(
+      setup.gateways,
+      gateway => tending.tend(gateway, setup.new_generation, schedule.poll),
+    ),
+  )
+}
+
+fn wait_for_end(setup: Config, schedule: Schedule) {
+  loop {
+    // Another process may have written off a laptop.
+    Board.set_records(store.load())
+    if Board.fleet().has_retired_all(setup.new_generation) { return }
+
+    // The clock is read each time, in case this machine has been asleep too.
+    remaining = schedule.deadline - Clock.now()
+    if remaining <= 0s or tasks.sleep(min(remaining, schedule.poll)) is not :woke { return }
+  }
+}
+
+// Retires what has become free since the last poll.
+pub fn retire_remaining(setup: Config) {
+  for gateway in setup.gateways {
+    tending.retire_if_free(gateway, setup.new_generation, :keep) catch e {
+      board.log("{gateway.name}: {e}")
+    }
+  }
+}
+
+pub fn survey_all(setup: Config) {
+  _ = tasks.map(setup.gateways, gateway => board.survey(gateway) catch e {
+    board.log("{gateway.name}: {e}")
+  })
+}

@@ -1,0 +1,58 @@
+// Adds and retires a gateway's generations.
+import tasks
+import ./board { Board }
+import ./fleet { Generation, SpareRoutes }
+import ./gateway_api { GatewayApi }
+import ./generations
+import ./store
+
+// Runs until it's canceled. Each gateway has its own task, so a slow one holds up no other.
+pub fn tend(gateway: GatewayApi, new_generation: Generation, poll: Duration) {
+  var last_problem = ""
+  loop {
+    problem: Text = {
+      board.survey(gateway)
+      retire_if_free(gateway, new_generation, :keep)
+      add_if_room(gateway, new_generation)
+      ""
+    } catch e {
+      "{e}"
+    }
+
+    if tasks.is_canceled() { return }
+    if problem != "" and problem != last_problem { board.log("{gateway.name}: {problem}") }
+    last_problem = problem
+    if tasks.sleep(poll) is not :woke { return }
+  }
+}
+
+fn add_if_room(gateway: GatewayApi, new_generation: Generation) {
+  if not generations.should_add(Board.fleet().gateways[gateway.name], new_generation) { return }
+  gateway.add(new_generation)
+  board.log("{gateway.name}: added generation {new_generation}")
+  board.survey(gateway)
+}
+
+pub fn retire_if_free(gateway: GatewayApi, new_generation: Generation, spare_routes: SpareRoutes) {
+  // This first look only saves a write to the disk at every poll.
+  if generations.retirable(Board.fleet(), gateway.name, new_generation, spare_routes) is none {
+    return
+  }
+
+  generation = save_order(gateway.name, new_generation, spare_routes) else return
+  gateway.retire(generation)
+  board.log("{gateway.name}: retired generation {generation}")
+  board.survey(gateway)
+}
+
+// Decides under the records' lock, so that a laptop that has just been reinstated is counted.
+fn save_order(name: Str, new_generation: Generation, spare_routes: SpareRoutes) -> Generation? {
+  store.update((edit saved) => {
+    var fleet = Board.fleet()
+    fleet.records = saved
+    generation =
+      generations.order_retirement(edit fleet, name, new_generation, spare_routes, Clock.now())
+    saved = fleet.records
+    generation
+  })
+}
