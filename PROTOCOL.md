@@ -19,6 +19,22 @@ gateway and generation, and has the same name at every service.
 
 `DELETE /generations/1` stops accepting that generation.
 
+`POST /tokens` with `{"laptop": "bo", "generation": 2}` answers `{"token": "…"}`, and the same token
+if it's asked again.
+
+`GET /connection?laptop=bo` answers `{"generation": 1}`, which is that laptop's entry in `/status`.
+A connection is recorded before the laptop is told that it succeeded.
+
 ## The management server
 
 `GET /awake` answers `{"laptops": ["ann"]}`, the laptops that it can reach now.
+
+`POST /install` with `{"laptop": "bo", "gateway": "wifi", "generation": 2, "token": "…", "keep": 1}`
+stores the token on the laptop, **beside** its token of generation `keep`. It succeeds only once both
+would survive a restart, and it changes nothing if the laptop doesn't have that one or can't hold
+both. The laptop may discard tokens older than `keep`, and no others.
+
+`POST /connect` with `{"laptop": "bo", "gateway": "wifi", "generation": 2}` has the laptop connect
+with that token, and answers when it has tried. If that fails, or is cut short by sleep, the laptop
+goes back **by itself** to the token that it kept. If it succeeds, the laptop uses the new token from
+then on. An order to connect with an older token than the one in use is ignored.

@@ -33,3 +33,18 @@ pub fn GatewayApi.add(self, generation: Generation) {
 pub fn GatewayApi.retire(self, generation: Generation) {
   _ = @client.request("/generations/{generation}", web.Request { method: "DELETE" })
 }
+
+data Connection is Json { generation: Generation }
+
+// Returns the generation with which the gateway last let this laptop in.
+pub fn GatewayApi.latest_connection(self, laptop: Str) -> Generation {
+  @client.get_json<Connection>("/connection?laptop={laptop}").generation
+}
+
+data TokenRequest is Json { laptop: Text, generation: Generation }
+data IssuedToken is Json { token: Text } where not token.is_empty(), "the token is empty"
+
+pub fn GatewayApi.issue_token(self, laptop: Str, generation: Generation) -> Text {
+  body = json.encode(TokenRequest { laptop, generation })
+  @client.post_json<IssuedToken>("/tokens", body, effect: :repeatable).token
+}

@@ -2,6 +2,7 @@
 import json { Json }
 import system
 import web
+import ./fleet { Generation }
 
 pub data ServerApi { client: web.Client }
 
@@ -9,4 +10,40 @@ data Awake is Json { laptops: Set<Text> }
 
 pub fn ServerApi.awake_laptops(self) -> Set<Text> {
   @client.request("/awake", web.Request { max_body: system.no_limit }).parse_json<Awake>().laptops
+}
+
+// The client doesn't retry the calls below. They mostly fail because the laptop has gone to sleep,
+// and the time is better spent on one that's awake.
+
+data Install is Json {
+  laptop: Text,
+  gateway: Text,
+  generation: Generation,
+  token: Text,
+  keep: Generation,
+}
+
+// Gives the laptop a token beside the one of generation `keep`, which is its way back.
+pub fn ServerApi.install(
+  self,
+  laptop: Str,
+  gateway: Str,
+  generation: Generation,
+  token: Str,
+  keep: Generation,
+) {
+  _ = @client.post("/install", :json(json.encode(Install {
+    laptop,
+    gateway,
+    generation,
+    token,
+    keep,
+  })))
+}
+
+data Connect is Json { laptop: Text, gateway: Text, generation: Generation }
+
+// Has the laptop try that token. If it's refused, the laptop goes back to the one that it kept.
+pub fn ServerApi.connect(self, laptop: Str, gateway: Str, generation: Generation) {
+  _ = @client.post("/connect", :json(json.encode(Connect { laptop, gateway, generation })))
 }

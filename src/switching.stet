@@ -1,0 +1,62 @@
+// Moves one laptop to a newer token at one gateway.
+import error
+import system
+import ./fleet { Fleet, Generation }
+import ./gateway_api { GatewayApi }
+import ./server_api { ServerApi }
+
+// Returns the generation that the laptop should move to at this gateway, if it should move. While
+// the gateway is full of old generations, that's the newer of them, so that the older can go.
+pub fn destination(
+  fleet: Fleet,
+  name: Str,
+  laptop: Str,
+  new_generation: Generation,
+) -> Generation? {
+  require fleet.gateways.has(name)
+
+  gateway = fleet.gateways[name]
+  if fleet.is_written_off(laptop) or gateway.contact is not :current { return none }
+  if gateway.is_ahead_of(new_generation) { return none }
+  newest = try gateway.accepted.last()
+  used = try gateway.laptops.get(laptop)
+  if used < newest { newest } else { none }
+}
+
+pub fn has_switch_due(fleet: Fleet, laptop: Str, new_generation: Generation) -> Bool {
+  fleet.gateways.any((name, _) => destination(fleet, name, laptop, new_generation) is not none)
+}
+
+pub type Outcome = switched | already_switched
+
+// The laptop keeps its working token throughout, so this can stop at any point and start again.
+pub fn switch(
+  server: ServerApi,
+  gateway: GatewayApi,
+  laptop: Str,
+  generation: Generation,
+) -> Outcome {
+  // The survey may be a poll old, and the way back has to be the token that works now.
+  working = gateway.latest_connection(laptop)
+  if working >= generation { return :already_switched }
+
+  token = gateway.issue_token(laptop, generation)
+  server.install(laptop, gateway.name, generation, token, keep: working)
+
+  // Reconnecting can cut off the reply, and a laptop can be wrong about its own success. So the
+  // gateway decides, whatever this call says.
+  complaint: Text = {
+    server.connect(laptop, gateway.name, generation)
+    ""
+  } catch e {
+    ": {e}"
+  }
+
+  if gateway.latest_connection(laptop) != generation {
+    fail error.other(
+      "no connection with generation {generation} was seen{system.unquoted_line(complaint)}"
+    )
+  }
+
+  :switched
+}
