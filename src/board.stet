@@ -1,12 +1,24 @@
 // What the tasks of one run have learned so far.
 import system
+import tasks
 import ./fleet { Fleet }
 import ./gateway_api { GatewayApi, Survey }
 import ./records { Records }
 
-pub shared port Board = Findings { fleet, set_records, set_survey, set_silent }
+pub shared port Board = Findings {
+  fleet,
+  set_records,
+  set_survey,
+  set_silent,
+  problems,
+  set_problem,
+  clear_problem,
+}
 
-pub data Findings { latest: Fleet }
+// Why the latest try at a switch failed, by gateway and laptop.
+pub type Problems = Map<(Text, Text), Text>
+
+pub data Findings { latest: Fleet, failed_switches: Problems = Map() }
 
 // The copy is cheap, because it shares the lists of laptops.
 pub fn Findings.fleet(self) -> Fleet { @latest }
@@ -26,6 +38,21 @@ pub fn Findings.set_silent(edit self, name: Str) {
   if gateway.contact is :current { gateway.contact = :stale }
 }
 
+pub fn Findings.problems(self) -> Problems { @failed_switches }
+
+// Returns whether this is news.
+pub fn Findings.set_problem(edit self, gateway: Str, laptop: Str, problem: Str) -> Bool {
+  key: (Text, Text) = (gateway, laptop)
+  is_news = @failed_switches.get(key) != problem
+  @failed_switches[key] = problem
+  is_news
+}
+
+pub fn Findings.clear_problem(edit self, gateway: Str, laptop: Str) {
+  key: (Text, Text) = (gateway, laptop)
+  @failed_switches.swap_remove(key)
+}
+
 pub fn survey(gateway: GatewayApi) {
   answer = gateway.survey() catch e {
     Board.set_silent(gateway.name)
@@ -37,3 +64,21 @@ pub fn survey(gateway: GatewayApi) {
 
 // Progress goes to standard error, so that standard output has only the report.
 pub fn log(message: Str) { Log.line("{Clock.now()} {system.unquoted_line(message)}") }
+
+// Runs `step` at every poll until it's canceled. A failure is logged, unless it repeats the last.
+pub fn repeat<E: Shown>(service: Str, poll: Duration, step: fn() fails E) {
+  var last_problem: Text? = none
+  loop {
+    problem: Text? = {
+      step()
+      none
+    } catch e {
+      "{e}"
+    }
+
+    if tasks.is_canceled() { return }
+    if problem is some(message) and problem != last_problem { log("{service}: {message}") }
+    last_problem = problem
+    if tasks.sleep(poll) is not :woke { return }
+  }
+}

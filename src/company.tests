@@ -9,6 +9,12 @@ pub data Laptop {
   is_awake: Bool,
   // For each gateway that it uses, the generation of its latest connection.
   connected: Map<Text, Int>,
+  // Its tokens, by gateway and generation.
+  tokens: Map<(Text, Int), Text>,
+  // It goes to sleep after this many more orders.
+  orders_left: Int? = none,
+  // It can't connect to this gateway with a new token, though it says that it did.
+  fails_at: Text? = none,
 }
 
 pub shared type Company {
@@ -16,6 +22,10 @@ pub shared type Company {
   pub laptops: Map<Text, Laptop> = Map(),
   // The laptops that the test has written off.
   pub written_off: Set<Text> = Set(),
+}
+
+fn token_for(laptop: Str, gateway: Str, generation: Int) -> Text {
+  "secret-{laptop}-{gateway}-{generation}"
 }
 
 pub fn Company.enroll(
@@ -28,11 +38,23 @@ pub fn Company.enroll(
   @laptops[name] = Laptop {
     is_awake,
     connected: Map.of(gateways, gateway => (gateway, generation)),
+    tokens: Map.of(
+      gateways,
+      gateway => ((gateway, generation), token_for(name, gateway, generation)),
+    ),
   }
 }
 
 pub fn Company.can_use(self, name: Str, gateway: Str) -> Bool {
-  @laptops[name].connected.get(gateway) is some(generation) and @accepted[gateway].has(generation)
+  laptop = @laptops[name]
+  generation = laptop.connected.get(gateway) else return false
+  key: (Text, Int) = (gateway, generation)
+  @accepted[gateway].has(generation)
+    and laptop.tokens.get(key) == token_for(name, gateway, generation)
+}
+
+fn Company.expect_no_lockout(self) {
+  for name, _ in @laptops { expect @has_route(name) or @written_off.has(name) }
 }
 
 fn Company.has_route(self, name: Str) -> Bool {
@@ -78,8 +100,17 @@ fn Company.respond_as_gateway(edit self, request: PeerRequest) -> FakeResponse {
     ["DELETE", "generations", number] => {
       expect number.to_int() != @accepted[gateway].max()
       @accepted[gateway].retain(generation => generation != number.to_int())
-      for name, _ in @laptops { expect @has_route(name) or @written_off.has(name) }
+      @expect_no_lockout()
       FakeResponse {}
+    }
+    ["GET", "connection"] => {
+      FakeResponse {
+        body: "\{\"generation\": {@laptops[request.query["laptop"]].connected[gateway]}\}",
+      }
+    }
+    ["POST", "tokens"] => {
+      token = token_for(request.text_at("laptop"), gateway, request.int_at("generation"))
+      FakeResponse { body: json.object().put("token", token).finish() }
     }
     else => panic("a gateway has no such call")
   }
@@ -91,8 +122,46 @@ fn Company.respond_as_server(edit self, request: PeerRequest) -> FakeResponse {
       laptops = @laptops.keys().filter(name => @laptops[name].is_awake)
       FakeResponse { body: json.encode(Awake { laptops }) }
     }
+    ["POST", order] => @relay(order, request)
     else => panic("the server has no such call")
   }
+}
+
+fn Company.relay(edit self, order: Str, request: PeerRequest) -> FakeResponse {
+  name = request.text_at("laptop")
+  gateway = request.text_at("gateway")
+  generation = request.int_at("generation")
+  key: (Text, Int) = (gateway, generation)
+  is_accepted = @accepted[gateway].has(generation)
+
+  edit laptop = @laptops[name]
+  if not laptop.is_awake { return FakeResponse { status: 409 } }
+  if laptop.orders_left is some(count) {
+    laptop.orders_left = count - 1
+    laptop.is_awake = count > 1
+  }
+
+  match order {
+    "install" => {
+      keep = request.int_at("keep")
+      way_back: (Text, Int) = (gateway, keep)
+
+      // A refusal quotes the order, token and all, as a careless server might.
+      if not laptop.tokens.has(way_back) { return FakeResponse { status: 409, body: request.body } }
+      laptop.tokens.retain((held, _) => held.0 != gateway or held.1 >= keep)
+      laptop.tokens[key] = request.text_at("token")
+    }
+    "connect" => {
+      works = is_accepted
+        and laptop.tokens.get(key) == token_for(name, gateway, generation)
+        and laptop.fails_at != gateway
+      if works and generation > laptop.connected[gateway] { laptop.connected[gateway] = generation }
+    }
+    else => panic("a laptop takes no such order")
+  }
+
+  @expect_no_lockout()
+  FakeResponse { delay_ms: 1000 }
 }
 
 pub fn config_text(new_generation: Int) -> Text {

@@ -23,11 +23,13 @@ type Command =
 type Laptops = List<Text> where it.size > 0
 type Reason = Text where not it.is_blank(), "can't be blank"
 
+type Count = Int where it >= 1
 type Interval = Duration where it > 0s, "must be more than 0s"
 
 data Run {
   deadline: Text,       // a length of time, as in 8h, or a time, as in 2027-03-05T17:00:00Z
   poll: Interval = 5s,  // how often to ask the gateways and the management server for news
+  at_once: Count = 64,  // how many laptops to switch at the same time
 }
 
 data WriteOff {
@@ -49,7 +51,13 @@ fn print_report(setup: Config) -> u8 {
     none
   }
 
-  summary = Report { fleet: Board.fleet(), new_generation: setup.new_generation, awake }
+  summary = Report {
+    fleet: Board.fleet(),
+    new_generation: setup.new_generation,
+    awake,
+    problems: Board.problems(),
+  }
+
   io.write_stdout(summary.text()) catch e {
     return io.report(exit_io_failed, "rotate: the report was lost: {e}")
   }
@@ -85,7 +93,7 @@ fn run(setup: Config, options: Run) -> u8 {
     return io.report(exit_bad_setup, "rotate: another run is using this folder")
   }
 
-  schedule = Schedule { deadline, poll: options.poll }
+  schedule = Schedule { deadline, poll: options.poll, max_visits: options.at_once }
   with Board = Findings { latest: setup.fleet } {
     (_, signal) = sockets.until_signal(
       [:int, :term, :hup],

@@ -192,12 +192,11 @@ test "a write-off lets a waiting run finish" {
 }
 
 test "a full gateway gets the new generation once it has room, and a later one is left alone" {
-  Peers.accepted = Map.of_pairs([("wifi", [1, 2]), ("vpn", [2, 4]), ("mdm", [1, 2])])
-  Peers.enroll("cy", is_awake: false, gateways: ["mdm"])
-  Peers.laptops["cy"].connected["vpn"] = 4
+  Peers.accepted = Map.of_pairs([("wifi", [1, 2]), ("vpn", [1, 4]), ("mdm", [1, 2])])
+  Peers.enroll("cy", is_awake: false, gateways: ["vpn", "mdm"])
   with_company(3, () => {
     report = run_command("run --deadline 1m").stdout
-    expect Peers.accepted == Map.of_pairs([("wifi", [3]), ("vpn", [2, 4]), ("mdm", [1, 2])])
+    expect Peers.accepted == Map.of_pairs([("wifi", [3]), ("vpn", [1, 4]), ("mdm", [1, 2])])
     expect report.contains("already past generation 3") and report.contains("has no room")
   })
 }
@@ -229,4 +228,113 @@ test "a deadline is a length of time, or a time that's still to come" {
   expect parse_deadline("2d", now) == now + 48h
   expect parse_deadline("2027-03-01T12:00:00+01:00", now) == now + 2h
   expect parse_deadline(each("2026-03-01T12:00:00Z", "-1s", "Friday", ""), now) is none
+}
+
+// ## Switching laptops
+
+fn is_on(name: Str, generation: Int) -> Bool {
+  Peers.laptops[name].connected.all(
+    (gateway, used) => used == generation and Peers.can_use(name, gateway)
+  )
+}
+
+test "laptops are switched as they wake, and the run ends when the last one has" {
+  Peers.enroll("ann", is_awake: true)
+  Peers.enroll("Bo's Mac/..&#", is_awake: false, gateways: ["vpn", "mdm"])
+  with_company(2, () => {
+    process = start_command("run --deadline 8h")
+    wait(2m)
+    expect is_on("ann", 2) and Peers.accepted["wifi"] == [2] and Peers.accepted["vpn"] == [1, 2]
+
+    Peers.laptops["Bo's Mac/..&#"].is_awake = true
+    expect process.wait_for_exit(30s) == 0
+    expect is_on("Bo's Mac/..&#", 2)
+    expect untimed(process.stdout()) == """
+      wifi accepts generation 2.
+        Generation 1 is retired.
+      vpn accepts generation 2.
+        Generation 1 is retired.
+      mdm accepts generation 2.
+        Generation 1 is retired.
+      Every old generation is retired.
+      """
+  })
+}
+
+test "a laptop may fall asleep at any step, and finish when it next wakes" {
+  Peers.enroll("ann", is_awake: true)
+  orders = each(1..6)
+  Peers.laptops["ann"].orders_left = orders
+  with_company(2, () => {
+    report = run_command("run --deadline 1m").stdout
+    for index, gateway in gateway_names {
+      expect Peers.accepted[gateway].has(1) == (orders < 2 * (index + 1))
+    }
+
+    expect report.contains("ann: absent")
+    Peers.laptops["ann"].is_awake = true
+    Peers.laptops["ann"].orders_left = none
+    expect run_command("run --deadline 1m").exit_code == 0 and is_on("ann", 2)
+  })
+}
+
+test "a laptop whose new token doesn't work stays on the old one, and the report says why" {
+  Peers.enroll("ann", is_awake: true)
+  Peers.laptops["ann"].fails_at = "wifi"
+  with_company(2, () => {
+    result = run_command("run --deadline 2m")
+    expect Peers.accepted == Map.of_pairs([("wifi", [1, 2]), ("vpn", [2]), ("mdm", [2])])
+    expect result.stdout.contains(
+      "ann: awake, has another route; its last switch failed: no connection with generation 2 was seen\n"
+    )
+    expect result.stderr.count("couldn't switch ann") == 1
+  })
+}
+
+test "laptops that are two generations behind get there in two steps" {
+  for name in gateway_names { Peers.accepted[name] = [1, 2] }
+  Peers.enroll("ann", is_awake: true)
+  Peers.enroll("bo", is_awake: true, generation: 2)
+  with_company(3, () => {
+    expect run_command("run --deadline 5m").exit_code == 0
+    expect is_on("ann", 3) and is_on("bo", 3)
+  })
+}
+
+test "a laptop that's written off is given no new token" {
+  Peers.enroll("stolen", is_awake: true)
+  Peers.enroll("bo", is_awake: false)
+  with_company(2, () => {
+    write_off_laptop("stolen")
+    expect run_command("run --deadline 1m").exit_code == 1
+    expect Peers.laptops["stolen"].tokens.size == 3
+  })
+}
+
+test "many laptops are switched at once, and a gateway that hangs holds up no other" {
+  for number in 0..20 { Peers.enroll("laptop-{number}", is_awake: true) }
+  with_company(2, () => {
+    set_peer("wifi", :stall)
+
+    // One at a time, these laptops would take 80 s.
+    _ = start_command("run --deadline 1h")
+    wait(25s)
+    expect Peers.accepted == Map.of_pairs([("wifi", [1]), ("vpn", [2]), ("mdm", [2])])
+  })
+}
+
+test "no token or key is printed or saved" {
+  Peers.enroll("ann", is_awake: true)
+  Peers.laptops["ann"].tokens.retain((held, _) => held.0 != "wifi")
+  with_company(2, () => {
+    result = run_command("run --deadline 1m")
+    expect result.stdout.contains("its last switch failed")
+    for text in [
+      result.stdout,
+      result.stderr,
+      read_file("state/records.json") else panic("it's saved"),
+    ] {
+      expect not text.contains("secret-") and not text.contains("key-of-")
+    }
+  })
 }

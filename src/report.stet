@@ -1,5 +1,6 @@
 // Words the report. Laptops' names come from the gateways, so each line is made safe to print.
 import printf
+import ./board { Problems }
 import ./fleet { Fleet, Gateway, Generation, SpareRoutes }
 
 pub data Report {
@@ -8,6 +9,7 @@ pub data Report {
   spare_routes: SpareRoutes = :keep,
   // This is none if the management server didn't answer.
   awake: Set<Text>?,
+  problems: Problems,
 }
 
 pub fn Report.text(self) -> Text {
@@ -89,7 +91,9 @@ fn Report.laptop_lines(self, gateway: Str, laptops: [Text]) -> List<Text> {
       "no other route"
     }
 
-    "    {laptop}: {@presence(laptop)}, {route}"
+    key: (Text, Text) = (gateway, laptop)
+    problem = if @problems.get(key) is some(why) { "; its last switch failed: {why}" } else { "" }
+    "    {laptop}: {@presence(laptop)}, {route}{problem}"
   })
 }
 

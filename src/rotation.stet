@@ -4,16 +4,20 @@ import ./board { Board }
 import ./config { Config }
 import ./store
 import ./tending
+import ./visiting
 
-pub data Schedule { deadline: Moment, poll: Duration }
+pub data Schedule { deadline: Moment, poll: Duration, max_visits: Int }
 
 // Returns when the rotation is finished, the deadline has come, or the caller is canceled.
 pub fn work(setup: Config, schedule: Schedule) {
   tasks.cancel_when(
     () => wait_for_end(setup, schedule),
-    () => _ = tasks.map(
-      setup.gateways,
-      gateway => tending.tend(gateway, setup.new_generation, schedule.poll),
+    () => _ = tasks.all(
+      () => tasks.map(
+        setup.gateways,
+        gateway => tending.tend(gateway, setup.new_generation, schedule.poll),
+      ),
+      () => visiting.visit_laptops(setup, schedule.poll, schedule.max_visits),
     ),
   )
 }

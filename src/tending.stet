@@ -8,22 +8,11 @@ import ./store
 
 // Runs until it's canceled. Each gateway has its own task, so a slow one holds up no other.
 pub fn tend(gateway: GatewayApi, new_generation: Generation, poll: Duration) {
-  var last_problem = ""
-  loop {
-    problem: Text = {
-      board.survey(gateway)
-      retire_if_free(gateway, new_generation, :keep)
-      add_if_room(gateway, new_generation)
-      ""
-    } catch e {
-      "{e}"
-    }
-
-    if tasks.is_canceled() { return }
-    if problem != "" and problem != last_problem { board.log("{gateway.name}: {problem}") }
-    last_problem = problem
-    if tasks.sleep(poll) is not :woke { return }
-  }
+  board.repeat(gateway.name, poll, () => {
+    board.survey(gateway)
+    retire_if_free(gateway, new_generation, :keep)
+    add_if_room(gateway, new_generation)
+  })
 }
 
 fn add_if_room(gateway: GatewayApi, new_generation: Generation) {
