@@ -67,6 +67,16 @@ pub fn Fleet.keepers(
   keepers
 }
 
+// Returns the laptops, apart from those written off, that are on a generation that's gone.
+pub fn Fleet.stranded(self, name: Str) -> List<Text> {
+  require @gateways.has(name)
+
+  gateway = @gateways[name]
+  gateway.laptops.keys().filter(laptop => {
+    not gateway.accepted.has(gateway.laptops[laptop]) and not @is_written_off(laptop)
+  })
+}
+
 // A gateway that has a later generation belongs to a later rotation.
 pub fn Gateway.is_ahead_of(self, new_generation: Generation) -> Bool {
   @accepted.any(generation => generation > new_generation)

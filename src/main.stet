@@ -6,6 +6,7 @@ import sockets
 import time
 import ./board { Board, Findings }
 import ./config { Config }
+import ./fleet { SpareRoutes }
 import ./report { Report }
 import ./rotation { Schedule }
 import ./store
@@ -27,9 +28,10 @@ type Count = Int where it >= 1
 type Interval = Duration where it > 0s, "must be more than 0s"
 
 data Run {
-  deadline: Text,       // a length of time, as in 8h, or a time, as in 2027-03-05T17:00:00Z
-  poll: Interval = 5s,  // how often to ask the gateways and the management server for news
-  at_once: Count = 64,  // how many laptops to switch at the same time
+  deadline: Text,          // a length of time, as in 8h, or a time, as in 2027-03-05T17:00:00Z
+  poll: Interval = 5s,     // how often to ask the gateways and the management server for news
+  at_once: Count = 64,     // how many laptops to switch at the same time
+  cut_spare_routes: Bool,  // at the deadline, also retire what laptops with another route are on
 }
 
 data WriteOff {
@@ -44,7 +46,7 @@ const exit_unfinished: u8 = 1
 const exit_bad_setup: u8 = 2
 const exit_io_failed: u8 = 3
 
-fn print_report(setup: Config) -> u8 {
+fn print_report(setup: Config, spare_routes: SpareRoutes) -> u8 {
   Board.set_records(store.load() catch e { return io.report(exit_io_failed, "rotate: {e}") })
   awake: Set<Text>? = setup.server.awake_laptops() catch e {
     board.log("management server: {e}")
@@ -54,6 +56,7 @@ fn print_report(setup: Config) -> u8 {
   summary = Report {
     fleet: Board.fleet(),
     new_generation: setup.new_generation,
+    spare_routes,
     awake,
     problems: Board.problems(),
   }
@@ -68,7 +71,7 @@ fn print_report(setup: Config) -> u8 {
 fn status(setup: Config) -> u8 {
   with Board = Findings { latest: setup.fleet } {
     rotation.survey_all(setup)
-    print_report(setup)
+    print_report(setup, :keep)
   }
 }
 
@@ -104,8 +107,16 @@ fn run(setup: Config, options: Run) -> u8 {
     }
 
     rotation.survey_all(setup)
-    if signal is none { rotation.retire_remaining(setup) }
-    exit_code = print_report(setup)
+
+    // A run that's interrupted hasn't reached its deadline, so it only reports.
+    spare_routes: SpareRoutes = if options.cut_spare_routes and signal is none {
+      :cut
+    } else {
+      :keep
+    }
+
+    if signal is none { rotation.retire_remaining(setup, spare_routes) }
+    exit_code = print_report(setup, spare_routes)
     if signal is some(received) { Signals.exit_with_signal(received) }
     exit_code
   }

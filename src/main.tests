@@ -338,3 +338,69 @@ test "no token or key is printed or saved" {
     }
   })
 }
+
+// ## Cutting spare routes
+
+test "a spare route is cut only at the deadline, and a later run restores it" {
+  Peers.enroll("bo", is_awake: false)
+  Peers.enroll("cy", is_awake: false, gateways: ["vpn", "mdm"])
+  with_company(2, () => {
+    process = start_command("run --deadline 1m --cut-spare-routes")
+    wait(55s)
+    expect Peers.accepted["wifi"] == [1, 2]
+    expect process.wait_for_exit(10s) == 1
+    expect untimed(process.stdout()) == """
+      wifi accepts generation 2.
+        Generation 1 is retired.
+        It no longer accepts the token of 1 laptop:
+          bo: absent, has another route
+      vpn accepts generations 1 and 2.
+        Generation 1 is kept alive by 2 laptops:
+          bo: absent, no other route
+          cy: absent, no other route
+      mdm accepts generations 1 and 2.
+        Generation 1 is kept alive by 2 laptops:
+          bo: absent, no other route
+          cy: absent, no other route
+      The rotation is unfinished.
+      """
+
+    for name in ["bo", "cy"] { Peers.laptops[name].is_awake = true }
+    expect run_command("run --deadline 5m").exit_code == 0 and is_on("bo", 2) and is_on("cy", 2)
+  })
+}
+
+test "a run waits for a laptop whose route was cut, though nothing is left to retire" {
+  for name in gateway_names { Peers.accepted[name] = [2] }
+  Peers.enroll("bo", is_awake: false, generation: 2)
+  Peers.laptops["bo"].connected["wifi"] = 1
+  with_company(2, () => {
+    started = Clock.now()
+    expect run_command("run --deadline 1m").exit_code == 0 and Clock.now() - started >= 1m
+  })
+}
+
+test "no route is cut by an interrupted run, or on the strength of a silent gateway" {
+  Peers.enroll("bo", is_awake: false)
+  with_company(2, () => {
+    process = start_command("run --deadline 1m --cut-spare-routes")
+    wait(30s)
+    if each(true, false) { process.signal(:int) } else { set_peer("vpn", :down) }
+    _ = process.wait_for_exit(2m)
+    expect Peers.accepted.all((_, accepted) => accepted == [1, 2])
+  })
+}
+
+test "an order that may still arrive is remembered by the next run" {
+  Peers.enroll("bo", is_awake: false)
+  Peers.enroll("cy", is_awake: false, gateways: ["wifi", "mdm"])
+  with_company(2, () => {
+    set_peer_behavior("vpn", Behavior { path: "/generations/1", response: :status(500) })
+    _ = run_command("run --deadline 20s --cut-spare-routes")
+
+    // The VPN still accepts bo's token, but that isn't a reason to cut his wireless.
+    write_off_laptop("cy")
+    _ = run_command("run --deadline 20s --cut-spare-routes")
+    expect Peers.accepted["wifi"] == [1, 2]
+  })
+}

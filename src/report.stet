@@ -6,7 +6,7 @@ import ./fleet { Fleet, Gateway, Generation, SpareRoutes }
 pub data Report {
   fleet: Fleet,
   new_generation: Generation,
-  spare_routes: SpareRoutes = :keep,
+  spare_routes: SpareRoutes,
   // This is none if the management server didn't answer.
   awake: Set<Text>?,
   problems: Problems,
@@ -70,6 +70,14 @@ fn Report.gateway_lines(self, name: Str, gateway: Gateway) -> List<Text> {
 
   for generation in gateway.accepted {
     if generation != @new_generation { lines.append(@keeper_lines(name, generation)) }
+  }
+
+  stranded = @fleet.stranded(name)
+  if not stranded.is_empty() {
+    lines.push(
+      "  It no longer accepts the token of {stranded.size.with_noun("laptop", "laptops")}:"
+    )
+    lines.append(@laptop_lines(name, stranded))
   }
 
   lines

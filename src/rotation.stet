@@ -2,7 +2,9 @@
 import tasks
 import ./board { Board }
 import ./config { Config }
+import ./fleet { Fleet, Generation, SpareRoutes }
 import ./store
+import ./switching
 import ./tending
 import ./visiting
 
@@ -26,7 +28,7 @@ fn wait_for_end(setup: Config, schedule: Schedule) {
   loop {
     // Another process may have written off a laptop.
     Board.set_records(store.load())
-    if Board.fleet().has_retired_all(setup.new_generation) { return }
+    if is_finished(Board.fleet(), setup.new_generation) { return }
 
     // The clock is read each time, in case this machine has been asleep too.
     remaining = schedule.deadline - Clock.now()
@@ -34,10 +36,20 @@ fn wait_for_end(setup: Config, schedule: Schedule) {
   }
 }
 
-// Retires what has become free since the last poll.
-pub fn retire_remaining(setup: Config) {
+// A laptop whose spare route an earlier run cut is still worth waiting for.
+fn is_finished(fleet: Fleet, new_generation: Generation) -> Bool {
+  fleet.has_retired_all(new_generation) and fleet.gateways.all((name, gateway) => {
+    gateway.laptops.all(
+      (laptop, _) => switching.destination(fleet, name, laptop, new_generation) is none
+    )
+  })
+}
+
+// Takes the gateways in the operator's order, so where a laptop can spare either of two routes,
+// it loses the one that's listed first.
+pub fn retire_remaining(setup: Config, spare_routes: SpareRoutes) {
   for gateway in setup.gateways {
-    tending.retire_if_free(gateway, setup.new_generation, :keep) catch e {
+    tending.retire_if_free(gateway, setup.new_generation, spare_routes) catch e {
       board.log("{gateway.name}: {e}")
     }
   }
