@@ -38,8 +38,12 @@ pub fn Lineup.end_visit(edit self, laptop: Str, has_failed: Bool, now: Monotonic
   edit turn = @turns.get(laptop) else return
   turn.failures = if has_failed { turn.failures + 1 } else { 0 }
 
-  // After a success, two polls give the surveys time to show it.
-  turn.due_at = now + @poll * (1 << turn.failures.clamp(1, max_doublings))
+  // After a success there's no pause, since another gateway may have become ready meanwhile.
+  turn.due_at = if has_failed {
+    now + @poll * (1 << min(turn.failures, max_doublings))
+  } else {
+    now
+  }
 }
 
 test "a laptop that has just woken goes first, and one that has failed goes last" {

@@ -404,3 +404,105 @@ test "an order that may still arrive is remembered by the next run" {
     expect Peers.accepted["wifi"] == [1, 2]
   })
 }
+
+// ## Faults and generated fleets
+// The fake company checks at every call that nobody is locked out and no gateway is overfull.
+
+test "whatever fails, nobody is locked out and the next run finishes the job" {
+  set_time_limit(300s)
+  Peers.enroll("ann", is_awake: true, gateways: ["wifi", "mdm"])
+  Peers.enroll("bo", is_awake: false)
+  with_company(2, () => {
+    _ = simulate(() => run_command("run --deadline 15s --cut-spare-routes"))
+    _ = run_command("run --deadline 15s --cut-spare-routes")
+    expect Peers.accepted["mdm"] == [1, 2] and is_on("ann", 2)
+
+    Peers.laptops["bo"].is_awake = true
+    expect run_command("run --deadline 5m").exit_code == 0 and is_on("bo", 2)
+  })
+}
+
+test "calls that are lost, or carried out late, lock nobody out of a two-step rotation" {
+  set_time_limit(300s)
+  for name in gateway_names { Peers.accepted[name] = [1, 2] }
+  Peers.enroll("ann", is_awake: true)
+  Peers.enroll("bo", is_awake: false)
+  with_company(3, () => {
+    for name in gateway_names + ["server"] { set_peer(name, :flaky(30)) }
+    simulate(only: [], () => {
+      for _ in 0..2 { _ = run_command("run --deadline 1m --cut-spare-routes") }
+    })
+
+    for name in gateway_names + ["server"] { set_peer(name, :ok) }
+    Peers.laptops["bo"].is_awake = true
+    expect run_command("run --deadline 5m").exit_code == 0 and is_on("ann", 3) and is_on("bo", 3)
+  })
+}
+
+table Links | gateways: List<Text> {
+  office    | ["wifi", "mdm"]
+  remote    | ["vpn", "mdm"]
+  both      | ["wifi", "vpn", "mdm"]
+}
+
+type OrderCount = Int where 0 <= it <= 12
+data Sample { links: Links, is_behind: Bool, orders: OrderCount, is_written_off: Bool }
+type Samples = List<Sample> where it.size <= 5
+
+// Returns the laptops that the report lists under this gateway's generation.
+fn listed_keepers(report: Str, gateway: Str, generation: Int) -> List<Text> {
+  var names = List<Text>(), section = "", heading = ""
+  for line in report.lines() {
+    if not line.starts_with(" ") {
+      section = line
+    } else if not line.starts_with("    ") {
+      heading = line
+    } else if section.starts_with("{gateway} ")
+        and heading.starts_with("  Generation {generation} is kept") {
+      names.push(line.trim().cut(':').0)
+    }
+  }
+
+  names
+}
+
+test "the report matches what the company really has" (samples: Samples, cuts: Bool) {
+  set_time_limit(300s)
+  for name in gateway_names { Peers.accepted[name] = [1, 2] }
+  for index, sample in samples {
+    Peers.enroll(
+      "l{index}",
+      sample.orders > 0,
+      sample.links.gateways,
+      if sample.is_behind { 1 } else { 2 },
+    )
+    Peers.laptops["l{index}"].orders_left = sample.orders
+  }
+
+  with_company(3, () => {
+    for index, sample in samples {
+      if sample.is_written_off { write_off_laptop("l{index}") }
+    }
+
+    result =
+      run_command(if cuts { "run --deadline 1m --cut-spare-routes" } else { "run --deadline 1m" })
+    expect (result.exit_code == 0) == Peers.accepted.all((_, accepted) => accepted == [3])
+    for gateway, other in Map.of_pairs([("wifi", "vpn"), ("vpn", "wifi"), ("mdm", "none")]) {
+      for generation in 1..=2 {
+        keepers = Peers.laptops.keys().filter(name => {
+          Peers.can_use(name, gateway)
+            and Peers.laptops[name].connected[gateway] == generation
+            and not Peers.written_off.has(name)
+            and not (cuts and Peers.can_use(name, other) and Peers.can_use(name, "mdm"))
+        })
+
+        expect listed_keepers(result.stdout, gateway, generation) == keepers
+
+        // Nothing that could have been retired is still accepted.
+        if Peers.accepted[gateway] is [older, _] and older == generation {
+          expect not keepers.is_empty()
+        }
+      }
+    }
+  })
+}
