@@ -2,7 +2,10 @@
 import ./records { Records }
 
 pub type Generation = Int where 0 <= it
-pub type Generations = List<Generation> where it.size <= 2, "can't be more than two"
+
+pub type Generations = List<Generation>
+  where it.size < 2 or (it.size == 2 and it[0] < it[1]), "must be at most two, in ascending order"
+
 pub type Role = wireless | remote_access | management
 
 // Whether a gateway answered the latest survey, only an earlier one, or none at all.
@@ -22,6 +25,28 @@ pub data Fleet { gateways: Map<Text, Gateway>, records: Records = Records {} }
 // Whether a laptop that has another route to management still keeps its generation alive.
 pub type SpareRoutes = keep | cut
 
+// The next two define a route for the claims. They deliberately call none of the code below.
+pub spec fn lets_through(fleet: Fleet, name: Str, laptop: Str) -> Bool {
+  fleet.gateways.get(name) is some(gateway)
+    and gateway.contact is :current
+    and gateway.laptops.get(laptop) is some(generation)
+    and gateway.accepted.has(generation)
+    and every order in fleet.records.retirements {
+      order.gateway != name or order.generation != generation
+    }
+}
+
+pub spec fn has_route(fleet: Fleet, laptop: Str, avoided: Str?) -> Bool {
+  (any name, gateway in fleet.gateways {
+    name != avoided
+      and gateway.role is :wireless | :remote_access
+      and lets_through(fleet, name, laptop)
+  })
+    and (any name, gateway in fleet.gateways {
+      name != avoided and gateway.role is :management and lets_through(fleet, name, laptop)
+    })
+}
+
 pub fn Fleet.is_written_off(self, laptop: Str) -> Bool { @records.write_offs.has(laptop) }
 
 pub fn Fleet.knows(self, laptop: Str) -> Bool {
@@ -38,6 +63,8 @@ fn Fleet.admits(self, name: Str, gateway: Gateway, laptop: Str) -> Bool {
 
 // Whether the laptop can reach management without going through this gateway.
 pub fn Fleet.has_route_around(self, avoided: Str, laptop: Str) -> Bool {
+  claim result == has_route(self, laptop, avoided)
+
   has_access = @gateways.any((name, gateway) => {
     name != avoided and gateway.role is not :management and @admits(name, gateway, laptop)
   })
@@ -57,6 +84,12 @@ pub fn Fleet.keepers(
   spare_routes: SpareRoutes,
 ) -> List<Text> {
   require @gateways.has(name)
+  claim every laptop: Text {
+    result.has(laptop)
+      == (@gateways[name].laptops.get(laptop) == generation
+        and not @records.write_offs.has(laptop)
+        and (spare_routes is :keep or not has_route(self, laptop, name)))
+  }
 
   var keepers = List<Text>()
   for laptop, used in @gateways[name].laptops {

@@ -19,10 +19,6 @@ pub fn GatewayApi.survey(self) -> Survey {
     fail error.other("the gateway at that URL is {survey.gateway}")
   }
 
-  if survey.generations is [first, second] and first >= second {
-    fail error.other("its generations aren't in ascending order")
-  }
-
   survey
 }
 

@@ -1,8 +1,10 @@
 // Decides when a gateway gets the new generation, and when it gives up an old one.
-import ./fleet { Fleet, Gateway, Generation, SpareRoutes }
+import ./fleet { Fleet, Gateway, Generation, SpareRoutes, has_route }
 import ./records { Retirement }
 
 pub fn should_add(gateway: Gateway, new_generation: Generation) -> Bool {
+  claim if result { gateway.accepted.size <= 1 }
+
   gateway.contact is :current
     and gateway.accepted.size < 2
     and gateway.accepted.all(generation => generation < new_generation)
@@ -33,6 +35,37 @@ pub fn order_retirement(
   now: Moment,
 ) -> Generation? {
   require fleet.gateways.has(name)
+
+  // Nobody who had a route to management is left without one, unless they're written off.
+  claim every laptop: Text {
+    if has_route(old fleet, laptop, none) and not (old fleet).records.write_offs.has(laptop) {
+      has_route(fleet, laptop, none)
+    }
+  }
+
+  // That holds even for a laptop whose route was in doubt: whoever loses a token has a sure route
+  // left, and has lost a spare one only if the operator asked for that.
+  claim if result is some(retired) {
+    every laptop, used in (old fleet).gateways[name].laptops {
+      if used == retired and not (old fleet).records.write_offs.has(laptop) {
+        spare_routes is :cut and has_route(fleet, laptop, none)
+      }
+    }
+  }
+
+  // The gateway keeps a newer generation, and the new one is never retired.
+  claim if result is some(retired) {
+    retired < new_generation and fleet.gateways[name].accepted.any(kept => kept > retired)
+  }
+
+  // The order is recorded, and nothing else changes.
+  claim if result is some(retired) {
+    fleet.records.retirements.any(order => order.gateway == name and order.generation == retired)
+  }
+
+  claim (old fleet).records.retirements.all(order => fleet.records.retirements.has(order))
+  claim identical(fleet.gateways, (old fleet).gateways)
+  claim identical(fleet.records.write_offs, (old fleet).records.write_offs)
 
   generation = try retirable(fleet, name, new_generation, spare_routes)
   if not fleet.records.has_retirement(name, generation) {

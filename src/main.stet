@@ -9,7 +9,16 @@ import ./config { Config }
 import ./fleet { SpareRoutes }
 import ./report { Report }
 import ./rotation { Schedule }
+import ./gateway_api { GatewayApi }
+import ./server_api { ServerApi }
 import ./store
+import ./switching
+import ./tending
+
+// The functions that have the safety claims are the only ways to retire or replace a token.
+claim never uses GatewayApi.retire except [tending.retire_if_free]
+claim never uses ServerApi.install except [switching.switch]
+claim never uses ServerApi.connect except [switching.switch]
 
 // Replaces a laptop fleet's tokens, as rotation.json in this folder says, without locking any out.
 data Options { command: Command }

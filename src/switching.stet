@@ -36,6 +36,26 @@ pub fn switch(
   laptop: Str,
   generation: Generation,
 ) -> Outcome {
+  // A switch is reported only if the gateway's latest word is that the laptop has connected.
+  claim if succeeds {
+    last GatewayApi.latest_connection(_, asked) returned seen
+      and asked == laptop
+      and seen >= generation
+  }
+
+  // The laptop is told to keep the token that last worked, and the new one never takes its place.
+  claim before ServerApi.install(_, _, _, installed, _, kept) {
+    last GatewayApi.latest_connection(_, asked) returned seen
+      and asked == laptop
+      and kept == seen
+      and kept < installed
+  }
+
+  // It's told to connect only after it has confirmed that it holds both.
+  claim before ServerApi.connect(_, who, place, tried) {
+    ServerApi.install(laptop: who, gateway: place, generation: tried) returned _
+  }
+
   // The survey may be a poll old, and the way back has to be the token that works now.
   working = gateway.latest_connection(laptop)
   if working >= generation { return :already_switched }

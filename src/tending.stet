@@ -1,5 +1,5 @@
 // Adds and retires a gateway's generations.
-import tasks
+import io
 import ./board { Board }
 import ./fleet { Generation, SpareRoutes }
 import ./gateway_api { GatewayApi }
@@ -23,6 +23,11 @@ fn add_if_room(gateway: GatewayApi, new_generation: Generation) {
 }
 
 pub fn retire_if_free(gateway: GatewayApi, new_generation: Generation, spare_routes: SpareRoutes) {
+  // The gateway is told to retire only what was decided on and saved.
+  claim before GatewayApi.retire(_, retired) {
+    last save_order returned ordered and ordered == retired
+  }
+
   // This first look only saves a write to the disk at every poll.
   if generations.retirable(Board.fleet(), gateway.name, new_generation, spare_routes) is none {
     return
@@ -36,6 +41,11 @@ pub fn retire_if_free(gateway: GatewayApi, new_generation: Generation, spare_rou
 
 // Decides under the records' lock, so that a laptop that has just been reinstated is counted.
 fn save_order(name: Str, new_generation: Generation, spare_routes: SpareRoutes) -> Generation? {
+  claim if succeeds { io.save returned _ }
+  claim if succeeds {
+    last generations.order_retirement returned ordered and ordered == result
+  }
+
   store.update((edit saved) => {
     var fleet = Board.fleet()
     fleet.records = saved
