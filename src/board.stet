@@ -1,4 +1,6 @@
 // What the tasks of one run have learned so far.
+import error
+import io
 import system
 import tasks
 import ./fleet { Fleet }
@@ -16,7 +18,7 @@ pub shared port Board = Findings {
 }
 
 // Why the latest try at a switch failed, by gateway and laptop.
-pub type Problems = Map<(Text, Text), Text>
+pub type Problems = Map<(Text, Text), LogLine>
 
 pub data Findings { latest: Fleet, failed_switches: Problems = Map() }
 
@@ -41,7 +43,7 @@ pub fn Findings.set_silent(edit self, name: Str) {
 pub fn Findings.problems(self) -> Problems { @failed_switches }
 
 // Returns whether this is news.
-pub fn Findings.set_problem(edit self, gateway: Str, laptop: Str, problem: Str) -> Bool {
+pub fn Findings.set_problem(edit self, gateway: Str, laptop: Str, problem: LogLine) -> Bool {
   key: (Text, Text) = (gateway, laptop)
   is_news = @failed_switches.get(key) != problem
   @failed_switches[key] = problem
@@ -63,13 +65,15 @@ pub fn survey(gateway: GatewayApi) {
 }
 
 // Progress goes to standard error, so that standard output has only the report.
-pub fn log(message: Str) { Log.line("{Clock.now()} {system.unquoted_line(message)}") }
+pub fn log(service: Str, message: LogLine) {
+  Log.line("{Clock.now()} {system.unquoted_line(service)}: {message}")
+}
 
 // Runs `step` at every poll until it's canceled. A failure is logged, unless it repeats the last.
-pub fn repeat<E: Shown>(service: Str, poll: Duration, step: fn() fails E) {
-  var last_problem: Text? = none
+pub fn repeat(service: Str, poll: Duration, step: fn() fails error.Error | io.Error) {
+  var last_problem: LogLine? = none
   loop {
-    problem: Text? = {
+    problem: LogLine? = {
       step()
       none
     } catch e {
@@ -77,7 +81,7 @@ pub fn repeat<E: Shown>(service: Str, poll: Duration, step: fn() fails E) {
     }
 
     if tasks.is_canceled() { return }
-    if problem is some(message) and problem != last_problem { log("{service}: {message}") }
+    if problem is some(message) and problem != last_problem { log(service, message) }
     last_problem = problem
     if tasks.sleep(poll) is not :woke { return }
   }

@@ -49,8 +49,9 @@ pub spec fn has_route(fleet: Fleet, laptop: Str, avoided: Str?) -> Bool {
 
 pub fn Fleet.is_written_off(self, laptop: Str) -> Bool { @records.write_offs.has(laptop) }
 
-pub fn Fleet.knows(self, laptop: Str) -> Bool {
-  @gateways.any((_, gateway) => gateway.laptops.has(laptop))
+// Whether every gateway has answered, and none has this laptop.
+pub fn Fleet.is_stranger(self, laptop: Str) -> Bool {
+  @gateways.all((_, gateway) => gateway.contact is not :unknown and not gateway.laptops.has(laptop))
 }
 
 // Whether the gateway can be relied on to let the laptop through.

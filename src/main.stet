@@ -58,7 +58,7 @@ const exit_io_failed: u8 = 3
 fn print_report(setup: Config, spare_routes: SpareRoutes) -> u8 {
   Board.set_records(store.load() catch e { return io.report(exit_io_failed, "rotate: {e}") })
   awake: Set<Text>? = setup.server.awake_laptops() catch e {
-    board.log("management server: {e}")
+    board.log("management server", "{e}")
     none
   }
 

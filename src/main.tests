@@ -63,6 +63,25 @@ test "a service that doesn't answer is never taken for good news" {
   })
 }
 
+test "a refusal is logged with its status" {
+  Peers.enroll("ann", is_awake: true)
+  with_company(2, () => {
+    write_file("keys/gateway-vpn", "wrong")
+    set_peer_behavior("server", Behavior { path: "/install", response: :status(403) })
+    result = run_command("run --deadline 20s")
+    expect result.stderr.count("vpn: the peer refused it: 401\n") == 2
+    expect result.stdout.contains("its last switch failed: the peer refused it: 403\n")
+  })
+}
+
+test "a write-off isn't called a mistake while a gateway that might know the laptop is silent" {
+  with_company(2, () => {
+    write_off_laptop("cy")
+    set_peer("vpn", :down)
+    expect run_command("status").stdout.contains("Written off: cy: lost\n")
+  })
+}
+
 test "a survey that can't be trusted counts as no answer" {
   body = each(
     `{"gateway": "wifi", "generations": [1], "laptops": {}}`,

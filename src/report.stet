@@ -16,7 +16,7 @@ pub fn Report.text(self) -> Text {
   var lines = List<Text>()
   for name, gateway in @fleet.gateways { lines.append(@gateway_lines(name, gateway)) }
   for laptop, reason in @fleet.records.write_offs {
-    warning = if @fleet.knows(laptop) { "" } else { " (no gateway has listed this laptop)" }
+    warning = if @fleet.is_stranger(laptop) { " (no gateway has listed this laptop)" } else { "" }
     lines.push("Written off: {laptop}: {reason}{warning}")
   }
 

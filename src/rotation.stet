@@ -50,13 +50,13 @@ fn is_finished(fleet: Fleet, new_generation: Generation) -> Bool {
 pub fn retire_remaining(setup: Config, spare_routes: SpareRoutes) {
   for gateway in setup.gateways {
     tending.retire_if_free(gateway, setup.new_generation, spare_routes) catch e {
-      board.log("{gateway.name}: {e}")
+      board.log(gateway.name, "{e}")
     }
   }
 }
 
 pub fn survey_all(setup: Config) {
   _ = tasks.map(setup.gateways, gateway => board.survey(gateway) catch e {
-    board.log("{gateway.name}: {e}")
+    board.log(gateway.name, "{e}")
   })
 }

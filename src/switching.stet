@@ -1,6 +1,5 @@
 // Moves one laptop to a newer token at one gateway.
 import error
-import system
 import ./fleet { Fleet, Generation }
 import ./gateway_api { GatewayApi }
 import ./server_api { ServerApi }
@@ -65,7 +64,7 @@ pub fn switch(
 
   // Reconnecting can cut off the reply, and a laptop can be wrong about its own success. So the
   // gateway decides, whatever this call says.
-  complaint: Text = {
+  complaint: LogLine = {
     server.connect(laptop, gateway.name, generation)
     ""
   } catch e {
@@ -73,9 +72,7 @@ pub fn switch(
   }
 
   if gateway.latest_connection(laptop) != generation {
-    fail error.other(
-      "no connection with generation {generation} was seen{system.unquoted_line(complaint)}"
-    )
+    fail error.other("no connection with generation {generation} was seen{complaint}")
   }
 
   :switched

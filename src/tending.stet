@@ -18,7 +18,7 @@ pub fn tend(gateway: GatewayApi, new_generation: Generation, poll: Duration) {
 fn add_if_room(gateway: GatewayApi, new_generation: Generation) {
   if not generations.should_add(Board.fleet().gateways[gateway.name], new_generation) { return }
   gateway.add(new_generation)
-  board.log("{gateway.name}: added generation {new_generation}")
+  board.log(gateway.name, "added generation {new_generation}")
   board.survey(gateway)
 }
 
@@ -35,7 +35,7 @@ pub fn retire_if_free(gateway: GatewayApi, new_generation: Generation, spare_rou
 
   generation = save_order(gateway.name, new_generation, spare_routes) else return
   gateway.retire(generation)
-  board.log("{gateway.name}: retired generation {generation}")
+  board.log(gateway.name, "retired generation {generation}")
   board.survey(gateway)
 }
 

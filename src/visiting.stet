@@ -44,7 +44,7 @@ fn visit(setup: Config, laptop: Str) {
       if tasks.is_canceled() { break }
       has_failed = true
       if Board.set_problem(gateway.name, laptop, "{e}") {
-        board.log("{gateway.name}: couldn't switch {laptop}: {e}")
+        board.log(gateway.name, "couldn't switch {laptop}: {e}")
       }
 
       continue
@@ -52,7 +52,7 @@ fn visit(setup: Config, laptop: Str) {
 
     Board.clear_problem(gateway.name, laptop)
     if outcome is :switched {
-      board.log("{gateway.name}: {laptop} connected with generation {generation}")
+      board.log(gateway.name, "{laptop} connected with generation {generation}")
     }
   }
 
