@@ -19,3 +19,23 @@
    retired only when its gateway no longer accepts it.
 6. Killing the command, or losing a call or its reply, breaks none of these, and running it again
    carries on.
+
+## Other rules
+- A gateway that is full of old generations has its laptops moved to the newer one, so that the older
+  can be retired and make room. A gateway that is past `new_generation` is left alone.
+- A route doesn't count if a gateway on it didn't answer the latest survey, or if its generation has
+  ever been ordered retired, since that order may still arrive.
+- Spare routes are cut in the order of rotation.json. A later run restores them, and waits for those
+  laptops even if nothing is left to retire.
+- The laptops that woke most recently are switched first. One that fails is tried again after 2, 4,
+  8, 16 and then every 32 polls, and at once when it next wakes.
+- A run notices a write-off at its next poll, and a switch that has begun is finished. A name isn't
+  checked when it's written off, but the report marks one that no gateway knows.
+- A service that fails is logged and tried again until the deadline. So is a retirement order that
+  can't be saved, which isn't sent. Records that can't be read end the run.
+- At the deadline the gateways are surveyed once more and what's free is retired, so one that hangs
+  delays the report. Ctrl-C prints the report and retires nothing more.
+- A deadline that has passed is refused. `--deadline 0s` goes straight to that last round.
+- The report lists the retirements of earlier rotations too, and awake laptops that haven't switched,
+  with the reason if this run tried them.
+- Laptops' tokens are never printed or saved.

@@ -35,6 +35,7 @@ would survive a restart, and it changes nothing if the laptop doesn't have that 
 both. The laptop may discard tokens older than `keep`, and no others.
 
 `POST /connect` with `{"laptop": "bo", "gateway": "wifi", "generation": 2}` has the laptop connect
-with that token, and answers when it has tried. If that fails, or is cut short by sleep, the laptop
-goes back **by itself** to the token that it kept. If it succeeds, the laptop uses the new token from
-then on. An order to connect with an older token than the one in use is ignored.
+with that token, and answers when it has tried. If that fails, the laptop goes back **by itself** to
+the token that it kept. Whenever one of its tokens is refused it tries the others that it holds,
+since it may have slept through the answer to a connection that the gateway recorded.
+An order to connect with an older token than the one in use is ignored.
