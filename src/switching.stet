@@ -37,15 +37,17 @@ pub fn switch(
 ) -> Outcome {
   // A switch is reported only if the gateway's latest word is that the laptop has connected.
   claim if succeeds {
-    last GatewayApi.latest_connection(_, asked) returned seen
+    last GatewayApi.latest_connection(witness, asked) returned seen
+      and witness.name == gateway.name
       and asked == laptop
       and seen >= generation
   }
 
   // The laptop is told to keep the token that last worked, and the new one never takes its place.
-  claim before ServerApi.install(_, _, _, installed, _, kept) {
-    last GatewayApi.latest_connection(_, asked) returned seen
-      and asked == laptop
+  claim before ServerApi.install(_, who, place, installed, _, kept) {
+    last GatewayApi.latest_connection(witness, asked) returned seen
+      and witness.name == place
+      and asked == who
       and kept == seen
       and kept < installed
   }

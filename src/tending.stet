@@ -24,8 +24,8 @@ fn add_if_room(gateway: GatewayApi, new_generation: Generation) {
 
 pub fn retire_if_free(gateway: GatewayApi, new_generation: Generation, spare_routes: SpareRoutes) {
   // The gateway is told to retire only what was decided on and saved.
-  claim before GatewayApi.retire(_, retired) {
-    last save_order returned ordered and ordered == retired
+  claim before GatewayApi.retire(told, retired) {
+    last save_order(name, _, _) returned ordered and name == told.name and ordered == retired
   }
 
   // This first look only saves a write to the disk at every poll.
