@@ -20,6 +20,14 @@ claim never uses GatewayApi.retire except [tending.retire_if_free]
 claim never uses ServerApi.install except [switching.switch]
 claim never uses ServerApi.connect except [switching.switch]
 
+// No command forgets a retirement order, since it may still arrive.
+claim never uses files except [files.read, store.update, store.lock_run]
+
+claim before store.save(written) inside store.update {
+  last store.load returned loaded
+    and loaded.retirements.all(order => written.retirements.has(order))
+}
+
 // Replaces a laptop fleet's tokens, as rotation.json in this folder says, without locking any out.
 data Options { command: Command }
 

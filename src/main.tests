@@ -175,6 +175,11 @@ fn write_off_laptop(name: Str) {
   expect run_command("write-off {name} --reason lost") == CommandResult {}
 }
 
+fn reinstate_laptop(name: Str) {
+  expect run_command("reinstate {name}") == CommandResult {}
+  Peers.written_off.swap_remove(name)
+}
+
 test "an absent laptop keeps its own generations alive, and the others are retired" {
   Peers.enroll("cy", is_awake: false, gateways: ["wifi", "mdm"])
   with_company(2, () => {
@@ -207,6 +212,26 @@ test "a write-off lets a waiting run finish" {
     write_off_laptop("cy")
     expect process.wait_for_exit(20s) == 0
     expect Peers.accepted.all((_, accepted) => accepted == [2])
+  })
+}
+
+test "a laptop that was reinstated since the last poll isn't locked out" {
+  for name in gateway_names { Peers.accepted[name] = [1, 2] }
+  Peers.enroll("cy", is_awake: false)
+  with_company(2, () => {
+    write_off_laptop("cy")
+
+    // The run reads the write-off at once, and decides when the gateways answer, before it polls.
+    for name in gateway_names {
+      set_peer_behavior(name, Behavior { path: "/status", delay: 5s })
+    }
+
+    process = start_command("run --deadline 1m --poll 30s")
+    wait(2s)
+    reinstate_laptop("cy")
+    expect process.wait_for_exit(2m) == 1
+    expect Peers.accepted.all((_, accepted) => accepted == [1, 2])
+    expect not process.stdout().contains("Written off")
   })
 }
 

@@ -19,8 +19,12 @@ pub fn update<T: Owned, E>(change: fn(edit Records) -> T fails E) -> T {
   _lock = io.lock("state/records.lock")
   var now = load()
   answer = change(edit now)
-  io.save(records_file, "{json.pretty(json.encode(now))}\n")
+  save(now)
   answer
+}
+
+fn save(changed: Records) {
+  io.save(records_file, "{json.pretty(json.encode(changed))}\n")
 }
 
 // Keeps other runs out until the result is dropped. It's none if another run has the lock.

@@ -25,7 +25,11 @@ fn add_if_room(gateway: GatewayApi, new_generation: Generation) {
 pub fn retire_if_free(gateway: GatewayApi, new_generation: Generation, spare_routes: SpareRoutes) {
   // The gateway is told to retire only what was decided on and saved.
   claim before GatewayApi.retire(told, retired) {
-    last save_order(name, _, _) returned ordered and name == told.name and ordered == retired
+    last save_order(name, target, policy) returned ordered
+      and name == told.name
+      and target == new_generation
+      and policy == spare_routes
+      and ordered == retired
   }
 
   // This first look only saves a write to the disk at every poll.
@@ -41,6 +45,30 @@ pub fn retire_if_free(gateway: GatewayApi, new_generation: Generation, spare_rou
 
 // Decides under the records' lock, so that a laptop that has just been reinstated is counted.
 fn save_order(name: Str, new_generation: Generation, spare_routes: SpareRoutes) -> Generation? {
+  // The decision is given the records that were just read, and the gateways' latest answers.
+  claim before store.load { io.lock returned _ }
+  claim before generations.order_retirement(given, _, _, _, _) {
+    last store.load returned loaded and identical(given.records, loaded)
+  }
+
+  claim before generations.order_retirement(given, _, _, _, _) {
+    last Board.fleet returned known and identical(given.gateways, known.gateways)
+  }
+
+  claim before generations.order_retirement(_, decided, target, policy, _) {
+    decided == name and target == new_generation and policy == spare_routes
+  }
+
+  // The order is in what's saved, and the write-offs are saved as they were read.
+  claim if succeeds and result is some(retired) {
+    last store.save(written) returned _
+      and written.retirements.any(order => order.gateway == name and order.generation == retired)
+  }
+
+  claim before store.save(written) {
+    last store.load returned loaded and identical(written.write_offs, loaded.write_offs)
+  }
+
   claim if succeeds { io.save returned _ }
   claim if succeeds {
     last generations.order_retirement returned ordered and ordered == result
