@@ -3,7 +3,21 @@ import ./fleet { Fleet, Gateway, Generation, SpareRoutes, has_route }
 import ./records { Retirement }
 
 pub fn should_add(gateway: Gateway, new_generation: Generation) -> Bool {
-  claim if result { gateway.accepted.size <= 1 }
+  // There's room for it, and it's the newest, so it can't be one that the gateway has left behind.
+  claim if result {
+    gateway.contact is :current
+      and gateway.accepted.size <= 1
+      and every generation in gateway.accepted { generation < new_generation }
+  }
+
+  // A gateway that has answered, and has only older generations and room for another, does get it.
+  claim if gateway.contact is :current {
+    match gateway.accepted {
+      [] => result
+      [only] => result == (only < new_generation)
+      else => not result
+    }
+  }
 
   gateway.contact is :current
     and gateway.accepted.size < 2
@@ -19,6 +33,19 @@ pub fn retirable(
   spare_routes: SpareRoutes,
 ) -> Generation? {
   require fleet.gateways.has(name)
+
+  // A gateway that is silent, or past the new generation, is left alone.
+  claim if result is not none {
+    fleet.gateways[name].contact is :current
+      and every generation in fleet.gateways[name].accepted { generation <= new_generation }
+  }
+
+  // Otherwise the older of two goes as soon as nobody needs it.
+  claim if fleet.gateways[name].contact is :current
+      and fleet.gateways[name].accepted is [older, newer]
+      and newer <= new_generation {
+    result == if fleet.keepers(name, older, spare_routes).is_empty() { older } else { none }
+  }
 
   gateway = fleet.gateways[name]
   if gateway.contact is not :current or gateway.is_ahead_of(new_generation) { return none }
@@ -57,6 +84,8 @@ pub fn order_retirement(
   claim if result is some(retired) {
     retired < new_generation and fleet.gateways[name].accepted.any(kept => kept > retired)
   }
+
+  claim result == retirable(old fleet, name, new_generation, spare_routes)
 
   // The order is recorded, and nothing else changes.
   claim if result is some(retired) {

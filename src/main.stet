@@ -15,7 +15,8 @@ import ./store
 import ./switching
 import ./tending
 
-// The functions that have the safety claims are the only ways to retire or replace a token.
+// The functions that have the safety claims are the only ways to change a gateway or a laptop.
+claim never uses GatewayApi.add except [tending.add_if_room]
 claim never uses GatewayApi.retire except [tending.retire_if_free]
 claim never uses ServerApi.install except [switching.switch]
 claim never uses ServerApi.connect except [switching.switch]

@@ -1,7 +1,8 @@
 // These tests run the real main against the fake company, on a simulated network, disk and clock.
 import server/scenarios {
-  Behavior, CommandResult, Peers, check_all_or_nothing, check_concurrent, read_file, start_command,
-  wait, peer_address, remove_file, run_command, set_peer, set_peer_behavior, write_file,
+  Behavior, CommandResult, Peers, check_all_or_nothing, check_concurrent, checkpoint, read_file,
+  start_command, wait, peer_address, remove_file, run_command, set_peer, set_peer_behavior,
+  write_file,
 }
 import ./company { Company, config_text, gateway_names }
 
@@ -242,6 +243,18 @@ test "a full gateway gets the new generation once it has room, and a later one i
     report = run_command("run --deadline 1m").stdout
     expect Peers.accepted == Map.of_pairs([("wifi", [3]), ("vpn", [1, 4]), ("mdm", [1, 2])])
     expect report.contains("already past generation 3") and report.contains("has no room")
+  })
+}
+
+test "a gateway that is past the new generation is left alone, even if it has room" {
+  accepted = each<List<Int>>([3], [1, 3], [2, 3])
+  for name in gateway_names { Peers.accepted[name] = accepted }
+  Peers.enroll("ann", is_awake: true, generation: accepted[0])
+  with_company(2, () => {
+    since = checkpoint()
+    result = run_command("run --deadline 20s --cut-spare-routes")
+    expect result.exit_code == 1 and result.stdout.count("already past generation 2") == 3
+    expect since.outgoing_calls(each("PUT", "DELETE", "POST")).is_empty()
   })
 }
 

@@ -16,6 +16,14 @@ pub fn tend(gateway: GatewayApi, new_generation: Generation, poll: Duration) {
 }
 
 fn add_if_room(gateway: GatewayApi, new_generation: Generation) {
+  // A gateway is given only the new generation, and only if its own latest answer allows that.
+  claim before GatewayApi.add(told, added) {
+    added == new_generation
+      and last Board.fleet returned known
+      and known.gateways.get(told.name) is some(surveyed)
+      and generations.should_add(surveyed, added)
+  }
+
   if not generations.should_add(Board.fleet().gateways[gateway.name], new_generation) { return }
   gateway.add(new_generation)
   board.log(gateway.name, "added generation {new_generation}")
