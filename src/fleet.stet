@@ -104,6 +104,12 @@ pub fn Fleet.keepers(
 // Returns the laptops, apart from those written off, that are on a generation that's gone.
 pub fn Fleet.stranded(self, name: Str) -> List<Text> {
   require @gateways.has(name)
+  claim every laptop: Text {
+    result.has(laptop)
+      == (@gateways[name].laptops.get(laptop) is some(used)
+        and not @gateways[name].accepted.has(used)
+        and not @records.write_offs.has(laptop))
+  }
 
   gateway = @gateways[name]
   gateway.laptops.keys().filter(laptop => {

@@ -26,6 +26,15 @@ test "where spare routes may be cut, only a last route keeps a generation alive"
   expect halfway().keepers("mdm", 1, :cut) == ["bo", "cy"]
 }
 
+test "a laptop is stranded if its generation is gone, unless it's written off" {
+  var fleet = halfway()
+  expect fleet.stranded("wifi").is_empty()
+  fleet.gateways["wifi"].accepted = [2]
+  expect fleet.stranded("wifi") == ["bo", "cy"]
+  fleet.records.write_offs["cy"] = "stolen"
+  expect fleet.stranded("wifi") == ["bo"]
+}
+
 test "a route isn't spare if the other one is in doubt" {
   var fleet = halfway()
   match each("silent", "not accepted", "being retired") {

@@ -65,6 +65,27 @@ const exit_bad_setup: u8 = 2
 const exit_io_failed: u8 = 3
 
 fn print_report(setup: Config, spare_routes: SpareRoutes) -> u8 {
+  // Success means that every gateway answered its latest survey with the new generation alone.
+  claim if result == 0 {
+    last Board.fleet returned known and every _, gateway in known.gateways {
+      gateway.contact is :current and gateway.accepted == [setup.new_generation]
+    }
+  }
+
+  // The report is of the gateways' latest answers, and of records that were read for it.
+  claim before Report.text(summary) {
+    last Board.fleet returned known
+      and identical(summary.fleet, known)
+      and summary.new_generation == setup.new_generation
+      and summary.spare_routes == spare_routes
+  }
+
+  claim before Board.fleet {
+    last store.load returned loaded
+      and last Board.set_records(given) returned _
+      and identical(given, loaded)
+  }
+
   Board.set_records(store.load() catch e { return io.report(exit_io_failed, "rotate: {e}") })
   awake: Set<Text>? = setup.server.awake_laptops() catch e {
     board.log("management server", "{e}")

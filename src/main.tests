@@ -213,6 +213,16 @@ test "a write-off lets a waiting run finish" {
     write_off_laptop("cy")
     expect process.wait_for_exit(20s) == 0
     expect Peers.accepted.all((_, accepted) => accepted == [2])
+    expect untimed(process.stdout()) == """
+      wifi accepts generation 2.
+        Generation 1 is retired.
+      vpn accepts generation 2.
+        Generation 1 is retired.
+      mdm accepts generation 2.
+        Generation 1 is retired.
+      Written off: cy: lost
+      Every old generation is retired.
+      """
   })
 }
 
@@ -265,6 +275,33 @@ test "a retirement that the gateway hasn't carried out isn't reported as done" {
     expect result.exit_code == 1
     expect result.stdout.contains(
       "vpn accepts generations 1 and 2.\n  Generation 1 may be retired at"
+    )
+  })
+}
+
+test "a gateway that has stopped answering is reported as it last was, and the run is unfinished" {
+  Peers.enroll("cy", is_awake: false, gateways: ["wifi", "mdm"])
+  with_company(2, () => {
+    process = start_command("run --deadline 2m")
+    wait(30s)
+    set_peer("vpn", :down)
+    wait(30s)
+    write_off_laptop("cy")
+    expect process.wait_for_exit(2m) == 1
+    expect process.stdout().contains(
+      "vpn didn't answer. When it last did, it accepted generation 2.\n  Generation 1 is retired"
+    )
+    expect process.stdout().ends_with("The rotation is unfinished.\n")
+    expect Peers.accepted.all((_, accepted) => accepted == [2])
+  })
+}
+
+test "the report lists the retirements of earlier rotations too" {
+  with_company(2, () => {
+    expect run_command("run --deadline 1m").exit_code == 0
+    write_file("rotation.json", config_text(3))
+    expect untimed(run_command("run --deadline 1m").stdout).starts_with(
+      "wifi accepts generation 3.\n  Generation 1 is retired.\n  Generation 2 is retired.\nvpn"
     )
   })
 }
