@@ -25,9 +25,25 @@ pub data Findings { latest: Fleet, failed_switches: Problems = Map() }
 // The copy is cheap, because it shares the lists of laptops.
 pub fn Findings.fleet(self) -> Fleet { @latest }
 
-pub fn Findings.set_records(edit self, take saved: Records) { @latest.records = saved }
+pub fn Findings.set_records(edit self, take saved: Records) {
+  claim identical(@latest.records, saved) and identical(@latest.gateways, old @latest.gateways)
+
+  @latest.records = saved
+}
 
 pub fn Findings.set_survey(edit self, take survey: Survey) {
+  // The answer replaces all that was known of that gateway, and nothing of any other.
+  claim @latest.gateways.get(survey.gateway) is some(surveyed)
+    and surveyed.contact is :current
+    and surveyed.role == (old @latest).gateways[survey.gateway].role
+    and surveyed.accepted == survey.generations
+    and every laptop: Text { surveyed.laptops.get(laptop) == survey.laptops.get(laptop) }
+
+  claim every other: Text {
+    other == survey.gateway
+      or identical(@latest.gateways.get(other), (old @latest).gateways.get(other))
+  }
+
   Survey { gateway: name, generations, laptops } = take survey
   edit gateway = @latest.gateways[name]
   gateway.contact = :current
@@ -36,6 +52,8 @@ pub fn Findings.set_survey(edit self, take survey: Survey) {
 }
 
 pub fn Findings.set_silent(edit self, name: Str) {
+  claim @latest.gateways[name].contact is not :current
+
   edit gateway = @latest.gateways[name]
   if gateway.contact is :current { gateway.contact = :stale }
 }
@@ -56,6 +74,16 @@ pub fn Findings.clear_problem(edit self, gateway: Str, laptop: Str) {
 }
 
 pub fn survey(gateway: GatewayApi) {
+  // Only this gateway's own answer goes on the board, and without one it's marked as silent.
+  claim before Board.set_survey(posted) {
+    last GatewayApi.survey(asked) returned answer
+      and asked.name == gateway.name
+      and identical(posted, answer)
+      and posted.gateway == gateway.name
+  }
+
+  claim if succeeds { Board.set_survey called } else { Board.set_silent(gateway.name) called }
+
   answer = gateway.survey() catch e {
     Board.set_silent(gateway.name)
     fail e

@@ -14,12 +14,17 @@ import ./server_api { ServerApi }
 import ./store
 import ./switching
 import ./tending
+import ./visiting
 
 // The functions that have the safety claims are the only ways to change a gateway or a laptop.
 claim never uses GatewayApi.add except [tending.add_if_room]
 claim never uses GatewayApi.retire except [tending.retire_if_free]
 claim never uses ServerApi.install except [switching.switch]
 claim never uses ServerApi.connect except [switching.switch]
+claim never uses switching.switch except [visiting.visit]
+
+// What's known of a gateway comes from its own answers, and never from how a switch seemed to go.
+claim never uses Board.set_survey except [board.survey]
 
 // No command forgets a retirement order, since it may still arrive.
 claim never uses files except [files.read, store.update, store.lock_run]
@@ -126,6 +131,12 @@ fn parse_deadline(text: Str, now: Moment) -> Moment? {
 }
 
 fn run(setup: Config, options: Run) -> u8 {
+  // Spare routes are cut only if the operator asked, and only once the waiting is over.
+  claim before tending.retire_if_free(_, target, spare_routes) {
+    target == setup.new_generation
+      and (spare_routes is :keep or (options.cut_spare_routes and rotation.survey_all called))
+  }
+
   deadline = parse_deadline(options.deadline, Clock.now()) else return io.report(
     exit_bad_setup,
     "rotate: --deadline must be a length of time, or a time in the future",

@@ -14,6 +14,27 @@ pub fn destination(
 ) -> Generation? {
   require fleet.gateways.has(name)
 
+  // A laptop only ever moves up, to the newest generation that the gateway has just said it
+  // accepts. That one is never retired while it's the newest.
+  claim if result is some(target) {
+    fleet.gateways[name].contact is :current
+      and not fleet.records.write_offs.has(laptop)
+      and target <= new_generation
+      and fleet.gateways[name].accepted.has(target)
+      and fleet.gateways[name].accepted.all(generation => generation <= target)
+      and fleet.gateways[name].laptops.get(laptop) is some(used)
+      and used < target
+  }
+
+  // No laptop that could move up is passed over.
+  claim if fleet.gateways[name].contact is :current
+      and not fleet.records.write_offs.has(laptop)
+      and fleet.gateways[name].accepted.all(generation => generation <= new_generation)
+      and fleet.gateways[name].laptops.get(laptop) is some(used)
+      and fleet.gateways[name].accepted.any(generation => generation > used) {
+    result is not none
+  }
+
   gateway = fleet.gateways[name]
   if fleet.is_written_off(laptop) or gateway.contact is not :current { return none }
   if gateway.is_ahead_of(new_generation) { return none }
@@ -50,6 +71,18 @@ pub fn switch(
       and asked == who
       and kept == seen
       and kept < installed
+  }
+
+  // It's given the token that this gateway issued for it, and nobody else's.
+  claim before ServerApi.install(_, who, place, installed, token, _) {
+    who == laptop
+      and place == gateway.name
+      and installed == generation
+      and last GatewayApi.issue_token(issuer, owner, issued_for) returned issued
+      and issuer.name == place
+      and owner == who
+      and issued_for == installed
+      and issued == token
   }
 
   // It's told to connect only after it has confirmed that it holds both.

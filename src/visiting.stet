@@ -36,6 +36,14 @@ fn watch(setup: Config, poll: Duration) {
 
 // Takes the gateways in turn, so that only one of the laptop's links is ever being changed.
 fn visit(setup: Config, laptop: Str) {
+  // Each switch is decided afresh, so one isn't begun once a write-off has been noticed.
+  claim before switching.switch(_, gateway, who, generation) {
+    who == laptop
+      and last Board.fleet returned known
+      and known.gateways.has(gateway.name)
+      and switching.destination(known, gateway.name, who, setup.new_generation) == generation
+  }
+
   var has_failed = false
   for gateway in setup.gateways {
     generation =
