@@ -1,9 +1,20 @@
-// A fake company: three gateways, a management server and the laptops, as PROTOCOL.md has them.
+// A fake company: gateways, a management server and the laptops, as PROTOCOL.md has them.
 // It shares no logic with the program.
 import json { Json }
 import server/scenarios { FakeResponse, PeerRequest, Peers, peer_address }
 
+// The gateways that a company has, unless its test calls `set_gateways`.
 pub const gateway_names: List<Text> = ["wifi", "vpn", "mdm"]
+
+// A gateway's name starts with its kind, as in "wifi" or "mdm-2".
+fn role_of(gateway: Str) -> Text {
+  match gateway.cut('-').0 {
+    "wifi" => "wireless"
+    "vpn" => "remote_access"
+    "mdm" => "management"
+    else => panic("there's no such kind of gateway")
+  }
+}
 
 pub data Laptop {
   is_awake: Bool,
@@ -26,6 +37,10 @@ pub shared type Company {
 
 fn token_for(laptop: Str, gateway: Str, generation: Int) -> Text {
   "secret-{laptop}-{gateway}-{generation}"
+}
+
+pub fn Company.set_gateways(edit self, names: [Text]) {
+  @accepted = Map.of(names, name => (name, [1]))
 }
 
 pub fn Company.enroll(
@@ -53,12 +68,18 @@ pub fn Company.can_use(self, name: Str, gateway: Str) -> Bool {
     and laptop.tokens.get(key) == token_for(name, gateway, generation)
 }
 
-fn Company.expect_no_lockout(self) {
-  for name, _ in @laptops { expect @has_route(name) or @written_off.has(name) }
+pub fn Company.has_route(self, name: Str, avoided: [Text] = []) -> Bool {
+  roles = @accepted.keys()
+    .filter(gateway => @can_use(name, gateway) and not avoided.has(gateway))
+    .map(gateway => role_of(gateway))
+  roles.has("management") and (roles.has("wireless") or roles.has("remote_access"))
 }
 
-fn Company.has_route(self, name: Str) -> Bool {
-  @can_use(name, "mdm") and (@can_use(name, "wifi") or @can_use(name, "vpn"))
+// The management server can't reach a laptop that has no route, even while it's awake.
+pub fn Company.can_reach(self, name: Str) -> Bool { @laptops[name].is_awake and @has_route(name) }
+
+fn Company.expect_no_lockout(self) {
+  for name, _ in @laptops { expect @has_route(name) or @written_off.has(name) }
 }
 
 data Status is Json { gateway: Text, generations: List<Int>, laptops: Map<Text, Int> }
@@ -119,7 +140,7 @@ fn Company.respond_as_gateway(edit self, request: PeerRequest) -> FakeResponse {
 fn Company.respond_as_server(edit self, request: PeerRequest) -> FakeResponse {
   match request.route {
     ["GET", "awake"] => {
-      laptops = @laptops.keys().filter(name => @laptops[name].is_awake)
+      laptops = @laptops.keys().filter(name => @can_reach(name))
       FakeResponse { body: json.encode(Awake { laptops }) }
     }
     ["POST", order] => @relay(order, request)
@@ -133,9 +154,10 @@ fn Company.relay(edit self, order: Str, request: PeerRequest) -> FakeResponse {
   generation = request.int_at("generation")
   key: (Text, Int) = (gateway, generation)
   is_accepted = @accepted[gateway].has(generation)
+  was_usable = @can_use(name, gateway)
+  if not @can_reach(name) { return FakeResponse { status: 409 } }
 
   edit laptop = @laptops[name]
-  if not laptop.is_awake { return FakeResponse { status: 409 } }
   if laptop.orders_left is some(count) {
     laptop.orders_left = count - 1
     laptop.is_awake = count > 1
@@ -160,15 +182,16 @@ fn Company.relay(edit self, order: Str, request: PeerRequest) -> FakeResponse {
     else => panic("a laptop takes no such order")
   }
 
+  // No order costs a laptop a working link, even a spare one.
+  expect @can_use(name, gateway) or not was_usable
   @expect_no_lockout()
   FakeResponse { delay_ms: 1000 }
 }
 
-pub fn config_text(new_generation: Int) -> Text {
-  """
-    \{"new_generation": {new_generation}, "server": "{peer_address("server")}", "gateways": [
-      \{"name": "wifi", "role": "wireless", "url": "{peer_address("wifi")}"\},
-      \{"name": "vpn", "role": "remote_access", "url": "{peer_address("vpn")}"\},
-      \{"name": "mdm", "role": "management", "url": "{peer_address("mdm")}"\}]\}
-    """
+data GatewayEntry { name: Text, role: Text, url: Text }
+data ConfigFile is Json { new_generation: Int, server: Text, gateways: List<GatewayEntry> }
+
+pub fn config_text(new_generation: Int, names: [Text] = gateway_names) -> Text {
+  gateways = names.map(name => GatewayEntry { name, role: role_of(name), url: peer_address(name) })
+  json.encode(ConfigFile { new_generation, server: peer_address("server"), gateways })
 }

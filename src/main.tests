@@ -11,9 +11,10 @@ with Peers = Company {}
 
 fn with_company(new_generation: Int, scene: fn()) {
   scenarios.run(main, autostart: false, () => {
-    write_file("rotation.json", config_text(new_generation))
+    names = Peers.accepted.keys()
+    write_file("rotation.json", config_text(new_generation, names))
     write_file("keys/server", "key-of-server\n")
-    for name in gateway_names { write_file("keys/gateway-{name}", "key-of-{name}\n") }
+    for name in names { write_file("keys/gateway-{name}", "key-of-{name}\n") }
     scene()
   })
 }
@@ -499,6 +500,54 @@ test "an order that may still arrive is remembered by the next run" {
   })
 }
 
+// ## Several gateways of each role
+
+const two_of_each: List<Text> = ["wifi-1", "mdm-1", "vpn-1", "wifi-2", "mdm-2", "vpn-2"]
+
+fn gateways_accepting(generation: Int) -> List<Text> {
+  Peers.accepted.keys().filter(name => Peers.accepted[name].has(generation))
+}
+
+test "a laptop is switched at each of its gateways, and keeps alive only those" {
+  Peers.set_gateways(two_of_each)
+  Peers.enroll("ann", is_awake: true, two_of_each)
+  Peers.enroll("cy", is_awake: false, ["wifi-2", "mdm-1"])
+  with_company(2, () => {
+    expect run_command("run --deadline 1m").exit_code == 1 and is_on("ann", 2)
+    expect gateways_accepting(1) == ["mdm-1", "wifi-2"]
+
+    Peers.laptops["cy"].is_awake = true
+    expect run_command("run --deadline 1m").exit_code == 0 and is_on("cy", 2)
+  })
+}
+
+test "spare routes are cut in the operator's order, down to one way in and one to management" {
+  (names, kept) = each<(List<Text>, List<Text>)>(
+    (two_of_each, ["mdm-2", "vpn-2"]),
+    (two_of_each.reversed(), ["mdm-1", "wifi-1"]),
+  )
+  Peers.set_gateways(names)
+  Peers.enroll("bo", is_awake: false, names)
+  with_company(2, () => {
+    expect run_command("run --deadline 20s --cut-spare-routes").exit_code == 1
+    expect gateways_accepting(1) == kept
+
+    // What's left is enough to bring the rest back.
+    Peers.laptops["bo"].is_awake = true
+    expect run_command("run --deadline 5m").exit_code == 0 and is_on("bo", 2)
+  })
+}
+
+test "a second gateway is no spare route for a laptop that it doesn't let through" {
+  Peers.set_gateways(["wifi-1", "mdm-1", "wifi-2", "mdm-2"])
+  Peers.enroll("bo", is_awake: false, ["wifi-1", "mdm-1"])
+  Peers.enroll("cy", is_awake: false, ["wifi-2", "mdm-2"])
+  with_company(2, () => {
+    report = run_command("run --deadline 20s --cut-spare-routes").stdout
+    expect gateways_accepting(1).size == 4 and report.count("absent, no other route") == 4
+  })
+}
+
 // ## Faults and generated fleets
 // The fake company checks at every call that nobody is locked out and no gateway is overfull.
 
@@ -513,6 +562,21 @@ test "whatever fails, nobody is locked out and the next run finishes the job" {
 
     Peers.laptops["bo"].is_awake = true
     expect run_command("run --deadline 5m").exit_code == 0 and is_on("bo", 2)
+  })
+}
+
+test "whatever fails as routes are cut, a laptop keeps one of its two ways to management" {
+  set_time_limit(300s)
+  Peers.set_gateways(["mdm-1", "mdm-2", "wifi"])
+  for name in Peers.accepted.keys() { Peers.accepted[name] = [1, 2] }
+  Peers.enroll("bo", is_awake: false, Peers.accepted.keys())
+  with_company(2, () => {
+    _ = simulate(() => run_command("run --deadline 0s --cut-spare-routes"))
+
+    // With the order turned round, only the saved records say which of the two was given up.
+    write_file("rotation.json", config_text(2, Peers.accepted.keys().reversed()))
+    _ = run_command("run --deadline 0s --cut-spare-routes")
+    expect gateways_accepting(1).size == 2 and Peers.has_route("bo")
   })
 }
 

@@ -1,4 +1,4 @@
-"""A pretend company that speaks PROTOCOL.md, for the demo and for test/rotation.py.
+"""A pretend company that speaks PROTOCOL.md, for the demo and for the scripts in test/.
 
 `python3 test/company.py FOLDER` sets FOLDER up for rotate, and serves for five minutes.
 """
@@ -19,27 +19,32 @@ def token_for(laptop, gateway, generation):
 
 
 class Company:
-    def __init__(self):
-        self.accepted = {gateway: [1] for gateway in ROLES}
-        self.connected = {gateway: {} for gateway in ROLES}
+    def __init__(self, roles=ROLES):
+        self.roles = roles
+        self.accepted = {gateway: [1] for gateway in roles}
+        self.connected = {gateway: {} for gateway in roles}
         self.tokens = {}
         self.wakes = {}
         self.lock = threading.Lock()
         self.started = time.monotonic()
 
-    def enroll(self, laptop, is_awake, gateways=ROLES, generation=1):
+    def enroll(self, laptop, is_awake, gateways=None, generation=1):
         """`is_awake` is given the number of seconds since the company started."""
         self.wakes[laptop] = is_awake
-        for gateway in gateways:
+        for gateway in gateways or self.roles:
             self.connected[gateway][laptop] = generation
             self.tokens[laptop, gateway] = {generation: token_for(laptop, gateway, generation)}
 
-    def is_awake(self, laptop):
-        return self.wakes[laptop](time.monotonic() - self.started)
+    def can_reach(self, laptop):
+        return self.wakes[laptop](time.monotonic() - self.started) and self.has_route(laptop)
 
     def has_route(self, laptop):
-        wifi, vpn, mdm = (self.connected[name].get(laptop) in self.accepted[name] for name in ROLES)
-        return mdm and (wifi or vpn)
+        roles = {
+            role
+            for name, role in self.roles.items()
+            if self.connected[name].get(laptop) in self.accepted[name]
+        }
+        return "management" in roles and ("wireless" in roles or "remote_access" in roles)
 
     def as_gateway(self, name, route, fields):
         accepted, connected = self.accepted[name], self.connected[name]
@@ -63,10 +68,10 @@ class Company:
 
     def as_server(self, route, fields):
         if route == ["GET", "awake"]:
-            return 200, {"laptops": [laptop for laptop in self.wakes if self.is_awake(laptop)]}
+            return 200, {"laptops": [laptop for laptop in self.wakes if self.can_reach(laptop)]}
         laptop, gateway, generation = fields["laptop"], fields["gateway"], fields["generation"]
         held = self.tokens[laptop, gateway]
-        if not self.is_awake(laptop):
+        if not self.can_reach(laptop):
             return 409, {}
         if route == ["POST", "install"] and fields["keep"] in held:
             held[generation] = fields["token"]
@@ -84,7 +89,7 @@ class Company:
         (folder / "keys").mkdir(parents=True, exist_ok=True)
         gateways = [
             {"name": name, "role": role, "url": self.listen(name, folder / f"keys/gateway-{name}")}
-            for name, role in ROLES.items()
+            for name, role in self.roles.items()
         ]
         server = self.listen("server", folder / "keys/server")
         config = {"new_generation": 2, "server": server, "gateways": gateways}
