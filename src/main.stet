@@ -137,6 +137,10 @@ fn run(setup: Config, options: Run) -> u8 {
       and (spare_routes is :keep or (options.cut_spare_routes and rotation.survey_all called))
   }
 
+  claim before visiting.visit_laptops(_, poll, max_visits) {
+    poll == options.poll and max_visits == options.at_once
+  }
+
   deadline = parse_deadline(options.deadline, Clock.now()) else return io.report(
     exit_bad_setup,
     "rotate: --deadline must be a length of time, or a time in the future",

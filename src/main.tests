@@ -418,6 +418,61 @@ test "many laptops are switched at once, and a gateway that hangs holds up no ot
   })
 }
 
+test "--at-once is how many laptops are switched at the same time" {
+  (option, at_once) = each(("--at-once 1", 1), ("--at-once 5", 5), ("", 64), ("--at-once 70", 70))
+  for name in gateway_names { Peers.accepted[name] = [1, 2] }
+  for number in 0..at_once + 3 { Peers.enroll("laptop-{number}", is_awake: true) }
+  with_company(2, () => {
+    // No switch ends within the ten seconds that a call has, so this counts those that overlap.
+    set_peer_behavior("server", Behavior { path: "/install", response: :stall })
+    since = checkpoint()
+    _ = run_command("run --deadline 9s --poll 1s {option}")
+    expect since.outgoing_calls("POST /install").size == at_once
+  })
+}
+
+test "one at a time, every laptop still gets its turn, even behind one that keeps failing" {
+  for name in ["ann", "bo", "cy"] { Peers.enroll(name, is_awake: true) }
+  failing = each("ann", "bo", "cy")
+  Peers.laptops[failing].fails_at = "wifi"
+  with_company(2, () => {
+    expect run_command("run --deadline 1m --at-once 1").exit_code == 1
+    expect Peers.laptops.all((name, _) => is_on(name, 2) == (name != failing))
+  })
+}
+
+test "--poll is how often each service is asked, and doesn't move the deadline" {
+  (option, polls) = each(("--poll 2s", 29), ("", 12), ("--poll 25s", 3), ("--poll 1h", 1))
+  for name in gateway_names { Peers.accepted[name] = [1, 2] }
+  Peers.enroll("cy", is_awake: false)
+  with_company(2, () => {
+    (since, started) = (checkpoint(), Clock.now())
+    _ = run_command("run --deadline 58s {option}")
+    expect 58s <= Clock.now() - started < 59s
+
+    // Each is asked once more for the report.
+    expect since.outgoing_calls("GET /awake").size == polls + 1
+    expect since.outgoing_calls("GET /status").size == 3 * (polls + 1)
+  })
+}
+
+test "a command line that makes no sense is refused before any service is called" {
+  command = each(
+    "run",
+    "run --deadline 2020-01-01T00:00:00Z",
+    "run --deadline 1m --at-once 0",
+    "run --deadline 1m --poll 0s",
+    "write-off --reason lost",
+    "write-off bo",
+    "write-off bo --reason=",
+  )
+  with_company(2, () => {
+    since = checkpoint()
+    expect run_command(command).exit_code == 2
+    expect since.outgoing_calls("").is_empty() and read_file("state/records.json") is none
+  })
+}
+
 test "no token or key is printed or saved" {
   Peers.enroll("ann", is_awake: true)
   Peers.laptops["ann"].tokens.retain((held, _) => held.0 != "wifi")
