@@ -33,6 +33,8 @@ pub shared type Company {
   pub laptops: Map<Text, Laptop> = Map(),
   // The laptops that the test has written off.
   pub written_off: Set<Text> = Set(),
+  // The laptops that had no route when the test last called `note_lockouts`.
+  pub locked_out: Set<Text> = Set(),
 }
 
 fn token_for(laptop: Str, gateway: Str, generation: Int) -> Text {
@@ -50,14 +52,15 @@ pub fn Company.enroll(
   gateways: [Text] = gateway_names,
   generation: Int = 1,
 ) {
-  @laptops[name] = Laptop {
-    is_awake,
-    connected: Map.of(gateways, gateway => (gateway, generation)),
-    tokens: Map.of(
-      gateways,
-      gateway => ((gateway, generation), token_for(name, gateway, generation)),
-    ),
-  }
+  @laptops[name] = Laptop { is_awake, connected: Map(), tokens: Map() }
+  for gateway in gateways { @link(name, gateway, generation) }
+}
+
+// Enrolls a laptop at one more gateway.
+pub fn Company.link(edit self, name: Str, gateway: Str, generation: Int) {
+  key: (Text, Int) = (gateway, generation)
+  @laptops[name].connected[gateway] = generation
+  @laptops[name].tokens[key] = token_for(name, gateway, generation)
 }
 
 pub fn Company.can_use(self, name: Str, gateway: Str) -> Bool {
@@ -78,8 +81,27 @@ pub fn Company.has_route(self, name: Str, avoided: [Text] = []) -> Bool {
 // The management server can't reach a laptop that has no route, even while it's awake.
 pub fn Company.can_reach(self, name: Str) -> Bool { @laptops[name].is_awake and @has_route(name) }
 
+// A laptop may have no route from the start, or be reinstated after it has lost its last.
+pub fn Company.note_lockouts(edit self) {
+  @locked_out = Set.of(@laptops.keys().filter(name => not @has_route(name)))
+}
+
 fn Company.expect_no_lockout(self) {
-  for name, _ in @laptops { expect @has_route(name) or @written_off.has(name) }
+  for name, _ in @laptops {
+    expect @has_route(name) or @written_off.has(name) or @locked_out.has(name)
+  }
+}
+
+// Returns each laptop and gateway between which there's a working link.
+pub fn Company.links(self) -> List<(Text, Text)> {
+  var links = List<(Text, Text)>()
+  for name, _ in @laptops {
+    for gateway, _ in @accepted {
+      if @can_use(name, gateway) { links.push((name, gateway)) }
+    }
+  }
+
+  links
 }
 
 data Status is Json { gateway: Text, generations: List<Int>, laptops: Map<Text, Int> }

@@ -1,10 +1,11 @@
 // These tests run the real main against the fake company, on a simulated network, disk and clock.
+import random
 import server/scenarios {
   Behavior, CommandResult, Peers, check_all_or_nothing, check_concurrent, checkpoint, read_file,
   start_command, wait, peer_address, remove_file, run_command, set_peer, set_peer_behavior,
   write_file,
 }
-import ./company { Company, config_text, gateway_names }
+import ./company { Company, Laptop, config_text, gateway_names }
 
 with scenarios
 with Peers = Company {}
@@ -662,21 +663,25 @@ type OrderCount = Int where 0 <= it <= 12
 data Sample { links: Links, is_behind: Bool, orders: OrderCount, is_written_off: Bool }
 type Samples = List<Sample> where it.size <= 5
 
-// Returns the laptops that the report lists under this gateway's generation.
-fn listed_keepers(report: Str, gateway: Str, generation: Int) -> List<Text> {
-  var names = List<Text>(), section = "", heading = ""
+// Returns the lines under one of this gateway's headings, without any reason for a failed switch.
+fn listed_lines(report: Str, gateway: Str, wanted_heading: Str) -> List<Text> {
+  var lines = List<Text>(), section = "", heading = ""
   for line in report.lines() {
     if not line.starts_with(" ") {
       section = line
     } else if not line.starts_with("    ") {
       heading = line
-    } else if section.starts_with("{gateway} ")
-        and heading.starts_with("  Generation {generation} is kept") {
-      names.push(line.trim().cut(':').0)
+    } else if section.starts_with("{gateway} ") and heading.starts_with("  {wanted_heading}") {
+      lines.push(line.trim().cut(';').0)
     }
   }
 
-  names
+  lines
+}
+
+// Returns the laptops that the report lists under this gateway's generation.
+fn listed_keepers(report: Str, gateway: Str, generation: Int) -> List<Text> {
+  listed_lines(report, gateway, "Generation {generation} is kept").map(line => "{line.cut(':').0}")
 }
 
 test "the report matches what the company really has" (samples: Samples, cuts: Bool) {
@@ -715,6 +720,157 @@ test "the report matches what the company really has" (samples: Samples, cuts: B
         if Peers.accepted[gateway] is [older, _] and older == generation {
           expect not keepers.is_empty()
         }
+      }
+    }
+  })
+}
+
+// ## Generated companies
+// Each has two to six gateways, at any stage of a rotation to generation 3, and several runs.
+
+const stages: List<List<Int>> = [[1], [2], [1, 2], [1, 2], [1, 3], [2, 3], [2, 3], [3], [2, 4], [4]]
+
+fn pick<T: Copy>(edit rng: random.Rng, items: [T]) -> T { items[rng.below(items.size)] }
+
+fn found_company(edit rng: random.Rng) {
+  var names: List<Text> = ["mdm", pick<Text>(edit rng, ["wifi", "vpn"])]
+  for number in 0..rng.below(5) { names.push("{pick(edit rng, gateway_names)}-{number}") }
+  rng.shuffle(edit names)
+  Peers.set_gateways(names)
+  for name in names { Peers.accepted[name] = pick(edit rng, stages) }
+
+  for number in reverse 0..rng.between(1, 4) {
+    laptop = "l{number}"
+    Peers.enroll(laptop, is_awake: false, gateways: [])
+    for gateway in names {
+      if rng.chance(0.2) { continue }
+
+      // No gateway accepts generation 0.
+      generation = if rng.chance(0.1) { 0 } else { pick(edit rng, Peers.accepted[gateway]) }
+      Peers.link(laptop, gateway, generation)
+    }
+  }
+}
+
+fn change_laptops(edit rng: random.Rng) {
+  for name in Peers.laptops.keys() {
+    Peers.laptops[name].is_awake = rng.chance(0.4)
+    Peers.laptops[name].orders_left = if rng.chance(0.6) { rng.between(1, 8) } else { none }
+    Peers.laptops[name].fails_at = if rng.chance(0.2) {
+      pick(edit rng, Peers.accepted.keys())
+    } else {
+      none
+    }
+
+    if Peers.written_off.has(name) {
+      if rng.chance(0.5) { reinstate_laptop(name) }
+    } else if rng.chance(0.2) {
+      write_off_laptop(name)
+    }
+  }
+
+  Peers.note_lockouts()
+}
+
+// Returns the lines that the report should have for the laptops on a gateway's generation.
+fn expected_lines(gateway: Str, generation: Int, silent: [Text], cuts: Bool) -> List<Text> {
+  var lines = List<Text>()
+  for name in Peers.laptops.keys().sorted() {
+    if Peers.laptops[name].connected.get(gateway) != generation { continue }
+    has_spare = Peers.has_route(name, avoided: silent + ["{gateway}"])
+    if Peers.written_off.has(name) or (cuts and has_spare) { continue }
+    presence = if Peers.can_reach(name) { "awake" } else { "absent" }
+    lines.push("{name}: {presence}, {if has_spare { "has another" } else { "no other" }} route")
+  }
+
+  lines
+}
+
+fn expect_true_report(report: Str, gateway: Str, silent: [Text], cuts: Bool) {
+  accepted = Peers.accepted[gateway]
+  var stranded = List<Text>()
+  for generation in 0..3 {
+    listed = listed_lines(report, gateway, "Generation {generation} is kept")
+    if accepted.has(generation) {
+      expect listed == expected_lines(gateway, generation, silent, cuts)
+
+      // Nothing that could have been retired is still accepted.
+      expect not listed.is_empty() or generation == accepted.max()
+    } else {
+      expect listed.is_empty()
+      stranded.append(expected_lines(gateway, generation, silent, cuts: false))
+    }
+  }
+
+  expect listed_lines(report, gateway, "It no longer accepts") == stranded.sorted()
+}
+
+// Every switch that the log announces has been seen by its gateway.
+fn expect_true_log(log: Str) {
+  for line in log.lines() {
+    [_, service, name, "connected", "with", "generation", number] =
+      line.words().list() else continue
+    seen = Peers.laptops[name.trim_chars(`"`)].connected[service.trim_suffix(":")]
+    expect number.to_int() is some(generation) and seen >= generation
+  }
+}
+
+fn check_one_run(edit rng: random.Rng) {
+  cuts = rng.chance(0.5)
+  silent: List<Text> = if rng.chance(0.25) { [pick(edit rng, Peers.accepted.keys())] } else { [] }
+  (accepted_before, links_before) = (Peers.accepted, Peers.links())
+
+  for name in silent { set_peer(name, :down) }
+  deadline = pick<Text>(edit rng, ["0s", "23s", "23s"])
+  result = run_command("run --deadline {deadline} {if cuts { "--cut-spare-routes" } else { "" }}")
+  for name in silent { set_peer(name, :ok) }
+
+  is_done = silent.is_empty() and Peers.accepted.all((_, accepted) => accepted == [3])
+  expect result.exit_code == if is_done { 0 } else { 1 }
+  expect_true_log(result.stderr)
+  for gateway, before in accepted_before {
+    if silent.has(gateway) or before.has(4) {
+      expect Peers.accepted[gateway] == before
+    } else {
+      expect_true_report(result.stdout, gateway, silent, cuts)
+    }
+  }
+
+  // A link is lost only on request, and then a route is left whose gateways all answered.
+  for (name, gateway) in links_before {
+    if Peers.can_use(name, gateway) or Peers.written_off.has(name) { continue }
+    expect cuts and Peers.has_route(name, avoided: silent)
+  }
+}
+
+test "in any company, each run is safe and reports the truth, and the last finishes" (seed: u64) {
+  set_time_limit(300s)
+  var rng = random.new(seed)
+  found_company(edit rng)
+  with_company(3, () => {
+    for _ in 0..3 {
+      change_laptops(edit rng)
+      check_one_run(edit rng)
+    }
+
+    for name in Peers.laptops.keys() {
+      Peers.laptops[name] = Laptop {
+        ..Peers.laptops[name],
+        is_awake: true,
+        orders_left: none,
+        fails_at: none,
+      }
+
+      if not Peers.has_route(name) { write_off_laptop(name) }
+    }
+
+    _ = run_command("run --deadline 2m")
+    for gateway, accepted in Peers.accepted {
+      if accepted.has(4) { continue }
+      expect accepted == [3]
+      for name, laptop in Peers.laptops {
+        if Peers.written_off.has(name) or not laptop.connected.has(gateway) { continue }
+        expect Peers.can_use(name, gateway)
       }
     }
   })
