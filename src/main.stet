@@ -3,6 +3,7 @@ import cli
 import client
 import io
 import sockets
+import tasks
 import time
 import ./board { Board, Findings }
 import ./config { Config }
@@ -155,7 +156,10 @@ fn run(setup: Config, options: Run) -> u8 {
     (_, signal) = sockets.until_signal(
       [:int, :term, :hup],
       5s,
-      () => rotation.work(setup, schedule),
+      () => rotation.work(setup, schedule) catch e {
+        // A signal can cut short a read of the records. The report reads them again.
+        if not tasks.is_canceled() { fail e }
+      },
     ) catch e {
       return io.report(exit_io_failed, "rotate: {e}")
     }

@@ -1,8 +1,9 @@
 // These tests run the real main against the fake company, on a simulated network, disk and clock.
 import random
+import unix
 import server/scenarios {
-  Behavior, CommandResult, Peers, check_all_or_nothing, check_concurrent, checkpoint, read_file,
-  start_command, wait, peer_address, remove_file, run_command, set_peer, set_peer_behavior,
+  Behavior, CommandResult, Peers, check_all_or_nothing, check_concurrent, checkpoint, move_clock,
+  read_file, run_command, set_disk_fault, set_peer, set_peer_behavior, start_command, wait,
   write_file,
 }
 import ./company { Company, Laptop, config_text, gateway_names }
@@ -121,6 +122,14 @@ test "a mistake in the setup is named" {
   })
 }
 
+test "a setup with no way in is refused" {
+  Peers.set_gateways(["mdm-1", "mdm-2"])
+  with_company(2, () => {
+    result = run_command("status")
+    expect result.exit_code == 2 and result.stderr.contains("a wireless or remote_access one")
+  })
+}
+
 // ## Write-offs
 
 test "a laptop that's written off keeps nothing alive, until it's reinstated" {
@@ -146,6 +155,38 @@ test "damaged records are refused, and not overwritten" {
     result = run_command(each("status", "write-off bo --reason lost", "reinstate bo"))
     expect result.exit_code == 3 and result.stderr.contains("state/records.json is damaged")
     expect read_file("state/records.json") == "\{"
+  })
+}
+
+test "reinstating a laptop leaves the other write-offs, and the retirements" {
+  with_company(2, () => {
+    expect run_command("run --deadline 1m").exit_code == 0
+    write_off_laptop("ann")
+    before = run_command("status")
+    write_off_laptop("bo")
+    reinstate_laptop("bo")
+    expect run_command("status") == before
+  })
+}
+
+test "records that can't be read aren't taken for none, and a run then changes nothing" {
+  Peers.enroll("ann", is_awake: true)
+  with_company(2, () => {
+    write_file(each("state/records.json", "state/records.json/is-a-folder"), "\{")
+    since = checkpoint()
+    result = run_command(each("status", "run --deadline 1m"))
+    expect result.exit_code == 3 and result.stdout.is_empty()
+    expect since.outgoing_calls(each("PUT", "DELETE", "POST")).is_empty()
+  })
+}
+
+test "records that are damaged during a run end it" {
+  Peers.enroll("cy", is_awake: false)
+  with_company(2, () => {
+    process = start_command("run --deadline 8h --cut-spare-routes")
+    wait(1m)
+    write_file("state/records.json", "\{")
+    expect process.wait_for_exit(10s) == 3 and gateways_accepting(1) == gateway_names
   })
 }
 
@@ -319,6 +360,84 @@ test "Ctrl-C prints the report" {
   })
 }
 
+test "Ctrl-C prints the report even if it comes as the records are being read" {
+  Peers.enroll("cy", is_awake: false)
+  with_company(2, () => {
+    write_off_laptop("bo")
+    process = start_command("run --deadline 8h --poll 1ms")
+    wait(100ms)
+    simulate(only: [], () => {
+      wait(10ms)
+      process.signal(:int)
+      expect process.wait_for_exit(5s) == 130
+    })
+
+    expect process.stdout() == run_command("status").stdout
+  })
+}
+
+test "the last round retires what has come free, unless a signal ended the run" {
+  (signal, exit_code) =
+    each<(unix.SignalKind?, Int)>((none, 0), (:int, 130), (:term, 143), (:hup, 129))
+  for name in gateway_names { Peers.accepted[name] = [1, 2] }
+  Peers.enroll("cy", is_awake: false)
+  with_company(2, () => {
+    process = start_command("run --deadline 1m --poll 1h")
+    wait(30s)
+    Peers.enroll("cy", is_awake: false, generation: 2)
+    if signal is some(kind) { process.signal(kind) }
+    expect process.wait_for_exit(1m) == exit_code
+    left = if signal is none { 0 } else { 3 }
+    expect gateways_accepting(1).size == left
+    expect process.stdout().count("No laptop keeps generation 1 alive.") == left
+  })
+}
+
+test "in the last round, a gateway that fails holds up no other" {
+  for name in gateway_names { Peers.accepted[name] = [1, 2] }
+  with_company(2, () => {
+    set_peer_behavior("wifi", Behavior { path: "/generations/1", response: :status(500) })
+    expect run_command("run --deadline 0s").exit_code == 1
+    expect gateways_accepting(1) == ["wifi"]
+  })
+}
+
+test "an order that can't be saved isn't sent, and is tried again" {
+  for name in gateway_names { Peers.accepted[name] = [1, 2] }
+  Peers.enroll("cy", is_awake: false)
+  with_company(2, () => {
+    process = start_command("run --deadline 8h")
+    wait(1m)
+    set_disk_fault(:full)
+    Peers.enroll("cy", is_awake: false, generation: 2)
+    wait(1m)
+    expect gateways_accepting(1) == gateway_names
+    set_disk_fault(:ok)
+    expect process.wait_for_exit(20s) == 0 and gateways_accepting(1).is_empty()
+  })
+}
+
+test "a gateway that's out for hours is tried until it's back, and may take 9 s to answer" {
+  Peers.enroll("ann", is_awake: true)
+  with_company(2, () => {
+    set_peer("vpn", :down)
+    process = start_command("run --deadline 8h --poll 1m")
+    wait(2h)
+    set_peer("vpn", :slow(9s))
+    expect process.wait_for_exit(10m) == 0 and is_on("ann", 2)
+  })
+}
+
+test "a deadline that passed while this machine slept is noticed at the next poll" {
+  Peers.enroll("cy", is_awake: false)
+  with_company(2, () => {
+    process = start_command("run --deadline 8h")
+    wait(1m)
+    move_clock(9h)
+    expect process.wait_for_exit(6s) == 1
+  })
+}
+
 test "a deadline is a length of time, or a time that's still to come" {
   now = time.parse("2027-03-01T09:00:00Z") else panic("it's a time")
   expect parse_deadline("2d", now) == now + 48h
@@ -403,6 +522,16 @@ test "a laptop that's written off is given no new token" {
   with_company(2, () => {
     write_off_laptop("stolen")
     expect run_command("run --deadline 1m").exit_code == 1
+    expect Peers.laptops["stolen"].tokens.size == 3
+  })
+}
+
+test "in whatever order a run starts up, a laptop that's written off is given no token" {
+  for name in gateway_names { Peers.accepted[name] = [1, 2] }
+  Peers.enroll("stolen", is_awake: true)
+  with_company(2, () => {
+    write_off_laptop("stolen")
+    _ = simulate(only: [], () => run_command("run --deadline 1s --poll 200ms"))
     expect Peers.laptops["stolen"].tokens.size == 3
   })
 }
