@@ -526,6 +526,80 @@ test "a laptop that's written off is given no new token" {
   })
 }
 
+test "a write-off during a run stops the laptop's tokens, and reinstating it starts them again" {
+  Peers.enroll("ann", is_awake: false, gateways: ["wifi", "mdm"])
+  Peers.enroll("cy", is_awake: false)
+  with_company(2, () => {
+    _ = start_command("run --deadline 8h")
+    wait(20s)
+    write_off_laptop("ann")
+    wait(6s)
+    Peers.laptops["ann"].is_awake = true
+    wait(1m)
+    expect Peers.laptops["ann"].tokens.size == 2
+
+    reinstate_laptop("ann")
+    wait(20s)
+    expect is_on("ann", 2)
+  })
+}
+
+test "a laptop that's enrolled during a run counts, and one that has left no longer does" {
+  Peers.enroll("cy", is_awake: false)
+  with_company(2, () => {
+    set_peer_behavior("wifi", Behavior { path: "/generations/2", response: :status(500) })
+    process = start_command("run --deadline 8h")
+    wait(20s)
+    for name in ["bo", "di"] {
+      Peers.enroll(name, is_awake: false, gateways: ["mdm"], generation: 2)
+      Peers.link(name, "wifi", 1)
+    }
+
+    Peers.laptops.swap_remove("cy")
+    set_peer("wifi", :ok)
+    wait(20s)
+    expect gateways_accepting(1) == ["wifi"]
+    Peers.laptops.clear()
+    expect process.wait_for_exit(20s) == 0
+  })
+}
+
+test "a laptop that keeps failing is tried less and less often" {
+  for name in gateway_names { Peers.accepted[name] = [1, 2] }
+  Peers.enroll("ann", is_awake: true, generation: 2)
+  Peers.link("ann", "wifi", 1)
+  with_company(2, () => {
+    set_peer_behavior("server", Behavior { path: "/install", response: :status(409) })
+    since = checkpoint()
+    _ = run_command("run --deadline 115s --poll 1s")
+
+    // The first try, and one after each wait of 2, 4, 8, 16, 32 and 32 polls.
+    expect since.outgoing_calls("POST /install").size == 7
+  })
+}
+
+test "a failure that a later switch has overcome isn't in the report" {
+  for name in gateway_names { Peers.accepted[name] = [1, 2] }
+  Peers.enroll("ann", is_awake: true)
+  Peers.enroll("cy", is_awake: false)
+  Peers.laptops["ann"].fails_at = "wifi"
+  with_company(3, () => {
+    process = start_command("run --deadline 2m")
+    wait(20s)
+    Peers.laptops["ann"].fails_at = none
+    expect process.wait_for_exit(2m) == 1 and process.stderr().contains("couldn't switch ann")
+    expect process.stdout().count("ann: awake") == 3 and not process.stdout().contains("failed")
+  })
+}
+
+test "a laptop's name reaches each service as it is" {
+  name = each("a+b c", "100%25", "?laptop=ann", "Zoë\"\\", "..", " ")
+  Peers.enroll(name, is_awake: true)
+  with_company(2, () => {
+    expect run_command("run --deadline 1m").exit_code == 0 and is_on(name, 2)
+  })
+}
+
 test "in whatever order a run starts up, a laptop that's written off is given no token" {
   for name in gateway_names { Peers.accepted[name] = [1, 2] }
   Peers.enroll("stolen", is_awake: true)
@@ -616,6 +690,29 @@ test "no token or key is printed or saved" {
     ] {
       expect not text.contains("secret-") and not text.contains("key-of-")
     }
+  })
+}
+
+test "a bad reply to a request for a token is neither installed nor printed" {
+  (response, body) = each<(scenarios.PeerResponse, Text)>(
+    (:ok, `{"token": ""}`),
+    (:ok, `secret-1234`),
+    (:ok, `"secret-1234"`),
+    (:ok, `{"token": "secret-1234`),
+    (:ok, `{"token": secret-1234}`),
+    (:ok, `{"token": ["secret-1234"]}`),
+    (:ok, `{"token": {"secret-1234": 1}}`),
+    (:ok, `{"secret-1234": {"a": }}`),
+    (:status(500), `{"token": "secret-1234", "error": "secret-1234"}`),
+    (:status(400), `{"message": "secret-1234"}`),
+  )
+  Peers.enroll("ann", is_awake: true)
+  with_company(2, () => {
+    set_peer_behavior("wifi", Behavior { path: "/tokens", response, body })
+    result = run_command("run --deadline 30s")
+    expect result.stdout.contains("its last switch failed") and gateways_accepting(1) == ["wifi"]
+    expect Peers.laptops["ann"].tokens.count((held, _) => held.0 == "wifi") == 1
+    expect not result.stdout.contains("secret-") and not result.stderr.contains("secret-")
   })
 }
 
