@@ -322,6 +322,31 @@ test "a retirement that the gateway hasn't carried out isn't reported as done" {
   })
 }
 
+test "a retirement isn't reported as done just because its gateway has fallen silent" {
+  with_company(2, () => {
+    set_peer_behavior("vpn", Behavior { path: "/generations/1", response: :status(500) })
+    process = start_command("run --deadline 1m")
+    wait(30s)
+    set_peer("vpn", :down)
+    expect process.wait_for_exit(1m) == 1
+    expect process.stdout()
+      .contains("it accepted generations 1 and 2.\n  Generation 1 may be retired at")
+  })
+}
+
+test "a run, a write-off and a reinstatement at once lose none of each other's records" {
+  for name in gateway_names { Peers.accepted[name] = [1, 2] }
+  with_company(2, () => {
+    write_off_laptop("ann")
+    commands: [Str] = ["run --deadline 10s", "write-off bo --reason sold", "reinstate ann"]
+    results = simulate(only: [], () => tasks.map(commands, command => run_command(command)))
+    expect results.all(result => result.exit_code == 0)
+    report = run_command("status").stdout
+    expect report.count("Generation 1 is retired") == 3
+    expect report.count("Written off") == 1 and report.contains("Written off: bo: sold")
+  })
+}
+
 test "a gateway that has stopped answering is reported as it last was, and the run is unfinished" {
   Peers.enroll("cy", is_awake: false, gateways: ["wifi", "mdm"])
   with_company(2, () => {
