@@ -71,11 +71,12 @@ const exit_bad_setup: u8 = 2
 const exit_io_failed: u8 = 3
 
 fn print_report(setup: Config, spare_routes: SpareRoutes) -> u8 {
-  // Success means that every gateway answered its latest survey with the new generation alone.
-  claim if result == 0 {
-    last Board.fleet returned known and every _, gateway in known.gateways {
-      gateway.contact is :current and gateway.accepted == [setup.new_generation]
-    }
+  // Success means just that every gateway answered its latest survey with the new generation alone.
+  claim if result != exit_io_failed {
+    last Board.fleet returned known
+      and (result == 0) == every _, gateway in known.gateways {
+        gateway.contact is :current and gateway.accepted == [setup.new_generation]
+      }
   }
 
   // The report is of the gateways' latest answers, and of records that were read for it.
