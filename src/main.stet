@@ -70,6 +70,9 @@ const exit_unfinished: u8 = 1
 const exit_bad_setup: u8 = 2
 const exit_io_failed: u8 = 3
 
+// After a signal, this is time for the report to try the gateways and then the server, if all hang.
+const max_report_time = 2m
+
 fn print_report(setup: Config, spare_routes: SpareRoutes) -> u8 {
   // Success means just that every gateway answered its latest survey with the new generation alone.
   claim if result != exit_io_failed {
@@ -132,6 +135,30 @@ fn parse_deadline(text: Str, now: Moment) -> Moment? {
   if deadline >= now { deadline } else { none }
 }
 
+// Whenever it's canceled, it stops changing things and still prints the report.
+fn work_and_report(setup: Config, schedule: Schedule, cuts_spare_routes: Bool) -> u8 {
+  rotation.work(setup, schedule) catch e {
+    // A signal can cut short a read of the records. The report reads them again.
+    if not tasks.is_canceled() { return io.report(exit_io_failed, "rotate: {e}") }
+  }
+
+  spare_routes: SpareRoutes = if cuts_spare_routes { :cut } else { :keep }
+  if not tasks.is_canceled() {
+    rotation.survey_all(setup)
+    rotation.retire_remaining(setup, spare_routes)
+  }
+
+  if not tasks.is_canceled() {
+    return tasks.uncanceled(forever, () => print_report(setup, spare_routes))
+  }
+
+  // A run that's interrupted cuts no more routes, so every laptop keeps its generation alive.
+  tasks.uncanceled(forever, () => {
+    rotation.survey_all(setup)
+    print_report(setup, :keep)
+  })
+}
+
 fn run(setup: Config, options: Run) -> u8 {
   // Spare routes are cut only if the operator asked, and only once the waiting is over.
   claim before tending.retire_if_free(_, target, spare_routes) {
@@ -154,28 +181,12 @@ fn run(setup: Config, options: Run) -> u8 {
 
   schedule = Schedule { deadline, poll: options.poll, max_visits: options.at_once }
   with Board = Findings { latest: setup.fleet } {
-    (_, signal) = sockets.until_signal(
+    (exit_code, signal) = sockets.until_signal(
       [:int, :term, :hup],
-      5s,
-      () => rotation.work(setup, schedule) catch e {
-        // A signal can cut short a read of the records. The report reads them again.
-        if not tasks.is_canceled() { fail e }
-      },
-    ) catch e {
-      return io.report(exit_io_failed, "rotate: {e}")
-    }
+      max_report_time,
+      () => work_and_report(setup, schedule, options.cut_spare_routes),
+    )
 
-    rotation.survey_all(setup)
-
-    // A run that's interrupted hasn't reached its deadline, so it only reports.
-    spare_routes: SpareRoutes = if options.cut_spare_routes and signal is none {
-      :cut
-    } else {
-      :keep
-    }
-
-    if signal is none { rotation.retire_remaining(setup, spare_routes) }
-    exit_code = print_report(setup, spare_routes)
     if signal is some(received) { Signals.exit_with_signal(received) }
     exit_code
   }

@@ -401,6 +401,38 @@ test "Ctrl-C prints the report even if it comes as the records are being read" {
   })
 }
 
+test "Ctrl-C prints the report even if it comes after the deadline, while a service hangs" {
+  (service, path, left) = each<(Text, Text, List<Text>)>(
+    ("mdm", "/status", ["wifi", "vpn", "mdm"]),
+    ("wifi", "/generations/1", ["wifi", "vpn", "mdm"]),
+    ("server", "/awake", ["mdm"]),
+  )
+  for name in gateway_names { Peers.accepted[name] = [1, 2] }
+  Peers.enroll("bo", is_awake: false, generation: 2)
+  Peers.link("bo", "mdm", 1)
+  with_company(2, () => {
+    set_peer_behavior(service, Behavior { path, response: :stall })
+    process = start_command("run --deadline 0s")
+    wait(5s)
+    process.signal(:int)
+    expect process.wait_for_exit(1m) == 130 and gateways_accepting(1) == left
+    expect process.stdout().ends_with("The rotation is unfinished.\n")
+  })
+}
+
+test "a second Ctrl-C doesn't wait for the report" {
+  with_company(2, () => {
+    set_peer("vpn", :stall)
+    process = start_command("run --deadline 8h")
+    for _ in 0..2 {
+      wait(1s)
+      process.signal(:int)
+    }
+
+    expect process.wait_for_exit(1s) == 130
+  })
+}
+
 test "the last round retires what has come free, unless a signal ended the run" {
   (signal, exit_code) =
     each<(unix.SignalKind?, Int)>((none, 0), (:int, 130), (:term, 143), (:hup, 129))

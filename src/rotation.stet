@@ -56,6 +56,7 @@ fn is_finished(fleet: Fleet, new_generation: Generation) -> Bool {
 // it loses the one that's listed first.
 pub fn retire_remaining(setup: Config, spare_routes: SpareRoutes) {
   for gateway in setup.gateways {
+    if tasks.is_canceled() { return }
     tending.retire_if_free(gateway, setup.new_generation, spare_routes) catch e {
       board.log(gateway.name, "{e}")
     }
