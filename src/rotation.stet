@@ -29,7 +29,15 @@ pub fn work(setup: Config, schedule: Schedule) {
   )
 }
 
-fn load_records() { Board.set_records(store.load()) }
+fn load_records() {
+  claim if succeeds {
+    last store.load returned loaded
+      and last Board.set_records(given) returned _
+      and identical(given, loaded)
+  }
+
+  Board.set_records(store.load())
+}
 
 fn wait_for_end(setup: Config, schedule: Schedule) {
   loop {
