@@ -9,6 +9,10 @@
   undone, and a short deadline at night would take the wireless from the whole fleet. So by default
   a generation stays while any laptop is on it. With `--cut-spare-routes`, it is retired at the
   deadline if each of those laptops has another route.
+- **Can a laptop hold three tokens for one gateway?** It may need to. If it slept between getting a
+  token and connecting, and that gateway has since moved on by another generation, PROTOCOL.md lets
+  it discard neither of the two that it has. One with room for only two would refuse every later
+  install there, and stay in the report. Our fake laptops have no limit.
 
 ## Rules that must always hold
 1. No laptop loses its last accepted route to management, unless I have written it off.
@@ -32,9 +36,11 @@
 - A run notices a write-off at its next poll, and a switch that has begun is finished. A name isn't
   checked when it's written off, but the report marks one that no gateway knows.
 - A service that fails is logged and tried again until the deadline. So is a retirement order that
-  can't be saved, which isn't sent. Records that can't be read end the run.
+  can't be saved, which isn't sent. Records that can't be read end the run, and it changes nothing
+  until it has first read them.
 - At the deadline the gateways are surveyed once more and what's free is retired, so one that hangs
-  delays the report. Ctrl-C prints the report and retires nothing more.
+  delays the report. Ctrl-C, SIGTERM or SIGHUP prints the report and retires nothing more. A
+  second Ctrl-C ends the command at once.
 - A deadline that has passed is refused. `--deadline 0s` goes straight to that last round.
 - The report lists the retirements of earlier rotations too, and awake laptops that haven't switched,
   with the reason if this run tried them.

@@ -66,22 +66,55 @@ the command or the setup, or another run in the folder, and 3 that `state/` or t
 
 All of this assumes that the services keep the promises in PROTOCOL.md.
 
-Proved, of the gateways' latest answers and the records:
+### Proved
+The proofs are about the gateways' latest answers and the records as they were read. They say nothing
+of what has changed since.
+
+Retiring and adding:
 - A decision to retire a generation leaves every laptop that had a route to management with one,
   unless it's written off. Without `--cut-spare-routes`, only written-off laptops lose a token.
-- That decision always leaves the gateway a newer generation. The one to add a generation is made
-  only if there's room.
-- A gateway is told to retire only the generation that was decided on, and only after a save of the
-  records has succeeded.
-- The laptops that are worked out to keep a generation alive are exactly those that are on it, aren't
-  written off and, if spare routes are being cut, have no other route.
-- A switch succeeds only if the gateway has said that the laptop connected with the new token, or a
-  later one.
-- A laptop is always told to keep the token that the gateway last saw it use, and is told to connect
-  with the new one only after the install has succeeded.
+- That decision always leaves the gateway a newer generation. It's made on the records that were
+  read after taking their lock, so a laptop that has just been reinstated counts.
+- A gateway is told to retire only the generation that was decided on, and only after a save of
+  records that have the order has succeeded. That save leaves the write-offs as they were, and no
+  command's save leaves out an order that it read.
+- A gateway is told to add only the new generation, and only if it has room and nothing as new.
+- No decision adds, retires or switches anything at a gateway that is silent or past the new
+  generation. At any other, the decision is to add that generation if it's missing and there's room,
+  to retire the older of two if no laptop keeps it alive, and to switch a laptop that's behind and
+  isn't written off.
 
-Only tested: the HTTP calls, passing the answers, options and records to those decisions, what the
-saved file holds, the report's text, the order of visits, the deadline, and that the work gets
-finished. The tests run the whole command against a fake company that checks for lockouts after every
-change, with kills, power cuts, and lost or late calls. A script also runs the built program on
-50,000 laptops, of which it switches 500.
+Switching:
+- A switch succeeds only if the gateway has said that the laptop connected with the new token, or a
+  later one. What's known of a gateway's laptops is taken from its own surveys alone.
+- A laptop is always told to keep the token that the gateway last saw it use. It's given only the
+  token that the gateway issued for it, and is told to connect only after the install has succeeded.
+- A run starts work only after it has read the records, and begins no switch for a laptop that it
+  knows to be written off.
+
+The report:
+- The laptops that are worked out to keep a generation alive are exactly those that are on it, aren't
+  written off and, if spare routes are being cut, have no other route. Those that are worked out to
+  be stranded are exactly those that are on a generation that's gone and aren't written off.
+- Unless `state/` or the output fails, the exit code that's chosen for the report is 0 just if every
+  gateway has answered with the new generation alone.
+
+### Only tested
+- The HTTP calls, reading rotation.json, and what the saved file holds. Also that the lock is held
+  until the save, and that a save survives a power cut.
+- The report's text, including which laptops it prints and when it calls a generation retired, and
+  that the command then exits with the chosen code.
+- That a run notices a write-off at its next poll, and that no token is printed or saved.
+- The order of visits, the retries, the deadline and Ctrl-C. `--at-once` and `--poll` are proved to
+  reach the code that visits laptops, but that they're obeyed is tested.
+- That the work gets finished, and that running it again after a kill carries on.
+
+The tests run the whole command against a fake company that checks for lockouts after every change,
+and whose management server reaches only laptops that have a route. They add kills, power cuts, and
+lost or late calls, and compare the reports with the truth in generated companies of two to six
+gateways. Scripts also run the built program on two gateways of each role, and on 50,000 laptops, of
+which it switches 500. The fake laptops never go back to an older token once they've connected.
+
+### Checked at run time
+A survey counts as no answer if it names another gateway, has no list of laptops, or has more than
+two generations or has them out of order. An empty token is refused, and so are damaged records.
