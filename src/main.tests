@@ -657,6 +657,15 @@ test "a laptop's name reaches each service as it is" {
   })
 }
 
+test "a laptop that the server lists twice is switched, and so are the others" {
+  for name in ["ann", "bo"] { Peers.enroll(name, is_awake: true) }
+  with_company(2, () => {
+    body = `{"laptops": ["ann", "bo", "ann"]}`
+    set_peer_behavior("server", Behavior { path: "/awake", body })
+    expect run_command("run --deadline 1m").exit_code == 0 and is_on("ann", 2) and is_on("bo", 2)
+  })
+}
+
 test "in whatever order a run starts up, a laptop that's written off is given no token" {
   for name in gateway_names { Peers.accepted[name] = [1, 2] }
   Peers.enroll("stolen", is_awake: true)
