@@ -27,7 +27,8 @@ A connection is recorded before the laptop is told that it succeeded.
 
 ## The management server
 
-`GET /awake` answers `{"laptops": ["ann"]}`, the laptops that it can reach now.
+`GET /awake` answers `{"laptops": ["ann"]}`, the laptops that it can reach now. A name may be
+repeated.
 
 `POST /install` with `{"laptop": "bo", "gateway": "wifi", "generation": 2, "token": "…", "keep": 1}`
 stores the token on the laptop, **beside** its token of generation `keep`. It succeeds only once both

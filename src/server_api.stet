@@ -6,10 +6,12 @@ import ./fleet { Generation }
 
 pub data ServerApi { client: web.Client }
 
-data Awake is Json { laptops: Set<Text> }
+// A Set here would refuse the whole reply for one repeated name.
+data Awake is Json { laptops: List<Text> }
 
 pub fn ServerApi.awake_laptops(self) -> Set<Text> {
-  @client.request("/awake", web.Request { max_body: system.no_limit }).parse_json<Awake>().laptops
+  reply = @client.request("/awake", web.Request { max_body: system.no_limit })
+  Set.of(reply.parse_json<Awake>().laptops)
 }
 
 // The client doesn't retry the calls below. They mostly fail because the laptop has gone to sleep,
