@@ -420,6 +420,18 @@ test "Ctrl-C prints the report even if it comes after the deadline, while a serv
   })
 }
 
+test "Ctrl-C prints the report even if the services are busy, and ask to be tried later" {
+  with_company(2, () => {
+    process = start_command("run --deadline 8h --poll 1h")
+    wait(1m)
+    busy = Behavior { response: :status(503), headers: [("retry-after", "17")], delay: 9500ms }
+    for name in gateway_names + ["server"] { set_peer_behavior(name, busy) }
+    process.signal(:int)
+    expect process.wait_for_exit(3m) == 130
+    expect process.stdout().ends_with("The rotation is unfinished.\n")
+  })
+}
+
 test "a second Ctrl-C doesn't wait for the report" {
   with_company(2, () => {
     set_peer("vpn", :stall)
