@@ -432,6 +432,34 @@ test "Ctrl-C prints the report even if the services are busy, and ask to be trie
   })
 }
 
+fn draw_trouble(edit rng: random.Rng) -> Behavior {
+  Behavior {
+    response: pick<scenarios.PeerResponse>(edit rng, [
+      :ok,
+      :stall,
+      :drop,
+      :status(429),
+      :status(500),
+      :status(503),
+    ]),
+    headers: [("retry-after", "{rng.below(40)}")],
+    delay: 1s * rng.below(12),
+    send_duration: pick(edit rng, [0s, 0s, 5s, 1h]),
+  }
+}
+
+test "whatever the services do, the report comes about a minute after Ctrl-C at most" (seed: u64) {
+  var rng = random.new(seed)
+  with_company(2, () => {
+    process = start_command("run --deadline 8h --poll 1h")
+    wait(1m)
+    for name in gateway_names + ["server"] { set_peer_behavior(name, draw_trouble(edit rng)) }
+    process.signal(:int)
+    expect process.wait_for_exit(65s) == 130
+    expect process.stdout().ends_with("The rotation is unfinished.\n")
+  })
+}
+
 test "a second Ctrl-C doesn't wait for the report" {
   with_company(2, () => {
     set_peer("vpn", :stall)
