@@ -39,8 +39,8 @@
   can't be saved, which isn't sent. Records that can't be read end the run, and it changes nothing
   until it has first read them.
 - At the deadline the gateways are surveyed once more and what's free is retired, so one that hangs
-  delays the report. Ctrl-C, SIGTERM or SIGHUP prints the report and retires nothing more. A
-  second Ctrl-C ends the command at once.
+  delays the report, by up to 30 seconds for each call. Ctrl-C, SIGTERM or SIGHUP prints the report
+  within about a minute, and retires nothing more. A second Ctrl-C ends the command at once.
 - A deadline that has passed is refused. `--deadline 0s` goes straight to that last round.
 - The report lists the retirements of earlier rotations too, and awake laptops that haven't switched,
   with the reason if this run tried them.

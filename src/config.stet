@@ -9,6 +9,10 @@ import ./gateway_api { GatewayApi }
 import ./server_api { ServerApi }
 
 const call_timeout = 10s
+
+// This covers all of a call's tries, and any waits that the service asks for between them.
+pub const max_call_time = 30s
+
 const name_characters = ascii_set_where(c => c is 'a'..='z' | 'A'..='Z' | '0'..='9' | '-' | '_')
 
 // The name is also part of its key's file name.
@@ -65,6 +69,6 @@ fn connect(address: Setting, service: Str) -> web.Client {
     site: web.site(url),
     auth,
     timeout: call_timeout,
-    retry: web.Retry { max_attempts: 3 },
+    retry: web.Retry { max_attempts: 3, time_limit: max_call_time },
   }
 }

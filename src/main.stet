@@ -70,8 +70,8 @@ const exit_unfinished: u8 = 1
 const exit_bad_setup: u8 = 2
 const exit_io_failed: u8 = 3
 
-// After a signal, this is time for the report to try the gateways and then the server, if all hang.
-const max_report_time = 2m
+// After a signal, the report calls the gateways and then the server, and has a minute to spare.
+const max_report_time = config.max_call_time * 2 + 1m
 
 fn print_report(setup: Config, spare_routes: SpareRoutes) -> u8 {
   // Success means just that every gateway answered its latest survey with the new generation alone.
