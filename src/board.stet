@@ -22,8 +22,12 @@ pub type Problems = Map<(Text, Text), LogLine>
 
 pub data Findings { latest: Fleet, failed_switches: Problems = Map() }
 
-// The copy is cheap, because it shares the lists of laptops.
-pub fn Findings.fleet(self) -> Fleet { @latest }
+// Every switch asks for this, so its cost mustn't grow with the fleet or the records.
+pub fn Findings.fleet(self) -> Fleet {
+  claim never allocates
+
+  @latest
+}
 
 pub fn Findings.set_records(edit self, take saved: Records) {
   claim identical(@latest.records, saved) and identical(@latest.gateways, old @latest.gateways)
