@@ -20,19 +20,15 @@ pub shared port Board = Findings {
 // Why the latest try at a switch failed, by gateway and laptop.
 pub type Problems = Map<(Text, Text), LogLine>
 
-pub data Findings { latest: Fleet, failed_switches: Problems = Map() }
+pub data Findings { latest: Frozen<Fleet>, failed_switches: Problems = Map() }
 
 // Every switch asks for this, so its cost mustn't grow with the fleet or the records.
-pub fn Findings.fleet(self) -> Fleet {
-  claim never allocates
-
-  @latest
-}
+pub fn Findings.fleet(self) -> Frozen<Fleet> { @latest }
 
 pub fn Findings.set_records(edit self, take saved: Records) {
   claim identical(@latest.records, saved) and identical(@latest.gateways, old @latest.gateways)
 
-  @latest.records = saved
+  @latest.edit_value(fleet => fleet.records = saved)
 }
 
 pub fn Findings.set_survey(edit self, take survey: Survey) {
@@ -49,17 +45,21 @@ pub fn Findings.set_survey(edit self, take survey: Survey) {
   }
 
   Survey { gateway: name, generations, laptops } = take survey
-  edit gateway = @latest.gateways[name]
-  gateway.contact = :current
-  gateway.accepted = generations
-  gateway.laptops = Frozen.of(laptops)
+  enrolled = Frozen.of(laptops)
+  @latest.edit_value(fleet => {
+    edit gateway = fleet.gateways[name]
+    gateway.contact = :current
+    gateway.accepted = generations
+    gateway.laptops = enrolled
+  })
 }
 
 pub fn Findings.set_silent(edit self, name: Str) {
   claim @latest.gateways[name].contact is not :current
 
-  edit gateway = @latest.gateways[name]
-  if gateway.contact is :current { gateway.contact = :stale }
+  if @latest.gateways[name].contact is :current {
+    @latest.edit_value(fleet => fleet.gateways[name].contact = :stale)
+  }
 }
 
 pub fn Findings.problems(self) -> Problems { @failed_switches }

@@ -118,7 +118,7 @@ fn print_report(setup: Config, spare_routes: SpareRoutes) -> u8 {
 }
 
 fn status(setup: Config) -> u8 {
-  with Board = Findings { latest: setup.fleet } {
+  with Board = Findings { latest: Frozen.of(setup.fleet) } {
     rotation.survey_all(setup)
     print_report(setup, :keep)
   }
@@ -180,7 +180,7 @@ fn run(setup: Config, options: Run) -> u8 {
   }
 
   schedule = Schedule { deadline, poll: options.poll, max_visits: options.at_once }
-  with Board = Findings { latest: setup.fleet } {
+  with Board = Findings { latest: Frozen.of(setup.fleet) } {
     (exit_code, signal) = sockets.until_signal(
       [:int, :term, :hup],
       max_report_time,

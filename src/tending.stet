@@ -1,7 +1,7 @@
 // Adds and retires a gateway's generations.
 import io
 import ./board { Board }
-import ./fleet { Generation, SpareRoutes }
+import ./fleet { Fleet, Generation, SpareRoutes }
 import ./gateway_api { GatewayApi }
 import ./generations
 import ./store
@@ -83,8 +83,7 @@ fn save_order(name: Str, new_generation: Generation, spare_routes: SpareRoutes) 
   }
 
   store.update((edit saved) => {
-    var fleet = Board.fleet()
-    fleet.records = saved
+    var fleet = Fleet { gateways: Board.fleet().gateways, records: saved }
     generation =
       generations.order_retirement(edit fleet, name, new_generation, spare_routes, Clock.now())
     saved = fleet.records
