@@ -751,6 +751,24 @@ test "one at a time, every laptop still gets its turn, even behind one that keep
   })
 }
 
+test "after an outage, a laptop that has just woken goes before those that are always on" {
+  for name in gateway_names { Peers.accepted[name] = [1, 2] }
+  Peers.enroll("bo", is_awake: false)
+  for number in 0..10 { Peers.enroll("desk-{number}", is_awake: true) }
+  with_company(2, () => {
+    for name in gateway_names { set_peer(name, :down) }
+    _ = start_command("run --deadline 1h --at-once 1")
+    wait(1m)
+    Peers.laptops["bo"].is_awake = true
+    wait(10s)
+    for name in gateway_names { set_peer(name, :ok) }
+
+    // Each laptop takes 6 s.
+    wait(25s)
+    expect is_on("bo", 2)
+  })
+}
+
 test "--poll is how often each service is asked, and doesn't move the deadline" {
   (option, polls) = each(("--poll 2s", 29), ("", 12), ("--poll 25s", 3), ("--poll 1h", 1))
   for name in gateway_names { Peers.accepted[name] = [1, 2] }
