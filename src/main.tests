@@ -769,6 +769,58 @@ test "after an outage, a laptop that has just woken goes before those that are a
   })
 }
 
+// Returns the laptops in the order in which the log has their switches at a gateway.
+fn switched_at(gateway: Str, log: Str) -> List<Text> {
+  var names = List<Text>()
+  for line in log.lines() {
+    [_, service, name, "connected", ..] = line.words().list() else continue
+    if service == "{gateway}:" { names.push(name.trim_chars(`"`)) }
+  }
+
+  names
+}
+
+type Obstacle = outage | no_new_generation | write_off
+
+test "whatever has held them up, laptops are switched with the latest to wake first" (
+  seed: u64,
+  obstacle: Obstacle,
+) {
+  var rng = random.new(seed), names = List.filled_by(4, number => "l{number}")
+  Peers.accepted["mdm"] = [2]
+
+  // Only the wireless is left to switch, and cy sleeps on, so that its old generation stays.
+  for name in names + ["cy"] {
+    Peers.enroll(name, is_awake: false, gateways: ["wifi"])
+    Peers.link(name, "mdm", 2)
+  }
+
+  with_company(2, () => {
+    match obstacle {
+      :outage => set_peer("wifi", :down)
+      :no_new_generation =>
+        set_peer_behavior("wifi", Behavior { path: "/generations/2", response: :status(500) })
+      :write_off => for name in names { write_off_laptop(name) }
+    }
+
+    process = start_command("run --deadline 90s --at-once 1")
+    rng.shuffle(edit names)
+    for name in names {
+      wait(1s * rng.between(6, 12))
+      Peers.laptops[name].is_awake = true
+    }
+
+    wait(6s)
+    set_peer("wifi", :ok)
+    if obstacle is :write_off {
+      expect run_command("reinstate {names.join(" ")}").exit_code == 0
+    }
+
+    expect process.wait_for_exit(2m) == 1
+    expect switched_at("wifi", process.stderr()) == names.reversed()
+  })
+}
+
 test "--poll is how often each service is asked, and doesn't move the deadline" {
   (option, polls) = each(("--poll 2s", 29), ("", 12), ("--poll 25s", 3), ("--poll 1h", 1))
   for name in gateway_names { Peers.accepted[name] = [1, 2] }
