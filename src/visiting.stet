@@ -25,11 +25,10 @@ pub fn visit_laptops(setup: Config, poll: Duration, max_visits: Int) {
 
 fn watch(setup: Config, poll: Duration) {
   board.repeat("management server", poll, () => {
-    awake = setup.server.awake_laptops()
+    awake = setup.server.awake_laptops().keys()
     fleet = Board.fleet()
-    due = awake.keys()
-      .filter(laptop => switching.has_switch_due(fleet, laptop, setup.new_generation))
-    Line.refresh(due, Clock.monotonic())
+    due = awake.filter(laptop => switching.has_switch_due(fleet, laptop, setup.new_generation))
+    Line.refresh(awake, due, Clock.monotonic())
     lineup_changed.wake_all()
   })
 }
