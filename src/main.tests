@@ -728,6 +728,18 @@ test "many laptops are switched at once, and a gateway that hangs holds up no ot
   })
 }
 
+test "a gateway that answers surveys, but hangs when it's asked for a token, holds up no other" {
+  for number in 0..20 { Peers.enroll("laptop-{number}", is_awake: true) }
+  with_company(2, () => {
+    set_peer_behavior("wifi", Behavior { path: "/tokens", response: :stall })
+
+    // With no gateway in trouble, these laptops would take 20 s.
+    _ = start_command("run --deadline 1h --at-once 6")
+    wait(1m)
+    expect Peers.accepted == Map.of_pairs([("wifi", [1, 2]), ("vpn", [2]), ("mdm", [2])])
+  })
+}
+
 test "--at-once is how many laptops are switched at the same time" {
   (option, at_once) = each(("--at-once 1", 1), ("--at-once 5", 5), ("", 64), ("--at-once 70", 70))
   for name in gateway_names { Peers.accepted[name] = [1, 2] }
