@@ -740,6 +740,23 @@ test "a gateway that answers surveys, but hangs when it's asked for a token, hol
   })
 }
 
+test "whichever call is slow at one gateway, the others finish within a minute and a half" (
+  seed: u64,
+) {
+  set_time_limit(300s)
+  var rng = random.new(seed)
+  troubled = pick(edit rng, gateway_names)
+  path = pick<Text>(edit rng, ["/status", "/connection", "/tokens", "/generations/2"])
+  response = pick<scenarios.PeerResponse>(edit rng, [:stall, :slow(9s), :slow(1m)])
+  for number in 0..12 { Peers.enroll("laptop-{number}", is_awake: true) }
+  with_company(2, () => {
+    set_peer_behavior(troubled, Behavior { path, response })
+    _ = start_command("run --deadline 1h --at-once 3")
+    wait(90s)
+    expect Peers.accepted.all((name, accepted) => name == troubled or accepted == [2])
+  })
+}
+
 test "--at-once is how many laptops are switched at the same time" {
   (option, at_once) = each(("--at-once 1", 1), ("--at-once 5", 5), ("", 64), ("--at-once 70", 70))
   for name in gateway_names { Peers.accepted[name] = [1, 2] }
