@@ -31,8 +31,10 @@
   ever been ordered retired, since that order may still arrive.
 - Spare routes are cut in the order of rotation.json. A later run restores them, and waits for those
   laptops even if nothing is left to retire.
-- The laptops that woke most recently are switched first. One that fails is tried again after 2, 4,
-  8, 16 and then every 32 polls, and at once when it next wakes.
+- At each gateway, the laptops that woke most recently are switched first. A switch that fails is
+  tried again after 2, 4, 8, 16 and then every 32 polls, and at once when the laptop next wakes.
+- A laptop is switched at one gateway at a time. The gateways share `--at-once`, and a place that
+  comes free goes to the one that's using the fewest, so a slow one can't keep them all.
 - A run notices a write-off at its next poll, and a switch that has begun is finished. A name isn't
   checked when it's written off, but the report marks one that no gateway knows.
 - A service that fails is logged and tried again until the deadline. So is a retirement order that

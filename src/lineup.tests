@@ -1,23 +1,27 @@
+fn wifi(laptop: Str) -> Visit { Visit { gateway: "wifi", laptop } }
+fn vpn(laptop: Str) -> Visit { Visit { gateway: "vpn", laptop } }
+
 fn Lineup.all_due(edit self, laptops: [Text], now: MonotonicTime) {
-  @refresh(awake: laptops, due: laptops, now)
+  @refresh(laptops, laptops.map(laptop => wifi(laptop)), now)
 }
 
 test "a laptop that has just woken goes first, and one that has failed goes last" {
   start = Clock.monotonic()
   var lineup = Lineup.new(5s)
   lineup.all_due(["failing"], start)
-  expect lineup.start_visit() == "failing"
-  lineup.end_visit("failing", has_failed: true, start)
+  expect lineup.start_visit() == wifi("failing")
+  lineup.end_visit(wifi("failing"), has_failed: true, start)
   lineup.all_due(["early", "failing"], start + 5s)
   lineup.all_due(["late", "early", "failing"], start + 10s)
-  expect List.filled_by(4, _ => lineup.start_visit()) == ["late", "early", "failing", none]
+  expect List.filled_by(4, _ => lineup.start_visit())
+    == [wifi("late"), wifi("early"), wifi("failing"), none]
 }
 
 test "a laptop isn't visited twice at once, even if it sleeps and wakes meanwhile" {
   now = Clock.monotonic()
   var lineup = Lineup.new(5s)
   lineup.all_due(["ann"], now)
-  expect lineup.start_visit() == "ann"
+  expect lineup.start_visit() == wifi("ann")
   lineup.all_due([], now + 5s)
   lineup.all_due(["ann"], now + 10s)
   expect lineup.start_visit() is none
@@ -31,8 +35,38 @@ test "failures are tried again less and less often, until the laptop next wakes"
     lineup.all_due(if second == 96 { [] } else { ["ann"] }, now)
     if lineup.start_visit() is none { continue }
     visited_at.push(second)
-    lineup.end_visit("ann", has_failed: true, now)
+    lineup.end_visit(wifi("ann"), has_failed: true, now)
   }
 
   expect visited_at == [0, 2, 6, 14, 30, 62, 94, 97, 99]
+}
+
+test "a laptop is at one gateway at a time, and a failure there delays it at no other" {
+  now = Clock.monotonic()
+  var lineup = Lineup.new(5s)
+  lineup.refresh(["ann"], [wifi("ann"), vpn("ann")], now)
+  expect lineup.start_visit() == wifi("ann") and lineup.start_visit() is none
+  lineup.refresh(["ann"], [wifi("ann"), vpn("ann")], now + 5s)
+  expect lineup.start_visit() is none
+  lineup.end_visit(wifi("ann"), has_failed: true, now + 5s)
+  expect lineup.start_visit() == vpn("ann")
+  lineup.end_visit(vpn("ann"), has_failed: false, now + 6s)
+  expect lineup.start_visit() is none
+}
+
+test "one at a time, a laptop has all of its switches before the next laptop has any" {
+  now = Clock.monotonic()
+  var lineup = Lineup.new(5s)
+  lineup.refresh(["early", "late"], [wifi("early"), wifi("late"), vpn("early"), vpn("late")], now)
+  for visit in [wifi("late"), vpn("late"), wifi("early"), vpn("early")] {
+    expect lineup.start_visit() == visit
+    lineup.end_visit(visit, has_failed: false, now)
+  }
+}
+
+test "the gateway with the fewest visits under way goes next" {
+  var lineup = Lineup.new(5s)
+  due = [vpn("ann"), wifi("bo"), wifi("cy")]
+  lineup.refresh(["ann", "bo", "cy"], due, Clock.monotonic())
+  expect List.filled_by(3, _ => lineup.start_visit()) == [wifi("cy"), vpn("ann"), wifi("bo")]
 }

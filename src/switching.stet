@@ -43,10 +43,6 @@ pub fn destination(
   if used < newest { newest } else { none }
 }
 
-pub fn has_switch_due(fleet: Fleet, laptop: Str, new_generation: Generation) -> Bool {
-  fleet.gateways.any((name, _) => destination(fleet, name, laptop, new_generation) is not none)
-}
-
 pub type Outcome = switched | already_switched
 
 // The laptop keeps its working token throughout, so this can stop at any point and start again.

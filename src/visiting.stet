@@ -2,7 +2,8 @@
 import tasks
 import ./board { Board }
 import ./config { Config }
-import ./lineup { Lineup }
+import ./gateway_api { GatewayApi }
+import ./lineup { Lineup, Visit }
 import ./switching
 
 const lineup_changed = tasks.Notify.new()
@@ -17,7 +18,7 @@ pub fn visit_laptops(setup: Config, poll: Duration, max_visits: Int) {
       () => tasks.workers(
         max_tasks: max_visits,
         () => lineup_changed.wait_for_item(() => Line.start_visit()),
-        laptop => visit(setup, laptop),
+        next => take_turn(setup, next),
       ),
     )
   }
@@ -27,41 +28,54 @@ fn watch(setup: Config, poll: Duration) {
   board.repeat("management server", poll, () => {
     awake = setup.server.awake_laptops().keys()
     fleet = Board.fleet()
-    due = awake.filter(laptop => switching.has_switch_due(fleet, laptop, setup.new_generation))
+    var due = List<Visit>()
+    for gateway in setup.gateways {
+      for laptop in awake {
+        if switching.destination(fleet, gateway.name, laptop, setup.new_generation) is not none {
+          due.push(Visit { gateway: gateway.name, laptop })
+        }
+      }
+    }
+
     Line.refresh(awake, due, Clock.monotonic())
     lineup_changed.wake_all()
   })
 }
 
-// Takes the gateways in turn, so that only one of the laptop's links is ever being changed.
-fn visit(setup: Config, laptop: Str) {
+fn take_turn(setup: Config, turn: Visit) {
+  gateway = setup.gateways.first_where(listed => listed.name == turn.gateway)
+    else panic("only the gateways in rotation.json have a line")
+  has_failed = not visit(setup, gateway, turn.laptop)
+  Line.end_visit(turn, has_failed, Clock.monotonic())
+
+  // The laptop may be next at another gateway.
+  lineup_changed.wake_all()
+}
+
+// Returns false if a switch was tried, and failed.
+fn visit(setup: Config, gateway: GatewayApi, laptop: Str) -> Bool {
   // Each switch is decided afresh, so one isn't begun once a write-off has been noticed.
-  claim before switching.switch(_, gateway, who, generation) {
+  claim before switching.switch(_, place, who, generation) {
     who == laptop
       and last Board.fleet returned known
-      and known.gateways.has(gateway.name)
-      and switching.destination(known, gateway.name, who, setup.new_generation) == generation
+      and known.gateways.has(place.name)
+      and switching.destination(known, place.name, who, setup.new_generation) == generation
   }
 
-  var has_failed = false
-  for gateway in setup.gateways {
-    generation =
-      switching.destination(Board.fleet(), gateway.name, laptop, setup.new_generation) else continue
-    outcome = switching.switch(setup.server, gateway, laptop, generation) catch e {
-      if tasks.is_canceled() { break }
-      has_failed = true
-      if Board.set_problem(gateway.name, laptop, "{e}") {
-        board.log(gateway.name, "couldn't switch {laptop}: {e}")
-      }
-
-      continue
+  generation = switching.destination(Board.fleet(), gateway.name, laptop, setup.new_generation)
+    else return true
+  outcome = switching.switch(setup.server, gateway, laptop, generation) catch e {
+    if not tasks.is_canceled() and Board.set_problem(gateway.name, laptop, "{e}") {
+      board.log(gateway.name, "couldn't switch {laptop}: {e}")
     }
 
-    Board.clear_problem(gateway.name, laptop)
-    if outcome is :switched {
-      board.log(gateway.name, "{laptop} connected with generation {generation}")
-    }
+    return false
   }
 
-  Line.end_visit(laptop, has_failed, Clock.monotonic())
+  Board.clear_problem(gateway.name, laptop)
+  if outcome is :switched {
+    board.log(gateway.name, "{laptop} connected with generation {generation}")
+  }
+
+  true
 }
