@@ -70,3 +70,14 @@ test "the gateway with the fewest visits under way goes next" {
   lineup.refresh(["ann", "bo", "cy"], due, Clock.monotonic())
   expect List.filled_by(3, _ => lineup.start_visit()) == [wifi("cy"), vpn("ann"), wifi("bo")]
 }
+
+test "in a large fleet, one poll is enough to give every laptop its turn" {
+  now = Clock.monotonic()
+  laptops = List.filled_by(50_000, number => "laptop-{number}")
+  var lineup = Lineup.new(5s)
+  lineup.all_due(laptops, now)
+  for laptop in reverse laptops {
+    expect lineup.start_visit() == wifi(laptop)
+    lineup.end_visit(wifi(laptop), has_failed: false, now)
+  }
+}

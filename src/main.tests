@@ -603,6 +603,24 @@ test "a laptop whose new token doesn't work stays on the old one, and the report
   })
 }
 
+test "a laptop that goes back to its old token keeps it alive, until it's switched again" {
+  Peers.enroll("ann", is_awake: true)
+  Peers.enroll("cy", is_awake: false)
+  with_company(2, () => {
+    process = start_command("run --deadline 8h")
+    wait(1m)
+    expect is_on("ann", 2)
+    Peers.laptops["ann"].connected["mdm"] = 1
+    Peers.laptops["ann"].is_awake = false
+    write_off_laptop("cy")
+    wait(1m)
+    expect gateways_accepting(1) == ["mdm"]
+
+    Peers.laptops["ann"].is_awake = true
+    expect process.wait_for_exit(30s) == 0 and is_on("ann", 2)
+  })
+}
+
 test "laptops that are two generations behind get there in two steps" {
   for name in gateway_names { Peers.accepted[name] = [1, 2] }
   Peers.enroll("ann", is_awake: true)
