@@ -23,7 +23,11 @@ pub type Problems = Map<(Text, Text), LogLine>
 pub data Findings { latest: Frozen<Fleet>, failed_switches: Problems = Map() }
 
 // Every switch asks for this, so its cost mustn't grow with the fleet or the records.
-pub fn Findings.fleet(self) -> Frozen<Fleet> { @latest }
+pub fn Findings.fleet(self) -> Frozen<Fleet> {
+  claim identical(result, @latest)
+
+  @latest
+}
 
 pub fn Findings.set_records(edit self, take saved: Records) {
   claim identical(@latest.records, saved) and identical(@latest.gateways, old @latest.gateways)
@@ -44,6 +48,8 @@ pub fn Findings.set_survey(edit self, take survey: Survey) {
       or identical(@latest.gateways.get(other), (old @latest).gateways.get(other))
   }
 
+  claim identical(@latest.records, old @latest.records)
+
   Survey { gateway: name, generations, laptops } = take survey
   enrolled = Frozen.of(laptops)
   @latest.edit_value(fleet => {
@@ -57,6 +63,17 @@ pub fn Findings.set_survey(edit self, take survey: Survey) {
 pub fn Findings.set_silent(edit self, name: Str) {
   claim @latest.gateways[name].contact is not :current
 
+  // Silence changes nothing that any gateway has said, and nothing in the records.
+  claim every any_name, before in (old @latest).gateways {
+    @latest.gateways.get(any_name) is some(after)
+      and after.role == before.role
+      and after.accepted == before.accepted
+      and identical(after.laptops, before.laptops)
+      and (any_name == name or after.contact == before.contact)
+  }
+
+  claim identical(@latest.records, old @latest.records)
+
   if @latest.gateways[name].contact is :current {
     @latest.edit_value(fleet => fleet.gateways[name].contact = :stale)
   }
@@ -66,6 +83,8 @@ pub fn Findings.problems(self) -> Problems { @failed_switches }
 
 // Returns whether this is news.
 pub fn Findings.set_problem(edit self, gateway: Str, laptop: Str, problem: LogLine) -> Bool {
+  claim identical(@latest, old @latest)
+
   key: (Text, Text) = (gateway, laptop)
   is_news = @failed_switches.get(key) != problem
   @failed_switches[key] = problem
@@ -73,6 +92,8 @@ pub fn Findings.set_problem(edit self, gateway: Str, laptop: Str, problem: LogLi
 }
 
 pub fn Findings.clear_problem(edit self, gateway: Str, laptop: Str) {
+  claim identical(@latest, old @latest)
+
   key: (Text, Text) = (gateway, laptop)
   @failed_switches.swap_remove(key)
 }
