@@ -12,7 +12,22 @@
 - **Can a laptop hold three tokens for one gateway?** It may need to. If it slept between getting a
   token and connecting, and that gateway has since moved on by another generation, PROTOCOL.md lets
   it discard neither of the two that it has. One with room for only two would refuse every later
-  install there, and stay in the report. Our fake laptops have no limit.
+  install there, and stay in the report, though it keeps its other route. Our fake laptops have no
+  limit.
+- **Should a write-off revoke a token?** It doesn't, since PROTOCOL.md has no call for that. A stolen
+  laptop that had already been switched keeps its access until the next rotation, and the report
+  doesn't warn of it. A write-off also lasts for good, so it covers a later laptop of the same name.
+- **Is a rotation finished if a laptop is locked out?** The exit code is 0 once every old generation
+  is retired, even if the report lists a laptop with no route, such as one that was reinstated too
+  late. `reinstate` doesn't warn of that. The alternative is to exit with 1 until it's written off.
+- **Who keeps a generation alive, if either of two could go?** With `--cut-spare-routes`, a laptop
+  on two old ways in is listed under neither while other laptops hold both. So writing off all that
+  are listed may free only one. `status` lists every laptop.
+- **How large may a fleet be?** The spec doesn't say, so /status and /awake have no size limit. A
+  broken service can use as much memory as it can send in ten seconds.
+- **Should `--at-once` be held to the limit on open files?** It isn't. 1,000 at once with a limit of
+  1,024 files leaves none to read the records with, so the run ends with 3 and no report, and says to
+  raise the limit. The default fits in 256.
 
 ## Rules that must always hold
 1. No laptop loses its last accepted route to management, unless I have written it off.

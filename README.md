@@ -104,17 +104,22 @@ The report:
   until the save, and that a save survives a power cut.
 - The report's text, including which laptops it prints and when it calls a generation retired, and
   that the command then exits with the chosen code.
-- That a run notices a write-off at its next poll, and that no token is printed or saved.
-- The order of visits, the retries, the deadline and Ctrl-C. `--at-once` and `--poll` are proved to
-  reach the code that visits laptops, but that they're obeyed is tested.
+- That `write-off` and `reinstate` change just the laptops that they name, and that a run notices at
+  its next poll. Also that no token is printed or saved.
+- The order of switches, that a laptop has only one at a time, and that a slow gateway doesn't stop
+  the others.
+- The retries, the deadline and Ctrl-C. `--at-once` and `--poll` are proved to reach the code that
+  visits laptops, but that they're obeyed is tested.
 - That the work gets finished, and that running it again after a kill carries on.
 
 The tests run the whole command against a fake company that checks for lockouts after every change,
 and whose management server reaches only laptops that have a route. They add kills, power cuts, and
 lost or late calls, and compare the reports with the truth in generated companies of two to six
-gateways. Scripts also run the built program on two gateways of each role, and on 50,000 laptops, of
-which it switches 500. The fake laptops never go back to an older token once they've connected.
+gateways. Scripts also run the built program on two gateways of each role, on 50,000 laptops, of
+which it switches 500, and with 20,000 write-offs. Only one test has a laptop go back to an older
+token after it has connected.
 
 ### Checked at run time
-A survey counts as no answer if it names another gateway, has no list of laptops, or has more than
-two generations or has them out of order. An empty token is refused, and so are damaged records.
+A survey counts as no answer if it names another gateway, has no list of laptops, lists one twice,
+or has more than two generations or has them out of order. An empty token is refused, and so are
+damaged records.
