@@ -35,6 +35,8 @@ pub shared type Company {
   pub written_off: Set<Text> = Set(),
   // The laptops that had no route when the test last called `note_lockouts`.
   pub locked_out: Set<Text> = Set(),
+  // How long a laptop takes to answer an order.
+  pub order_delay_ms: Int = 1000,
 }
 
 fn token_for(laptop: Str, gateway: Str, generation: Int) -> Text {
@@ -207,7 +209,7 @@ fn Company.relay(edit self, order: Str, request: PeerRequest) -> FakeResponse {
   // No order costs a laptop a working link, even a spare one.
   expect @can_use(name, gateway) or not was_usable
   @expect_no_lockout()
-  FakeResponse { delay_ms: 1000 }
+  FakeResponse { delay_ms: @order_delay_ms }
 }
 
 data GatewayEntry { name: Text, role: Text, url: Text }

@@ -1005,6 +1005,76 @@ test "an order that may still arrive is remembered by the next run" {
   })
 }
 
+const quick_cutting_run = "run --deadline 3s --poll 200ms --cut-spare-routes"
+
+test "no route is cut at a gateway whose new tokens have worked for nobody" {
+  Peers.order_delay_ms = 10
+  for name in ["ann", "bo", "cy", "di", "ed"] {
+    Peers.enroll(name, is_awake: true)
+    Peers.laptops[name].fails_at = "vpn"
+  }
+
+  with_company(2, () => {
+    result = run_command(quick_cutting_run)
+    expect gateways_accepting(1) == ["vpn"] and result.exit_code == 1
+    why = "its last switch failed: no connection with generation 2 was seen"
+    expect untimed(result.stdout) == """
+      wifi accepts generation 2.
+        Generation 1 is retired.
+      vpn accepts generations 1 and 2.
+        Generation 1 is kept alive by 5 laptops:
+          ann: awake, has another route; {why}
+          bo: awake, has another route; {why}
+          cy: awake, has another route; {why}
+          di: awake, has another route; {why}
+          ed: awake, has another route; {why}
+        Its spare routes stay, since no laptop is on a newer generation.
+      mdm accepts generation 2.
+        Generation 1 is retired.
+      The rotation is unfinished.
+      """
+  })
+}
+
+test "spare routes stay until some laptop is on a newer generation" {
+  Peers.order_delay_ms = 10
+  for name in ["ann", "bo"] { Peers.enroll(name, is_awake: false) }
+  with_company(2, () => {
+    expect untimed(run_command(quick_cutting_run).stdout) == """
+      wifi accepts generations 1 and 2.
+        Generation 1 is kept alive by 2 laptops:
+          ann: absent, has another route
+          bo: absent, has another route
+        Its spare routes stay, since no laptop is on a newer generation.
+      vpn accepts generations 1 and 2.
+        Generation 1 is kept alive by 2 laptops:
+          ann: absent, has another route
+          bo: absent, has another route
+        Its spare routes stay, since no laptop is on a newer generation.
+      mdm accepts generations 1 and 2.
+        Generation 1 is kept alive by 2 laptops:
+          ann: absent, no other route
+          bo: absent, no other route
+      The rotation is unfinished.
+      """
+
+    Peers.laptops["ann"].is_awake = true
+    expect untimed(run_command(quick_cutting_run).stdout) == """
+      wifi accepts generation 2.
+        Generation 1 is retired.
+        It no longer accepts the token of 1 laptop:
+          bo: absent, has another route
+      vpn accepts generations 1 and 2.
+        Generation 1 is kept alive by 1 laptop:
+          bo: absent, no other route
+      mdm accepts generations 1 and 2.
+        Generation 1 is kept alive by 1 laptop:
+          bo: absent, no other route
+      The rotation is unfinished.
+      """
+  })
+}
+
 // ## Several gateways of each role
 
 const two_of_each: List<Text> = ["wifi-1", "mdm-1", "vpn-1", "wifi-2", "mdm-2", "vpn-2"]
