@@ -80,6 +80,11 @@ pub fn Company.has_route(self, name: Str, avoided: [Text] = []) -> Bool {
   roles.has("management") and (roles.has("wireless") or roles.has("remote_access"))
 }
 
+// Whether any laptop can use the gateway with a later token than this.
+pub fn Company.has_moved_on(self, gateway: Str, generation: Int) -> Bool {
+  @laptops.any((name, laptop) => @can_use(name, gateway) and laptop.connected[gateway] > generation)
+}
+
 // The management server can't reach a laptop that has no route, even while it's awake.
 pub fn Company.can_reach(self, name: Str) -> Bool { @laptops[name].is_awake and @has_route(name) }
 

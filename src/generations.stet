@@ -80,6 +80,17 @@ pub fn order_retirement(
     }
   }
 
+  // Nor is a spare route cut unless the gateway is left with a laptop whose token it accepts.
+  claim if result is some(retired) {
+    every laptop, used in fleet.gateways[name].laptops {
+      if used == retired and not fleet.records.write_offs.has(laptop) {
+        any _, newer in fleet.gateways[name].laptops {
+          newer > retired and fleet.gateways[name].accepted.has(newer)
+        }
+      }
+    }
+  }
+
   // The gateway keeps a newer generation, and the new one is never retired.
   claim if result is some(retired) {
     retired < new_generation and fleet.gateways[name].accepted.any(kept => kept > retired)

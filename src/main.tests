@@ -1182,15 +1182,27 @@ type OrderCount = Int where 0 <= it <= 12
 data Sample { links: Links, is_behind: Bool, orders: OrderCount, is_written_off: Bool }
 type Samples = List<Sample> where it.size <= 5
 
-// Returns the lines under one of this gateway's headings, without any reason for a failed switch.
-fn listed_lines(report: Str, gateway: Str, wanted_heading: Str) -> List<Text> {
-  var lines = List<Text>(), section = "", heading = ""
+// Returns the indented lines that the report has for this gateway.
+fn section_of(report: Str, gateway: Str) -> List<Text> {
+  var lines = List<Text>(), section = ""
   for line in report.lines() {
     if not line.starts_with(" ") {
       section = line
-    } else if not line.starts_with("    ") {
+    } else if section.starts_with("{gateway} ") {
+      lines.push(line)
+    }
+  }
+
+  lines
+}
+
+// Returns the lines under one of this gateway's headings, without any reason for a failed switch.
+fn listed_lines(report: Str, gateway: Str, wanted_heading: Str) -> List<Text> {
+  var lines = List<Text>(), heading = ""
+  for line in section_of(report, gateway) {
+    if not line.starts_with("    ") {
       heading = line
-    } else if section.starts_with("{gateway} ") and heading.starts_with("  {wanted_heading}") {
+    } else if heading.starts_with("  {wanted_heading}") {
       lines.push(line.trim().cut(';').0)
     }
   }
@@ -1226,11 +1238,12 @@ test "the report matches what the company really has" (samples: Samples, cuts: B
     expect (result.exit_code == 0) == Peers.accepted.all((_, accepted) => accepted == [3])
     for gateway, other in Map.of_pairs([("wifi", "vpn"), ("vpn", "wifi"), ("mdm", "none")]) {
       for generation in 1..=2 {
+        may_cut = cuts and Peers.has_moved_on(gateway, generation)
         keepers = Peers.laptops.keys().filter(name => {
           Peers.can_use(name, gateway)
             and Peers.laptops[name].connected[gateway] == generation
             and not Peers.written_off.has(name)
-            and not (cuts and Peers.can_use(name, other) and Peers.can_use(name, "mdm"))
+            and not (may_cut and Peers.can_use(name, other) and Peers.can_use(name, "mdm"))
         })
 
         expect listed_keepers(result.stdout, gateway, generation) == keepers
@@ -1307,11 +1320,13 @@ fn expected_lines(gateway: Str, generation: Int, silent: [Text], cuts: Bool) -> 
 
 fn expect_true_report(report: Str, gateway: Str, silent: [Text], cuts: Bool) {
   accepted = Peers.accepted[gateway]
-  var stranded = List<Text>()
+  var stranded = List<Text>(), held_back = 0
   for generation in 0..3 {
     listed = listed_lines(report, gateway, "Generation {generation} is kept")
+    is_held_back = cuts and not Peers.has_moved_on(gateway, generation)
     if accepted.has(generation) {
-      expect listed == expected_lines(gateway, generation, silent, cuts)
+      expect listed == expected_lines(gateway, generation, silent, cuts and not is_held_back)
+      if is_held_back and listed.any(line => line.ends_with("has another route")) { held_back += 1 }
 
       // Nothing that could have been retired is still accepted.
       expect not listed.is_empty() or generation == accepted.max()
@@ -1322,6 +1337,8 @@ fn expect_true_report(report: Str, gateway: Str, silent: [Text], cuts: Bool) {
   }
 
   expect listed_lines(report, gateway, "It no longer accepts") == stranded.sorted()
+  expect section_of(report, gateway).count(line => line.starts_with("  Its spare routes stay"))
+    == held_back
 }
 
 // Every switch that the log announces has been seen by its gateway.
@@ -1355,10 +1372,12 @@ fn check_one_run(edit rng: random.Rng) {
     }
   }
 
-  // A link is lost only on request, and then a route is left whose gateways all answered.
+  // A link is lost only on request, and then a route is left whose gateways all answered, and the
+  // gateway still works for somebody.
   for (name, gateway) in links_before {
     if Peers.can_use(name, gateway) or Peers.written_off.has(name) { continue }
     expect cuts and Peers.has_route(name, avoided: silent)
+    expect Peers.laptops.any((other, _) => Peers.can_use(other, gateway))
   }
 }
 
