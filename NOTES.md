@@ -8,7 +8,7 @@
 - **May an absent laptop lose one of two routes?** The spec allows it, but a retirement can't be
   undone, and a short deadline at night would take the wireless from the whole fleet. So by default
   a generation stays while any laptop is on it. With `--cut-spare-routes`, it is retired at the
-  deadline if each of those laptops has another route.
+  deadline if each of those laptops has another route, and some laptop is on a newer generation.
 - **Can a laptop hold three tokens for one gateway?** It may need to. If it slept between getting a
   token and connecting, and that gateway has since moved on by another generation, PROTOCOL.md lets
   it discard neither of the two that it has. One with room for only two would refuse every later
@@ -38,12 +38,15 @@
    retired only when its gateway no longer accepts it.
 6. Killing the command, or losing a call or its reply, breaks none of these, and running it again
    carries on.
+7. No spare route is cut at a gateway that lists no laptop on a newer accepted generation.
 
 ## Other rules
 - A gateway that is full of old generations has its laptops moved to the newer one, so that the older
   can be retired and make room. A gateway that is past `new_generation` is left alone.
 - A route doesn't count if a gateway on it didn't answer the latest survey, or if its generation has
   ever been ordered retired, since that order may still arrive.
+- A laptop on a newer generation lets spare routes be cut even if it's written off. If there's none,
+  a run that's cutting them says that they stay, under each generation that has one.
 - Spare routes are cut in the order of rotation.json. A later run restores them, and waits for those
   laptops even if nothing is left to retire.
 - At each gateway, the laptops that woke most recently are switched first. A switch that fails is

@@ -54,10 +54,13 @@ and use just the one for a fleet.
 | Command | What it does |
 |-|-|
 | `run --deadline WHEN` | Works until it's done, or until a time such as `8h` or `2027-03-05T17:00:00Z`. Run it again to carry on. `run --help` has the options |
-| `run … --cut-spare-routes` | At the deadline, also retires a generation if all of its laptops have another route to management |
+| `run … --cut-spare-routes` | At the deadline, also retires a generation if all of its laptops have another route to management, and its gateway lists some laptop on a newer generation that it accepts |
 | `status` | Prints the report, and changes nothing |
 | `write-off LAPTOP… --reason TEXT` | Stops waiting for these laptops, and stops giving them tokens. It works during a run too |
 | `reinstate LAPTOP…` | Undoes a write-off, but not a retirement that it allowed |
+
+`--cut-spare-routes` takes a laptop on a newer generation as the sign that a gateway's new tokens
+work. It isn't a sure one: a newly enrolled laptop counts, though it may never have connected.
 
 `run` and `status` exit with 0 if every old generation is retired, and 1 if not. 2 means a mistake in
 the command or the setup, or another run in the folder, and 3 that `state/` or the output failed.
@@ -73,8 +76,9 @@ of what has changed since.
 Retiring and adding:
 - A decision to retire a generation leaves every laptop that had a route to management with one,
   unless it's written off. Without `--cut-spare-routes`, only written-off laptops lose a token.
-- That decision always leaves the gateway a newer generation. It's made on the records that were
-  read after taking their lock, so a laptop that has just been reinstated counts.
+- No spare route is cut at a gateway that lists no laptop on a newer generation that it accepts.
+- A decision to retire always leaves the gateway a newer generation. It's made on the records that
+  were read after taking their lock, so a laptop that has just been reinstated counts.
 - A gateway is told to retire only the generation that was decided on, and only after a save of
   records that have the order has succeeded. That save leaves the write-offs as they were, and no
   command's save leaves out an order that it read.
@@ -94,7 +98,7 @@ Switching:
 
 The report:
 - The laptops that are worked out to keep a generation alive are exactly those that are on it, aren't
-  written off and, if spare routes are being cut, have no other route. Those that are worked out to
+  written off and, if its spare routes may be cut, have no other route. Those that are worked out to
   be stranded are exactly those that are on a generation that's gone and aren't written off.
 - Unless `state/` or the output fails, the exit code that's chosen for the report is 0 just if every
   gateway has answered with the new generation alone.

@@ -22,7 +22,7 @@ pub data Gateway {
 
 pub data Fleet { gateways: Map<Text, Gateway>, records: Records = Records {} }
 
-// Whether a laptop that has another route to management still keeps its generation alive.
+// Whether a generation may be retired while laptops that have another route are still on it.
 pub type SpareRoutes = keep | cut
 
 // The next two define a route for the claims. They deliberately call none of the code below.
@@ -77,6 +77,14 @@ pub fn Fleet.has_route_around(self, avoided: Str, laptop: Str) -> Bool {
   has_access and has_management
 }
 
+// Whether any laptop, even one that's written off, is on a newer generation that's accepted. Until
+// then, nothing shows that the newer tokens work.
+pub fn Gateway.has_laptop_past(self, generation: Generation) -> Bool {
+  claim result == any _, used in @laptops { used > generation and @accepted.has(used) }
+
+  @laptops.any((_, used) => used > generation and @accepted.has(used))
+}
+
 // Returns the laptops that keep a gateway's generation alive.
 pub fn Fleet.keepers(
   self,
@@ -89,13 +97,16 @@ pub fn Fleet.keepers(
     result.has(laptop)
       == (@gateways[name].laptops.get(laptop) == generation
         and not @records.write_offs.has(laptop)
-        and (spare_routes is :keep or not has_route(self, laptop, name)))
+        and (spare_routes is :keep
+          or not @gateways[name].has_laptop_past(generation)
+          or not has_route(self, laptop, name)))
   }
 
+  may_cut = spare_routes is :cut and @gateways[name].has_laptop_past(generation)
   var keepers = List<Text>()
   for laptop, used in @gateways[name].laptops {
     if used != generation or @is_written_off(laptop) { continue }
-    if spare_routes is :keep or not @has_route_around(name, laptop) { keepers.push(laptop) }
+    if not may_cut or not @has_route_around(name, laptop) { keepers.push(laptop) }
   }
 
   keepers

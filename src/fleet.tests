@@ -26,6 +26,14 @@ test "where spare routes may be cut, only a last route keeps a generation alive"
   expect halfway().keepers("mdm", 1, :cut) == ["bo", "cy"]
 }
 
+test "no route is spare until a laptop is on a newer generation that the gateway accepts" {
+  var fleet = halfway()
+  fleet.records.write_offs["ann"] = "stolen"
+  expect fleet.keepers("vpn", 1, :cut).is_empty()
+  fleet.gateways["vpn"] = gateway(:remote_access, [1, 2], [("ann", each(0, 1, 3)), ("bo", 1)])
+  expect fleet.keepers("vpn", 1, :cut) == ["bo"]
+}
+
 test "a laptop is stranded if its generation is gone, unless it's written off" {
   var fleet = halfway()
   expect fleet.stranded("wifi").is_empty()

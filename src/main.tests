@@ -181,6 +181,7 @@ test "records that can't be read aren't taken for none, and a run then changes n
 }
 
 test "records that are damaged during a run end it" {
+  Peers.enroll("ann", is_awake: true)
   Peers.enroll("cy", is_awake: false)
   with_company(2, () => {
     process = start_command("run --deadline 8h --cut-spare-routes")
@@ -303,6 +304,7 @@ test "a gateway that is past the new generation is left alone, even if it has ro
   accepted = each<List<Int>>([3], [1, 3], [2, 3])
   for name in gateway_names { Peers.accepted[name] = accepted }
   Peers.enroll("ann", is_awake: true, generation: accepted[0])
+  Peers.enroll("bo", is_awake: false, generation: 3)
   with_company(2, () => {
     since = checkpoint()
     result = run_command("run --deadline 20s --cut-spare-routes")
@@ -940,8 +942,10 @@ test "a bad reply to a request for a token is neither installed nor printed" {
 }
 
 // ## Cutting spare routes
+// Nothing is cut at a gateway until a laptop is on a newer generation, so most of these have ann.
 
 test "a spare route is cut only at the deadline, and a later run restores it" {
+  Peers.enroll("ann", is_awake: true)
   Peers.enroll("bo", is_awake: false)
   Peers.enroll("cy", is_awake: false, gateways: ["vpn", "mdm"])
   with_company(2, () => {
@@ -981,6 +985,7 @@ test "a run waits for a laptop whose route was cut, though nothing is left to re
 }
 
 test "no route is cut by an interrupted run, or on the strength of a silent gateway" {
+  Peers.enroll("ann", is_awake: true)
   Peers.enroll("bo", is_awake: false)
   with_company(2, () => {
     process = start_command("run --deadline 1m --cut-spare-routes")
@@ -992,6 +997,7 @@ test "no route is cut by an interrupted run, or on the strength of a silent gate
 }
 
 test "an order that may still arrive is remembered by the next run" {
+  Peers.enroll("ann", is_awake: true)
   Peers.enroll("bo", is_awake: false)
   Peers.enroll("cy", is_awake: false, gateways: ["wifi", "mdm"])
   with_company(2, () => {
@@ -1102,6 +1108,7 @@ test "spare routes are cut in the operator's order, down to one way in and one t
     (two_of_each.reversed(), ["mdm-1", "wifi-1"]),
   )
   Peers.set_gateways(names)
+  Peers.enroll("ann", is_awake: true, names)
   Peers.enroll("bo", is_awake: false, names)
   with_company(2, () => {
     expect run_command("run --deadline 20s --cut-spare-routes").exit_code == 1
@@ -1115,10 +1122,12 @@ test "spare routes are cut in the operator's order, down to one way in and one t
 
 test "a second gateway is no spare route for a laptop that it doesn't let through" {
   Peers.set_gateways(["wifi-1", "mdm-1", "wifi-2", "mdm-2"])
+  Peers.enroll("ann", is_awake: true, Peers.accepted.keys())
   Peers.enroll("bo", is_awake: false, ["wifi-1", "mdm-1"])
   Peers.enroll("cy", is_awake: false, ["wifi-2", "mdm-2"])
   with_company(2, () => {
     report = run_command("run --deadline 20s --cut-spare-routes").stdout
+    expect is_on("ann", 2)
     expect gateways_accepting(1).size == 4 and report.count("absent, no other route") == 4
   })
 }
@@ -1144,6 +1153,7 @@ test "whatever fails as routes are cut, a laptop keeps one of its two ways to ma
   set_time_limit(300s)
   Peers.set_gateways(["mdm-1", "mdm-2", "wifi"])
   for name in Peers.accepted.keys() { Peers.accepted[name] = [1, 2] }
+  Peers.enroll("ann", is_awake: false, Peers.accepted.keys(), generation: 2)
   Peers.enroll("bo", is_awake: false, Peers.accepted.keys())
   with_company(2, () => {
     _ = simulate(() => run_command("run --deadline 0s --cut-spare-routes"))

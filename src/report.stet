@@ -88,7 +88,14 @@ fn Report.keeper_lines(self, name: Str, generation: Generation) -> List<Text> {
   if keepers.is_empty() { return ["  No laptop keeps generation {generation} alive."] }
   heading =
     "  Generation {generation} is kept alive by {keepers.size.with_noun("laptop", "laptops")}:"
-  [heading] + @laptop_lines(name, keepers)
+  var lines = [heading] + @laptop_lines(name, keepers)
+  if @spare_routes is :cut
+      and not @fleet.gateways[name].has_laptop_past(generation)
+      and keepers.any(laptop => @fleet.has_route_around(name, laptop)) {
+    lines.push("  Its spare routes stay, since no laptop is on a newer generation.")
+  }
+
+  lines
 }
 
 fn Report.laptop_lines(self, gateway: Str, laptops: [Text]) -> List<Text> {

@@ -10,6 +10,7 @@ from company import ROLES, Company
 
 company = Company({f"{name}-{site}": role for site in (1, 2) for name, role in ROLES.items()})
 awake = {"taxi"}
+company.enroll("new", lambda _: False, generation=2)
 company.enroll("bo", lambda _: "bo" in awake)
 company.enroll("taxi", lambda _: "taxi" in awake, gateways=["wifi-1", "mdm-1"], generation=0)
 company.accepted = {gateway: [1, 2] for gateway in company.roles}
@@ -21,7 +22,8 @@ def rotate(*arguments):
     return subprocess.run(command, capture_output=True, text=True, timeout=300)
 
 
-# Bo is left the last way in and the last management gateway. Taxi is awake, but has no route.
+# The new laptop lets routes be cut, and bo is left the last way in and the last management gateway.
+# Taxi is awake, but has no route.
 result = rotate("run", "--deadline", "0s", "--cut-spare-routes")
 assert result.returncode == 1, result.stderr
 assert [name for name, accepted in company.accepted.items() if 1 in accepted] == ["vpn-2", "mdm-2"]
