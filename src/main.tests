@@ -544,6 +544,66 @@ test "a deadline is a length of time, or a time that's still to come" {
   expect parse_deadline(each("2026-03-01T12:00:00Z", "-1s", "Friday", ""), now) is none
 }
 
+// ## Locked-out laptops
+
+test "a rotation isn't a success while a laptop that was reinstated too late has no route" {
+  Peers.enroll("ann", is_awake: true)
+  for name in ["bo", "cy"] { Peers.enroll(name, is_awake: false) }
+  with_company(2, () => {
+    for name in ["bo", "cy"] { write_off_laptop(name) }
+    finished = run_command("run --deadline 1m")
+    expect finished.exit_code == 0
+    expect finished.stdout.ends_with(
+      "Written off: bo: lost\nWritten off: cy: lost\nEvery old generation is retired.\n"
+    )
+
+    expect run_command("reinstate bo cy") == CommandResult {}
+    command = each("status", "run --deadline 10s")
+    for (name, count) in [("bo", "2 laptops have"), ("cy", "1 laptop has")] {
+      result = run_command(command)
+      expect result.exit_code == 1
+      expect result.stdout.lines().last()
+        == "Every old generation is retired, but {count} no route to management."
+      write_off_laptop(name)
+    }
+
+    expect run_command(command).exit_code == 0
+  })
+}
+
+test "a laptop isn't locked out if it has lost only a spare route, or has lost no token" {
+  for name in gateway_names { Peers.accepted[name] = [2] }
+  Peers.enroll("ann", is_awake: false, generation: 2)
+  Peers.link("ann", "wifi", 1)
+  Peers.enroll("printer", is_awake: false, gateways: ["wifi"], generation: 2)
+  with_company(2, () => {
+    result = run_command("status")
+    expect result.exit_code == 0 and result.stdout.ends_with("\nEvery old generation is retired.\n")
+  })
+}
+
+test "while no service answers, a late reinstatement just leaves the rotation unfinished" {
+  orders = gateway_names.map(
+    name => `{"gateway": "` + name + `", "generation": 1, "ordered_at": "2027-01-08T21:21:25Z"}`
+  )
+  with_company(2, () => {
+    for name in gateway_names + ["server"] { set_peer(name, :down) }
+    write_file(
+      "state/records.json",
+      `{"write_offs": {"cy": "left in a taxi"}, "retirements": [` + orders.join(", ") + "]\}",
+    )
+    expect run_command("reinstate cy") == CommandResult {}
+    result = run_command("status")
+    expect result.exit_code == 1 and result.stdout == """
+      wifi didn't answer.
+      vpn didn't answer.
+      mdm didn't answer.
+      The rotation is unfinished.
+
+      """
+  })
+}
+
 // ## Switching laptops
 
 fn is_on(name: Str, generation: Int) -> Bool {
