@@ -25,7 +25,8 @@ pub data Fleet { gateways: Map<Text, Gateway>, records: Records = Records {} }
 // Whether a generation may be retired while laptops that have another route are still on it.
 pub type SpareRoutes = keep | cut
 
-// The next two define a route for the claims. They deliberately call none of the code below.
+// The next three define a route and a lockout for the claims. They deliberately call none of the
+// code below.
 pub spec fn lets_through(fleet: Fleet, name: Str, laptop: Str) -> Bool {
   fleet.gateways.get(name) is some(gateway)
     and gateway.contact is :current
@@ -45,6 +46,14 @@ pub spec fn has_route(fleet: Fleet, laptop: Str, avoided: Str?) -> Bool {
     and (any name, gateway in fleet.gateways {
       name != avoided and gateway.role is :management and lets_through(fleet, name, laptop)
     })
+}
+
+pub spec fn is_locked_out(fleet: Fleet, laptop: Str) -> Bool {
+  not fleet.records.write_offs.has(laptop)
+    and (any _, gateway in fleet.gateways {
+      gateway.laptops.get(laptop) is some(generation) and not gateway.accepted.has(generation)
+    })
+    and not has_route(fleet, laptop, none)
 }
 
 pub fn Fleet.is_written_off(self, laptop: Str) -> Bool { @records.write_offs.has(laptop) }

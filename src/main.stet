@@ -7,7 +7,7 @@ import tasks
 import time
 import ./board { Board, Findings }
 import ./config { Config }
-import ./fleet { SpareRoutes }
+import ./fleet { SpareRoutes, is_locked_out }
 import ./report { Report }
 import ./rotation { Schedule }
 import ./gateway_api { GatewayApi }
@@ -74,12 +74,14 @@ const exit_io_failed: u8 = 3
 const max_report_time = config.max_call_time * 2 + 1m
 
 fn print_report(setup: Config, spare_routes: SpareRoutes) -> u8 {
-  // Success means just that every gateway answered its latest survey with the new generation alone.
+  // Success means just that every gateway answered its latest survey with the new generation alone,
+  // and that nobody is locked out.
   claim if result != exit_io_failed {
     last Board.fleet returned known
-      and (result == 0) == every _, gateway in known.gateways {
-        gateway.contact is :current and gateway.accepted == [setup.new_generation]
-      }
+      and (result == 0)
+        == ((every _, gateway in known.gateways {
+          gateway.contact is :current and gateway.accepted == [setup.new_generation]
+        }) and (every laptop: Text { not is_locked_out(known, laptop) }))
   }
 
   // The report is of the gateways' latest answers, and of records that were read for it.

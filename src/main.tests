@@ -1421,6 +1421,14 @@ fn expect_true_log(log: Str) {
   }
 }
 
+fn count_lockouts() -> Int {
+  Peers.laptops.count((name, laptop) => {
+    not Peers.written_off.has(name)
+      and not Peers.has_route(name)
+      and laptop.connected.any((gateway, _) => not Peers.can_use(name, gateway))
+  })
+}
+
 fn check_one_run(edit rng: random.Rng) {
   cuts = rng.chance(0.5)
   silent: List<Text> = if rng.chance(0.25) { [pick(edit rng, Peers.accepted.keys())] } else { [] }
@@ -1432,7 +1440,7 @@ fn check_one_run(edit rng: random.Rng) {
   for name in silent { set_peer(name, :ok) }
 
   is_done = silent.is_empty() and Peers.accepted.all((_, accepted) => accepted == [3])
-  expect result.exit_code == if is_done { 0 } else { 1 }
+  expect result.exit_code == if is_done and count_lockouts() == 0 { 0 } else { 1 }
   expect_true_log(result.stderr)
   for gateway, before in accepted_before {
     if silent.has(gateway) or before.has(4) {
@@ -1480,6 +1488,22 @@ test "in any company, each run is safe and reports the truth, and the last finis
         if Peers.written_off.has(name) or not laptop.connected.has(gateway) { continue }
         expect Peers.can_use(name, gateway)
       }
+    }
+  })
+}
+
+test "in any company that has retired everything, the lockouts decide the outcome" (seed: u64) {
+  var rng = random.new(seed)
+  found_company(edit rng)
+  for name in Peers.accepted.keys() { Peers.accepted[name] = [3] }
+  with_company(3, () => {
+    change_laptops(edit rng)
+    result = run_command(pick<Text>(edit rng, ["status", "run --deadline 0s"]))
+    expect result.exit_code == if count_lockouts() == 0 { 0 } else { 1 }
+    expect result.stdout.lines().last() == match count_lockouts() {
+      0 => "Every old generation is retired."
+      1 => "Every old generation is retired, but 1 laptop has no route to management."
+      count => "Every old generation is retired, but {count} laptops have no route to management."
     }
   })
 }
