@@ -17,9 +17,6 @@
 - **Should a write-off revoke a token?** It doesn't, since PROTOCOL.md has no call for that. A stolen
   laptop that had already been switched keeps its access until the next rotation, and the report
   doesn't warn of it. A write-off also lasts for good, so it covers a later laptop of the same name.
-- **Is a rotation finished if a laptop is locked out?** The exit code is 0 once every old generation
-  is retired, even if the report lists a laptop with no route, such as one that was reinstated too
-  late. `reinstate` doesn't warn of that. The alternative is to exit with 1 until it's written off.
 - **Who keeps a generation alive, if either of two could go?** With `--cut-spare-routes`, a laptop
   on two old ways in is listed under neither while other laptops hold both. So writing off all that
   are listed may free only one. `status` lists every laptop.
@@ -39,6 +36,8 @@
 6. Killing the command, or losing a call or its reply, breaks none of these, and running it again
    carries on.
 7. No spare route is cut at a gateway that lists no laptop on a newer accepted generation.
+8. Exit code 0 from `run` or `status` means that every old generation is retired and no laptop is
+   locked out.
 
 ## Other rules
 - A gateway that is full of old generations has its laptops moved to the newer one, so that the older

@@ -62,8 +62,11 @@ and use just the one for a fleet.
 `--cut-spare-routes` takes a laptop on a newer generation as the sign that a gateway's new tokens
 work. It isn't a sure one: a newly enrolled laptop counts, though it may never have connected.
 
-`run` and `status` exit with 0 if every old generation is retired, and 1 if not. 2 means a mistake in
-the command or the setup, or another run in the folder, and 3 that `state/` or the output failed.
+`run` and `status` exit with 0 if every old generation is retired and no laptop is locked out, and 1
+if not. 2 means a mistake in the command or the setup, or another run in the folder, and 3 that
+`state/` or the output failed. A laptop is locked out if it isn't written off, some gateway no longer
+accepts its token, and it has no route to management, as when it's reinstated too late. Once every
+old generation is retired, the report's last line counts such laptops.
 
 ## What's proved, and what's tested
 
@@ -101,7 +104,7 @@ The report:
   written off and, if its spare routes may be cut, have no other route. Those that are worked out to
   be stranded are exactly those that are on a generation that's gone and aren't written off.
 - Unless `state/` or the output fails, the exit code that's chosen for the report is 0 just if every
-  gateway has answered with the new generation alone.
+  gateway has answered with the new generation alone, and no laptop is locked out.
 
 ### Only tested
 - The HTTP calls, reading rotation.json, and what the saved file holds. Also that the lock is held

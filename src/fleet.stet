@@ -71,8 +71,8 @@ fn Fleet.admits(self, name: Str, gateway: Gateway, laptop: Str) -> Bool {
     and not @records.has_retirement(name, generation)
 }
 
-// Whether the laptop can reach management without going through this gateway.
-pub fn Fleet.has_route_around(self, avoided: Str, laptop: Str) -> Bool {
+// Whether the laptop can reach management without going through this gateway, if one is given.
+pub fn Fleet.has_route_around(self, avoided: Str?, laptop: Str) -> Bool {
   claim result == has_route(self, laptop, avoided)
 
   has_access = @gateways.any((name, gateway) => {
@@ -135,6 +135,27 @@ pub fn Fleet.stranded(self, name: Str) -> List<Text> {
   gateway.laptops.keys().filter(laptop => {
     not gateway.accepted.has(gateway.laptops[laptop]) and not @is_written_off(laptop)
   })
+}
+
+// Returns the laptops that are stranded at some gateway, and have no route to management left.
+pub fn Fleet.locked_out(self) -> Set<Text> {
+  claim every laptop: Text { result.has(laptop) == is_locked_out(self, laptop) }
+
+  var locked_out = Set<Text>()
+  for name, _ in @gateways {
+    invariant every found in locked_out { is_locked_out(self, found) }
+    invariant every done, gateway in @gateways {
+      every laptop, used in gateway.laptops {
+        if not _rest.has(done) and not gateway.accepted.has(used) and is_locked_out(self, laptop) {
+          locked_out.has(laptop)
+        }
+      }
+    }
+
+    locked_out.extend(@stranded(name).filter(laptop => not @has_route_around(none, laptop)))
+  }
+
+  locked_out
 }
 
 // A gateway that has a later generation belongs to a later rotation.

@@ -116,7 +116,9 @@ fn print_report(setup: Config, spare_routes: SpareRoutes) -> u8 {
     return io.report(exit_io_failed, "rotate: the report was lost: {e}")
   }
 
-  if summary.fleet.has_retired_all(setup.new_generation) { 0 } else { exit_unfinished }
+  is_success =
+    summary.fleet.has_retired_all(setup.new_generation) and summary.fleet.locked_out().is_empty()
+  if is_success { 0 } else { exit_unfinished }
 }
 
 fn status(setup: Config) -> u8 {

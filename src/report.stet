@@ -20,15 +20,16 @@ pub fn Report.text(self) -> Text {
     lines.push("Written off: {laptop}: {reason}{warning}")
   }
 
-  lines.push(
-    if @fleet.has_retired_all(@new_generation) {
-      "Every old generation is retired."
-    } else {
-      "The rotation is unfinished."
-    }
-  )
-
+  lines.push(@last_line())
   lines.map(line => "{printf.replace_control_chars(line)}\n").join("")
+}
+
+fn Report.last_line(self) -> Text {
+  if not @fleet.has_retired_all(@new_generation) { return "The rotation is unfinished." }
+  locked_out = @fleet.locked_out()
+  if locked_out.is_empty() { return "Every old generation is retired." }
+  laptops_have = locked_out.size.with_noun("laptop has", "laptops have")
+  "Every old generation is retired, but {laptops_have} no route to management."
 }
 
 fn Report.gateway_lines(self, name: Str, gateway: Gateway) -> List<Text> {
