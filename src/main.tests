@@ -149,6 +149,58 @@ test "a laptop that's written off keeps nothing alive, until it's reinstated" {
   })
 }
 
+test "the report says where a laptop that's written off can still get in" {
+  for name in gateway_names { Peers.accepted[name] = [2] }
+  Peers.enroll("ann", is_awake: false, generation: 2)
+  Peers.link("ann", "wifi", 1)
+  with_company(2, () => {
+    expect run_command("write-off ann --reason stolen") == CommandResult {}
+    result = run_command("status")
+    expect result.exit_code == 0 and result.stdout == """
+      wifi accepts generation 2.
+      vpn accepts generation 2.
+      mdm accepts generation 2.
+      Written off: ann: stolen (still accepted at vpn, mdm)
+      Every old generation is retired.
+
+      """
+  })
+}
+
+test "a gateway that has fallen silent is still named for a laptop that it last accepted" {
+  for name in ["bo", "cy"] { Peers.enroll(name, is_awake: false) }
+  with_company(2, () => {
+    write_off_laptop("bo")
+    process = start_command("run --deadline 1m")
+    wait(30s)
+    set_peer("vpn", :down)
+    expect process.wait_for_exit(2m) == 1
+    expect process.stdout().contains("Written off: bo: lost (still accepted at wifi, vpn, mdm)\n")
+  })
+}
+
+test "while no service answers, a write-off is listed with no note" {
+  with_company(2, () => {
+    for name in gateway_names + ["server"] { set_peer(name, :down) }
+    expect run_command("write-off bo --reason stolen") == CommandResult {}
+    result = run_command(each("status", "run --deadline 1s --cut-spare-routes"))
+    expect result.exit_code == 1 and result.stdout == """
+      wifi didn't answer.
+      vpn didn't answer.
+      mdm didn't answer.
+      Written off: bo: stolen
+      The rotation is unfinished.
+
+      """
+  })
+}
+
+test "the help says that a write-off revokes nothing" {
+  with_company(2, () => {
+    expect run_command(each("--help", "write-off --help")).stdout.contains("nothing is revoked")
+  })
+}
+
 test "damaged records are refused, and not overwritten" {
   with_company(2, () => {
     write_file("state/records.json", "\{")
