@@ -1463,6 +1463,23 @@ fn expect_true_report(report: Str, gateway: Str, silent: [Text], cuts: Bool) {
     == held_back
 }
 
+// Each write-off names just the gateways that answered, and that the laptop can really use.
+fn expect_true_write_offs(report: Str, silent: [Text]) {
+  for name in Peers.written_off {
+    open = Peers.accepted.keys()
+      .filter(gateway => Peers.can_use(name, gateway) and not silent.has(gateway))
+    note = if not open.is_empty() {
+      " (still accepted at {open.join(", ")})"
+    } else if silent.is_empty() and Peers.laptops[name].connected.is_empty() {
+      " (no gateway has listed this laptop)"
+    } else {
+      ""
+    }
+
+    expect report.contains("\nWritten off: {name}: lost{note}\n")
+  }
+}
+
 // Every switch that the log announces has been seen by its gateway.
 fn expect_true_log(log: Str) {
   for line in log.lines() {
@@ -1494,6 +1511,7 @@ fn check_one_run(edit rng: random.Rng) {
   is_done = silent.is_empty() and Peers.accepted.all((_, accepted) => accepted == [3])
   expect result.exit_code == if is_done and count_lockouts() == 0 { 0 } else { 1 }
   expect_true_log(result.stderr)
+  expect_true_write_offs(result.stdout, silent)
   for gateway, before in accepted_before {
     if silent.has(gateway) or before.has(4) {
       expect Peers.accepted[gateway] == before
