@@ -14,9 +14,6 @@
   it discard neither of the two that it has. One with room for only two would refuse every later
   install there, and stay in the report, though it keeps its other route. Our fake laptops have no
   limit.
-- **Should a write-off revoke a token?** It doesn't, since PROTOCOL.md has no call for that. A stolen
-  laptop that had already been switched keeps its access until the next rotation, and the report
-  doesn't warn of it. A write-off also lasts for good, so it covers a later laptop of the same name.
 - **Who keeps a generation alive, if either of two could go?** With `--cut-spare-routes`, a laptop
   on two old ways in is listed under neither while other laptops hold both. So writing off all that
   are listed may free only one. `status` lists every laptop.
@@ -52,6 +49,9 @@
   tried again after 2, 4, 8, 16 and then every 32 polls, and at once when the laptop next wakes.
 - A laptop is switched at one gateway at a time. The gateways share `--at-once`, and a place that
   comes free goes to the one that's using the fewest, so a slow one can't keep them all.
+- A write-off lasts until it's undone, so it covers a later laptop of the same name. The gateways
+  that still accept the laptop are named in the order of rotation.json, even one that has since
+  fallen silent, and they don't affect the exit code.
 - A run notices a write-off at its next poll, and a switch that has begun is finished. A name isn't
   checked when it's written off, but the report marks one that no gateway knows.
 - A service that fails is logged and tried again until the deadline. So is a retirement order that

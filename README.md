@@ -56,11 +56,19 @@ and use just the one for a fleet.
 | `run --deadline WHEN` | Works until it's done, or until a time such as `8h` or `2027-03-05T17:00:00Z`. Run it again to carry on. `run --help` has the options |
 | `run … --cut-spare-routes` | At the deadline, also retires a generation if all of its laptops have another route to management, and its gateway lists some laptop on a newer generation that it accepts |
 | `status` | Prints the report, and changes nothing |
-| `write-off LAPTOP… --reason TEXT` | Stops waiting for these laptops, and stops giving them tokens. It works during a run too |
+| `write-off LAPTOP… --reason TEXT` | Stops waiting for these laptops, and stops giving them tokens. Nothing is revoked. It works during a run too |
 | `reinstate LAPTOP…` | Undoes a write-off, but not a retirement that it allowed |
 
 `--cut-spare-routes` takes a laptop on a newer generation as the sign that a gateway's new tokens
 work. It isn't a sure one: a newly enrolled laptop counts, though it may never have connected.
+
+A laptop that's written off keeps whatever access it has. Its line in the report names each gateway
+whose last answer lists it on an accepted generation:
+
+    Written off: bo: stolen (still accepted at wifi, vpn, mdm)
+
+The report can't see a token that was installed but never used, so a laptop may also be able to get
+in where it isn't named.
 
 `run` and `status` exit with 0 if every old generation is retired and no laptop is locked out, and 1
 if not. 2 means a mistake in the command or the setup, or another run in the folder, and 3 that
@@ -103,6 +111,8 @@ The report:
 - The laptops that are worked out to keep a generation alive are exactly those that are on it, aren't
   written off and, if its spare routes may be cut, have no other route. Those that are worked out to
   be stranded are exactly those that are on a generation that's gone and aren't written off.
+- The gateways that are worked out to still accept a laptop are exactly those whose last answers list
+  it on a generation that they accept.
 - Unless `state/` or the output fails, the exit code that's chosen for the report is 0 just if every
   gateway has answered with the new generation alone, and no laptop is locked out.
 

@@ -63,6 +63,24 @@ pub fn Fleet.is_stranger(self, laptop: Str) -> Bool {
   @gateways.all((_, gateway) => gateway.contact is not :unknown and not gateway.laptops.has(laptop))
 }
 
+// Returns the gateways whose last answers accept the laptop's token, in the operator's order. This
+// is for a warning, so a gateway counts even if it has fallen silent or been ordered to retire it.
+pub fn Fleet.gateways_open_to(self, laptop: Str) -> List<Text> {
+  claim every name: Text {
+    result.has(name)
+      == (@gateways.get(name) is some(gateway)
+        and gateway.laptops.get(laptop) is some(used)
+        and gateway.accepted.has(used))
+  }
+
+  var open = List<Text>()
+  for name, gateway in @gateways {
+    if gateway.laptops.get(laptop) is some(used) and gateway.accepted.has(used) { open.push(name) }
+  }
+
+  open
+}
+
 // Whether the gateway can be relied on to let the laptop through.
 fn Fleet.admits(self, name: Str, gateway: Gateway, laptop: Str) -> Bool {
   generation = gateway.laptops.get(laptop) else return false

@@ -41,7 +41,7 @@ data Options { command: Command }
 type Command =
   | run(Run)  // rotate until the work is done or the deadline comes, and print the report
   | status    // print the report, and change nothing
-  // stop waiting for these laptops, and let them be locked out
+  // stop waiting for these laptops, and let them be locked out; nothing is revoked
   | write_off(laptops: Laptops, WriteOff)
   | reinstate(laptops: Laptops)  // undo a write-off
 

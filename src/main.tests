@@ -139,7 +139,7 @@ test "a laptop that's written off keeps nothing alive, until it's reinstated" {
     expect run_command("write-off bo b0 --reason stolen") == CommandResult {}
     report = run_command("status").stdout
     expect not report.contains("kept alive")
-    expect report.contains("Written off: bo: stolen\n")
+    expect report.contains("Written off: bo: stolen (still accepted at wifi, vpn, mdm)\n")
     expect report.contains("Written off: b0: stolen (no gateway has listed this laptop)\n")
 
     expect run_command("reinstate bo cy")

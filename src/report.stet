@@ -16,12 +16,17 @@ pub fn Report.text(self) -> Text {
   var lines = List<Text>()
   for name, gateway in @fleet.gateways { lines.append(@gateway_lines(name, gateway)) }
   for laptop, reason in @fleet.records.write_offs {
-    warning = if @fleet.is_stranger(laptop) { " (no gateway has listed this laptop)" } else { "" }
-    lines.push("Written off: {laptop}: {reason}{warning}")
+    lines.push("Written off: {laptop}: {reason}{@write_off_warning(laptop)}")
   }
 
   lines.push(@last_line())
   lines.map(line => "{printf.replace_control_chars(line)}\n").join("")
+}
+
+fn Report.write_off_warning(self, laptop: Str) -> Text {
+  if @fleet.is_stranger(laptop) { return " (no gateway has listed this laptop)" }
+  open = @fleet.gateways_open_to(laptop)
+  if open.is_empty() { "" } else { " (still accepted at {open.join(", ")})" }
 }
 
 fn Report.last_line(self) -> Text {
