@@ -1123,6 +1123,54 @@ test "an order that may still arrive is remembered by the next run" {
   })
 }
 
+test "a laptop that could spare either of two routes is listed under both" {
+  Peers.accepted = Map.of_pairs([("wifi", [1, 2]), ("vpn", [1, 2]), ("mdm", [2])])
+  Peers.enroll("ann", is_awake: false, generation: 2)
+  Peers.enroll("bo", is_awake: false, gateways: ["wifi"])
+  Peers.enroll("cy", is_awake: false, gateways: ["vpn"])
+  Peers.enroll("di", is_awake: false, gateways: ["wifi", "vpn"])
+  for name in ["bo", "cy", "di"] { Peers.link(name, "mdm", 2) }
+  with_company(2, () => {
+    expect run_command("run --deadline 0s --cut-spare-routes") == CommandResult {
+      exit_code: 1,
+      stdout: """
+        wifi accepts generations 1 and 2.
+          Generation 1 is kept alive by 1 laptop:
+            bo: absent, no other route
+          Generation 1 is also a spare route for 1 laptop:
+            di: absent, has another route
+        vpn accepts generations 1 and 2.
+          Generation 1 is kept alive by 1 laptop:
+            cy: absent, no other route
+          Generation 1 is also a spare route for 1 laptop:
+            di: absent, has another route
+        mdm accepts generation 2.
+        The rotation is unfinished.
+
+        """,
+    }
+  })
+}
+
+test "spare routes are listed even if no laptop keeps their generation alive" {
+  for name in gateway_names { Peers.accepted[name] = [1, 2] }
+  Peers.enroll("ann", is_awake: false, generation: 2)
+  for name in ["cy", "bo", "stolen"] { Peers.enroll(name, is_awake: false) }
+  with_company(2, () => {
+    write_off_laptop("stolen")
+    set_peer_behavior("wifi", Behavior { path: "/generations/1", response: :status(500) })
+    expect untimed(run_command("run --deadline 0s --cut-spare-routes").stdout).starts_with("""
+      wifi accepts generations 1 and 2.
+        Generation 1 may be retired at any moment.
+        No laptop keeps generation 1 alive.
+        Generation 1 is also a spare route for 2 laptops:
+          bo: absent, has another route
+          cy: absent, has another route
+      vpn accepts
+      """)
+  })
+}
+
 const quick_cutting_run = "run --deadline 3s --poll 200ms --cut-spare-routes"
 
 test "no route is cut at a gateway whose new tokens have worked for nobody" {
