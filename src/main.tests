@@ -1498,6 +1498,11 @@ fn expect_true_report(report: Str, gateway: Str, silent: [Text], cuts: Bool) {
       expect listed == expected_lines(gateway, generation, silent, cuts and not is_held_back)
       if is_held_back and listed.any(line => line.ends_with("has another route")) { held_back += 1 }
 
+      // Every other laptop that's on it is named too.
+      expect listed_lines(report, gateway, "Generation {generation} is also a spare route")
+        == expected_lines(gateway, generation, silent, cuts: false)
+          .filter(line => not listed.has(line))
+
       // Nothing that could have been retired is still accepted.
       expect not listed.is_empty() or generation == accepted.max()
     } else {
