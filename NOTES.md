@@ -14,9 +14,6 @@
   it discard neither of the two that it has. One with room for only two would refuse every later
   install there, and stay in the report, though it keeps its other route. Our fake laptops have no
   limit.
-- **Who keeps a generation alive, if either of two could go?** With `--cut-spare-routes`, a laptop
-  on two old ways in is listed under neither while other laptops hold both. So writing off all that
-  are listed may free only one. `status` lists every laptop.
 - **How large may a fleet be?** The spec doesn't say, so /status and /awake have no size limit. A
   broken service can use as much memory as it can send in ten seconds.
 - **Should `--at-once` be held to the limit on open files?** It isn't. 1,000 at once with a limit of
@@ -35,6 +32,8 @@
 7. No spare route is cut at a gateway that lists no laptop on a newer accepted generation.
 8. Exit code 0 from `run` or `status` means that every old generation is retired and no laptop is
    locked out.
+9. Wherever the report says who keeps a generation alive, it names every laptop on it that isn't
+   written off.
 
 ## Other rules
 - A gateway that is full of old generations has its laptops moved to the newer one, so that the older

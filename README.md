@@ -60,7 +60,9 @@ and use just the one for a fleet.
 | `reinstate LAPTOP…` | Undoes a write-off, but not a retirement that it allowed |
 
 `--cut-spare-routes` takes a laptop on a newer generation as the sign that a gateway's new tokens
-work. It isn't a sure one: a newly enrolled laptop counts, though it may never have connected.
+work. It isn't a sure one: a newly enrolled laptop counts, though it may never have connected. With this
+option, the report lists the laptops for which an old generation is a spare route after those that
+keep it alive. One that's listed at two gateways may be able to spare only one of them.
 
 A laptop that's written off keeps whatever access it has. Its line in the report names each gateway
 whose last answer lists it on an accepted generation:
@@ -110,7 +112,8 @@ Switching:
 The report:
 - The laptops that are worked out to keep a generation alive are exactly those that are on it, aren't
   written off and, if its spare routes may be cut, have no other route. Those that are worked out to
-  be stranded are exactly those that are on a generation that's gone and aren't written off.
+  have it as a spare route are all the others on it that aren't written off. Those that are worked
+  out to be stranded are exactly those that are on a generation that's gone and aren't written off.
 - The gateways that are worked out to still accept a laptop are exactly those whose last answers list
   it on a generation that they accept.
 - Unless `state/` or the output fails, the exit code that's chosen for the report is 0 just if every

@@ -139,6 +139,26 @@ pub fn Fleet.keepers(
   keepers
 }
 
+// Returns the other laptops on that generation, apart from those written off. Any of them may come
+// to keep it alive, once its other route has been cut.
+pub fn Fleet.spare_users(
+  self,
+  name: Str,
+  generation: Generation,
+  spare_routes: SpareRoutes,
+) -> List<Text> {
+  require @gateways.has(name)
+  claim every laptop: Text {
+    result.has(laptop)
+      == (@gateways[name].laptops.get(laptop) == generation
+        and not @records.write_offs.has(laptop)
+        and not @keepers(name, generation, spare_routes).has(laptop))
+  }
+
+  keepers = Set.of(@keepers(name, generation, spare_routes))
+  @keepers(name, generation, :keep).filter(laptop => not keepers.has(laptop))
+}
+
 // Returns the laptops, apart from those written off, that are on a generation that's gone.
 pub fn Fleet.stranded(self, name: Str) -> List<Text> {
   require @gateways.has(name)

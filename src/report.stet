@@ -75,7 +75,9 @@ fn Report.gateway_lines(self, name: Str, gateway: Gateway) -> List<Text> {
   }
 
   for generation in gateway.accepted {
-    if generation != @new_generation { lines.append(@keeper_lines(name, generation)) }
+    if generation == @new_generation { continue }
+    lines.append(@keeper_lines(name, generation))
+    lines.append(@spare_route_lines(name, generation))
   }
 
   stranded = @fleet.stranded(name)
@@ -102,6 +104,13 @@ fn Report.keeper_lines(self, name: Str, generation: Generation) -> List<Text> {
   }
 
   lines
+}
+
+fn Report.spare_route_lines(self, name: Str, generation: Generation) -> List<Text> {
+  users = @fleet.spare_users(name, generation, @spare_routes)
+  if users.is_empty() { return [] }
+  count = users.size.with_noun("laptop", "laptops")
+  ["  Generation {generation} is also a spare route for {count}:"] + @laptop_lines(name, users)
 }
 
 fn Report.laptop_lines(self, gateway: Str, laptops: [Text]) -> List<Text> {
