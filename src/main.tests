@@ -687,6 +687,49 @@ test "laptops are switched as they wake, and the run ends when the last one has"
   })
 }
 
+test "a run that's shorter than one poll switches a laptop that's awake" {
+  Peers.order_delay_ms = 10
+  Peers.enroll("ann", is_awake: true)
+  with_company(2, () => {
+    expect run_command("run --deadline 3s").exit_code == 0
+    expect is_on("ann", 2) and gateways_accepting(1).is_empty()
+  })
+}
+
+test "a gateway's first answer starts its switches, even if the server has stopped listing" {
+  for name in gateway_names { Peers.accepted[name] = [1, 2] }
+  Peers.enroll("ann", is_awake: true)
+  with_company(2, () => {
+    set_peer("vpn", :down)
+    _ = start_command("run --deadline 8h --poll 10m")
+    wait(5m)
+    set_peer_behavior("server", Behavior { path: "/awake", response: :status(500) })
+    set_peer("vpn", :ok)
+    wait(6m)
+    expect is_on("ann", 2)
+  })
+}
+
+test "a switch to a generation that's just been added doesn't wait for a poll behind an older one" {
+  Peers.enroll("ann", is_awake: true)
+  Peers.link("ann", "wifi", 0)
+
+  // The switch to generation 1 is under way when 2 is added, or else has succeeded or failed.
+  delay = each(1s, 5s)
+  if delay == 5s and each(true, false) { Peers.laptops["ann"].fails_at = "wifi" }
+  with_company(2, () => {
+    for name in gateway_names {
+      set_peer_behavior(name, Behavior { path: "/generations/2", delay })
+    }
+
+    _ = start_command("run --deadline 8h --poll 1h")
+    wait(4s)
+    Peers.laptops["ann"].fails_at = none
+    wait(20s)
+    expect is_on("ann", 2)
+  })
+}
+
 test "a laptop may fall asleep at any step, and finish when it next wakes" {
   Peers.enroll("ann", is_awake: true)
   orders = each(1..6)
