@@ -730,6 +730,33 @@ test "a switch to a generation that's just been added doesn't wait for a poll be
   })
 }
 
+test "in whatever order the services answer, one poll switches each awake laptop, once" (
+  seed: u64,
+) {
+  set_time_limit(300s)
+  var rng = random.new(seed)
+  names = List.filled_by(rng.between(1, 3), number => "l{number}")
+  for name in names { Peers.enroll(name, is_awake: true) }
+  for name in gateway_names {
+    Peers.accepted[name] = pick<List<Int>>(edit rng, [[1], [0, 1], [1, 2]])
+  }
+
+  with_company(2, () => {
+    for name in gateway_names + ["server"] {
+      path = if name == "server" { "/awake" } else { pick(edit rng, ["/status", "/generations/2"]) }
+      set_peer_behavior(name, Behavior { path, delay: pick(edit rng, [0s, 5ms, 1500ms, 9s]) })
+    }
+
+    since = checkpoint()
+    _ = start_command("run --deadline 8h --poll 1h --at-once {rng.between(1, 4)}")
+    wait(1m)
+    expect names.all(name => is_on(name, 2))
+
+    // A switch asks this before and after, so one gateway's news has repeated no other's work.
+    expect since.outgoing_calls("GET /connection").size == 2 * gateway_names.size * names.size
+  })
+}
+
 test "a laptop may fall asleep at any step, and finish when it next wakes" {
   Peers.enroll("ann", is_awake: true)
   orders = each(1..6)
