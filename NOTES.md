@@ -44,10 +44,14 @@
   a run that's cutting them says that they stay, under each generation that has one.
 - Spare routes are cut in the order of rotation.json. A later run restores them, and waits for those
   laptops even if nothing is left to retire.
+- When a gateway first answers, answers after a silence or gains a generation, the switches of the
+  laptops that the server last listed as awake begin without waiting for another poll. That includes
+  a laptop whose switch to an older generation has failed.
 - At each gateway, the laptops that woke most recently are switched first. A switch that fails is
   tried again after 2, 4, 8, 16 and then every 32 polls, and at once when the laptop next wakes.
 - A laptop is switched at one gateway at a time. The gateways share `--at-once`, and a place that
   comes free goes to the one that's using the fewest, so a slow one can't keep them all.
+  Until they all have the new generation, or for one poll at most, each keeps to an equal share.
 - A write-off lasts until it's undone, so it covers a later laptop of the same name. The gateways
   that still accept the laptop are named in the order of rotation.json, even one that has since
   fallen silent, and they don't affect the exit code.

@@ -126,8 +126,8 @@ The report:
   that the command then exits with the chosen code.
 - That `write-off` and `reinstate` change just the laptops that they name, and that a run notices at
   its next poll. Also that no token is printed or saved.
-- The order of switches, that a laptop has only one at a time, and that a slow gateway doesn't stop
-  the others.
+- The order of switches, that they begin without waiting for another poll, that a laptop has only one
+  at a time, and that a slow gateway doesn't stop the others.
 - The retries, the deadline and Ctrl-C. `--at-once` and `--poll` are proved to reach the code that
   visits laptops, but that they're obeyed is tested.
 - That the work gets finished, and that running it again after a kill carries on.

@@ -196,6 +196,11 @@ pub fn Fleet.locked_out(self) -> Set<Text> {
   locked_out
 }
 
+// Returns none while the gateway is silent.
+pub fn Gateway.newest(self) -> Generation? {
+  if @contact is :current { @accepted.last() } else { none }
+}
+
 // A gateway that has a later generation belongs to a later rotation.
 pub fn Gateway.is_ahead_of(self, new_generation: Generation) -> Bool {
   @accepted.any(generation => generation > new_generation)

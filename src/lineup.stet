@@ -1,17 +1,22 @@
 // Chooses which awake laptop to switch next, and at which gateway.
+import ./fleet { Generation }
 
 // A switch that keeps failing waits twice as long each time, up to 2 to this power polls.
 const max_doublings = 5
 
-pub data Visit { gateway: Text, laptop: Text }
+// The generation tells switches apart, so that one to an older generation, which has failed or is
+// under way, doesn't keep a newer one out of the line.
+pub data Visit { gateway: Text, laptop: Text, generation: Generation }
 
 type Setback { failures: Int, due_at: MonotonicTime }
 
 // The laptop with the lowest rank goes first.
-type Place { laptop: Text, rank: (Int, Int) }
+type Place { visit: Visit, rank: (Int, Int) }
 
 pub type Lineup {
   poll: Duration,
+  // While there is one, no gateway has more visits than this under way.
+  share: Int?,
   // Numbers the laptops in the order in which they woke, even those that have no switch due yet.
   awake: Map<Text, Int> = Map(),
   wakings: Int = 0,
@@ -19,16 +24,18 @@ pub type Lineup {
   setbacks: Map<Visit, Setback> = Map(),
   // Each gateway has its own line, in which the next to be visited is the last.
   lines: Map<Text, List<Place>> = Map(),
-  // The gateway at which each laptop is being switched, and how many are at each gateway.
-  visiting: Map<Text, Text> = Map(),
+  // The visit that each laptop has under way, and how many are at each gateway.
+  visiting: Map<Text, Visit> = Map(),
   visits_at: Map<Text, Int> = Map(),
 }
 
-pub fn Lineup.new(poll: Duration) -> Lineup { Lineup { poll } }
+pub fn Lineup.new(poll: Duration, share: Int? = none) -> Lineup { Lineup { poll, share } }
 
-// Replaces the laptops that are in line. Those that woke most recently go first, because one that
-// has been up for hours is likely to stay up, and those that have failed go last.
-pub fn Lineup.refresh(edit self, laptops: [Text], due: [Visit], now: MonotonicTime) {
+pub fn Lineup.end_shares(edit self) { @share = none }
+
+pub fn Lineup.awake_laptops(self) -> List<Text> { @awake.keys() }
+
+pub fn Lineup.set_awake(edit self, laptops: [Text]) {
   var awake = Map<Text, Int>()
   for laptop in laptops {
     if not @awake.has(laptop) { @wakings += 1 }
@@ -36,32 +43,38 @@ pub fn Lineup.refresh(edit self, laptops: [Text], due: [Visit], now: MonotonicTi
   }
 
   @setbacks.retain((visit, _) => awake.has(visit.laptop))
-  @lines.clear()
+  @awake = awake
+}
+
+// Replaces a gateway's line, with laptops that are awake. Those that woke most recently go first,
+// because one that has been up for hours is likely to stay up, and those that have failed go last.
+pub fn Lineup.set_line(edit self, gateway: Str, due: [Visit], now: MonotonicTime) {
+  var line = List<Place>()
   for visit in due {
     setback = @setbacks.get(visit) else Setback { failures: 0, due_at: now }
-    if setback.due_at > now or @visiting.get(visit.laptop) == visit.gateway { continue }
-    place = Place { laptop: visit.laptop, rank: (setback.failures, -awake[visit.laptop]) }
-    @lines.get_or_insert(visit.gateway, []).push(place)
+    if setback.due_at > now or @visiting.get(visit.laptop) == visit { continue }
+    line.push(Place { visit, rank: (setback.failures, -@awake[visit.laptop]) })
   }
 
-  for _, edit line in @lines { line.sort_with((a, b) => a.rank > b.rank) }
-  @awake = awake
+  line.sort_with((a, b) => a.rank > b.rank)
+  @lines[gateway] = line
 }
 
 // The gateway with the fewest visits under way goes first, so a slow one can't keep the others
 // waiting. Only one of a laptop's links is ever being changed.
 pub fn Lineup.start_visit(edit self) -> Visit? {
   fronts = @lines.filter_map((gateway, line) => {
-    at = try line.find_last_where(place => not @visiting.has(place.laptop))
+    if @share is some(share) and (@visits_at.get(gateway) else 0) >= share { return none }
+    at = try line.find_last_where(place => not @visiting.has(place.visit.laptop))
     (gateway, at)
   })
 
   (gateway, at) =
     try fronts.min_by(((name, at)) => (@visits_at.get(name) else 0, @lines[name][at].rank))
-  laptop = @lines[gateway].remove(at).laptop
-  @visiting[laptop] = gateway
+  visit = @lines[gateway].remove(at).visit
+  @visiting[visit.laptop] = visit
   @visits_at.increment(gateway)
-  Visit { gateway, laptop }
+  visit
 }
 
 pub fn Lineup.end_visit(edit self, visit: Visit, has_failed: Bool, now: MonotonicTime) {

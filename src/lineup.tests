@@ -1,5 +1,13 @@
-fn wifi(laptop: Str) -> Visit { Visit { gateway: "wifi", laptop } }
-fn vpn(laptop: Str) -> Visit { Visit { gateway: "vpn", laptop } }
+fn wifi(laptop: Str) -> Visit { Visit { gateway: "wifi", laptop, generation: 2 } }
+fn vpn(laptop: Str) -> Visit { Visit { gateway: "vpn", laptop, generation: 2 } }
+
+// Does what a poll of the server does.
+fn Lineup.refresh(edit self, laptops: [Text], due: [Visit], now: MonotonicTime) {
+  @set_awake(laptops)
+  for gateway in ["wifi", "vpn"] {
+    @set_line(gateway, due.filter(visit => visit.gateway == gateway), now)
+  }
+}
 
 fn Lineup.all_due(edit self, laptops: [Text], now: MonotonicTime) {
   @refresh(laptops, laptops.map(laptop => wifi(laptop)), now)

@@ -710,6 +710,23 @@ test "a gateway's first answer starts its switches, even if the server has stopp
   })
 }
 
+test "a gateway that's back from an outage doesn't wait for another poll either" {
+  for name in gateway_names { Peers.accepted[name] = [1, 2] }
+  Peers.enroll("ann", is_awake: false)
+  with_company(2, () => {
+    _ = start_command("run --deadline 8h --poll 10m")
+    wait(5m)
+    set_peer("vpn", :down)
+    Peers.laptops["ann"].is_awake = true
+    wait(10m)
+
+    // At the next poll, the server answers before the gateway does.
+    set_peer("vpn", :slow(2s))
+    wait(6m)
+    expect is_on("ann", 2)
+  })
+}
+
 test "a switch to a generation that's just been added doesn't wait for a poll behind an older one" {
   Peers.enroll("ann", is_awake: true)
   Peers.link("ann", "wifi", 0)
@@ -969,6 +986,26 @@ test "--at-once is how many laptops are switched at the same time" {
     since = checkpoint()
     _ = run_command("run --deadline 9s --poll 1s {option}")
     expect since.outgoing_calls("POST /install").size == at_once
+  })
+}
+
+test "a gateway keeps to its share of --at-once only until all are ready, or for one poll" {
+  (vpn, at_first) = each<(scenarios.PeerResponse, Int)>((:slow(1s), 6), (:down, 2))
+  for name in gateway_names { Peers.accepted[name] = [1, 2] }
+  for number in 0..8 {
+    Peers.enroll("laptop-{number}", is_awake: true, generation: 2)
+    Peers.link("laptop-{number}", "wifi", 1)
+  }
+
+  with_company(2, () => {
+    set_peer("vpn", vpn)
+    set_peer_behavior("server", Behavior { path: "/install", response: :stall })
+    since = checkpoint()
+    _ = start_command("run --deadline 1h --at-once 6")
+    for (pause, count) in [(500ms, 2), (4s, at_first), (1s, 6)] {
+      wait(pause)
+      expect since.outgoing_calls("POST /install").size == count
+    }
   })
 }
 

@@ -8,13 +8,15 @@ import ./switching
 
 const lineup_changed = tasks.Notify.new()
 
-shared port Line = Lineup { refresh, start_visit, end_visit }
+shared port Line = Lineup { end_shares, awake_laptops, set_awake, set_line, start_visit, end_visit }
 
 // Runs until it's canceled.
 pub fn visit_laptops(setup: Config, poll: Duration, max_visits: Int) {
-  with Line = Lineup.new(poll) {
+  with Line = Lineup.new(poll, share: max_visits.ceil_div(setup.gateways.size)) {
     _ = tasks.all(
-      () => watch(setup, poll),
+      () => watch_server(setup, poll),
+      () => tasks.map(setup.gateways, gateway => watch_gateway(setup, gateway.name)),
+      () => end_shares_when_ready(setup, poll),
       () => tasks.workers(
         max_tasks: max_visits,
         () => lineup_changed.wait_for_item(() => Line.start_visit()),
@@ -24,22 +26,44 @@ pub fn visit_laptops(setup: Config, poll: Duration, max_visits: Int) {
   }
 }
 
-fn watch(setup: Config, poll: Duration) {
+fn watch_server(setup: Config, poll: Duration) {
   board.repeat("management server", poll, () => {
-    awake = setup.server.awake_laptops().keys()
-    fleet = Board.fleet()
-    var due = List<Visit>()
-    for gateway in setup.gateways {
-      for laptop in awake {
-        if switching.destination(fleet, gateway.name, laptop, setup.new_generation) is not none {
-          due.push(Visit { gateway: gateway.name, laptop })
-        }
-      }
-    }
-
-    Line.refresh(awake, due, Clock.monotonic())
-    lineup_changed.wake_all()
+    Line.set_awake(setup.server.awake_laptops().keys())
+    for gateway in setup.gateways { line_up(setup, gateway.name) }
   })
+}
+
+// When a gateway starts answering or gains a generation, its switches don't wait for another poll.
+fn watch_gateway(setup: Config, name: Str) {
+  loop {
+    newest = Board.fleet().gateways[name].newest()
+    line_up(setup, name)
+    has_changed =
+      board.survey_ended.wait_until(forever, () => Board.fleet().gateways[name].newest() != newest)
+    if not has_changed { return }
+  }
+}
+
+// Each gateway keeps to an equal share of the places until all are ready, or for one poll at most.
+// Otherwise the first to be ready would take them all, and hold up the others if it hung.
+fn end_shares_when_ready(setup: Config, poll: Duration) {
+  _ = board.survey_ended.wait_until(poll, () => {
+    Board.fleet().gateways.all((_, gateway) => gateway.newest() == setup.new_generation)
+  })
+
+  Line.end_shares()
+  lineup_changed.wake_all()
+}
+
+fn line_up(setup: Config, gateway: Str) {
+  fleet = Board.fleet()
+  due = Line.awake_laptops().filter_map(laptop => {
+    generation = try switching.destination(fleet, gateway, laptop, setup.new_generation)
+    Visit { gateway, laptop, generation }
+  })
+
+  Line.set_line(gateway, due, Clock.monotonic())
+  lineup_changed.wake_all()
 }
 
 fn take_turn(setup: Config, turn: Visit) {
