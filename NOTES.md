@@ -1,24 +1,9 @@
 # Notes
 
 ## Open questions
-- **What do the gateways and laptops speak?** The spec doesn't say, so the command defines a small
-  HTTP protocol, in PROTOCOL.md. Real equipment needs an adapter that keeps the promises there.
-- **What is a route to management?** We take it to be one wireless or remote-access gateway plus one
-  management gateway, both of which accept the laptop's token.
-- **May an absent laptop lose one of two routes?** The spec allows it, but a retirement can't be
-  undone, and a short deadline at night would take the wireless from the whole fleet. So by default
-  a generation stays while any laptop is on it. With `--cut-spare-routes`, it is retired at the
-  deadline if each of those laptops has another route, and some laptop is on a newer generation.
-- **Can a laptop hold three tokens for one gateway?** It may need to. If it slept between getting a
-  token and connecting, and that gateway has since moved on by another generation, PROTOCOL.md lets
-  it discard neither of the two that it has. One with room for only two would refuse every later
-  install there, and stay in the report, though it keeps its other route. Our fake laptops have no
-  limit.
-- **How large may a fleet be?** The spec doesn't say, so /status and /awake have no size limit. A
-  broken service can use as much memory as it can send in ten seconds.
-- **Should `--at-once` be held to the limit on open files?** It isn't. 1,000 at once with a limit of
-  1,024 files leaves none to read the records with, so the run ends with 3 and no report, and says to
-  raise the limit. The default fits in 256.
+- **Are three tokens always enough?** PROTOCOL.md lets a laptop discard none that's newer than its
+  working one. So one that is given a token in each of three rotations, and connects with none of
+  them, needs room for a fourth. Without it, it keeps its working token and stays in the report.
 
 ## Rules that must always hold
 1. No laptop loses its last accepted route to management, unless I have written it off.
@@ -36,6 +21,14 @@
    written off.
 
 ## Other rules
+- The gateways and the management server speak PROTOCOL.md. Real equipment needs an adapter that
+  keeps the promises there.
+- A route to management is one wireless or remote-access gateway plus one management gateway, both of
+  which accept the laptop's token.
+- By default a generation stays while any laptop that isn't written off is on it, even one that has
+  another route, since a retirement can't be undone.
+- A laptop must be able to hold three tokens for a gateway. One that can't keeps its working token,
+  and stays in the report.
 - A gateway that is full of old generations has its laptops moved to the newer one, so that the older
   can be retired and make room. A gateway that is past `new_generation` is left alone.
 - A route doesn't count if a gateway on it didn't answer the latest survey, or if its generation has
@@ -66,4 +59,7 @@
 - A deadline that has passed is refused. `--deadline 0s` goes straight to that last round.
 - The report lists the retirements of earlier rotations too, and awake laptops that haven't switched,
   with the reason if this run tried them.
+- Replies have no size limit, so a broken service can use as much memory as it can send in ten seconds.
+- `--at-once` isn't held to the limit on open files. If none is left to read the records with, the
+  run ends with 3 and no report, and says to raise the limit. The default fits in 256.
 - Laptops' tokens are never printed or saved.

@@ -33,7 +33,9 @@ repeated.
 `POST /install` with `{"laptop": "bo", "gateway": "wifi", "generation": 2, "token": "…", "keep": 1}`
 stores the token on the laptop, **beside** its token of generation `keep`. It succeeds only once both
 would survive a restart, and it changes nothing if the laptop doesn't have that one or can't hold
-both. The laptop may discard tokens older than `keep`, and no others.
+both. The laptop may discard tokens older than `keep`, and no others. So it must be able to hold
+**three** tokens for a gateway, since it may have one that it was given but never connected with.
+One that can't keeps its working token, and stays in the report.
 
 `POST /connect` with `{"laptop": "bo", "gateway": "wifi", "generation": 2}` has the laptop connect
 with that token, and answers when it has tried. If that fails, the laptop goes back **by itself** to

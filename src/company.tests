@@ -26,6 +26,8 @@ pub data Laptop {
   orders_left: Int? = none,
   // It can't connect to this gateway with a new token, though it says that it did.
   fails_at: Text? = none,
+  // It has room for only this many tokens for each gateway.
+  max_tokens: Int? = none,
 }
 
 pub shared type Company {
@@ -199,6 +201,9 @@ fn Company.relay(edit self, order: Str, request: PeerRequest) -> FakeResponse {
 
       // A refusal quotes the order, token and all, as a careless server might.
       if not laptop.tokens.has(way_back) { return FakeResponse { status: 409, body: request.body } }
+      others =
+        laptop.tokens.count((held, _) => held.0 == gateway and held.1 >= keep and held != key)
+      if laptop.max_tokens is some(room) and others >= room { return FakeResponse { status: 409 } }
       laptop.tokens.retain((held, _) => held.0 != gateway or held.1 >= keep)
       laptop.tokens[key] = request.text_at("token")
     }

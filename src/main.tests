@@ -832,6 +832,23 @@ test "laptops that are two generations behind get there in two steps" {
   })
 }
 
+test "a laptop that can't hold a third token keeps its working one, and stays in the report" {
+  room = each(2, 3)
+  for name in gateway_names { Peers.accepted[name] = [3] }
+  Peers.accepted["wifi"] = [1, 3]
+  Peers.enroll("ann", is_awake: true, generation: 3)
+  Peers.laptops["ann"].tokens.retain((held, _) => held.0 != "wifi")
+  Peers.laptops["ann"].max_tokens = room
+
+  // She was given generation 2, but never connected with it.
+  for generation in [2, 1] { Peers.link("ann", "wifi", generation) }
+  with_company(3, () => {
+    report = run_command("run --deadline 1m").stdout
+    expect Peers.can_use("ann", "wifi") and is_on("ann", 3) == (room == 3)
+    expect listed_keepers(report, "wifi", 1) == if room == 3 { [] } else { ["ann"] }
+  })
+}
+
 test "a laptop that's written off is given no new token" {
   Peers.enroll("stolen", is_awake: true)
   Peers.enroll("bo", is_awake: false)
