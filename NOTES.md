@@ -34,7 +34,7 @@
 - A route doesn't count if a gateway on it didn't answer the latest survey, or if its generation has
   ever been ordered retired, since that order may still arrive.
 - A laptop on a newer generation lets spare routes be cut even if it's written off. If there's none,
-  a run that's cutting them says that they stay, under each generation that has one.
+  a run that's cutting them says that they stay, under each generation whose laptops have any.
 - Spare routes are cut in the order of rotation.json. A later run restores them, and waits for those
   laptops even if nothing is left to retire.
 - When a gateway first answers, answers after a silence or gains a generation, the switches of the
@@ -59,7 +59,8 @@
 - A deadline that has passed is refused. `--deadline 0s` goes straight to that last round.
 - The report lists the retirements of earlier rotations too, and awake laptops that haven't switched,
   with the reason if this run tried them.
-- Replies have no size limit, so a broken service can use as much memory as it can send in ten seconds.
+- Replies have no size limit, so a broken service can use as much memory as it can send in ten
+  seconds.
 - `--at-once` isn't held to the limit on open files. If none is left to read the records with, the
   run ends with 3 and no report, and says to raise the limit. The default fits in 256.
 - Laptops' tokens are never printed or saved.

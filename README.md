@@ -60,17 +60,18 @@ and use just the one for a fleet.
 | `reinstate LAPTOP…` | Undoes a write-off, but not a retirement that it allowed |
 
 `--cut-spare-routes` takes a laptop on a newer generation as the sign that a gateway's new tokens
-work. It isn't a sure one: a newly enrolled laptop counts, though it may never have connected. With this
-option, the report lists the laptops for which an old generation is a spare route after those that
-keep it alive. One that's listed at two gateways may be able to spare only one of them.
+work. It isn't a sure one: a newly enrolled laptop counts, though it may never have connected.
+
+With that option, the report lists the laptops that keep an old generation alive, and then those for
+which it's a spare route. One that's listed at two gateways may be able to spare only one of them.
 
 A laptop that's written off keeps whatever access it has. Its line in the report names each gateway
 whose last answer lists it on an accepted generation:
 
     Written off: bo: stolen (still accepted at wifi, vpn, mdm)
 
-The report can't see a token that was installed but never used, so a laptop may also be able to get
-in where it isn't named.
+The report can't see a token that was installed but never used, or into a gateway that hasn't answered
+this command. So a laptop may also be able to get in at a gateway that isn't named.
 
 `run` and `status` exit with 0 if every old generation is retired and no laptop is locked out, and 1
 if not. 2 means a mistake in the command or the setup, or another run in the folder, and 3 that
