@@ -1,9 +1,10 @@
 # Notes
 
 ## Open questions
-- **Are three tokens always enough?** PROTOCOL.md lets a laptop discard none that's newer than its
-  working one. So one that is given a token in each of three rotations, and connects with none of
-  them, needs room for a fourth. Without it, it keeps its working token and stays in the report.
+- **Should refusals count while there's no `halt_after`?** They aren't recorded. So if it's added
+  after a bad run, the laptops that were refused then can still halt their gateway.
+- **Can one laptop be in a row twice?** A row outlasts its generation, and a laptop may be refused
+  for the next one too. It counts once, since `halt_after` is a number of laptops.
 
 ## Rules that must always hold
 1. No laptop loses its last accepted route to management, unless I have written it off.
@@ -19,6 +20,10 @@
    locked out.
 9. Wherever the report says who keeps a generation alive, it names every laptop on it that isn't
    written off.
+10. A run begins nothing that it knows is held back: no change at a halted gateway, and no switch
+    outside the pilot at a gateway in its pilot.
+11. Holding back costs no laptop its route to management, or its place in the report.
+12. No spare route is cut while any gateway is halted, or at a gateway in its pilot.
 
 ## Other rules
 - The gateways and the management server speak PROTOCOL.md. Real equipment needs an adapter that
@@ -27,29 +32,43 @@
   which accept the laptop's token.
 - By default a generation stays while any laptop that isn't written off is on it, even one that has
   another route, since a retirement can't be undone.
-- A laptop must be able to hold three tokens for a gateway. One that can't keeps its working token,
-  and stays in the report.
+- A laptop must be able to hold three tokens for a gateway. One that is given a token in each of
+  three rotations, and connects with none, needs room for a fourth. A laptop that has no room keeps
+  its working token, and stays in the report.
 - A gateway that is full of old generations has its laptops moved to the newer one, so that the older
   can be retired and make room. A gateway that is past `new_generation` is left alone.
 - A route doesn't count if a gateway on it didn't answer the latest survey, or if its generation has
   ever been ordered retired, since that order may still arrive.
-- A laptop on a newer generation lets spare routes be cut even if it's written off. If there's none,
-  a run that's cutting them says that they stay, under each generation whose laptops have any.
+- A laptop on a newer generation lets spare routes be cut even if it's written off. Where they can't
+  be cut, a run that's cutting them says so under each generation whose laptops have any. It gives
+  the first reason that applies: a halt, the pilot, or no laptop on a newer generation.
 - Spare routes are cut in the order of rotation.json. A later run restores them, and waits for those
   laptops even if nothing is left to retire.
-- When a gateway first answers, answers after a silence or gains a generation, the switches of the
-  laptops that the server last listed as awake begin without waiting for another poll. That includes
-  a laptop whose switch to an older generation has failed.
+- When a gateway first answers, answers after a silence, gains a generation, or is seen to be released
+  or resumed, the switches of the laptops that the server last listed as awake begin without waiting
+  for another poll. That includes a laptop whose switch to an older generation has failed.
 - At each gateway, the laptops that woke most recently are switched first. A switch that fails is
   tried again after 2, 4, 8, 16 and then every 32 polls, and at once when the laptop next wakes.
 - A laptop is switched at one gateway at a time. The gateways share `--at-once`, and a place that
   comes free goes to the one that's using the fewest, so a slow one can't keep them all.
-  Until they all have the new generation, or for one poll at most, each keeps to an equal share.
+  Until each has the new generation or is halted, or for one poll at most, each keeps to an equal
+  share.
 - A write-off lasts until it's undone, so it covers a later laptop of the same name. The gateways
   that still accept the laptop are named in the order of rotation.json, even one that has since
   fallen silent, and they don't affect the exit code.
 - A run notices a write-off at its next poll, and a switch that has begun is finished. A name isn't
   checked when it's written off, but the report marks one that no gateway knows.
+- A run keeps waiting for laptops that are held back. A halt alone doesn't affect the exit code.
+- A halt also stops a retirement that was ordered before it from being sent, or sent again. A halt of
+  a gateway that's no longer in rotation.json has no effect until that gateway is put back.
+- A release is for one generation, and can't be undone. It doesn't lift a halt. Releasing again asks
+  the gateway again, and one that now falls short makes it exit with 1, but stays released.
+- A gateway that has fallen silent is reported as in its pilot if its last answer put it there.
+- Refusals and successes count towards a row in moves between old generations too, and in switches
+  that end after a halt. Finding that a laptop has already switched isn't a successful switch.
+- Rows, refusals and a run's own halts are saved as they happen. A save that fails is logged, and is
+  tried again at each poll and at the end. Until then the run obeys and reports the halt, but other
+  commands don't know of it, and nor does the next run if it's never saved.
 - A service that fails is logged and tried again until the deadline. So is a retirement order that
   can't be saved, which isn't sent. Records that can't be read end the run, and it changes nothing
   until it has first read them.
