@@ -17,8 +17,9 @@ pub shared port Board = Findings {
   clear_problem,
 }
 
-// This is woken after every survey, whether or not the gateway answered.
-pub const survey_ended = tasks.Notify.new()
+// This is woken after every survey, whether or not the gateway answered, and after a run has read
+// the records.
+pub const news = tasks.Notify.new()
 
 // Why the latest try at a switch failed, by gateway and laptop.
 pub type Problems = Map<(Text, Text), LogLine>
@@ -114,12 +115,12 @@ pub fn survey(gateway: GatewayApi) {
 
   answer = gateway.survey() catch e {
     Board.set_silent(gateway.name)
-    survey_ended.wake_all()
+    news.wake_all()
     fail e
   }
 
   Board.set_survey(answer)
-  survey_ended.wake_all()
+  news.wake_all()
 }
 
 // Progress goes to standard error, so that standard output has only the report.

@@ -58,6 +58,8 @@ pub spec fn is_locked_out(fleet: Fleet, laptop: Str) -> Bool {
 
 pub fn Fleet.is_written_off(self, laptop: Str) -> Bool { @records.write_offs.has(laptop) }
 
+pub fn Fleet.is_halted(self, name: Str) -> Bool { @records.halts.has(name) }
+
 // Whether every gateway has answered, and none has this laptop.
 pub fn Fleet.is_stranger(self, laptop: Str) -> Bool {
   @gateways.all((_, gateway) => gateway.contact is not :unknown and not gateway.laptops.has(laptop))

@@ -1,25 +1,31 @@
 // Decides when a gateway gets the new generation, and when it gives up an old one.
-import ./fleet { Fleet, Gateway, Generation, SpareRoutes, has_route }
-import ./records { Retirement }
+import ./fleet { Fleet, Generation, SpareRoutes, has_route }
+import ./records { Records, Retirement }
 
-pub fn should_add(gateway: Gateway, new_generation: Generation) -> Bool {
+pub fn should_add(fleet: Fleet, name: Str, new_generation: Generation) -> Bool {
+  require fleet.gateways.has(name)
+
   // There's room for it, and it's the newest, so it can't be one that the gateway has left behind.
   claim if result {
-    gateway.contact is :current
-      and gateway.accepted.size <= 1
-      and every generation in gateway.accepted { generation < new_generation }
+    fleet.gateways[name].contact is :current
+      and not fleet.records.halts.has(name)
+      and fleet.gateways[name].accepted.size <= 1
+      and every generation in fleet.gateways[name].accepted { generation < new_generation }
   }
 
-  // A gateway that has answered, and has only older generations and room for another, does get it.
-  claim if gateway.contact is :current {
-    match gateway.accepted {
+  // A gateway that has answered, and has only older generations and room for another, does get it
+  // unless it's halted.
+  claim if fleet.gateways[name].contact is :current and not fleet.records.halts.has(name) {
+    match fleet.gateways[name].accepted {
       [] => result
       [only] => result == (only < new_generation)
       else => not result
     }
   }
 
+  gateway = fleet.gateways[name]
   gateway.contact is :current
+    and not fleet.is_halted(name)
     and gateway.accepted.size < 2
     and gateway.accepted.all(generation => generation < new_generation)
 }
@@ -34,14 +40,16 @@ pub fn retirable(
 ) -> Generation? {
   require fleet.gateways.has(name)
 
-  // A gateway that is silent, or past the new generation, is left alone.
+  // A gateway that is silent, halted or past the new generation is left alone.
   claim if result is not none {
     fleet.gateways[name].contact is :current
+      and not fleet.records.halts.has(name)
       and every generation in fleet.gateways[name].accepted { generation <= new_generation }
   }
 
   // Otherwise the older of two goes as soon as nobody needs it.
   claim if fleet.gateways[name].contact is :current
+      and not fleet.records.halts.has(name)
       and fleet.gateways[name].accepted is [older, newer]
       and newer <= new_generation {
     result == if fleet.keepers(name, older, spare_routes).is_empty() { older } else { none }
@@ -49,6 +57,7 @@ pub fn retirable(
 
   gateway = fleet.gateways[name]
   if gateway.contact is not :current or gateway.is_ahead_of(new_generation) { return none }
+  if fleet.is_halted(name) { return none }
   [older, _] = gateway.accepted else return none
   if fleet.keepers(name, older, spare_routes).is_empty() { older } else { none }
 }
@@ -105,7 +114,10 @@ pub fn order_retirement(
 
   claim (old fleet).records.retirements.all(order => fleet.records.retirements.has(order))
   claim identical(fleet.gateways, (old fleet).gateways)
-  claim identical(fleet.records.write_offs, (old fleet).records.write_offs)
+  claim identical(fleet.records, Records {
+    ..(old fleet).records,
+    retirements: fleet.records.retirements,
+  })
 
   generation = try retirable(fleet, name, new_generation, spare_routes)
   if not fleet.records.has_retirement(name, generation) {

@@ -43,9 +43,12 @@ type Command =
   | status    // print the report, and change nothing
   // stop waiting for these laptops, and let them be locked out; nothing is revoked
   | write_off(laptops: Laptops, WriteOff)
-  | reinstate(laptops: Laptops)  // undo a write-off
+  | reinstate(laptops: Laptops)     // undo a write-off
+  | halt(gateways: Gateways, Halt)  // stop all change at these gateways, until they're resumed
+  | resume(gateways: Gateways)      // undo a halt
 
 type Laptops = List<Text> where it.size > 0
+type Gateways = List<Text> where it.size > 0
 type Reason = Text where not it.is_blank(), "can't be blank"
 
 type Count = Int where it >= 1
@@ -62,9 +65,14 @@ data WriteOff {
   reason: Reason,  // why, for the report
 }
 
+data Halt {
+  reason: Reason,  // why, for the report
+}
+
 Options is cli.Cli { command as "COMMAND" }
 Run is cli.Cli { deadline as "--deadline WHEN" }
 WriteOff is cli.Cli { reason as "--reason TEXT" }
+Halt is cli.Cli { reason as "--reason TEXT" }
 
 const exit_unfinished: u8 = 1
 const exit_bad_setup: u8 = 2
@@ -226,17 +234,59 @@ fn reinstate(laptops: [Text]) -> u8 {
   0
 }
 
+fn halt(gateways: [Text], reason: Str) -> u8 {
+  store.update((edit saved) => for gateway in gateways { saved.halts[gateway] = reason }) catch e {
+    return io.report(exit_io_failed, "rotate: {e}")
+  }
+
+  0
+}
+
+data NotHalted { gateway: Text }
+
+fn resume(gateways: [Text]) -> u8 {
+  store.update((edit saved) => {
+    for gateway in gateways {
+      if not saved.halts.has(gateway) { fail NotHalted { gateway } }
+    }
+
+    saved.halts.retain((gateway, _) => not gateways.has(gateway))
+  }) catch e {
+    return match e {
+      NotHalted(refused) => io.report(exit_bad_setup, "rotate: {refused.gateway} isn't halted")
+      else => io.report(exit_io_failed, "rotate: {e}")
+    }
+  }
+
+  0
+}
+
+fn Command.named_gateways(self) -> [Text] {
+  match self {
+    :halt(gateways, _) | :resume(gateways) => gateways
+    :run(_) | :status | :write_off(_, _) | :reinstate(_) => []
+  }
+}
+
 fn main() -> u8 {
   options = cli.read<Options>("rotate") catch e { return cli.report(e) }
 
   // Every command reads this, so that a write-off in the wrong folder is refused.
   setup = config.load() catch e { return io.report(exit_bad_setup, "rotate: {e}") }
+  for name in options.command.named_gateways() {
+    if not setup.fleet.gateways.has(name) {
+      return io.report(exit_bad_setup, "rotate: {name} isn't a gateway in rotation.json")
+    }
+  }
+
   with Http = client.new_pool(quiet: true) {
     match options.command {
       :run(details) => run(setup, details)
       :status => status(setup)
       :write_off(laptops, details) => write_off(laptops, details.reason)
       :reinstate(laptops) => reinstate(laptops)
+      :halt(gateways, details) => halt(gateways, details.reason)
+      :resume(gateways) => resume(gateways)
     }
   }
 }

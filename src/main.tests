@@ -204,7 +204,15 @@ test "the help says that a write-off revokes nothing" {
 test "damaged records are refused, and not overwritten" {
   with_company(2, () => {
     write_file("state/records.json", "\{")
-    result = run_command(each("status", "write-off bo --reason lost", "reinstate bo"))
+    result = run_command(
+      each(
+        "status",
+        "write-off bo --reason lost",
+        "reinstate bo",
+        "halt vpn --reason audit",
+        "resume vpn",
+      )
+    )
     expect result.exit_code == 3 and result.stderr.contains("state/records.json is damaged")
     expect read_file("state/records.json") == "\{"
   })
@@ -1130,6 +1138,14 @@ test "a command line that makes no sense is refused before any service is called
     "write-off --reason lost",
     "write-off bo",
     "write-off bo --reason=",
+    "halt --reason audit",
+    "halt vpn",
+    "halt vpn --reason=",
+    "halt vpn --reason ' '",
+    "halt vpn lan --reason audit",
+    "resume",
+    "resume vpn",
+    "resume lan",
   )
   with_company(2, () => {
     since = checkpoint()
@@ -1363,6 +1379,160 @@ test "spare routes stay until some laptop is on a newer generation" {
       The rotation is unfinished.
       """
   })
+}
+
+// ## Halts
+
+fn halt_gateway(name: Str) {
+  expect run_command("halt {name} --reason audit") == CommandResult {}
+}
+
+fn resume_gateway(name: Str) { expect run_command("resume {name}") == CommandResult {} }
+
+fn expect_refusal(command: Str, exit_code: Int, named: Str) {
+  before = read_file("state/records.json")
+  result = run_command(command)
+  expect result.exit_code == exit_code and result.stdout.is_empty()
+  expect result.stderr.contains(named) and read_file("state/records.json") == before
+}
+
+test "gateways are halted and resumed while no service answers" {
+  with_company(2, () => {
+    for name in gateway_names + ["server"] { set_peer(name, :down) }
+    write_file("state/records.json", `{"write_offs": {"cy": "left in a taxi"}, "retirements": []}`)
+    since = checkpoint()
+    expect run_command("halt mdm vpn --reason 'calls drop'") == CommandResult {}
+    expect_refusal("resume mdm wifi", 2, "wifi isn't halted")
+    expect_refusal("halt wifi lan --reason audit", 2, "lan isn't a gateway")
+    expect since.outgoing_calls("").is_empty()
+
+    result = run_command("run --deadline 1s --cut-spare-routes")
+    expect result.exit_code == 1 and result.stdout == """
+      wifi didn't answer.
+      vpn didn't answer.
+        Halted: calls drop
+      mdm didn't answer.
+        Halted: calls drop
+      Written off: cy: left in a taxi
+      The rotation is unfinished.
+
+      """
+
+    resume_gateway("mdm")
+    resumed = run_command("status")
+    expect resumed.exit_code == 1 and resumed.stdout == """
+      wifi didn't answer.
+      vpn didn't answer.
+        Halted: calls drop
+      mdm didn't answer.
+      Written off: cy: left in a taxi
+      The rotation is unfinished.
+
+      """
+  })
+}
+
+test "halting again replaces the reason, and the halt lasts into a later rotation" {
+  with_company(2, () => {
+    expect run_command("run --deadline 1m").exit_code == 0
+    expect run_command("halt vpn vpn --reason first") == CommandResult {}
+    halt_gateway("vpn")
+    expect run_command("status").exit_code == 0
+    write_file("rotation.json", config_text(3))
+    expect untimed(run_command("run --deadline 1m").stdout)
+      .contains("vpn accepts generation 2.\n  Halted: audit\n  Generation 1 is retired.\n")
+  })
+}
+
+test "nothing changes at a halted gateway, which is still a route, and the others carry on" {
+  accepted = each<List<Int>>([1], [0, 1], [1, 2])
+  Peers.accepted["mdm"] = accepted
+  Peers.enroll("ann", is_awake: true)
+  Peers.enroll("bo", is_awake: false)
+  with_company(2, () => {
+    halt_gateway("mdm")
+    process = start_command("run --deadline 8h")
+    wait(1m)
+    expect Peers.laptops["ann"].tokens.size == 5
+    expect run_command("status").stdout.count("bo: absent, has another route") == 2
+
+    write_off_laptop("bo")
+    wait(1m)
+    expect Peers.accepted == Map.of_pairs([("wifi", [2]), ("vpn", [2]), ("mdm", accepted)])
+
+    resume_gateway("mdm")
+    expect process.wait_for_exit(30s) == 0 and is_on("ann", 2)
+  })
+}
+
+test "a halt lets the switch that has begun finish, and no other begins" {
+  for name in gateway_names { Peers.accepted[name] = [1, 2] }
+  Peers.order_delay_ms = 5000
+  for name in ["ann", "bo"] {
+    Peers.enroll(name, is_awake: true, generation: 2)
+    Peers.link(name, "vpn", 1)
+  }
+
+  with_company(2, () => {
+    since = checkpoint()
+    process = start_command("run --deadline 1m --poll 1s --at-once 1")
+    wait(2s)
+    halt_gateway("vpn")
+    expect process.wait_for_exit(2m) == 1
+    expect is_on("bo", 2) and since.outgoing_calls("POST /tokens").size == 1
+  })
+}
+
+test "a gateway that was halted since the last poll has nothing retired" {
+  for name in gateway_names { Peers.accepted[name] = [1, 2] }
+  with_company(2, () => {
+    set_peer_behavior("vpn", Behavior { path: "/status", delay: 5s })
+    process = start_command("run --deadline 1m --poll 30s")
+    wait(2s)
+    halt_gateway("vpn")
+    expect process.wait_for_exit(2m) == 1 and gateways_accepting(1) == ["vpn"]
+    expect process.stdout().contains("  Halted: audit\n  No laptop keeps generation 1 alive.\n")
+  })
+}
+
+test "a run waits for a laptop that a halt holds back, and switches it at the poll after resume" {
+  for name in gateway_names { Peers.accepted[name] = [2] }
+  Peers.enroll("ann", is_awake: true, generation: 2)
+  Peers.link("ann", "wifi", 1)
+  with_company(2, () => {
+    halt_gateway("wifi")
+    _ = start_command("run --deadline 8h --poll 10m")
+    wait(15m)
+    expect not is_on("ann", 2)
+
+    // So the server's answer can't be what starts the switch.
+    set_peer_behavior("server", Behavior { path: "/awake", response: :status(500) })
+    resume_gateway("wifi")
+    wait(6m)
+    expect is_on("ann", 2)
+  })
+}
+
+test "no share of --at-once is kept for a halted gateway" {
+  for number in 0..8 { Peers.enroll("laptop-{number}", is_awake: true) }
+  with_company(2, () => {
+    halt_gateway("vpn")
+    set_peer_behavior("server", Behavior { path: "/install", response: :stall })
+    since = checkpoint()
+    _ = run_command("run --deadline 2s --at-once 6")
+    expect since.outgoing_calls("POST /install").size == 6
+  })
+}
+
+test "a halt and a resumption at once are both kept" {
+  with_company(2, () => {
+    halt_gateway("wifi")
+    check_concurrent("halt vpn --reason audit", "resume wifi")
+  })
+}
+
+test "whatever fails, a halt is saved whole or not at all" {
+  with_company(2, () => check_all_or_nothing("halt wifi vpn --reason audit", reads: ["status"]))
 }
 
 // ## Several gateways of each role

@@ -6,6 +6,8 @@ pub data Records {
   // The reason that the operator gave for each laptop.
   write_offs: Map<Text, Text> = Map(),
   retirements: List<Retirement> = [],
+  // The reason for each halted gateway.
+  halts: Map<Text, Text> = Map(),
 }
 
 pub Records is Json { is_saved = true }

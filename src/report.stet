@@ -47,8 +47,11 @@ fn Report.gateway_lines(self, name: Str, gateway: Gateway) -> List<Text> {
   var lines: List<Text> = match gateway.contact {
     :current => ["{name} accepts {accepted}."]
     :stale => ["{name} didn't answer. When it last did, it accepted {accepted}."]
-    :unknown => return ["{name} didn't answer."]
+    :unknown => ["{name} didn't answer."]
   }
+
+  if @fleet.records.halts.get(name) is some(reason) { lines.push("  Halted: {reason}") }
+  if gateway.contact is :unknown { return lines }
 
   for order in @fleet.records.retirements {
     if order.gateway != name { continue }

@@ -37,11 +37,12 @@ fn load_records() {
   }
 
   Board.set_records(store.load())
+  board.news.wake_all()
 }
 
 fn wait_for_end(setup: Config, schedule: Schedule) {
   loop {
-    // Another process may have written off a laptop.
+    // Another process may have written off a laptop, or halted a gateway.
     load_records()
     if is_finished(Board.fleet(), setup.new_generation) { return }
 
@@ -51,7 +52,7 @@ fn wait_for_end(setup: Config, schedule: Schedule) {
   }
 }
 
-// A laptop whose spare route an earlier run cut is still worth waiting for.
+// A laptop whose spare route an earlier run cut is still worth waiting for, even if it's held back.
 fn is_finished(fleet: Fleet, new_generation: Generation) -> Bool {
   fleet.has_retired_all(new_generation) and fleet.gateways.all((name, gateway) => {
     gateway.laptops.all(

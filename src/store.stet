@@ -1,4 +1,4 @@
-// Keeps the records on disk, where a run and the write-off command both change them.
+// Keeps the records on disk, where a run and the operator's other commands all change them.
 import error
 import io
 import json

@@ -43,6 +43,19 @@ pub fn destination(
   if used < newest { newest } else { none }
 }
 
+// Returns the laptop's destination, unless its switch is held back.
+pub fn due_switch(fleet: Fleet, name: Str, laptop: Str, new_generation: Generation) -> Generation? {
+  require fleet.gateways.has(name)
+  claim result
+    == if fleet.records.halts.has(name) {
+      none
+    } else {
+      destination(fleet, name, laptop, new_generation)
+    }
+
+  if fleet.is_halted(name) { none } else { destination(fleet, name, laptop, new_generation) }
+}
+
 pub type Outcome = switched | already_switched
 
 // The laptop keeps its working token throughout, so this can stop at any point and start again.

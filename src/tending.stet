@@ -20,11 +20,11 @@ fn add_if_room(gateway: GatewayApi, new_generation: Generation) {
   claim before GatewayApi.add(told, added) {
     added == new_generation
       and last Board.fleet returned known
-      and known.gateways.get(told.name) is some(surveyed)
-      and generations.should_add(surveyed, added)
+      and known.gateways.has(told.name)
+      and generations.should_add(known, told.name, added)
   }
 
-  if not generations.should_add(Board.fleet().gateways[gateway.name], new_generation) { return }
+  if not generations.should_add(Board.fleet(), gateway.name, new_generation) { return }
   gateway.add(new_generation)
   board.log(gateway.name, "added generation {new_generation}")
   board.survey(gateway)

@@ -2,6 +2,7 @@
 import tasks
 import ./board { Board }
 import ./config { Config }
+import ./fleet { Fleet, Generation }
 import ./gateway_api { GatewayApi }
 import ./lineup { Lineup, Visit }
 import ./switching
@@ -33,22 +34,30 @@ fn watch_server(setup: Config, poll: Duration) {
   })
 }
 
-// When a gateway starts answering or gains a generation, its switches don't wait for another poll.
+// When a gateway starts answering, gains a generation or is no longer held back, its switches don't
+// wait for another poll.
 fn watch_gateway(setup: Config, name: Str) {
   loop {
-    newest = Board.fleet().gateways[name].newest()
+    before = stage(Board.fleet(), name)
     line_up(setup, name)
-    has_changed =
-      board.survey_ended.wait_until(forever, () => Board.fleet().gateways[name].newest() != newest)
-    if not has_changed { return }
+    if not board.news.wait_until(forever, () => stage(Board.fleet(), name) != before) { return }
   }
+}
+
+data Stage { newest: Generation?, is_halted: Bool }
+
+fn stage(fleet: Fleet, name: Str) -> Stage {
+  Stage { newest: fleet.gateways[name].newest(), is_halted: fleet.is_halted(name) }
 }
 
 // Each gateway keeps to an equal share of the places until all are ready, or for one poll at most.
 // Otherwise the first to be ready would take them all, and hold up the others if it hung.
 fn end_shares_when_ready(setup: Config, poll: Duration) {
-  _ = board.survey_ended.wait_until(poll, () => {
-    Board.fleet().gateways.all((_, gateway) => gateway.newest() == setup.new_generation)
+  _ = board.news.wait_until(poll, () => {
+    fleet = Board.fleet()
+    fleet.gateways.all(
+      (name, gateway) => gateway.newest() == setup.new_generation or fleet.is_halted(name)
+    )
   })
 
   Line.end_shares()
@@ -58,7 +67,7 @@ fn end_shares_when_ready(setup: Config, poll: Duration) {
 fn line_up(setup: Config, gateway: Str) {
   fleet = Board.fleet()
   due = Line.awake_laptops().filter_map(laptop => {
-    generation = try switching.destination(fleet, gateway, laptop, setup.new_generation)
+    generation = try switching.due_switch(fleet, gateway, laptop, setup.new_generation)
     Visit { gateway, laptop, generation }
   })
 
@@ -78,16 +87,17 @@ fn take_turn(setup: Config, turn: Visit) {
 
 // Returns false if a switch was tried, and failed.
 fn visit(setup: Config, gateway: GatewayApi, laptop: Str) -> Bool {
-  // Each switch is decided afresh, so one isn't begun once a write-off has been noticed.
+  // Each switch is decided afresh, so one isn't begun once a write-off or a halt has been noticed.
   claim before switching.switch(_, place, who, generation) {
     who == laptop
       and last Board.fleet returned known
       and known.gateways.has(place.name)
+      and not known.records.halts.has(place.name)
       and switching.destination(known, place.name, who, setup.new_generation) == generation
   }
 
-  generation = switching.destination(Board.fleet(), gateway.name, laptop, setup.new_generation)
-    else return true
+  generation =
+    switching.due_switch(Board.fleet(), gateway.name, laptop, setup.new_generation) else return true
   outcome = switching.switch(setup.server, gateway, laptop, generation) catch e {
     if not tasks.is_canceled() and Board.set_problem(gateway.name, laptop, "{e}") {
       board.log(gateway.name, "couldn't switch {laptop}: {e}")
