@@ -4,7 +4,7 @@ import json { Json }
 import settings
 import web
 import client/credential_file
-import ./fleet { Fleet, Gateway, Generation, Role }
+import ./fleet { Fleet, Gateway, Generation, Pilot, Role }
 import ./gateway_api { GatewayApi }
 import ./server_api { ServerApi }
 
@@ -22,11 +22,16 @@ type GatewayName = Text
 
 data GatewayEntry { name: GatewayName, role: Role, url: Setting }
 
-data ConfigFile is Json {
+type PilotLaptops = Set<Text> where it.size > 0, "must list one or more laptops"
+
+data ConfigFile {
   new_generation: Generation,
   server: Setting,
   gateways: List<GatewayEntry>,
+  pilot: PilotLaptops?,
 }
+
+ConfigFile is Json { null_is_none = false }
 
 pub data Config {
   new_generation: Generation,
@@ -45,7 +50,8 @@ pub fn load() -> Config {
     )
   }
 
-  var gateways = List<GatewayApi>(), fleet = Fleet { gateways: Map() }
+  pilot = file.pilot.map(laptops => Pilot { laptops, generation: file.new_generation })
+  var gateways = List<GatewayApi>(), fleet = Fleet { gateways: Map(), pilot }
   for entry in file.gateways {
     if fleet.gateways.has(entry.name) { fail error.other("rotation.json lists {entry.name} twice") }
     fleet.gateways[entry.name] = Gateway { role: entry.role }

@@ -20,13 +20,16 @@ pub data Gateway {
   laptops: Frozen<Map<Text, Generation>> = Frozen.of(Map()),
 }
 
-pub data Fleet { gateways: Map<Text, Gateway>, records: Records = Records {} }
+// The laptops that try the new generation first, in the operator's order.
+pub data Pilot { laptops: Set<Text>, generation: Generation }
+
+pub data Fleet { gateways: Map<Text, Gateway>, records: Records = Records {}, pilot: Pilot? = none }
 
 // Whether a generation may be retired while laptops that have another route are still on it.
 pub type SpareRoutes = keep | cut
 
-// The next three define a route and a lockout for the claims. They deliberately call none of the
-// code below.
+// The next four define a route, a lockout and being in a pilot, for the claims. They deliberately
+// call none of the code below.
 pub spec fn lets_through(fleet: Fleet, name: Str, laptop: Str) -> Bool {
   fleet.gateways.get(name) is some(gateway)
     and gateway.contact is :current
@@ -56,9 +59,60 @@ pub spec fn is_locked_out(fleet: Fleet, laptop: Str) -> Bool {
     and not has_route(fleet, laptop, none)
 }
 
+pub spec fn in_pilot(fleet: Fleet, name: Str) -> Bool {
+  fleet.pilot is some(pilot)
+    and fleet.gateways.get(name) is some(gateway)
+    and gateway.accepted.has(pilot.generation)
+    and (any older in gateway.accepted { older < pilot.generation })
+}
+
 pub fn Fleet.is_written_off(self, laptop: Str) -> Bool { @records.write_offs.has(laptop) }
 
 pub fn Fleet.is_halted(self, name: Str) -> Bool { @records.halts.has(name) }
+
+// Returns the pilot, if the gateway's last answer puts it in it.
+pub fn Fleet.pilot_at(self, name: Str) -> read Pilot? {
+  require @gateways.has(name)
+  claim (result is not none) == in_pilot(self, name)
+  claim if result is some(pilot) { identical(@pilot, some(pilot)) }
+
+  pilot = try @pilot
+  [_, newer] = @gateways[name].accepted else return none
+  if newer == pilot.generation { pilot } else { none }
+}
+
+pub fn Fleet.is_in_pilot(self, name: Str) -> Bool {
+  require @gateways.has(name)
+  claim result == in_pilot(self, name)
+
+  @pilot_at(name) is not none
+}
+
+// Returns the pilot laptops that the gateway lists on the new generation, and then the rest. Those
+// that are written off are in neither list.
+pub fn Fleet.pilot_progress(self, name: Str, pilot: Pilot) -> (List<Text>, List<Text>) {
+  require @gateways.has(name)
+  claim every laptop: Text {
+    result.0.has(laptop)
+      == (pilot.laptops.has(laptop)
+        and not @records.write_offs.has(laptop)
+        and @gateways[name].laptops.get(laptop) == pilot.generation)
+  }
+
+  claim every laptop: Text {
+    result.1.has(laptop)
+      == (pilot.laptops.has(laptop)
+        and not @records.write_offs.has(laptop)
+        and not result.0.has(laptop))
+  }
+
+  laptops = pilot.laptops.keys().filter(laptop => not @is_written_off(laptop))
+  listed = @gateways[name].laptops
+  (
+    laptops.filter(laptop => listed.get(laptop) == pilot.generation),
+    laptops.filter(laptop => listed.get(laptop) != pilot.generation),
+  )
+}
 
 // Whether every gateway has answered, and none has this laptop.
 pub fn Fleet.is_stranger(self, laptop: Str) -> Bool {

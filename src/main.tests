@@ -1535,6 +1535,107 @@ test "whatever fails, a halt is saved whole or not at all" {
   with_company(2, () => check_all_or_nothing("halt wifi vpn --reason audit", reads: ["status"]))
 }
 
+// ## The pilot
+
+const quick_run = "run --deadline 3s --poll 200ms"
+
+// Writes rotation.json with some more keys.
+fn configure(new_generation: Int, keys: Str) {
+  usual = config_text(new_generation, Peers.accepted.keys())
+  write_file("rotation.json", "{usual.trim_suffix("\}")}, {keys}\}")
+}
+
+// The pilot is bo, who's asleep, and ann. Cy is awake too.
+fn with_pilot(scene: fn()) {
+  Peers.order_delay_ms = 10
+  for name in ["ann", "bo", "cy"] { Peers.enroll(name, is_awake: name != "bo") }
+  with_company(2, () => {
+    configure(2, `"pilot": ["bo", "ann"]`)
+    scene()
+  })
+}
+
+test "a pilot has to list one or more different laptops" {
+  value = each("[]", `["ann", "ann"]`, `"ann"`, "[1]", "[null]", "null", "true", "\{\}")
+  with_company(2, () => {
+    configure(2, `"pilot": ` + value)
+    expect_refusal("status", 2, "pilot")
+  })
+}
+
+test "only pilot laptops are switched, and a run waits for the others" {
+  with_pilot(() => {
+    (since, started) = (checkpoint(), Clock.now())
+    result = run_command(quick_run)
+    expect is_on("ann", 2) and since.outgoing_calls("POST /tokens").size == 3
+    expect result.exit_code == 1 and Clock.now() - started >= 3s
+    expect result.stdout.starts_with("""
+      wifi accepts generations 1 and 2.
+        In its pilot. Switched: ann. Not switched: bo.
+        Generation 1 is kept alive by 2 laptops:
+          bo: absent, has another route
+          cy: awake, has another route
+      vpn accepts
+      """)
+  })
+}
+
+test "the pilot's lists are in the operator's order, with strangers and without write-offs" {
+  Peers.accepted["wifi"] = [1, 2]
+  for name in ["ann", "bo", "ed"] { Peers.enroll(name, is_awake: false, generation: 2) }
+  Peers.enroll("cy", is_awake: false)
+  with_company(2, () => {
+    configure(2, `"pilot": ["zoe", "ed", "cy", "bo", "ann", "di"]`)
+    for name in ["bo", "di"] { write_off_laptop(name) }
+    halt_gateway("wifi")
+    report = run_command("status").stdout
+    expect section_of(report, "wifi")[..2]
+      == ["  Halted: audit", "  In its pilot. Switched: ed, ann. Not switched: zoe, cy."]
+    expect report.count("In its pilot") == 1
+  })
+}
+
+test "a gateway that has fallen silent is still reported as in its pilot" {
+  with_pilot(() => {
+    process = start_command("run --deadline 1m")
+    wait(30s)
+    set_peer("vpn", :down)
+    expect process.wait_for_exit(2m) == 1
+    expect process.stdout().contains("it accepted generations 1 and 2.\n  In its pilot.")
+    expect section_of(run_command("status").stdout, "vpn").is_empty()
+  })
+}
+
+test "the pilot holds back no move between old generations" {
+  Peers.order_delay_ms = 10
+  for name in gateway_names { Peers.accepted[name] = [1, 2] }
+  Peers.enroll("ann", is_awake: true, generation: 2)
+  Peers.enroll("cy", is_awake: true)
+  with_company(3, () => {
+    configure(3, `"pilot": ["ann"]`)
+    report = run_command(quick_run).stdout
+    expect is_on("ann", 3) and is_on("cy", 2)
+    for name in gateway_names {
+      expect Peers.accepted[name] == [2, 3] and listed_keepers(report, name, 2) == ["cy"]
+    }
+  })
+}
+
+test "a gateway leaves its pilot when its old generation comes free and is retired" {
+  with_pilot(() => {
+    // Cy has lost the wireless already, so keeps nothing alive there.
+    Peers.accepted["wifi"] = [1, 2]
+    Peers.link("cy", "wifi", 0)
+    _ = start_command("run --deadline 8h")
+    wait(1m)
+    expect not Peers.can_use("cy", "wifi")
+    write_off_laptop("bo")
+    wait(20s)
+    expect gateways_accepting(1) == ["vpn", "mdm"] and Peers.can_use("cy", "wifi")
+    expect Peers.laptops["bo"].tokens.size == 3
+  })
+}
+
 // ## Several gateways of each role
 
 const two_of_each: List<Text> = ["wifi-1", "mdm-1", "vpn-1", "wifi-2", "mdm-2", "vpn-2"]

@@ -52,6 +52,10 @@ fn Report.gateway_lines(self, name: Str, gateway: Gateway) -> List<Text> {
 
   if @fleet.records.halts.get(name) is some(reason) { lines.push("  Halted: {reason}") }
   if gateway.contact is :unknown { return lines }
+  if @fleet.pilot_at(name) is some(pilot) {
+    (switched, others) = @fleet.pilot_progress(name, pilot)
+    lines.push("  In its pilot. Switched: {listed(switched)}. Not switched: {listed(others)}.")
+  }
 
   for order in @fleet.records.retirements {
     if order.gateway != name { continue }
@@ -92,6 +96,10 @@ fn Report.gateway_lines(self, name: Str, gateway: Gateway) -> List<Text> {
   }
 
   lines
+}
+
+fn listed(laptops: [Text]) -> Text {
+  if laptops.is_empty() { "none" } else { laptops.join(", ") }
 }
 
 fn Report.keeper_lines(self, name: Str, generation: Generation) -> List<Text> {

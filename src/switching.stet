@@ -1,6 +1,6 @@
 // Moves one laptop to a newer token at one gateway.
 import error
-import ./fleet { Fleet, Generation }
+import ./fleet { Fleet, Generation, in_pilot }
 import ./gateway_api { GatewayApi }
 import ./server_api { ServerApi }
 
@@ -43,17 +43,24 @@ pub fn destination(
   if used < newest { newest } else { none }
 }
 
+pub spec fn is_held_back(fleet: Fleet, name: Str, laptop: Str) -> Bool {
+  fleet.records.halts.has(name)
+    or (in_pilot(fleet, name) and fleet.pilot is some(pilot) and not pilot.laptops.has(laptop))
+}
+
 // Returns the laptop's destination, unless its switch is held back.
 pub fn due_switch(fleet: Fleet, name: Str, laptop: Str, new_generation: Generation) -> Generation? {
   require fleet.gateways.has(name)
   claim result
-    == if fleet.records.halts.has(name) {
+    == if is_held_back(fleet, name, laptop) {
       none
     } else {
       destination(fleet, name, laptop, new_generation)
     }
 
-  if fleet.is_halted(name) { none } else { destination(fleet, name, laptop, new_generation) }
+  if fleet.is_halted(name) { return none }
+  if fleet.pilot_at(name) is some(pilot) and not pilot.laptops.has(laptop) { return none }
+  destination(fleet, name, laptop, new_generation)
 }
 
 pub type Outcome = switched | already_switched

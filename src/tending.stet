@@ -60,7 +60,9 @@ fn save_order(name: Str, new_generation: Generation, spare_routes: SpareRoutes) 
   }
 
   claim before generations.order_retirement(given, _, _, _, _) {
-    last Board.fleet returned known and identical(given.gateways, known.gateways)
+    last Board.fleet returned known
+      and identical(given.gateways, known.gateways)
+      and identical(given.pilot, known.pilot)
   }
 
   claim before generations.order_retirement(_, decided, target, policy, _) {
@@ -83,7 +85,7 @@ fn save_order(name: Str, new_generation: Generation, spare_routes: SpareRoutes) 
   }
 
   store.update((edit saved) => {
-    var fleet = Fleet { gateways: Board.fleet().gateways, records: saved }
+    var fleet = Fleet { ..Board.fleet(), records: saved }
     generation =
       generations.order_retirement(edit fleet, name, new_generation, spare_routes, Clock.now())
     saved = fleet.records

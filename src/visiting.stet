@@ -44,10 +44,14 @@ fn watch_gateway(setup: Config, name: Str) {
   }
 }
 
-data Stage { newest: Generation?, is_halted: Bool }
+data Stage { newest: Generation?, is_halted: Bool, is_in_pilot: Bool }
 
 fn stage(fleet: Fleet, name: Str) -> Stage {
-  Stage { newest: fleet.gateways[name].newest(), is_halted: fleet.is_halted(name) }
+  Stage {
+    newest: fleet.gateways[name].newest(),
+    is_halted: fleet.is_halted(name),
+    is_in_pilot: fleet.is_in_pilot(name),
+  }
 }
 
 // Each gateway keeps to an equal share of the places until all are ready, or for one poll at most.
@@ -92,7 +96,7 @@ fn visit(setup: Config, gateway: GatewayApi, laptop: Str) -> Bool {
     who == laptop
       and last Board.fleet returned known
       and known.gateways.has(place.name)
-      and not known.records.halts.has(place.name)
+      and not switching.is_held_back(known, place.name, who)
       and switching.destination(known, place.name, who, setup.new_generation) == generation
   }
 
