@@ -64,6 +64,9 @@ pub spec fn in_pilot(fleet: Fleet, name: Str) -> Bool {
     and fleet.gateways.get(name) is some(gateway)
     and gateway.accepted.has(pilot.generation)
     and (any older in gateway.accepted { older < pilot.generation })
+    and every release in fleet.records.releases {
+      release.gateway != name or release.generation != pilot.generation
+    }
 }
 
 pub fn Fleet.is_written_off(self, laptop: Str) -> Bool { @records.write_offs.has(laptop) }
@@ -78,7 +81,7 @@ pub fn Fleet.pilot_at(self, name: Str) -> read Pilot? {
 
   pilot = try @pilot
   [_, newer] = @gateways[name].accepted else return none
-  if newer == pilot.generation { pilot } else { none }
+  if newer == pilot.generation and not @records.has_release(name, newer) { pilot } else { none }
 }
 
 pub fn Fleet.is_in_pilot(self, name: Str) -> Bool {

@@ -7,7 +7,8 @@ import tasks
 import time
 import ./board { Board, Findings }
 import ./config { Config }
-import ./fleet { SpareRoutes, is_locked_out }
+import ./fleet { Fleet, SpareRoutes, is_locked_out }
+import ./releasing { NotReady }
 import ./report { Report }
 import ./rotation { Schedule }
 import ./gateway_api { GatewayApi }
@@ -44,6 +45,7 @@ type Command =
   // stop waiting for these laptops, and let them be locked out; nothing is revoked
   | write_off(laptops: Laptops, WriteOff)
   | reinstate(laptops: Laptops)     // undo a write-off
+  | release(gateways: Gateways)     // let the other laptops follow the pilot at these gateways
   | halt(gateways: Gateways, Halt)  // stop all change at these gateways, until they're resumed
   | resume(gateways: Gateways)      // undo a halt
 
@@ -131,7 +133,7 @@ fn print_report(setup: Config, spare_routes: SpareRoutes) -> u8 {
 
 fn status(setup: Config) -> u8 {
   with Board = Findings { latest: Frozen.of(setup.fleet) } {
-    rotation.survey_all(setup)
+    rotation.survey_all(setup.gateways)
     print_report(setup, :keep)
   }
 }
@@ -156,7 +158,7 @@ fn work_and_report(setup: Config, schedule: Schedule, cuts_spare_routes: Bool) -
 
   spare_routes: SpareRoutes = if cuts_spare_routes { :cut } else { :keep }
   if not tasks.is_canceled() {
-    rotation.survey_all(setup)
+    rotation.survey_all(setup.gateways)
     rotation.retire_remaining(setup, spare_routes)
   }
 
@@ -166,7 +168,7 @@ fn work_and_report(setup: Config, schedule: Schedule, cuts_spare_routes: Bool) -
 
   // A run that's interrupted cuts no more routes, so every laptop keeps its generation alive.
   tasks.uncanceled(forever, () => {
-    rotation.survey_all(setup)
+    rotation.survey_all(setup.gateways)
     print_report(setup, :keep)
   })
 }
@@ -234,6 +236,34 @@ fn reinstate(laptops: [Text]) -> u8 {
   0
 }
 
+fn release(setup: Config, names: [Text]) -> u8 {
+  pilot =
+    setup.fleet.pilot else return io.report(exit_bad_setup, "rotate: rotation.json has no pilot")
+  asked = setup.gateways.filter(gateway => names.has(gateway.name))
+  surveyed = with Board = Findings { latest: Frozen.of(setup.fleet) } {
+    rotation.survey_all(asked)
+    Board.fleet()
+  }
+
+  // This decides under the records' lock, so a laptop that has just been written off doesn't count.
+  store.update((edit saved) => {
+    saved.releases = releasing.release(Fleet { ..surveyed, records: saved }, names, pilot)
+  }) catch e {
+    return match e {
+      NotReady(refused) => {
+        for (name, shortfall) in refused.shortfalls {
+          Log.line("rotate: {name} can't be released: {shortfall.message}")
+        }
+
+        exit_unfinished
+      }
+      else => io.report(exit_io_failed, "rotate: {e}")
+    }
+  }
+
+  0
+}
+
 fn halt(gateways: [Text], reason: Str) -> u8 {
   store.update((edit saved) => for gateway in gateways { saved.halts[gateway] = reason }) catch e {
     return io.report(exit_io_failed, "rotate: {e}")
@@ -263,7 +293,7 @@ fn resume(gateways: [Text]) -> u8 {
 
 fn Command.named_gateways(self) -> [Text] {
   match self {
-    :halt(gateways, _) | :resume(gateways) => gateways
+    :release(gateways) | :halt(gateways, _) | :resume(gateways) => gateways
     :run(_) | :status | :write_off(_, _) | :reinstate(_) => []
   }
 }
@@ -285,6 +315,7 @@ fn main() -> u8 {
       :status => status(setup)
       :write_off(laptops, details) => write_off(laptops, details.reason)
       :reinstate(laptops) => reinstate(laptops)
+      :release(gateways) => release(setup, gateways)
       :halt(gateways, details) => halt(gateways, details.reason)
       :resume(gateways) => resume(gateways)
     }

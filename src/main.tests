@@ -1146,6 +1146,8 @@ test "a command line that makes no sense is refused before any service is called
     "resume",
     "resume vpn",
     "resume lan",
+    "release",
+    "release wifi",
   )
   with_company(2, () => {
     since = checkpoint()
@@ -1633,6 +1635,103 @@ test "a gateway leaves its pilot when its old generation comes free and is retir
     wait(20s)
     expect gateways_accepting(1) == ["vpn", "mdm"] and Peers.can_use("cy", "wifi")
     expect Peers.laptops["bo"].tokens.size == 3
+  })
+}
+
+test "a release lets the other laptops follow, at that gateway and for that generation" {
+  with_pilot(() => {
+    expect run_command(quick_run).exit_code == 1
+    process = start_command(quick_run)
+    wait(1s)
+    for _ in 0..2 { expect run_command("release wifi") == CommandResult {} }
+    expect process.wait_for_exit(5s) == 1
+    expect Peers.laptops["cy"].connected == Map.of_pairs([("wifi", 2), ("vpn", 1), ("mdm", 1)])
+    expect gateway_names.filter(name => pilot_line(process.stdout(), name) is none) == ["wifi"]
+
+    Peers.laptops["bo"].is_awake = true
+    expect run_command("release vpn mdm") == CommandResult {}
+    expect run_command(quick_run).exit_code == 0
+
+    configure(3, `"pilot": ["bo", "ann"]`)
+    report = run_command(quick_run).stdout
+    expect is_on("cy", 2)
+    for name in gateway_names {
+      expect pilot_line(report, name) == "In its pilot. Switched: bo, ann. Not switched: none."
+    }
+  })
+}
+
+fn pilot_line(report: Str, gateway: Str) -> Text? {
+  section_of(report, gateway)
+    .first_where(line => line.starts_with("  In its"))
+    .map(line => "{line.trim()}")
+}
+
+test "a release needs a pilot laptop on the new generation that isn't written off" {
+  with_pilot(() => {
+    Peers.laptops["ann"].fails_at = "vpn"
+    report = run_command(quick_run).stdout
+    expect pilot_line(report, "vpn") == "In its pilot. Switched: none. Not switched: bo, ann."
+
+    // A laptop outside the pilot is no help.
+    Peers.enroll("new", is_awake: false, generation: 2)
+    expect_refusal("release wifi vpn", 1, "vpn can't be released: it lists no pilot laptop")
+    expect pilot_line(run_command("status").stdout, "wifi") is not none
+
+    expect run_command("write-off ann --reason stolen") == CommandResult {}
+    expect_refusal("release wifi", 1, "wifi")
+    expect pilot_line(run_command("status").stdout, "wifi")
+      == "In its pilot. Switched: none. Not switched: bo."
+  })
+}
+
+test "a release asks only its own gateways, and names each that falls short" {
+  with_pilot(() => {
+    Peers.enroll("ann", is_awake: true, generation: 2)
+    Peers.accepted["mdm"] = [1, 2]
+    set_peer("wifi", :down)
+    result = run_command("release wifi mdm vpn")
+    expect result.exit_code == 1 and result.stdout.is_empty() and result.stderr.ends_with("""
+      rotate: wifi can't be released: it didn't answer
+      rotate: vpn can't be released: it doesn't accept the new generation
+
+      """)
+    expect read_file("state/records.json") is none
+
+    since = checkpoint()
+    expect_refusal("release mdm lan", 2, "lan")
+    expect run_command("release mdm mdm") == CommandResult {}
+    expect since.outgoing_calls("").size == 1
+  })
+}
+
+test "a release lifts no halt, and a later one that falls short doesn't undo it" {
+  with_pilot(() => {
+    _ = run_command(quick_run)
+    halt_gateway("wifi")
+    expect run_command("release wifi") == CommandResult {}
+    write_off_laptop("ann")
+    expect_refusal("release wifi", 1, "wifi")
+    report = run_command(quick_run).stdout
+    expect is_on("cy", 1) and pilot_line(report, "wifi") is none
+  })
+}
+
+test "a run switches the other laptops at the poll after a release" {
+  with_pilot(() => {
+    _ = start_command("run --deadline 8h --poll 10m")
+    wait(5m)
+    set_peer_behavior("server", Behavior { path: "/awake", response: :status(500) })
+    expect run_command("release wifi vpn mdm") == CommandResult {}
+    wait(6m)
+    expect is_on("cy", 2)
+  })
+}
+
+test "a release and a write-off of its only pilot laptop take turns" {
+  with_pilot(() => {
+    _ = run_command(quick_run)
+    check_concurrent("release wifi", "write-off ann --reason stolen")
   })
 }
 

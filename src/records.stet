@@ -8,6 +8,7 @@ pub data Records {
   retirements: List<Retirement> = [],
   // The reason for each halted gateway.
   halts: Map<Text, Text> = Map(),
+  releases: List<Release> = [],
 }
 
 pub Records is Json { is_saved = true }
@@ -18,4 +19,11 @@ pub data Retirement { gateway: Text, generation: Generation, ordered_at: Moment 
 
 pub fn Records.has_retirement(self, gateway: Str, generation: Generation) -> Bool {
   @retirements.any(order => order.gateway == gateway and order.generation == generation)
+}
+
+// The operator's word that laptops outside the pilot may be switched to this generation.
+pub data Release { gateway: Text, generation: Generation }
+
+pub fn Records.has_release(self, gateway: Str, generation: Generation) -> Bool {
+  @releases.any(release => release.gateway == gateway and release.generation == generation)
 }

@@ -3,6 +3,7 @@ import tasks
 import ./board { Board }
 import ./config { Config }
 import ./fleet { Fleet, Generation, SpareRoutes }
+import ./gateway_api { GatewayApi }
 import ./store
 import ./switching
 import ./tending
@@ -42,7 +43,7 @@ fn load_records() {
 
 fn wait_for_end(setup: Config, schedule: Schedule) {
   loop {
-    // Another process may have written off a laptop, or halted a gateway.
+    // Another process may have written off a laptop, or halted or released a gateway.
     load_records()
     if is_finished(Board.fleet(), setup.new_generation) { return }
 
@@ -72,8 +73,8 @@ pub fn retire_remaining(setup: Config, spare_routes: SpareRoutes) {
   }
 }
 
-pub fn survey_all(setup: Config) {
-  _ = tasks.map(setup.gateways, gateway => board.survey(gateway) catch e {
+pub fn survey_all(gateways: [GatewayApi]) {
+  _ = tasks.map(gateways, gateway => board.survey(gateway) catch e {
     board.log(gateway.name, "{e}")
   })
 }
