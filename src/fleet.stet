@@ -171,6 +171,25 @@ pub fn Gateway.has_laptop_past(self, generation: Generation) -> Bool {
   @laptops.any((_, used) => used > generation and @accepted.has(used))
 }
 
+pub table ReasonToStay | words: Str {
+  halt                 | "a gateway is halted"
+  pilot                | "it is in its pilot"
+  untried              | "no laptop is on a newer generation"
+}
+
+// Returns the first reason why a generation's spare routes can't be cut, even on request.
+pub fn Fleet.why_spare_routes_stay(self, name: Str, generation: Generation) -> ReasonToStay? {
+  require @gateways.has(name)
+  claim (result is none)
+    == ((every other, _ in @gateways { not @records.halts.has(other) })
+      and not in_pilot(self, name)
+      and @gateways[name].has_laptop_past(generation))
+
+  if @gateways.any((other, _) => @is_halted(other)) { return :halt }
+  if @is_in_pilot(name) { return :pilot }
+  if @gateways[name].has_laptop_past(generation) { none } else { :untried }
+}
+
 // Returns the laptops that keep a gateway's generation alive.
 pub fn Fleet.keepers(
   self,
@@ -184,11 +203,11 @@ pub fn Fleet.keepers(
       == (@gateways[name].laptops.get(laptop) == generation
         and not @records.write_offs.has(laptop)
         and (spare_routes is :keep
-          or not @gateways[name].has_laptop_past(generation)
+          or @why_spare_routes_stay(name, generation) is not none
           or not has_route(self, laptop, name)))
   }
 
-  may_cut = spare_routes is :cut and @gateways[name].has_laptop_past(generation)
+  may_cut = spare_routes is :cut and @why_spare_routes_stay(name, generation) is none
   var keepers = List<Text>()
   for laptop, used in @gateways[name].laptops {
     if used != generation or @is_written_off(laptop) { continue }

@@ -1,5 +1,5 @@
 // Decides when a gateway gets the new generation, and when it gives up an old one.
-import ./fleet { Fleet, Generation, SpareRoutes, has_route }
+import ./fleet { Fleet, Generation, SpareRoutes, has_route, in_pilot }
 import ./records { Records, Retirement }
 
 pub fn should_add(fleet: Fleet, name: Str, new_generation: Generation) -> Bool {
@@ -96,6 +96,16 @@ pub fn order_retirement(
         any _, newer in fleet.gateways[name].laptops {
           newer > retired and fleet.gateways[name].accepted.has(newer)
         }
+      }
+    }
+  }
+
+  // While any gateway is halted, or this one is in its pilot, only write-offs lose a token.
+  claim if result is some(retired) {
+    every laptop, used in fleet.gateways[name].laptops {
+      if used == retired and not fleet.records.write_offs.has(laptop) {
+        not in_pilot(old fleet, name)
+          and every other, _ in fleet.gateways { not fleet.records.halts.has(other) }
       }
     }
   }

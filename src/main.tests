@@ -1735,6 +1735,66 @@ test "a release and a write-off of its only pilot laptop take turns" {
   })
 }
 
+// Returns how each gateway's lines about its spare routes end.
+fn reasons_to_stay(report: Str, gateway: Str) -> List<Text> {
+  section_of(report, gateway)
+    .filter_map(line => "{try line.strip_prefix("  Its spare routes stay, since ")}")
+}
+
+test "spare routes stay at a gateway in its pilot, and everywhere while one is halted" {
+  Peers.order_delay_ms = 10
+  for name in ["ann", "bo"] { Peers.enroll(name, is_awake: name == "ann") }
+  with_company(2, () => {
+    configure(2, `"pilot": ["ann"]`)
+    for reason in ["it is in its pilot.", "a gateway is halted."] {
+      if reason == "a gateway is halted." {
+        expect run_command("release wifi") == CommandResult {}
+        halt_gateway("mdm")
+      }
+
+      report = run_command(quick_cutting_run).stdout
+      expect gateways_accepting(1) == gateway_names
+      for name in gateway_names {
+        expect listed_keepers(report, name, 1) == ["bo"]
+        expect reasons_to_stay(report, name) == if name == "mdm" { [] } else { ["{reason}"] }
+      }
+    }
+
+    resume_gateway("mdm")
+    report = run_command(quick_cutting_run).stdout
+    expect gateways_accepting(1) == ["vpn", "mdm"] and not report.contains("spare routes stay")
+    for name in ["vpn", "mdm"] {
+      expect listed_lines(report, name, "Generation 1 is kept") == ["bo: absent, no other route"]
+    }
+  })
+}
+
+test "the pilot is given as the reason even if no laptop is on a newer generation" {
+  Peers.enroll("ann", is_awake: false)
+  with_company(2, () => {
+    configure(2, `"pilot": ["ann"]`)
+    expect reasons_to_stay(run_command(quick_cutting_run).stdout, "vpn") == ["it is in its pilot."]
+  })
+}
+
+test "a halt after the deadline still stops routes being cut, unless its gateway has been dropped" {
+  Peers.set_gateways(gateway_names + ["vpn-2"])
+  for name in Peers.accepted.keys() { Peers.accepted[name] = [1, 2] }
+  Peers.enroll("ann", is_awake: false, generation: 2)
+  Peers.enroll("bo", is_awake: false)
+  with_company(2, () => {
+    set_peer("mdm", :slow(5s))
+    process = start_command("run --deadline 0s --cut-spare-routes")
+    wait(2s)
+    halt_gateway("vpn-2")
+    expect process.wait_for_exit(1m) == 1 and gateways_accepting(1).size == 4
+
+    write_file("rotation.json", config_text(2))
+    _ = run_command("run --deadline 0s --cut-spare-routes")
+    expect Peers.accepted["wifi"] == [2]
+  })
+}
+
 // ## Several gateways of each role
 
 const two_of_each: List<Text> = ["wifi-1", "mdm-1", "vpn-1", "wifi-2", "mdm-2", "vpn-2"]

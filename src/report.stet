@@ -109,9 +109,9 @@ fn Report.keeper_lines(self, name: Str, generation: Generation) -> List<Text> {
     "  Generation {generation} is kept alive by {keepers.size.with_noun("laptop", "laptops")}:"
   var lines = [heading] + @laptop_lines(name, keepers)
   if @spare_routes is :cut
-      and not @fleet.gateways[name].has_laptop_past(generation)
+      and @fleet.why_spare_routes_stay(name, generation) is some(reason)
       and keepers.any(laptop => @fleet.has_route_around(name, laptop)) {
-    lines.push("  Its spare routes stay, since no laptop is on a newer generation.")
+    lines.push("  Its spare routes stay, since {reason.words}.")
   }
 
   lines
