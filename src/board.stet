@@ -3,6 +3,7 @@ import error
 import io
 import system
 import tasks
+import ./braking { Trial, keeps_decisions }
 import ./fleet { Fleet }
 import ./gateway_api { GatewayApi, Survey }
 import ./records { Records }
@@ -10,6 +11,8 @@ import ./records { Records }
 pub shared port Board = Findings {
   fleet,
   set_records,
+  trials,
+  add_trial,
   set_survey,
   set_silent,
   problems,
@@ -24,7 +27,12 @@ pub const news = tasks.Notify.new()
 // Why the latest try at a switch failed, by gateway and laptop.
 pub type Problems = Map<(Text, Text), LogLine>
 
-pub data Findings { latest: Frozen<Fleet>, failed_switches: Problems = Map() }
+pub data Findings {
+  latest: Frozen<Fleet>,
+  failed_switches: Problems = Map(),
+  // The trials that have counted. The records in `latest` have them all, saved or not.
+  counted: List<Trial> = [],
+}
 
 // Every switch asks for this, so its cost mustn't grow with the fleet or the records.
 pub fn Findings.fleet(self) -> Frozen<Fleet> {
@@ -34,9 +42,24 @@ pub fn Findings.fleet(self) -> Frozen<Fleet> {
 }
 
 pub fn Findings.set_records(edit self, take saved: Records) {
-  claim identical(@latest.records, saved) and identical(@latest.gateways, old @latest.gateways)
+  claim keeps_decisions(old saved, @latest.records)
+  claim if @counted.is_empty() { identical(@latest.records, old saved) }
+  claim identical(@latest.gateways, old @latest.gateways)
 
+  braking.catch_up(edit saved, @counted)
   @latest.edit_value(fleet => fleet.records = saved)
+}
+
+pub fn Findings.trials(self) -> List<Trial> { @counted }
+
+// Returns the reason, if this halts its gateway.
+pub fn Findings.add_trial(edit self, trial: Trial) -> Text? {
+  claim keeps_decisions((old @latest).records, @latest.records)
+  claim identical(@latest.gateways, old @latest.gateways)
+
+  if not trial.counts(@latest.records) { return none }
+  @counted.push(trial)
+  @latest.edit_value(fleet => braking.record(edit fleet.records, trial))
 }
 
 pub fn Findings.set_survey(edit self, take survey: Survey) {

@@ -23,12 +23,14 @@ type GatewayName = Text
 data GatewayEntry { name: GatewayName, role: Role, url: Setting }
 
 type PilotLaptops = Set<Text> where it.size > 0, "must list one or more laptops"
+type RowLength = Int where it >= 1
 
 data ConfigFile {
   new_generation: Generation,
   server: Setting,
   gateways: List<GatewayEntry>,
   pilot: PilotLaptops?,
+  halt_after: RowLength?,
 }
 
 ConfigFile is Json { null_is_none = false }
@@ -37,6 +39,7 @@ pub data Config {
   new_generation: Generation,
   server: ServerApi,
   gateways: List<GatewayApi>,
+  halt_after: Int?,
   // The gateways, before any has been surveyed.
   fleet: Fleet,
 }
@@ -62,7 +65,13 @@ pub fn load() -> Config {
   }
 
   server = ServerApi { client: connect(file.server, "server") }
-  Config { new_generation: file.new_generation, server, gateways, fleet }
+  Config {
+    new_generation: file.new_generation,
+    server,
+    gateways,
+    halt_after: file.halt_after,
+    fleet,
+  }
 }
 
 fn connect(address: Setting, service: Str) -> web.Client {

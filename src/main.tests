@@ -1,4 +1,5 @@
 // These tests run the real main against the fake company, on a simulated network, disk and clock.
+import json
 import random
 import unix
 import server/scenarios {
@@ -1792,6 +1793,93 @@ test "a halt after the deadline still stops routes being cut, unless its gateway
     write_file("rotation.json", config_text(2))
     _ = run_command("run --deadline 0s --cut-spare-routes")
     expect Peers.accepted["wifi"] == [2]
+  })
+}
+
+// ## Halting by itself
+
+// These laptops' new VPN tokens never work.
+fn with_bad_tokens(names: [Text], halt_after: Int, scene: fn()) {
+  Peers.order_delay_ms = 10
+  for name in names {
+    Peers.enroll(name, is_awake: true)
+    Peers.laptops[name].fails_at = "vpn"
+  }
+
+  with_company(2, () => {
+    configure(2, "\"halt_after\": {halt_after}")
+    scene()
+  })
+}
+
+fn twenty_laptops() -> List<Text> { List.filled_by(20, number => "l{number.zero_pad(2)}") }
+
+fn halt_line(report: Str, gateway: Str) -> Text? {
+  section_of(report, gateway)
+    .first_where(line => line.starts_with("  Halted"))
+    .map(line => "{line.trim()}")
+}
+
+// Returns the laptops that have been told to connect at the VPN, once for each order.
+fn told_to_connect(since: scenarios.Checkpoint) -> List<Text> {
+  since.outgoing_calls("POST /connect")
+    .filter(call => call.body.contains(`"gateway":"vpn"`))
+    .map(call => "{json.parse(call.body).at("laptop").text()}")
+}
+
+test "halt_after has to be a whole number from 1 up" {
+  value = each("0", "-1", "1.5", `"3"`, "[3]", "null", "true")
+  with_company(2, () => {
+    configure(2, `"halt_after": ` + value)
+    expect_refusal("status", 2, "halt_after")
+  })
+}
+
+test "a run halts a gateway at once when enough laptops in a row are refused there" {
+  with_bad_tokens(twenty_laptops(), 3, () => {
+    since = checkpoint()
+    result = run_command("{quick_run} --at-once 1")
+    told = told_to_connect(since)
+    expect told.size == 3 and gateways_accepting(1) == ["vpn"] and result.exit_code == 1
+
+    reason = "new tokens were refused for {told.sorted().join(", ")}"
+    expect halt_line(result.stdout, "vpn") == "Halted: {reason}"
+    expect result.stderr.count("vpn: halted: {reason}\n") == 1
+  })
+}
+
+test "refusals that end after a halt don't change its reason" {
+  with_bad_tokens(twenty_laptops(), 3, () => {
+    since = checkpoint()
+    result = run_command(quick_run)
+    expect told_to_connect(since).size > 3 and result.stderr.count("halted") == 1
+    expect halt_line(result.stdout, "vpn")?.count(",") == 2
+  })
+}
+
+test "no other failure halts a gateway" {
+  with_bad_tokens(["ann", "bo", "cy"], 1, () => {
+    match each("/connect", "/install", "/tokens", "sleep") {
+      "sleep" => for name in Peers.laptops.keys() { Peers.laptops[name].orders_left = 1 }
+      "/tokens" => set_peer_behavior("vpn", Behavior { path: "/tokens", response: :status(500) })
+      path => set_peer_behavior("server", Behavior { path, response: :status(500) })
+    }
+
+    result = run_command(quick_run)
+    expect result.stderr.contains("couldn't switch") and not result.stdout.contains("Halted")
+  })
+}
+
+test "finding that a laptop has already switched doesn't start a row afresh" {
+  for name in gateway_names { Peers.accepted[name] = [1, 2] }
+  with_bad_tokens(["bo", "cy", "ann"], 2, () => {
+    process = start_command("run --deadline 1s --at-once 1")
+
+    // The VPN has been surveyed, and cy's turn there is still to come.
+    wait(15ms)
+    Peers.link("cy", "vpn", 2)
+    expect process.wait_for_exit(5s) == 1 and switched_at("vpn", process.stderr()).is_empty()
+    expect halt_line(process.stdout(), "vpn") == "Halted: new tokens were refused for ann, bo"
   })
 }
 

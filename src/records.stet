@@ -9,6 +9,9 @@ pub data Records {
   // The reason for each halted gateway.
   halts: Map<Text, Text> = Map(),
   releases: List<Release> = [],
+  refusals: Set<Refusal> = Set(),
+  // For each gateway, the laptops first refused since its last successful switch or resumption.
+  rows: Map<Text, Set<Text>> = Map(),
 }
 
 pub Records is Json { is_saved = true }
@@ -27,3 +30,6 @@ pub data Release { gateway: Text, generation: Generation }
 pub fn Records.has_release(self, gateway: Str, generation: Generation) -> Bool {
   @releases.any(release => release.gateway == gateway and release.generation == generation)
 }
+
+// A laptop tried this token, and its gateway then still showed it on an older generation.
+pub data Refusal { gateway: Text, generation: Generation, laptop: Text }

@@ -65,6 +65,12 @@ pub fn due_switch(fleet: Fleet, name: Str, laptop: Str, new_generation: Generati
 
 pub type Outcome = switched | already_switched
 
+pub data Refused { generation: Generation }
+
+pub Refused is Shown {
+  fn text(self) -> LogLine { "no connection with generation {@generation} was seen" }
+}
+
 // The laptop keeps its working token throughout, so this can stop at any point and start again.
 pub fn switch(
   server: ServerApi,
@@ -79,6 +85,13 @@ pub fn switch(
       and asked == laptop
       and seen >= generation
   }
+
+  // A refusal is reported just if the laptop has tried the token, and is then on an older one.
+  claim (fails Refused)
+    == (ServerApi.connect returned _
+      and GatewayApi.latest_connection.calls.size == 2
+      and last GatewayApi.latest_connection returned seen
+      and seen < generation)
 
   // The laptop is told to keep the token that last worked, and the new one never takes its place.
   claim before ServerApi.install(_, who, place, installed, _, kept) {
@@ -115,15 +128,18 @@ pub fn switch(
 
   // Reconnecting can cut off the reply, and a laptop can be wrong about its own success. So the
   // gateway decides, whatever this call says.
-  complaint: LogLine = {
+  complaint: LogLine? = {
     server.connect(laptop, gateway.name, generation)
-    ""
+    none
   } catch e {
     ": {e}"
   }
 
-  if gateway.latest_connection(laptop) != generation {
-    fail error.other("no connection with generation {generation} was seen{complaint}")
+  connected = gateway.latest_connection(laptop)
+  if connected < generation and complaint is none { fail Refused { generation } }
+  if connected != generation {
+    detail: LogLine = complaint else ""
+    fail error.other("no connection with generation {generation} was seen{detail}")
   }
 
   :switched

@@ -29,6 +29,34 @@ test "the gateway's word decides whether a switch counts, and not the laptop's" 
   expect switch_with([on(1), token, web.reply(200), laptop_says, on(1)]) == (none, 5)
 }
 
+test "a laptop is refused only if the server says that it tried, and the gateway shows it behind" {
+  (laptop_says, seen) = (each<u16>(200, 503), each<Int?>(1, 3, none))
+  gateway_says = if seen is some(generation) { on(generation) } else { web.reply(403) }
+  var http = web.FakeHttp {
+    replies: [
+      on(1),
+      web.reply(200, `{"token": "t"}`),
+      web.reply(200),
+      web.reply(laptop_says),
+      gateway_says,
+    ],
+  }
+
+  is_refused = with Http = edit http {
+    _ = switch(
+      ServerApi { client: client() },
+      GatewayApi { name: "wifi", client: client() },
+      "ann",
+      2,
+    )
+    false
+  } catch e {
+    e is Refused(_)
+  }
+
+  expect is_refused == (laptop_says == 200 and seen == 1)
+}
+
 test "a laptop that couldn't keep its way back isn't told to connect" {
   expect switch_with([on(1), web.reply(200, `{"token": "t"}`), web.reply(409)]) == (none, 3)
 }

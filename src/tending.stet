@@ -1,6 +1,7 @@
 // Adds and retires a gateway's generations.
 import io
 import ./board { Board }
+import ./braking
 import ./fleet { Fleet, Generation, SpareRoutes }
 import ./gateway_api { GatewayApi }
 import ./generations
@@ -40,12 +41,19 @@ pub fn retire_if_free(gateway: GatewayApi, new_generation: Generation, spare_rou
       and ordered == retired
   }
 
+  claim before GatewayApi.retire(told, _) {
+    last Board.fleet returned known and not known.records.halts.has(told.name)
+  }
+
   // This first look only saves a write to the disk at every poll.
   if generations.retirable(Board.fleet(), gateway.name, new_generation, spare_routes) is none {
     return
   }
 
   generation = save_order(gateway.name, new_generation, spare_routes) else return
+
+  // The run may have halted the gateway while the order was being saved.
+  if Board.fleet().is_halted(gateway.name) { return }
   gateway.retire(generation)
   board.log(gateway.name, "retired generation {generation}")
   board.survey(gateway)
@@ -53,10 +61,11 @@ pub fn retire_if_free(gateway: GatewayApi, new_generation: Generation, spare_rou
 
 // Decides under the records' lock, so that a laptop that has just been reinstated is counted.
 fn save_order(name: Str, new_generation: Generation, spare_routes: SpareRoutes) -> Generation? {
-  // The decision is given the records that were just read, and the gateways' latest answers.
+  // The decision is given the records that were just read, with any halts that the run has added,
+  // and the gateways' latest answers.
   claim before store.load { io.lock returned _ }
   claim before generations.order_retirement(given, _, _, _, _) {
-    last store.load returned loaded and identical(given.records, loaded)
+    last store.load returned loaded and braking.keeps_decisions(loaded, given.records)
   }
 
   claim before generations.order_retirement(given, _, _, _, _) {
@@ -85,6 +94,7 @@ fn save_order(name: Str, new_generation: Generation, spare_routes: SpareRoutes) 
   }
 
   store.update((edit saved) => {
+    braking.catch_up(edit saved, Board.trials())
     var fleet = Fleet { ..Board.fleet(), records: saved }
     generation =
       generations.order_retirement(edit fleet, name, new_generation, spare_routes, Clock.now())

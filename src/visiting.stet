@@ -1,11 +1,14 @@
 // Watches for laptops to wake, and switches several of them at once.
+import system
 import tasks
 import ./board { Board }
+import ./braking { Trial }
 import ./config { Config }
 import ./fleet { Fleet, Generation }
 import ./gateway_api { GatewayApi }
 import ./lineup { Lineup, Visit }
-import ./switching
+import ./records { Refusal }
+import ./switching { Refused }
 
 const lineup_changed = tasks.Notify.new()
 
@@ -107,13 +110,27 @@ fn visit(setup: Config, gateway: GatewayApi, laptop: Str) -> Bool {
       board.log(gateway.name, "couldn't switch {laptop}: {e}")
     }
 
+    if e is Refused(_) and setup.halt_after is some(halt_after) {
+      add_trial(
+        gateway.name,
+        :refused(Refusal { gateway: gateway.name, generation, laptop }, halt_after),
+      )
+    }
+
     return false
   }
 
   Board.clear_problem(gateway.name, laptop)
   if outcome is :switched {
     board.log(gateway.name, "{laptop} connected with generation {generation}")
+    add_trial(gateway.name, :switched(gateway.name))
   }
 
   true
+}
+
+fn add_trial(gateway: Str, trial: Trial) {
+  if Board.add_trial(trial) is some(reason) {
+    board.log(gateway, "halted: {system.unquoted_line(reason)}")
+  }
 }
