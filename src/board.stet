@@ -12,6 +12,7 @@ pub shared port Board = Findings {
   fleet,
   set_records,
   trials,
+  trial_count,
   add_trial,
   set_survey,
   set_silent,
@@ -21,7 +22,7 @@ pub shared port Board = Findings {
 }
 
 // This is woken after every survey, whether or not the gateway answered, and after a run has read
-// the records.
+// the records or added a trial.
 pub const news = tasks.Notify.new()
 
 // Why the latest try at a switch failed, by gateway and laptop.
@@ -51,6 +52,8 @@ pub fn Findings.set_records(edit self, take saved: Records) {
 }
 
 pub fn Findings.trials(self) -> List<Trial> { @counted }
+
+pub fn Findings.trial_count(self) -> Int { @counted.size }
 
 // Returns the reason, if this halts its gateway.
 pub fn Findings.add_trial(edit self, trial: Trial) -> Text? {

@@ -156,6 +156,7 @@ fn work_and_report(setup: Config, schedule: Schedule, cuts_spare_routes: Bool) -
     if not tasks.is_canceled() { return io.report(exit_io_failed, "rotate: {e}") }
   }
 
+  rotation.save_last_trials()
   spare_routes: SpareRoutes = if cuts_spare_routes { :cut } else { :keep }
   if not tasks.is_canceled() {
     rotation.survey_all(setup.gateways)
@@ -281,6 +282,7 @@ fn resume(gateways: [Text]) -> u8 {
     }
 
     saved.halts.retain((gateway, _) => not gateways.has(gateway))
+    saved.rows.retain((gateway, _) => not gateways.has(gateway))
   }) catch e {
     return match e {
       NotHalted(refused) => io.report(exit_bad_setup, "rotate: {refused.gateway} isn't halted")

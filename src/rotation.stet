@@ -1,6 +1,7 @@
 // The course of one run: the tasks that work until the deadline, and the last round after it.
 import tasks
 import ./board { Board }
+import ./braking
 import ./config { Config }
 import ./fleet { Fleet, Generation, SpareRoutes }
 import ./gateway_api { GatewayApi }
@@ -8,6 +9,9 @@ import ./store
 import ./switching
 import ./tending
 import ./visiting
+
+// The report waits for the last save, which might otherwise wait for ever for the records' lock.
+const max_last_save_time = 5s
 
 pub data Schedule { deadline: Moment, poll: Duration, max_visits: Int }
 
@@ -26,6 +30,7 @@ pub fn work(setup: Config, schedule: Schedule) {
         gateway => tending.tend(gateway, setup.new_generation, schedule.poll),
       ),
       () => visiting.visit_laptops(setup, schedule.poll, schedule.max_visits),
+      () => keep_trials_saved(schedule.poll),
     ),
   )
 }
@@ -50,6 +55,38 @@ fn wait_for_end(setup: Config, schedule: Schedule) {
     // The clock is read each time, in case this machine has been asleep too.
     remaining = schedule.deadline - Clock.now()
     if remaining <= 0s or tasks.sleep(min(remaining, schedule.poll)) is not :woke { return }
+  }
+}
+
+// Runs until it's canceled. It's a task of its own, so that no switch waits for the disk.
+fn keep_trials_saved(poll: Duration) {
+  var saved_count = 0
+  board.repeat("state", poll, () => {
+    while board.news.wait_until(forever, () => Board.trial_count() > saved_count) {
+      saved_count = save_trials()
+    }
+  })
+}
+
+// Returns how many trials have been saved.
+fn save_trials() -> Int {
+  claim before store.save(written) {
+    last store.load returned loaded and braking.keeps_decisions(loaded, written)
+  }
+
+  store.update((edit saved) => {
+    trials = Board.trials()
+    braking.catch_up(edit saved, trials)
+    trials.size
+  })
+}
+
+// The end of the work may have cut short a save, or come before one was tried again.
+pub fn save_last_trials() {
+  if Board.trial_count() == 0 { return }
+  _ = tasks.uncanceled(max_last_save_time, save_trials) catch e {
+    board.log("state", "the latest refusals and halts may not be saved: {e}")
+    return
   }
 }
 

@@ -133,4 +133,6 @@ fn add_trial(gateway: Str, trial: Trial) {
   if Board.add_trial(trial) is some(reason) {
     board.log(gateway, "halted: {system.unquoted_line(reason)}")
   }
+
+  board.news.wake_all()
 }
