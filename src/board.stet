@@ -46,6 +46,7 @@ pub fn Findings.set_records(edit self, take saved: Records) {
   claim keeps_decisions(old saved, @latest.records)
   claim if @counted.is_empty() { identical(@latest.records, old saved) }
   claim identical(@latest.gateways, old @latest.gateways)
+    and identical(@latest.pilot, old @latest.pilot)
 
   braking.catch_up(edit saved, @counted)
   @latest.edit_value(fleet => fleet.records = saved)
@@ -59,6 +60,7 @@ pub fn Findings.trial_count(self) -> Int { @counted.size }
 pub fn Findings.add_trial(edit self, trial: Trial) -> Text? {
   claim keeps_decisions((old @latest).records, @latest.records)
   claim identical(@latest.gateways, old @latest.gateways)
+    and identical(@latest.pilot, old @latest.pilot)
 
   if not trial.counts(@latest.records) { return none }
   @counted.push(trial)
@@ -79,6 +81,7 @@ pub fn Findings.set_survey(edit self, take survey: Survey) {
   }
 
   claim identical(@latest.records, old @latest.records)
+    and identical(@latest.pilot, old @latest.pilot)
 
   Survey { gateway: name, generations, laptops } = take survey
   enrolled = Frozen.of(laptops)
@@ -103,6 +106,7 @@ pub fn Findings.set_silent(edit self, name: Str) {
   }
 
   claim identical(@latest.records, old @latest.records)
+    and identical(@latest.pilot, old @latest.pilot)
 
   if @latest.gateways[name].contact is :current {
     @latest.edit_value(fleet => fleet.gateways[name].contact = :stale)

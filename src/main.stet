@@ -7,7 +7,8 @@ import tasks
 import time
 import ./board { Board, Findings }
 import ./config { Config }
-import ./fleet { Fleet, SpareRoutes, is_locked_out }
+import ./fleet { Fleet, Pilot, SpareRoutes, is_locked_out }
+import ./records { Records }
 import ./releasing { NotReady }
 import ./report { Report }
 import ./rotation { Schedule }
@@ -151,6 +152,11 @@ fn parse_deadline(text: Str, now: Moment) -> Moment? {
 
 // Whenever it's canceled, it stops changing things and still prints the report.
 fn work_and_report(setup: Config, schedule: Schedule, cuts_spare_routes: Bool) -> u8 {
+  claim before tending.retire_if_free(_, target, spare_routes) {
+    target == setup.new_generation
+      and (spare_routes is :keep or (cuts_spare_routes and rotation.survey_all called))
+  }
+
   rotation.work(setup, schedule) catch e {
     // A signal can cut short a read of the records. The report reads them again.
     if not tasks.is_canceled() { return io.report(exit_io_failed, "rotate: {e}") }
@@ -240,15 +246,33 @@ fn reinstate(laptops: [Text]) -> u8 {
 fn release(setup: Config, names: [Text]) -> u8 {
   pilot =
     setup.fleet.pilot else return io.report(exit_bad_setup, "rotate: rotation.json has no pilot")
-  asked = setup.gateways.filter(gateway => names.has(gateway.name))
-  surveyed = with Board = Findings { latest: Frozen.of(setup.fleet) } {
-    rotation.survey_all(asked)
-    Board.fleet()
+  with Board = Findings { latest: Frozen.of(setup.fleet) } {
+    rotation.survey_all(setup.gateways.filter(gateway => names.has(gateway.name)))
+    save_release(names, pilot)
+  }
+}
+
+// Decides under the records' lock, so that a laptop that has just been written off doesn't count.
+fn save_release(names: [Text], pilot: Pilot) -> u8 {
+  // The decision is given the gateways' latest answers, and the records that were just read.
+  claim before releasing.release(given, decided, tried) {
+    decided == names
+      and identical(tried, pilot)
+      and last Board.fleet returned known
+      and identical(given.gateways, known.gateways)
+      and last store.load returned loaded
+      and identical(given.records, loaded)
   }
 
-  // This decides under the records' lock, so a laptop that has just been written off doesn't count.
+  // Nothing is saved but what it decided on.
+  claim before store.save(written) {
+    last releasing.release returned releases
+      and last store.load returned loaded
+      and identical(written, Records { ..loaded, releases })
+  }
+
   store.update((edit saved) => {
-    saved.releases = releasing.release(Fleet { ..surveyed, records: saved }, names, pilot)
+    saved.releases = releasing.release(Fleet { ..Board.fleet(), records: saved }, names, pilot)
   }) catch e {
     return match e {
       NotReady(refused) => {

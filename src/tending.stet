@@ -78,14 +78,17 @@ fn save_order(name: Str, new_generation: Generation, spare_routes: SpareRoutes) 
     decided == name and target == new_generation and policy == spare_routes
   }
 
-  // The order is in what's saved, and the write-offs are saved as they were read.
+  // The order is in what's saved, and the write-offs, releases and halts that were read are kept.
   claim if succeeds and result is some(retired) {
     last store.save(written) returned _
       and written.retirements.any(order => order.gateway == name and order.generation == retired)
   }
 
   claim before store.save(written) {
-    last store.load returned loaded and identical(written.write_offs, loaded.write_offs)
+    last store.load returned loaded
+      and identical(written.write_offs, loaded.write_offs)
+      and identical(written.releases, loaded.releases)
+      and every halted, reason in loaded.halts { written.halts.get(halted) == reason }
   }
 
   claim if succeeds { io.save returned _ }

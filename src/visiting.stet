@@ -103,6 +103,17 @@ fn visit(setup: Config, gateway: GatewayApi, laptop: Str) -> Bool {
       and switching.destination(known, place.name, who, setup.new_generation) == generation
   }
 
+  // Only a switch that was refused or has succeeded is a trial.
+  claim before Board.add_trial(trial) {
+    match trial {
+      :refused(refusal, halt_after) => switching.switch failed Refused
+        and refusal.gateway == gateway.name
+        and refusal.laptop == laptop
+        and setup.halt_after == halt_after
+      :switched(name) => switching.switch returned :switched and name == gateway.name
+    }
+  }
+
   generation =
     switching.due_switch(Board.fleet(), gateway.name, laptop, setup.new_generation) else return true
   outcome = switching.switch(setup.server, gateway, laptop, generation) catch e {
