@@ -39,6 +39,11 @@ pub shared type Company {
   pub locked_out: Set<Text> = Set(),
   // How long a laptop takes to answer an order.
   pub order_delay_ms: Int = 1000,
+  // What a test has held back before the run began. No call may go against these.
+  pub halted: Set<Text> = Set(),
+  pub pilot: List<Text> = [],
+  // The generation that's still for the pilot alone, at each gateway that hasn't been released.
+  pub unreleased: Map<Text, Int> = Map(),
 }
 
 fn token_for(laptop: Str, gateway: Str, generation: Int) -> Text {
@@ -87,6 +92,11 @@ pub fn Company.has_moved_on(self, gateway: Str, generation: Int) -> Bool {
   @laptops.any((name, laptop) => @can_use(name, gateway) and laptop.connected[gateway] > generation)
 }
 
+pub fn Company.is_in_pilot(self, gateway: Str) -> Bool {
+  generation = @unreleased.get(gateway) else return false
+  @accepted[gateway].has(generation) and @accepted[gateway].any(other => other < generation)
+}
+
 // The management server can't reach a laptop that has no route, even while it's awake.
 pub fn Company.can_reach(self, name: Str) -> Bool { @laptops[name].is_awake and @has_route(name) }
 
@@ -132,6 +142,7 @@ pub Company is Peers {
 
 fn Company.respond_as_gateway(edit self, request: PeerRequest) -> FakeResponse {
   gateway = request.peer
+  expect not @halted.has(gateway) or request.route is ["GET", "status"]
   match request.route {
     ["GET", "status"] => {
       var laptops = Map<Text, Int>()
@@ -161,7 +172,9 @@ fn Company.respond_as_gateway(edit self, request: PeerRequest) -> FakeResponse {
       }
     }
     ["POST", "tokens"] => {
-      token = token_for(request.text_at("laptop"), gateway, request.int_at("generation"))
+      (name, generation) = (request.text_at("laptop"), request.int_at("generation"))
+      if @is_in_pilot(gateway) and @unreleased[gateway] == generation { expect @pilot.has(name) }
+      token = token_for(name, gateway, generation)
       FakeResponse { body: json.object().put("token", token).finish() }
     }
     else => panic("a gateway has no such call")

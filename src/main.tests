@@ -2101,6 +2101,45 @@ test "calls that are lost, or carried out late, lock nobody out of a two-step ro
   })
 }
 
+test "whatever fails, bad tokens halt their gateway, and it can be resumed and finished" {
+  set_time_limit(300s)
+  for name in gateway_names {
+    Peers.accepted[name] = if name == "vpn" { [1, 2] } else { [2] }
+  }
+
+  with_bad_tokens(["ann", "bo"], 2, () => {
+    for name in ["ann", "bo"] {
+      for gateway in ["wifi", "mdm"] { Peers.link(name, gateway, 2) }
+    }
+
+    _ = simulate(() => run_command("run --deadline 1s --at-once 1"))
+    expect halt_line(run_command(quick_run).stdout, "vpn")
+      == "Halted: new tokens were refused for ann, bo"
+
+    for name in ["ann", "bo"] { Peers.laptops[name].fails_at = none }
+    resume_gateway("vpn")
+    expect run_command(quick_run).exit_code == 0
+  })
+}
+
+test "a run's own halt, an operator's and a resumption at once lose none of each other's records" {
+  set_time_limit(300s)
+  for name in gateway_names { Peers.accepted[name] = [1, 2] }
+  delay = 1ms * each(0, 10, 20, 30)
+  with_bad_tokens(["ann"], 1, () => {
+    halt_gateway("wifi")
+    commands: [Str] = ["run --deadline 20s", "halt mdm --reason audit", "resume wifi"]
+    results = simulate(only: [], () => tasks.map(commands, command => {
+      if command != commands[0] { wait(delay) }
+      run_command(command)
+    }))
+
+    expect results.map(result => result.exit_code) == [1, 0, 0]
+    report = run_command("status").stdout
+    expect gateway_names.filter(name => halt_line(report, name) is not none) == ["vpn", "mdm"]
+  })
+}
+
 table Links | gateways: List<Text> {
   office    | ["wifi", "mdm"]
   remote    | ["vpn", "mdm"]
@@ -2247,12 +2286,28 @@ fn expected_lines(gateway: Str, generation: Int, silent: [Text], cuts: Bool) -> 
   lines
 }
 
+fn may_not_cut(gateway: Str) -> Bool { not Peers.halted.is_empty() or Peers.is_in_pilot(gateway) }
+
+fn expected_pilot_line(gateway: Str) -> Text? {
+  if not Peers.is_in_pilot(gateway) { return none }
+  lists = [true, false].map(is_switched => {
+    names = Peers.pilot.filter(name => {
+      is_on_new = Peers.laptops.get(name) is some(laptop) and laptop.connected.get(gateway) == 3
+      not Peers.written_off.has(name) and is_on_new == is_switched
+    })
+
+    if names.is_empty() { "none" } else { names.join(", ") }
+  })
+
+  "In its pilot. Switched: {lists[0]}. Not switched: {lists[1]}."
+}
+
 fn expect_true_report(report: Str, gateway: Str, silent: [Text], cuts: Bool) {
   accepted = Peers.accepted[gateway]
   var stranded = List<Text>(), held_back = 0
   for generation in 0..3 {
     listed = listed_lines(report, gateway, "Generation {generation} is kept")
-    is_held_back = cuts and not Peers.has_moved_on(gateway, generation)
+    is_held_back = cuts and (may_not_cut(gateway) or not Peers.has_moved_on(gateway, generation))
     if accepted.has(generation) {
       expect listed == expected_lines(gateway, generation, silent, cuts and not is_held_back)
       if is_held_back and listed.any(line => line.ends_with("has another route")) { held_back += 1 }
@@ -2263,13 +2318,14 @@ fn expect_true_report(report: Str, gateway: Str, silent: [Text], cuts: Bool) {
           .filter(line => not listed.has(line))
 
       // Nothing that could have been retired is still accepted.
-      expect not listed.is_empty() or generation == accepted.max()
+      expect not listed.is_empty() or generation == accepted.max() or Peers.halted.has(gateway)
     } else {
       expect listed.is_empty()
       stranded.append(expected_lines(gateway, generation, silent, cuts: false))
     }
   }
 
+  expect pilot_line(report, gateway) == expected_pilot_line(gateway)
   expect listed_lines(report, gateway, "It no longer accepts") == stranded.sorted()
   expect section_of(report, gateway).count(line => line.starts_with("  Its spare routes stay"))
     == held_back
@@ -2314,6 +2370,7 @@ fn check_one_run(edit rng: random.Rng) {
   cuts = rng.chance(0.5)
   silent: List<Text> = if rng.chance(0.25) { [pick(edit rng, Peers.accepted.keys())] } else { [] }
   (accepted_before, links_before) = (Peers.accepted, Peers.links())
+  pilots_before = Peers.accepted.keys().filter(gateway => Peers.is_in_pilot(gateway))
 
   for name in silent { set_peer(name, :down) }
   deadline = pick<Text>(edit rng, ["0s", "23s", "23s"])
@@ -2325,6 +2382,7 @@ fn check_one_run(edit rng: random.Rng) {
   expect_true_log(result.stderr)
   expect_true_write_offs(result.stdout, silent)
   for gateway, before in accepted_before {
+    expect (halt_line(result.stdout, gateway) is not none) == Peers.halted.has(gateway)
     if silent.has(gateway) or before.has(4) {
       expect Peers.accepted[gateway] == before
     } else {
@@ -2337,6 +2395,7 @@ fn check_one_run(edit rng: random.Rng) {
   for (name, gateway) in links_before {
     if Peers.can_use(name, gateway) or Peers.written_off.has(name) { continue }
     expect cuts and Peers.has_route(name, avoided: silent)
+    expect Peers.halted.is_empty() and not pilots_before.has(gateway)
     expect Peers.laptops.any((other, _) => Peers.can_use(other, gateway))
   }
 }
@@ -2370,6 +2429,47 @@ test "in any company, each run is safe and reports the truth, and the last finis
         if Peers.written_off.has(name) or not laptop.connected.has(gateway) { continue }
         expect Peers.can_use(name, gateway)
       }
+    }
+  })
+}
+
+fn change_holds(edit rng: random.Rng) {
+  for gateway in Peers.accepted.keys() {
+    if Peers.halted.has(gateway) {
+      if rng.chance(0.6) {
+        resume_gateway(gateway)
+        Peers.halted.swap_remove(gateway)
+      }
+    } else if rng.chance(0.15) {
+      halt_gateway(gateway)
+      Peers.halted.add(gateway)
+    }
+
+    if rng.chance(0.6) { continue }
+    has_passed = Peers.accepted[gateway].has(3) and Peers.laptops.any((name, laptop) => {
+      Peers.pilot.has(name)
+        and not Peers.written_off.has(name)
+        and laptop.connected.get(gateway) == 3
+    })
+
+    expect run_command("release {gateway}").exit_code == if has_passed { 0 } else { 1 }
+    if has_passed { Peers.unreleased.swap_remove(gateway) }
+  }
+}
+
+test "in any company, whatever is held back, each run is safe and reports the truth" (seed: u64) {
+  set_time_limit(300s)
+  var rng = random.new(seed)
+  found_company(edit rng)
+  Peers.pilot = Peers.laptops.keys().filter(_ => rng.chance(0.5)) + ["stranger"]
+  rng.shuffle(edit Peers.pilot)
+  Peers.unreleased = Map.of(Peers.accepted.keys(), name => (name, 3))
+  with_company(3, () => {
+    configure(3, `"pilot": ` + json.encode(Peers.pilot))
+    for _ in 0..3 {
+      change_laptops(edit rng)
+      change_holds(edit rng)
+      check_one_run(edit rng)
     }
   })
 }
