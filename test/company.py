@@ -25,6 +25,8 @@ class Company:
         self.connected = {gateway: {} for gateway in roles}
         self.tokens = {}
         self.wakes = {}
+        # The laptops and gateways whose new tokens never work.
+        self.broken = set()
         self.lock = threading.Lock()
         self.started = time.monotonic()
 
@@ -79,12 +81,13 @@ class Company:
         if route == ["POST", "connect"]:
             is_right = held.get(generation) == token_for(laptop, gateway, generation)
             is_newer = generation > self.connected[gateway][laptop]
-            if is_right and is_newer and generation in self.accepted[gateway]:
+            works = is_right and (laptop, gateway) not in self.broken
+            if works and is_newer and generation in self.accepted[gateway]:
                 self.connected[gateway][laptop] = generation
             return 200, {}
         return 409, {}
 
-    def serve(self, folder):
+    def serve(self, folder, **more_keys):
         """Serves in the background, and writes rotation.json and the keys in the folder."""
         (folder / "keys").mkdir(parents=True, exist_ok=True)
         gateways = [
@@ -92,7 +95,7 @@ class Company:
             for name, role in self.roles.items()
         ]
         server = self.listen("server", folder / "keys/server")
-        config = {"new_generation": 2, "server": server, "gateways": gateways}
+        config = {"new_generation": 2, "server": server, "gateways": gateways, **more_keys}
         (folder / "rotation.json").write_text(json.dumps(config, indent=2) + "\n")
 
     def listen(self, service, key_file):
