@@ -22,7 +22,9 @@ type GatewayName = Text
 
 data GatewayEntry { name: GatewayName, role: Role, url: Setting }
 
-type PilotLaptops = Set<Text> where it.size > 0, "must list one or more laptops"
+type PilotLaptops = List<Text>
+  where it.size > 0 and Set.of(it).size == it.size, "must list one or more different laptops"
+
 type RowLength = Int where it >= 1
 
 data ConfigFile {
@@ -53,7 +55,8 @@ pub fn load() -> Config {
     )
   }
 
-  pilot = file.pilot.map(laptops => Pilot { laptops, generation: file.new_generation })
+  pilot =
+    file.pilot.map(laptops => Pilot { laptops: Set.of(laptops), generation: file.new_generation })
   var gateways = List<GatewayApi>(), fleet = Fleet { gateways: Map(), pilot }
   for entry in file.gateways {
     if fleet.gateways.has(entry.name) { fail error.other("rotation.json lists {entry.name} twice") }

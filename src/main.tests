@@ -1563,6 +1563,7 @@ test "a pilot has to list one or more different laptops" {
   with_company(2, () => {
     configure(2, `"pilot": ` + value)
     expect_refusal("status", 2, "pilot")
+    if value == `["ann", "ann"]` { expect_refusal("status", 2, "different laptops") }
   })
 }
 
