@@ -67,8 +67,9 @@
 - Refusals and successes count towards a row in moves between old generations too, and in switches
   that end after a halt. Finding that a laptop has already switched isn't a successful switch.
 - Rows, refusals and a run's own halts are saved as they happen. A save that fails is logged, and is
-  tried again at each poll and at the end. Until then the run obeys and reports the halt, but other
-  commands don't know of it, and nor does the next run if it's never saved.
+  tried again at each poll, and for up to five seconds at the end. Until then the run obeys and
+  reports the halt, but other commands don't know of it, and nor does the next run if it's never
+  saved.
 - A service that fails is logged and tried again until the deadline. So is a retirement order that
   can't be saved, which isn't sent. Records that can't be read end the run, and it changes nothing
   until it has first read them.

@@ -48,8 +48,8 @@ a folder that has a `rotation.json`:
     }
 
 There may be several gateways of each role. Put each one's API key in `keys/gateway-NAME`, and the
-server's in `keys/server`. Write-offs and retirement orders are saved in `state/`. Keep that folder,
-and use just the one for a fleet.
+server's in `keys/server`. Write-offs, retirement orders, releases, halts and refusals are saved in
+`state/`. Keep that folder, and use just the one for a fleet.
 
 | Command | What it does |
 |-|-|
@@ -58,9 +58,13 @@ and use just the one for a fleet.
 | `status` | Prints the report, and changes nothing |
 | `write-off LAPTOP… --reason TEXT` | Stops waiting for these laptops, and stops giving them tokens. Nothing is revoked. It works during a run too |
 | `reinstate LAPTOP…` | Undoes a write-off, but not a retirement that it allowed |
+| `release GATEWAY…` | Lets the other laptops follow the pilot at these gateways |
+| `halt GATEWAY… --reason TEXT` | Stops all change at these gateways, even in a later rotation. A switch that has begun is finished |
+| `resume GATEWAY…` | Undoes a halt |
 
 `--cut-spare-routes` takes a laptop on a newer generation as the sign that a gateway's new tokens
-work. It isn't a sure one: a newly enrolled laptop counts, though it may never have connected.
+work. It isn't a sure one: a newly enrolled laptop counts, though it may never have connected. It cuts
+nothing while any gateway is halted, or at a gateway that's in its pilot.
 
 With that option, the report lists the laptops that keep an old generation alive, and then those for
 which it's a spare route. One that's listed at two gateways may be able to spare only one of them.
@@ -78,6 +82,37 @@ if not. 2 means a mistake in the command or the setup, or another run in the fol
 `state/` or the output failed. A laptop is locked out if it isn't written off, some gateway no longer
 accepts its token, and it has no route to management, as when it's reinstated too late. Once every
 old generation is retired, the report's last line counts such laptops.
+
+### A pilot and a brake
+
+A switch can't be undone, so rotation.json has two optional keys that limit what bad tokens can do:
+
+      "pilot": ["ann", "bo"],
+      "halt_after": 3
+
+With a `pilot`, a gateway is *in its pilot* while it accepts both the new generation and an older one,
+and hasn't been released for the new one. Only the pilot's laptops are switched there. Moves between
+old generations, write-offs and ordinary retirements aren't held back.
+
+`release` asks each gateway that it names. Each has to answer, accept the new generation, and list on
+it a pilot laptop that isn't written off. Otherwise it exits with 1, names those that fell short, and
+releases none.
+
+A laptop is *refused* if the management server answers that it has tried its new token, and the
+gateway then shows it still on an older one. With `halt_after`, a run halts a gateway when that many
+laptops in a row have been refused there. A successful switch there, or `resume`, starts the row
+afresh. Only a laptop's first refusal at a gateway and generation counts. Switches that have begun are
+finished, so more laptops than that may try a bad token, unless `--at-once` is 1.
+
+`release`, `halt` and `resume` work during a run, which notices at its next poll. They exit with 2 for
+an unknown gateway, as `release` does with no pilot, and `resume` for a gateway that isn't halted. The
+report has these lines under a gateway:
+
+    vpn accepts generations 1 and 2.
+      Halted: new tokens were refused for ann, bo, cy
+      In its pilot. Switched: none. Not switched: ann, bo, cy.
+
+Once this version has saved anything in `state/`, earlier versions refuse that folder as damaged.
 
 ## What's proved, and what's tested
 
@@ -97,10 +132,10 @@ Retiring and adding:
   records that have the order has succeeded. That save leaves the write-offs as they were, and no
   command's save leaves out an order that it read.
 - A gateway is told to add only the new generation, and only if it has room and nothing as new.
-- No decision adds, retires or switches anything at a gateway that is silent or past the new
+- No decision adds, retires or switches anything at a gateway that is silent, halted or past the new
   generation. At any other, the decision is to add that generation if it's missing and there's room,
   to retire the older of two if no laptop keeps it alive, and to switch a laptop that's behind and
-  isn't written off.
+  isn't written off or held back by the pilot.
 
 Switching:
 - A switch succeeds only if the gateway has said that the laptop connected with the new token, or a
@@ -110,11 +145,27 @@ Switching:
 - A run starts work only after it has read the records, and begins no switch for a laptop that it
   knows to be written off.
 
+Holding back:
+- A run adds no generation, sends no retirement and begins no switch at a gateway that it knows to be
+  halted. It begins no switch outside the pilot at a gateway that it knows to be in its pilot.
+- No decision cuts a spare route while any gateway is halted, or at a gateway in its pilot. What's
+  proved of routes and of the report holds whatever is held back.
+- The decision to release succeeds just if each named gateway has answered, accepts the new generation,
+  and lists on it a pilot laptop that isn't written off. It releases just those gateways, for just that
+  generation, and `release` saves nothing else.
+- A switch ends as refused just if the server answered the order to connect, and the gateway then
+  showed an older generation. No other failure counts towards a halt.
+- Recording a refusal adds the laptop to its gateway's row only if it's the first for that generation,
+  and halts that gateway just if the row is then `halt_after` long or more. Recording a success empties
+  that row alone. Neither lifts a halt or replaces its reason.
+
 The report:
 - The laptops that are worked out to keep a generation alive are exactly those that are on it, aren't
   written off and, if its spare routes may be cut, have no other route. Those that are worked out to
   have it as a spare route are all the others on it that aren't written off. Those that are worked
   out to be stranded are exactly those that are on a generation that's gone and aren't written off.
+- The pilot's two lists are worked out to have exactly its laptops that aren't written off, and the
+  first has those that the gateway lists on the new generation.
 - The gateways that are worked out to still accept a laptop are exactly those whose last answers list
   it on a generation that they accept.
 - Unless `state/` or the output fails, the exit code that's chosen for the report is 0 just if every
@@ -127,6 +178,10 @@ The report:
   that the command then exits with the chosen code.
 - That `write-off` and `reinstate` change just the laptops that they name, and that a run notices at
   its next poll. Also that no token is printed or saved.
+- That `halt` and `resume` change just the gateways that they name, that `resume` starts a row afresh,
+  and that a run notices them and `release` at its next poll and keeps waiting meanwhile.
+- That every refusal and success is recorded, and remembered across runs. Also the reason that a run
+  gives for a halt, and that it obeys one that it can't save.
 - The order of switches, that they begin without waiting for another poll, that a laptop has only one
   at a time, and that a slow gateway doesn't stop the others.
 - The retries, the deadline and Ctrl-C. `--at-once` and `--poll` are proved to reach the code that
@@ -136,9 +191,9 @@ The report:
 The tests run the whole command against a fake company that checks for lockouts after every change,
 and whose management server reaches only laptops that have a route. They add kills, power cuts, and
 lost or late calls, and compare the reports with the truth in generated companies of two to six
-gateways. Scripts also run the built program on two gateways of each role, on 50,000 laptops, of
-which it switches 500, and with 20,000 write-offs. Only one test has a laptop go back to an older
-token after it has connected.
+gateways, with and without pilots and halts. Scripts also run the built program on two gateways of
+each role, on 50,000 laptops, of which it switches 500, with a pilot of 20,000, and with 20,000
+write-offs. Only one test has a laptop go back to an older token after it has connected.
 
 ### Checked at run time
 A survey counts as no answer if it names another gateway, has no list of laptops, lists one twice,
