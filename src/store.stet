@@ -30,5 +30,8 @@ fn save(changed: Records) {
 // Keeps other runs out until the result is dropped. It's none if another run has the lock.
 pub fn lock_run() -> io.Lock? {
   io.make_folders("state")
+
+  // A run that was killed as it saved may have left a halt that a power cut would still undo.
+  io.sync("state")
   io.lock("state/run.lock", wait: 0s) catch io.Error { reason: :busy, .. } { none }
 }
