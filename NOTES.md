@@ -1,10 +1,14 @@
 # Notes
 
 ## Open questions
-- **Should refusals count while there's no `halt_after`?** They aren't recorded. So if it's added
-  after a bad run, the laptops that were refused then can still halt their gateway.
-- **Can one laptop be in a row twice?** A row outlasts its generation, and a laptop may be refused
-  for the next one too. It counts once, since `halt_after` is a number of laptops.
+- **Should a leak outrank rules 1, 7 and 12?** The ticket has `retire` wait for no laptop, but doesn't
+  name those rules, so they stand. It exits with 1, and orders nothing, if a laptop that isn't written
+  off might lose its last route. It does the same if one would lose a spare route while any gateway is
+  halted, at a gateway in its pilot, or at one that lists no laptop on the newer generation. So at the
+  only management gateway, every laptop with a route has to be switched or written off first.
+- **Should a laptop that already has no route stop `retire`?** It doesn't, since it has none to lose.
+  It loses its token, and then counts as locked out. That goes by the gateways' answers, which don't
+  show a token that was installed but never used.
 
 ## Rules that must always hold
 1. No laptop loses its last accepted route to management, unless I have written it off.
@@ -24,6 +28,8 @@
     outside the pilot at a gateway in its pilot.
 11. Holding back costs no laptop its route to management, or its place in the report.
 12. No spare route is cut while any gateway is halted, or at a gateway in its pilot.
+13. `retire` retires nothing but the generation that it names, at the gateway that it names.
+14. `retire` exits with 0 only after the gateway has said that it doesn't accept that generation.
 
 ## Other rules
 - The gateways and the management server speak PROTOCOL.md. Real equipment needs an adapter that
@@ -31,7 +37,16 @@
 - A route to management is one wireless or remote-access gateway plus one management gateway, both of
   which accept the laptop's token.
 - By default a generation stays while any laptop that isn't written off is on it, even one that has
-  another route, since a retirement can't be undone.
+  another route, since a retirement can't be undone. `--cut-spare-routes` and `retire` are the
+  exceptions.
+- `retire` reads the records first, so it exits with 3 if they're damaged, even when the generation is
+  gone. It asks the other gateways only if its own still accepts the generation, and one that hangs
+  then delays it by up to 30 seconds. It never asks the management server.
+- For `retire`, a route that's in doubt may be a laptop's last, but is never the one that it's left
+  with. That's a route through a silent gateway, or on a generation that has been ordered retired.
+- `retire` asks its gateway again after the order, even if that failed. An order that wasn't carried
+  out stays in the records. Repeating the command decides afresh, sends it again, and keeps the first
+  order's time. A run sends it again only if it would have retired that generation anyway.
 - A laptop must be able to hold three tokens for a gateway. One that is given a token in each of
   three rotations, and connects with none, needs room for a fourth. A laptop that has no room keeps
   its working token, and stays in the report.
@@ -64,6 +79,9 @@
 - A release is for one generation, and can't be undone. It doesn't lift a halt. Releasing again asks
   the gateway again, and one that now falls short makes it exit with 1, but stays released.
 - A gateway that has fallen silent is reported as in its pilot if its last answer put it there.
+- Refusals aren't recorded while there's no `halt_after`. So if it's added after a bad run, the
+  laptops that were refused then can still halt their gateway.
+- A row outlasts its generation. A laptop that's refused for the next one too counts once in it.
 - Refusals and successes count towards a row in moves between old generations too, and in switches
   that end after a halt. Finding that a laptop has already switched isn't a successful switch.
 - Rows, refusals and a run's own halts are saved as they happen. A save that fails is logged, and is
