@@ -28,8 +28,8 @@ pub data Fleet { gateways: Map<Text, Gateway>, records: Records = Records {}, pi
 // Whether a generation may be retired while laptops that have another route are still on it.
 pub type SpareRoutes = keep | cut
 
-// The next four define a route, a lockout and being in a pilot, for the claims. They deliberately
-// call none of the code below.
+// The spec functions define a route, a lockout and being in a pilot, for the claims. They
+// deliberately call none of the code below.
 pub spec fn lets_through(fleet: Fleet, name: Str, laptop: Str) -> Bool {
   fleet.gateways.get(name) is some(gateway)
     and gateway.contact is :current
@@ -48,6 +48,22 @@ pub spec fn has_route(fleet: Fleet, laptop: Str, avoided: Str?) -> Bool {
   })
     and (any name, gateway in fleet.gateways {
       name != avoided and gateway.role is :management and lets_through(fleet, name, laptop)
+    })
+}
+
+// A route may exist even if it can't be relied on: a silent gateway might let anyone through, and
+// an order to retire might never be carried out.
+spec fn may_let_through(gateway: Gateway, laptop: Str) -> Bool {
+  gateway.contact is not :current
+    or (gateway.laptops.get(laptop) is some(generation) and gateway.accepted.has(generation))
+}
+
+pub spec fn may_have_route(fleet: Fleet, laptop: Str) -> Bool {
+  (any _, gateway in fleet.gateways {
+    gateway.role is :wireless | :remote_access and may_let_through(gateway, laptop)
+  })
+    and (any _, gateway in fleet.gateways {
+      gateway.role is :management and may_let_through(gateway, laptop)
     })
 }
 
@@ -161,6 +177,19 @@ pub fn Fleet.has_route_around(self, avoided: Str?, laptop: Str) -> Bool {
   })
 
   has_access and has_management
+}
+
+fn Gateway.may_admit(self, laptop: Str) -> Bool {
+  if @contact is not :current { return true }
+  @laptops.get(laptop) is some(used) and @accepted.has(used)
+}
+
+// Returns false only if the gateways' answers rule out every route.
+pub fn Fleet.may_reach_management(self, laptop: Str) -> Bool {
+  claim result == may_have_route(self, laptop)
+
+  @gateways.any((_, gateway) => gateway.role is not :management and gateway.may_admit(laptop))
+    and @gateways.any((_, gateway) => gateway.role is :management and gateway.may_admit(laptop))
 }
 
 // Whether any laptop, even one that's written off, is on a newer generation that's accepted. Until

@@ -1,6 +1,6 @@
 // Decides when a gateway gets the new generation, and when it gives up an old one.
 import ./fleet { Fleet, Generation, SpareRoutes, has_route, in_pilot }
-import ./records { Records, Retirement }
+import ./records { Records }
 
 pub fn should_add(fleet: Fleet, name: Str, new_generation: Generation) -> Bool {
   require fleet.gateways.has(name)
@@ -130,9 +130,6 @@ pub fn order_retirement(
   })
 
   generation = try retirable(fleet, name, new_generation, spare_routes)
-  if not fleet.records.has_retirement(name, generation) {
-    fleet.records.retirements.push(Retirement { gateway: name, generation, ordered_at: now })
-  }
-
+  fleet.records.add_retirement(name, generation, now)
   generation
 }

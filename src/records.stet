@@ -24,6 +24,12 @@ pub fn Records.has_retirement(self, gateway: Str, generation: Generation) -> Boo
   @retirements.any(order => order.gateway == gateway and order.generation == generation)
 }
 
+// An order that's given again keeps its first time.
+pub fn Records.add_retirement(edit self, gateway: Str, generation: Generation, now: Moment) {
+  if @has_retirement(gateway, generation) { return }
+  @retirements.push(Retirement { gateway, generation, ordered_at: now })
+}
+
 // The operator's word that laptops outside the pilot may be switched to this generation.
 pub data Release { gateway: Text, generation: Generation }
 
