@@ -39,6 +39,8 @@ pub shared type Company {
   pub locked_out: Set<Text> = Set(),
   // How long a laptop takes to answer an order.
   pub order_delay_ms: Int = 1000,
+  // The gateways that answer an order to retire with success, and don't carry it out.
+  pub stubborn: Set<Text> = Set(),
   // What a test has held back before the run began. No call may go against these.
   pub halted: Set<Text> = Set(),
   pub pilot: List<Text> = [],
@@ -162,6 +164,7 @@ fn Company.respond_as_gateway(edit self, request: PeerRequest) -> FakeResponse {
     }
     ["DELETE", "generations", number] => {
       expect number.to_int() != @accepted[gateway].max()
+      if @stubborn.has(gateway) { return FakeResponse {} }
       @accepted[gateway].retain(generation => generation != number.to_int())
       @expect_no_lockout()
       FakeResponse {}

@@ -7,10 +7,11 @@ import tasks
 import time
 import ./board { Board, Findings }
 import ./config { Config }
-import ./fleet { Fleet, Pilot, SpareRoutes, is_locked_out }
+import ./fleet { Fleet, Generation, Pilot, SpareRoutes, is_locked_out }
 import ./records { Records }
 import ./releasing { NotReady }
 import ./report { Report }
+import ./retiring
 import ./rotation { Schedule }
 import ./gateway_api { GatewayApi }
 import ./server_api { ServerApi }
@@ -21,7 +22,8 @@ import ./visiting
 
 // The functions that have the safety claims are the only ways to change a gateway or a laptop.
 claim never uses GatewayApi.add except [tending.add_if_room]
-claim never uses GatewayApi.retire except [tending.retire_if_free]
+claim never uses GatewayApi.retire except [tending.retire_if_free, tending.retire_now]
+claim never uses tending.retire_now except [retire]
 claim never uses ServerApi.install except [switching.switch]
 claim never uses ServerApi.connect except [switching.switch]
 claim never uses switching.switch except [visiting.visit]
@@ -49,6 +51,8 @@ type Command =
   | release(gateways: Gateways)     // let the other laptops follow the pilot at these gateways
   | halt(gateways: Gateways, Halt)  // stop all change at these gateways, until they're resumed
   | resume(gateways: Gateways)      // undo a halt
+  // retire this old generation now, without waiting for laptops that have another route
+  | retire(gateway: Text, generation: Generation)
 
 type Laptops = List<Text> where it.size > 0
 type Gateways = List<Text> where it.size > 0
@@ -317,9 +321,62 @@ fn resume(gateways: [Text]) -> u8 {
   0
 }
 
-fn Command.named_gateways(self) -> [Text] {
+fn retire(setup: Config, name: Str, generation: Generation) -> u8 {
+  // The only order is for the generation and the gateway that were named.
+  claim before GatewayApi.retire(told, retired) { told.name == name and retired == generation }
+  claim before tending.retire_now(_, _, target) { target == setup.new_generation }
+  claim never uses GatewayApi.add
+  claim never uses switching.switch
+
+  // Success means just that the gateway's last answer has a later generation, and not this one.
+  claim if result != exit_io_failed {
+    last Board.fleet returned known
+      and (result == 0)
+        == (known.gateways.get(name) is some(asked)
+          and asked.contact is not :unknown
+          and not asked.accepted.has(generation)
+          and any later in asked.accepted { later > generation })
+  }
+
+  gateway = setup.gateways.first_where(listed => listed.name == name)
+    else panic("main has checked the name")
+  _ = store.load() catch e { return io.report(exit_io_failed, "rotate: {e}") }
+  with Board = Findings { latest: Frozen.of(setup.fleet) } {
+    rotation.survey_all([gateway])
+    if Board.fleet().gateways[name].accepted.has(generation) {
+      // The others show which routes are spare. They may be slow, so this one is then asked again.
+      rotation.survey_all(setup.gateways.filter(other => other.name != name))
+      rotation.survey_all([gateway])
+    }
+
+    if retiring.is_gone(Board.fleet().gateways[name], generation) { return 0 }
+    tending.retire_now(gateway, generation, setup.new_generation) catch e {
+      retiring.Obstacle(obstacle) = e else return io.report(exit_io_failed, "rotate: {e}")
+      Log.line("rotate: can't retire generation {generation} at {name}:")
+      for line in obstacle.lines(Board.fleet(), name, generation) { Log.line("  {line}") }
+      return exit_unfinished
+    }
+
+    rotation.survey_all([gateway])
+    answer = Board.fleet().gateways[name]
+    if retiring.is_gone(answer, generation) { return 0 }
+    why: LogLine = if answer.contact is :current {
+      "hasn't done so"
+    } else {
+      "hasn't answered since"
+    }
+
+    io.report(
+      exit_unfinished,
+      "rotate: {name} was ordered to retire generation {generation}, but {why}; try again",
+    )
+  }
+}
+
+fn Command.named_gateways(self) -> List<Text> {
   match self {
     :release(gateways) | :halt(gateways, _) | :resume(gateways) => gateways
+    :retire(gateway, _) => [gateway]
     :run(_) | :status | :write_off(_, _) | :reinstate(_) => []
   }
 }
@@ -344,6 +401,7 @@ fn main() -> u8 {
       :release(gateways) => release(setup, gateways)
       :halt(gateways, details) => halt(gateways, details.reason)
       :resume(gateways) => resume(gateways)
+      :retire(gateway, generation) => retire(setup, gateway, generation)
     }
   }
 }

@@ -212,6 +212,8 @@ test "damaged records are refused, and not overwritten" {
         "reinstate bo",
         "halt vpn --reason audit",
         "resume vpn",
+        "retire vpn 0",
+        "retire vpn 1",
       )
     )
     expect result.exit_code == 3 and result.stderr.contains("state/records.json is damaged")
@@ -1149,6 +1151,13 @@ test "a command line that makes no sense is refused before any service is called
     "resume lan",
     "release",
     "release wifi",
+    "retire",
+    "retire vpn",
+    "retire lan 1",
+    "retire vpn 1.5",
+    "retire vpn -1",
+    "retire vpn one",
+    "retire vpn 1 2",
   )
   with_company(2, () => {
     since = checkpoint()
@@ -1998,6 +2007,124 @@ test "a halt that couldn't be saved is saved at a later poll, or as the run ends
     if ending == "signal" { process.signal(:int) }
     wait(10m)
     expect halt_line(run_command("status").stdout, "vpn") is not none
+  })
+}
+
+// ## Retiring at once
+
+// Every gateway accepts 1 and 2. Ann is awake and on 2, and bo is asleep and on 1.
+fn with_leak(scene: fn()) {
+  Peers.order_delay_ms = 10
+  for name in gateway_names { Peers.accepted[name] = [1, 2] }
+  Peers.enroll("ann", is_awake: true, generation: 2)
+  Peers.enroll("bo", is_awake: false)
+  with_company(2, scene)
+}
+
+// Expects the command to exit with this code, and to send and record no order.
+fn expect_no_order(command: Str, exit_code: Int, message: Str = "") {
+  since = checkpoint()
+  expect_refusal(command, exit_code, message)
+  expect since.outgoing_calls("").size == since.outgoing_calls("GET /status").size
+}
+
+test "retire doesn't wait for a sleeping laptop, which a run switches when it wakes" {
+  with_leak(() => {
+    (since, started) = (checkpoint(), Clock.now())
+    expect run_command("retire vpn 1") == CommandResult {}
+    expect gateways_accepting(1) == ["wifi", "mdm"] and gateways_accepting(2) == gateway_names
+    expect since.outgoing_calls("").size == since.outgoing_calls("GET /status").size + 1
+
+    [order] = json.decode_saved<Records>(read_file("state/records.json") else "").retirements
+      else panic("there's one order")
+    expect started <= order.ordered_at <= Clock.now()
+    result = run_command("status")
+    expect result.exit_code == 1 and result.stdout.contains("""
+      vpn accepts generation 2.
+        Generation 1 is retired (ordered at {order.ordered_at}).
+        It no longer accepts the token of 1 laptop:
+          bo: absent, has another route
+      mdm accepts
+      """)
+
+    expect_no_order("retire vpn 1", 0)
+    Peers.laptops["bo"].is_awake = true
+    expect run_command("run --deadline 1m").exit_code == 0 and is_on("bo", 2)
+  })
+}
+
+test "retire orders nothing for any other generation, or at a halted gateway" {
+  with_leak(() => {
+    expect_no_order("retire vpn 2", 1, "at vpn:\n  That's the newest generation that it accepts.")
+    expect_no_order("retire vpn 3", 1, "at vpn:\n  It accepts neither that generation nor a later")
+    expect_no_order("retire vpn 0", 0)
+    halt_gateway("vpn")
+    expect_no_order("retire vpn 1", 1, "vpn is halted (audit). Resume it first.")
+    expect_no_order("retire vpn 0", 0)
+    expect not run_command("status").stdout.contains("ordered at")
+  })
+}
+
+test "retire leaves alone a gateway that's past the new generation, and adds none to a full one" {
+  with_leak(() => {
+    write_file("rotation.json", config_text(1))
+    expect_no_order("retire vpn 1", 1, "at vpn:\n  It's past the new_generation in rotation.json")
+    expect_no_order("retire vpn 0", 0)
+    write_file("rotation.json", config_text(3))
+    expect run_command("retire vpn 1") == CommandResult {} and Peers.accepted["vpn"] == [2]
+  })
+}
+
+test "while no service answers, retire orders nothing, and an earlier order isn't taken for done" {
+  with_company(2, () => {
+    for name in gateway_names + ["server"] { set_peer(name, :down) }
+    expect_no_order("retire vpn 1", 1, "vpn didn't answer.")
+    expect_no_order("retire lan 1", 2, "lan")
+    order = `{"gateway": "wifi", "generation": 1, "ordered_at": "2027-01-08T21:21:25Z"}`
+    write_file(
+      "state/records.json",
+      `{"write_offs": {"cy": "left in a taxi"}, "retirements": [` + order + "]\}",
+    )
+    expect_no_order("retire wifi 1", 1, "wifi didn't answer.")
+    result = run_command("status")
+    expect result.exit_code == 1 and result.stdout == """
+      wifi didn't answer.
+      vpn didn't answer.
+      mdm didn't answer.
+      Written off: cy: left in a taxi
+      The rotation is unfinished.
+
+      """
+  })
+}
+
+test "retire doesn't believe a gateway that goes on accepting the generation, and can be repeated" {
+  with_leak(() => {
+    Peers.stubborn.add("vpn")
+    expect run_command("retire vpn 1") == CommandResult {
+      exit_code: 1,
+      stderr: "rotate: vpn was ordered to retire generation 1, but hasn't done so; try again\n",
+    }
+
+    pending = section_of(run_command("status").stdout, "vpn")[0]
+    expect pending.starts_with("  Generation 1 may be retired at any moment (ordered at")
+
+    wait(1m)
+    Peers.stubborn.clear()
+    expect run_command("retire vpn 1") == CommandResult {}
+    expect section_of(run_command("status").stdout, "vpn").filter(line => line.contains("ordered"))
+      == [pending.replace("may be retired at any moment", "is retired")]
+  })
+}
+
+test "retire works during a run" {
+  with_leak(() => {
+    process = start_command(quick_run)
+    wait(1s)
+    expect run_command("retire wifi 1") == CommandResult {}
+    expect process.wait_for_exit(5s) == 1 and gateways_accepting(1) == ["vpn", "mdm"]
+    expect untimed(process.stdout())
+      .starts_with("wifi accepts generation 2.\n  Generation 1 is retired.\n")
   })
 }
 

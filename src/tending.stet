@@ -5,6 +5,8 @@ import ./braking
 import ./fleet { Fleet, Generation, SpareRoutes }
 import ./gateway_api { GatewayApi }
 import ./generations
+import ./records { Records }
+import ./retiring
 import ./store
 
 // Runs until it's canceled. Each gateway has its own task, so a slow one holds up no other.
@@ -104,4 +106,51 @@ fn save_order(name: Str, new_generation: Generation, spare_routes: SpareRoutes) 
     saved = fleet.records
     generation
   })
+}
+
+// Orders the retirement that the operator named. Only a later survey can show that it was obeyed,
+// so a call that fails is just logged.
+pub fn retire_now(gateway: GatewayApi, generation: Generation, new_generation: Generation) {
+  // The decision is given the gateways' latest answers, and records that were read under their
+  // lock.
+  claim before store.load { io.lock returned _ }
+  claim before retiring.order(given, name, decided, target, _) {
+    name == gateway.name
+      and decided == generation
+      and target == new_generation
+      and last store.load returned loaded
+      and identical(given.records, loaded)
+      and last Board.fleet returned known
+      and identical(given.gateways, known.gateways)
+      and identical(given.pilot, known.pilot)
+  }
+
+  // Nothing is saved but that order.
+  claim before store.save(written) {
+    last store.load returned loaded
+      and identical(written, Records { ..loaded, retirements: written.retirements })
+      and every order in written.retirements {
+        loaded.retirements.has(order)
+          or (order.gateway == gateway.name and order.generation == generation)
+      }
+  }
+
+  // The gateway is told to retire only what was decided on and saved.
+  claim before GatewayApi.retire(told, retired) {
+    told.name == gateway.name
+      and retired == generation
+      and retiring.order returned _
+      and last store.save(written) returned _
+      and written.has_retirement(told.name, retired)
+  }
+
+  store.update((edit saved) => {
+    // A refusal is explained from the records that it was decided on.
+    Board.set_records(saved)
+    var fleet = Fleet { ..Board.fleet(), records: saved }
+    retiring.order(edit fleet, gateway.name, generation, new_generation, Clock.now())
+    saved = fleet.records
+  })
+
+  gateway.retire(generation) catch e { board.log(gateway.name, "{e}") }
 }
