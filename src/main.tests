@@ -2128,6 +2128,132 @@ test "retire works during a run" {
   })
 }
 
+test "retire names the laptops that would be locked out, and goes ahead once they're dealt with" {
+  with_leak(() => {
+    Peers.enroll("al\nx", is_awake: false)
+    since = checkpoint()
+    expect run_command("retire mdm 1") == CommandResult {
+      exit_code: 1,
+      stderr: """
+        rotate: can't retire generation 1 at mdm:
+          These laptops have no other route to management. Have a run switch them, or write them off:
+            "al\\x0ax"
+            bo
+
+        """,
+    }
+
+    expect since.outgoing_calls("DELETE").is_empty() and read_file("state/records.json") is none
+    Peers.enroll("al\nx", is_awake: false, generation: 2)
+    write_off_laptop("bo")
+    expect run_command("retire mdm 1") == CommandResult {} and Peers.accepted["mdm"] == [2]
+  })
+}
+
+test "retire doesn't count on a route that's gone, may go at any moment or is silent" {
+  with_leak(() => {
+    message: Text = match each("gone", "going", "silent") {
+      "gone" => {
+        expect run_command("retire wifi 1") == CommandResult {}
+        "at vpn:\n  These laptops have no other route"
+      }
+      "going" => {
+        Peers.stubborn.add("wifi")
+        expect run_command("retire wifi 1").exit_code == 1
+        "No route counts on generation 1 at wifi, which may be retired at any moment.\n"
+      }
+      else => {
+        set_peer("wifi", each<scenarios.PeerResponse>(:down, :stall))
+        "No route counts through wifi, which didn't answer.\n"
+      }
+    }
+
+    expect_no_order("retire vpn 1", 1, message)
+  })
+}
+
+test "retire cuts no spare route under a halt, in a pilot, or before a laptop has switched" {
+  with_leak(() => {
+    configure(2, `"pilot": ["ann"]`)
+    Peers.link("ann", "vpn", 1)
+    halt_gateway("mdm")
+    expect_no_order("retire vpn 1", 1, "since a gateway is halted. Resume mdm first.\n")
+    resume_gateway("mdm")
+    expect_no_order("retire vpn 1", 1, "since it is in its pilot. Release it first.\n")
+    write_file("rotation.json", config_text(2))
+    expect_no_order("retire vpn 1", 1, "on a newer generation. Have a run switch one first.\n")
+
+    configure(2, `"pilot": ["ann"]`)
+    Peers.link("ann", "vpn", 2)
+    expect run_command("release vpn") == CommandResult {}
+    expect run_command("retire vpn 1") == CommandResult {}
+  })
+}
+
+test "nothing at another gateway stops retire where no laptop has a route to lose" {
+  with_leak(() => {
+    configure(2, `"pilot": ["ann"]`)
+    Peers.enroll("printer", is_awake: false, gateways: ["vpn"])
+    Peers.note_lockouts()
+    write_off_laptop("bo")
+    halt_gateway("mdm")
+    set_peer("wifi", :down)
+    expect run_command("retire vpn 1").exit_code == 0 and Peers.accepted["vpn"] == [2]
+  })
+}
+
+test "retire goes by what has happened while it waited for a slow gateway" {
+  with_leak(() => {
+    Peers.enroll("cy", is_awake: false, gateways: ["vpn", "mdm"])
+    write_off_laptop("cy")
+    set_peer("wifi", :slow(5s))
+    since = checkpoint()
+    process = start_command("retire vpn 1")
+    wait(2s)
+    change = each("reinstated", "halted", "retired")
+    match change {
+      "reinstated" => reinstate_laptop("cy")
+      "halted" => halt_gateway("vpn")
+      else => Peers.accepted["vpn"] = [2]
+    }
+
+    expect process.wait_for_exit(10s) == if change == "retired" { 0 } else { 1 }
+    expect since.outgoing_calls("DELETE").is_empty()
+  })
+}
+
+test "after an order that seems to have failed, the gateway's answer decides" {
+  (response, exit_code) =
+    each<(scenarios.PeerResponse, Int)>((:status(500), 1), (:stall, 1), (:slow(15s), 0))
+  with_leak(() => {
+    set_peer_behavior("vpn", Behavior { path: "/generations/1", response })
+    result = run_command("retire vpn 1")
+    expect result.exit_code == exit_code and result.stdout.is_empty()
+    expect Peers.accepted["vpn"].has(1) == (exit_code == 1)
+  })
+}
+
+test "retire doesn't succeed if its gateway obeys and then falls silent" {
+  with_leak(() => {
+    set_peer_behavior("vpn", Behavior { path: "/generations/1", delay: 5s })
+    process = start_command("retire vpn 1")
+    wait(2s)
+    set_peer_behavior("vpn", Behavior { path: "/status", response: :status(500) })
+    expect process.wait_for_exit(1m) == 1 and Peers.accepted["vpn"] == [2]
+    expect process.stderr().contains("vpn was ordered to retire generation 1, but hasn't answered")
+  })
+}
+
+test "retire sends no order that it can't save, and saves nothing if it has none to send" {
+  with_leak(() => {
+    write_off_laptop("cy")
+    expect_no_order("retire mdm 1", 1)
+    set_disk_fault(:full)
+    expect_no_order("retire vpn 1", 3, "state/")
+    expect_no_order("retire vpn 0", 0)
+  })
+}
+
 // ## Several gateways of each role
 
 const two_of_each: List<Text> = ["wifi-1", "mdm-1", "vpn-1", "wifi-2", "mdm-2", "vpn-2"]
