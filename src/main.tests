@@ -2394,6 +2394,69 @@ test "a run's own halt, an operator's and a resumption at once lose none of each
   })
 }
 
+test "whatever fails, retire succeeds only if it's done, and bo keeps one of his two ways in" {
+  set_time_limit(300s)
+  with_leak(() => {
+    result = simulate(() => run_command("retire vpn 1"))
+    is_retired = not Peers.accepted["vpn"].has(1)
+    expect is_retired or result.exit_code != 0
+    if is_retired {
+      expect run_command("status").stdout.contains("Generation 1 is retired")
+    }
+
+    // The fake company would notice if this locked him out.
+    is_wifi_retired = run_command("retire wifi 1").exit_code == 0
+    expect (run_command("retire vpn 1").exit_code == 0) != is_wifi_retired
+    expect gateways_accepting(1).size == 2 and Peers.has_route("bo")
+  })
+}
+
+test "an order that's carried out late locks nobody out" {
+  with_leak(() => {
+    set_peer_behavior("vpn", Behavior { path: "/generations/1", response: :late(1m) })
+    expect run_command("retire vpn 1").exit_code == 1
+    expect run_command(each("retire wifi 1", quick_cutting_run)).exit_code == 1
+    wait(2m)
+    expect gateways_accepting(1) == ["wifi", "mdm"]
+  })
+}
+
+test "two retirements and a run that cuts routes, all at once, take just one of bo's ways in" {
+  set_time_limit(300s)
+  delay = 1ms * each(0, 5, 10, 20)
+  with_leak(() => {
+    commands: [Str] = ["run --deadline 0s --cut-spare-routes", "retire vpn 1", "retire wifi 1"]
+    results = simulate(only: [], () => tasks.map(commands, command => {
+      if command == commands[0] { wait(delay) }
+      run_command(command)
+    }))
+
+    expect gateways_accepting(1).size == 2 and Peers.has_route("bo")
+    for (name, result) in [("vpn", results[1]), ("wifi", results[2])] {
+      expect result.exit_code == if Peers.accepted[name].has(1) { 1 } else { 0 }
+    }
+
+    expect run_command("status").stdout.count("ordered at") == 1
+  })
+}
+
+test "a retirement and a write-off at once are both kept, even as the laptop is being switched" {
+  set_time_limit(300s)
+  delay = 1ms * each(0, 20, 40, 60)
+  with_leak(() => {
+    Peers.laptops["bo"].is_awake = true
+    commands: [Str] = ["run --deadline 20s", "retire vpn 1", "write-off cy --reason sold"]
+    results = simulate(only: [], () => tasks.map(commands, command => {
+      if command != commands[0] { wait(delay) }
+      run_command(command)
+    }))
+
+    expect results.map(result => result.exit_code) == [0, 0, 0] and is_on("bo", 2)
+    report = run_command("status").stdout
+    expect report.count("Generation 1 is retired") == 3 and report.contains("Written off: cy")
+  })
+}
+
 table Links | gateways: List<Text> {
   office    | ["wifi", "mdm"]
   remote    | ["vpn", "mdm"]
@@ -2725,6 +2788,73 @@ test "in any company, whatever is held back, each run is safe and reports the tr
       change_holds(edit rng)
       check_one_run(edit rng)
     }
+  })
+}
+
+// Whether the laptop would have a route if the silent gateways let everyone through.
+fn could_have_route(name: Str, silent: [Text]) -> Bool {
+  open =
+    Peers.accepted.keys().filter(gateway => silent.has(gateway) or Peers.can_use(name, gateway))
+  open.any(gateway => gateway.starts_with("mdm"))
+    and open.any(gateway => not gateway.starts_with("mdm"))
+}
+
+// A plain version of the decision, from what the company really has.
+fn may_retire(gateway: Str, generation: Int, silent: [Text]) -> Bool {
+  [older, newer] = Peers.accepted[gateway] else return false
+  if older != generation or newer > 3 or silent.has(gateway) or Peers.halted.has(gateway) {
+    return false
+  }
+
+  Peers.laptops.all((name, laptop) => {
+    laptop.connected.get(gateway) != generation
+      or Peers.written_off.has(name)
+      or not could_have_route(name, silent)
+      or (Peers.has_route(name, avoided: silent + ["{gateway}"])
+        and not may_not_cut(gateway)
+        and Peers.has_moved_on(gateway, generation))
+  })
+}
+
+fn check_one_retirement(edit rng: random.Rng, gateway: Str) {
+  generation = if rng.chance(0.8) { Peers.accepted[gateway][0] } else { rng.below(6) }
+  silent: List<Text> = if rng.chance(0.2) { [pick(edit rng, Peers.accepted.keys())] } else { [] }
+  is_allowed = may_retire(gateway, generation, silent)
+  var expected = copy Peers.accepted
+  if is_allowed { expected[gateway].retain(kept => kept != generation) }
+  is_gone = not silent.has(gateway)
+    and not expected[gateway].has(generation)
+    and expected[gateway].any(kept => kept > generation)
+
+  for name in silent { set_peer(name, :down) }
+  command = "retire {gateway} {generation}"
+  if is_allowed {
+    expect run_command(command).exit_code == 0
+  } else if is_gone {
+    expect_no_order(command, 0)
+  } else {
+    expect_no_order(command, 1, "at {gateway}:\n  ")
+  }
+
+  for name in silent { set_peer(name, :ok) }
+  expect Peers.accepted == expected
+}
+
+test "in any company, retire goes ahead just when no rule forbids it" (seed: u64) {
+  set_time_limit(300s)
+  var rng = random.new(seed)
+  found_company(edit rng)
+  with_company(3, () => {
+    if rng.chance(0.3) {
+      Peers.pilot = Peers.laptops.keys()
+      Peers.unreleased = Map.of(Peers.accepted.keys(), name => (name, 3))
+      configure(3, `"pilot": ` + json.encode(Peers.pilot))
+      change_holds(edit rng)
+    }
+
+    change_laptops(edit rng)
+    for gateway in Peers.accepted.keys() { check_one_retirement(edit rng, gateway) }
+    check_one_run(edit rng)
   })
 }
 
