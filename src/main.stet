@@ -327,7 +327,17 @@ fn retire(setup: Config, name: Str, generation: Generation) -> u8 {
   claim before tending.retire_now(_, _, target) { target == setup.new_generation }
   claim never uses GatewayApi.add
   claim never uses switching.switch
+  claim if result == 0 {
+    retire_and_confirm(name: name, generation: generation) returned 0
+  }
 
+  _ = store.load() catch e { return io.report(exit_io_failed, "rotate: {e}") }
+  with Board = Findings { latest: Frozen.of(setup.fleet) } {
+    retire_and_confirm(setup, name, generation)
+  }
+}
+
+fn retire_and_confirm(setup: Config, name: Str, generation: Generation) -> u8 {
   // Success means just that the gateway's last answer has a later generation, and not this one.
   claim if result != exit_io_failed {
     last Board.fleet returned known
@@ -340,37 +350,35 @@ fn retire(setup: Config, name: Str, generation: Generation) -> u8 {
 
   gateway = setup.gateways.first_where(listed => listed.name == name)
     else panic("main has checked the name")
-  _ = store.load() catch e { return io.report(exit_io_failed, "rotate: {e}") }
-  with Board = Findings { latest: Frozen.of(setup.fleet) } {
+  rotation.survey_all([gateway])
+  if Board.fleet().gateways[name].accepted.has(generation) {
+    // The others show which routes are spare. They may be slow, so this one is then asked again.
+    rotation.survey_all(setup.gateways.filter(other => other.name != name))
     rotation.survey_all([gateway])
-    if Board.fleet().gateways[name].accepted.has(generation) {
-      // The others show which routes are spare. They may be slow, so this one is then asked again.
-      rotation.survey_all(setup.gateways.filter(other => other.name != name))
-      rotation.survey_all([gateway])
-    }
-
-    if retiring.is_gone(Board.fleet().gateways[name], generation) { return 0 }
-    tending.retire_now(gateway, generation, setup.new_generation) catch e {
-      retiring.Obstacle(obstacle) = e else return io.report(exit_io_failed, "rotate: {e}")
-      Log.line("rotate: can't retire generation {generation} at {name}:")
-      for line in obstacle.lines(Board.fleet(), name, generation) { Log.line("  {line}") }
-      return exit_unfinished
-    }
-
-    rotation.survey_all([gateway])
-    answer = Board.fleet().gateways[name]
-    if retiring.is_gone(answer, generation) { return 0 }
-    why: LogLine = if answer.contact is :current {
-      "hasn't done so"
-    } else {
-      "hasn't answered since"
-    }
-
-    io.report(
-      exit_unfinished,
-      "rotate: {name} was ordered to retire generation {generation}, but {why}; try again",
-    )
   }
+
+  if retiring.is_gone(Board.fleet().gateways[name], generation) { return 0 }
+  refusal: retiring.Obstacle? = {
+    tending.retire_now(gateway, generation, setup.new_generation)
+    rotation.survey_all([gateway])
+    none
+  } catch e {
+    retiring.Obstacle(obstacle) = e else return io.report(exit_io_failed, "rotate: {e}")
+    obstacle
+  }
+
+  known = Board.fleet()
+  if retiring.is_gone(known.gateways[name], generation) { return 0 }
+  if refusal is some(obstacle) {
+    Log.line("rotate: can't retire generation {generation} at {name}:")
+    for line in obstacle.lines(known, name, generation) { Log.line("  {line}") }
+  } else {
+    has_answered = known.gateways[name].contact is :current
+    why: LogLine = if has_answered { "hasn't done so" } else { "hasn't answered since" }
+    Log.line("rotate: {name} was ordered to retire generation {generation}, but {why}; try again")
+  }
+
+  exit_unfinished
 }
 
 fn Command.named_gateways(self) -> List<Text> {

@@ -5,7 +5,7 @@ import ./records { Records }
 
 pub type Obstacle =
   | silent
-  | nothing_later
+  | not_older_of_two
   | ahead
   | halted(reason: Text)
   // These laptops might lose their last route, or else others have spare ones that can't be cut.
@@ -35,7 +35,6 @@ pub fn order(
   now: Moment,
 ) {
   require fleet.gateways.has(name)
-  require not is_gone(fleet.gateways[name], generation)
 
   // The older of two goes, unless its gateway is to be left alone or a rule about routes forbids
   // it.
@@ -79,7 +78,7 @@ pub fn order(
   gateway = fleet.gateways[name]
   if gateway.contact is not :current { fail Obstacle.silent }
   if gateway.is_ahead_of(new_generation) { fail Obstacle.ahead }
-  if gateway.accepted.all(kept => kept <= generation) { fail Obstacle.nothing_later }
+  if not (gateway.accepted is [older, _] and older == generation) { fail Obstacle.not_older_of_two }
   if fleet.records.halts.get(name) is some(reason) { fail Obstacle.halted(reason) }
 
   users =
@@ -96,7 +95,7 @@ pub fn order(
 pub fn Obstacle.lines(self, fleet: Fleet, name: Str, generation: Generation) -> List<LogLine> {
   match self {
     :silent => ["Gateway {name} didn't answer. Try again when it does."]
-    :nothing_later => if fleet.gateways[name].accepted.has(generation) {
+    :not_older_of_two => if fleet.gateways[name].accepted.has(generation) {
       ["That's the newest generation that it accepts. A run has to add a later one first."]
     } else {
       ["It accepts neither that generation nor a later one. Check the number."]

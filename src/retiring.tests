@@ -72,10 +72,10 @@ test "the rules about spare routes apply only while some laptop has one to lose"
 
 test "only the older of two goes, and not at a gateway that's past the new generation" {
   (accepted, generation, expected) = each<(Generations, Generation, Obstacle?)>(
-    ([], 1, :nothing_later),
-    ([1], 1, :nothing_later),
-    ([1, 2], 2, :nothing_later),
-    ([1, 2], 3, :nothing_later),
+    ([], 1, :not_older_of_two),
+    ([1], 1, :not_older_of_two),
+    ([1, 2], 2, :not_older_of_two),
+    ([1, 2], 3, :not_older_of_two),
     ([1, 3], 1, :ahead),
     ([0, 1], 0, none),
   )
