@@ -61,6 +61,7 @@ server's in `keys/server`. Write-offs, retirement orders, releases, halts and re
 | `release GATEWAY…` | Lets the other laptops follow the pilot at these gateways |
 | `halt GATEWAY… --reason TEXT` | Stops all change at these gateways, even in a later rotation. A switch that has begun is finished |
 | `resume GATEWAY…` | Undoes a halt |
+| `retire GATEWAY GENERATION` | Retires the older of a gateway's two generations now, without waiting for laptops that have another route |
 
 `--cut-spare-routes` takes a laptop on a newer generation as the sign that a gateway's new tokens
 work. It isn't a sure one: a newly enrolled laptop counts, though it may never have connected. It cuts
@@ -114,6 +115,27 @@ report has these lines under a gateway:
 
 Once this version has saved anything in `state/`, earlier versions refuse that folder as damaged.
 
+### When a generation leaks
+
+`retire vpn 1` retires generation 1 at once, if it's the older of two that vpn accepts. The laptops
+that are still on it aren't written off, and a run switches them when they wake. It works during a run,
+and leaves alone a gateway that doesn't answer, is halted, or is past the new generation.
+
+**It won't lock a laptop out.** It orders nothing if a laptop that isn't written off might lose its
+last route to management, and names those laptops:
+
+    rotate: can't retire generation 1 at mdm:
+      These laptops have no other route to management. Have a run switch them, or write them off:
+        bo
+
+Like `--cut-spare-routes`, it also cuts no spare route while any gateway is halted, at a gateway in its
+pilot, or at one that lists no laptop on the newer generation. A laptop that already has no route
+doesn't stop it.
+
+It exits with 0 if the gateway's last answer has a later generation and not the named one, so it's safe
+to repeat. 2 means an unknown gateway or a bad number, and 3 that `state/` failed. Otherwise it exits
+with 1, and standard error says why.
+
 ## What's proved, and what's tested
 
 All of this assumes that the services keep the promises in PROTOCOL.md.
@@ -124,7 +146,8 @@ of what has changed since.
 
 Retiring and adding:
 - A decision to retire a generation leaves every laptop that had a route to management with one,
-  unless it's written off. Without `--cut-spare-routes`, only written-off laptops lose a token.
+  unless it's written off. In a run without `--cut-spare-routes`, only written-off laptops lose a
+  token.
 - No spare route is cut at a gateway that lists no laptop on a newer generation that it accepts.
 - A decision to retire always leaves the gateway a newer generation. It's made on the records that
   were read after taking their lock, so a laptop that has just been reinstated counts.
@@ -133,9 +156,15 @@ Retiring and adding:
   command's save leaves out an order that it read.
 - A gateway is told to add only the new generation, and only if it has room and nothing as new.
 - No decision adds, retires or switches anything at a gateway that is silent, halted or past the new
-  generation. At any other, the decision is to add that generation if it's missing and there's room,
+  generation. At any other, a run decides to add that generation if it's missing and there's room,
   to retire the older of two if no laptop keeps it alive, and to switch a laptop that's behind and
   isn't written off or held back by the pilot.
+- `retire` orders and records nothing but the generation that it names, at the gateway that it names.
+  It adds no generation and switches no laptop. Unless `state/` fails, it exits with 0 just if that
+  gateway's last answer has a later generation, and not the named one.
+- Its decision goes ahead just if that's the older of two, the gateway isn't to be left alone, and each
+  laptop on it is written off, has no route even counting those in doubt, or has a sure route elsewhere
+  and may lose a spare one.
 
 Switching:
 - A switch succeeds only if the gateway has said that the laptop connected with the new token, or a
@@ -180,6 +209,8 @@ The report:
   its next poll. Also that no token is printed or saved.
 - That `halt` and `resume` change just the gateways that they name, that `resume` starts a row afresh,
   and that a run notices them and `release` at its next poll and keeps waiting meanwhile.
+- That `retire` sends the order that it has decided on, asks again afterwards, and sends none once the
+  generation is gone. Also its messages.
 - That every refusal and success is recorded, and remembered across runs. Also the reason that a run
   gives for a halt, and that it obeys one that it can't save.
 - The order of switches, that they begin without waiting for another poll, that a laptop has only one
@@ -192,8 +223,9 @@ The tests run the whole command against a fake company that checks for lockouts 
 and whose management server reaches only laptops that have a route. They add kills, power cuts, and
 lost or late calls, and compare the reports with the truth in generated companies of two to six
 gateways, with and without pilots and halts. Scripts also run the built program on two gateways of
-each role, on 50,000 laptops, of which it switches 500, with a pilot of 20,000, and with 20,000
-write-offs. Only one test has a laptop go back to an older token after it has connected.
+each role, on 50,000 laptops, of which it switches 500, with a pilot of 20,000, with 20,000
+write-offs, and with `retire` during a run. Only one test has a laptop go back to an older token after
+it has connected.
 
 ### Checked at run time
 A survey counts as no answer if it names another gateway, has no list of laptops, lists one twice,
