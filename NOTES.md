@@ -41,7 +41,8 @@
   exceptions.
 - `retire` reads the records first, so it exits with 3 if they're damaged, even when the generation is
   gone. It asks the other gateways only if its own still accepts the generation, and one that hangs
-  then delays it by up to 30 seconds. It never asks the management server.
+  then delays it by up to 30 seconds. It starts again if another command has ordered a retirement
+  meanwhile. It never asks the management server.
 - For `retire`, a route that's in doubt may be a laptop's last, but is never the one that it's left
   with. That's a route through a silent gateway, or on a generation that has been ordered retired.
 - `retire` asks its gateway again after the order, even if that failed. An order that wasn't carried

@@ -328,20 +328,25 @@ fn retire(setup: Config, name: Str, generation: Generation) -> u8 {
   claim never uses GatewayApi.add
   claim never uses switching.switch
   claim if result == 0 {
-    retire_and_confirm(name: name, generation: generation) returned 0
+    last try_retiring(_, asked, gone) returned code
+      and code == 0
+      and asked == name
+      and gone == generation
   }
 
-  _ = store.load() catch e { return io.report(exit_io_failed, "rotate: {e}") }
   with Board = Findings { latest: Frozen.of(setup.fleet) } {
-    retire_and_confirm(setup, name, generation)
+    loop {
+      if try_retiring(setup, name, generation) is some(exit_code) { return exit_code }
+    }
   }
 }
 
-fn retire_and_confirm(setup: Config, name: Str, generation: Generation) -> u8 {
+// Returns the exit code, or none if another command has ordered a retirement meanwhile.
+fn try_retiring(setup: Config, name: Str, generation: Generation) -> u8? {
   // Success means just that the gateway's last answer has a later generation, and not this one.
-  claim if result != exit_io_failed {
+  claim if result is some(exit_code) and exit_code != exit_io_failed {
     last Board.fleet returned known
-      and (result == 0)
+      and (exit_code == 0)
         == (known.gateways.get(name) is some(asked)
           and asked.contact is not :unknown
           and not asked.accepted.has(generation)
@@ -350,6 +355,7 @@ fn retire_and_confirm(setup: Config, name: Str, generation: Generation) -> u8 {
 
   gateway = setup.gateways.first_where(listed => listed.name == name)
     else panic("main has checked the name")
+  Board.set_records(store.load() catch e { return io.report(exit_io_failed, "rotate: {e}") })
   rotation.survey_all([gateway])
   if Board.fleet().gateways[name].accepted.has(generation) {
     // The others show which routes are spare. They may be slow, so this one is then asked again.
@@ -363,8 +369,11 @@ fn retire_and_confirm(setup: Config, name: Str, generation: Generation) -> u8 {
     rotation.survey_all([gateway])
     none
   } catch e {
-    retiring.Obstacle(obstacle) = e else return io.report(exit_io_failed, "rotate: {e}")
-    obstacle
+    match e {
+      retiring.Obstacle(obstacle) => obstacle
+      tending.Overtaken(_) => return none
+      else => return io.report(exit_io_failed, "rotate: {e}")
+    }
   }
 
   known = Board.fleet()

@@ -2222,6 +2222,20 @@ test "retire goes by what has happened while it waited for a slow gateway" {
   })
 }
 
+test "retire asks the gateways again if another retirement has been ordered since they answered" {
+  with_leak(() => {
+    set_peer("mdm", :slow(5s))
+    process = start_command("retire vpn 1")
+    wait(1s)
+
+    // Its first answer from the wireless has bo on the generation that now goes.
+    set_peer("mdm", :ok)
+    Peers.link("bo", "wifi", 2)
+    expect run_command("retire wifi 1") == CommandResult {}
+    expect process.wait_for_exit(10s) == 0 and gateways_accepting(1) == ["mdm"]
+  })
+}
+
 test "after an order that seems to have failed, the gateway's answer decides" {
   (response, exit_code) =
     each<(scenarios.PeerResponse, Int)>((:status(500), 1), (:stall, 1), (:slow(15s), 0))

@@ -108,6 +108,10 @@ fn save_order(name: Str, new_generation: Generation, spare_routes: SpareRoutes) 
   })
 }
 
+// The records have an order that's newer than the gateways' answers. Laptops may have moved off its
+// generation since, so the answers no longer show their routes.
+pub data Overtaken {}
+
 // Orders the retirement that the operator named. Only a later survey can show that it was obeyed,
 // so a call that fails is just logged.
 pub fn retire_now(gateway: GatewayApi, generation: Generation, new_generation: Generation) {
@@ -145,9 +149,12 @@ pub fn retire_now(gateway: GatewayApi, generation: Generation, new_generation: G
   }
 
   store.update((edit saved) => {
+    known = Board.fleet()
+    if saved.retirements != known.records.retirements { fail Overtaken {} }
+
     // A refusal is explained from the records that it was decided on.
     Board.set_records(saved)
-    var fleet = Fleet { ..Board.fleet(), records: saved }
+    var fleet = Fleet { ..known, records: saved }
     retiring.order(edit fleet, gateway.name, generation, new_generation, Clock.now())
     saved = fleet.records
   })
