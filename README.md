@@ -121,16 +121,16 @@ Once this version has saved anything in `state/`, earlier versions refuse that f
 that are still on it aren't written off, and a run switches them when they wake. It works during a run,
 and leaves alone a gateway that doesn't answer, is halted, or is past the new generation.
 
-**It won't lock a laptop out.** It orders nothing if a laptop that isn't written off might lose its
-last route to management, and names those laptops:
+**It doesn't cut a laptop's last route.** It orders nothing if the gateways' answers show that a laptop
+that isn't written off might lose its last route to management, and names those laptops:
 
     rotate: can't retire generation 1 at mdm:
       These laptops have no other route to management. Have a run switch them, or write them off:
         bo
 
 Like `--cut-spare-routes`, it also cuts no spare route while any gateway is halted, at a gateway in its
-pilot, or at one that lists no laptop on the newer generation. A laptop that already has no route
-doesn't stop it.
+pilot, or at one that lists no laptop on the newer generation. A laptop that already seems to have no
+route doesn't stop it, so one that relies on a token that it has never used can be locked out.
 
 It exits with 0 if the gateway's last answer has a later generation and not the named one, so it's safe
 to repeat. 2 means an unknown gateway or a bad number, and 3 that `state/` failed. Otherwise it exits
@@ -142,7 +142,15 @@ All of this assumes that the services keep the promises in PROTOCOL.md.
 
 ### Proved
 The proofs are about the gateways' latest answers and the records as they were read. They say nothing
-of what has changed since.
+of what has changed since, or of a token that was installed but never used.
+
+The proofs cover the first try of a call to a gateway, and not its retries. If the gateway is busy or
+doesn't answer, the call may be sent twice more within 30 seconds, even after a `halt` or a `reinstate`
+(see [REVIEWS.md](REVIEWS.md)).
+
+A laptop has a *route* to management if a wireless or remote-access gateway and a management gateway
+both accept its token. A route is *in doubt* if one of them is silent, or has been ordered to retire
+that generation. Such a route doesn't count below, except where it's mentioned.
 
 Retiring and adding:
 - A decision to retire a generation leaves every laptop that had a route to management with one,
@@ -159,12 +167,18 @@ Retiring and adding:
   generation. At any other, a run decides to add that generation if it's missing and there's room,
   to retire the older of two if no laptop keeps it alive, and to switch a laptop that's behind and
   isn't written off or held back by the pilot.
-- `retire` orders and records nothing but the generation that it names, at the gateway that it names.
-  It adds no generation and switches no laptop. Unless `state/` fails, it exits with 0 just if that
-  gateway's last answer has a later generation, and not the named one.
-- Its decision goes ahead just if that's the older of two, the gateway isn't to be left alone, and each
-  laptop on it is written off, has no route even counting those in doubt, or has a sure route elsewhere
-  and may lose a spare one.
+
+The `retire` command:
+- It orders and records nothing but the generation that it names, at the gateway that it names. It adds
+  no generation and switches no laptop.
+- It chooses exit code 0 only if that gateway's last answer has a later generation, and not the named
+  one.
+- It decides to retire the generation exactly when all of these hold:
+  - It's the older of two, at a gateway that has answered and isn't halted or past the new generation.
+  - Every laptop on it is written off, has a route that avoids this gateway, or has no route to lose,
+    not even one in doubt.
+  - Either no laptop loses a spare route, or spare routes may be cut: this gateway lists a laptop on
+    the newer generation and isn't in its pilot, and no gateway is halted.
 
 Switching:
 - A switch succeeds only if the gateway has said that the laptop connected with the new token, or a
@@ -175,8 +189,8 @@ Switching:
   knows to be written off.
 
 Holding back:
-- A run adds no generation, sends no retirement and begins no switch at a gateway that it knows to be
-  halted. It begins no switch outside the pilot at a gateway that it knows to be in its pilot.
+- At a gateway that it knows to be halted, a run begins no switch, and no call to add or retire a
+  generation. It begins no switch outside the pilot at a gateway that it knows to be in its pilot.
 - No decision cuts a spare route while any gateway is halted, or at a gateway in its pilot. What's
   proved of routes and of the report holds whatever is held back.
 - The decision to release succeeds just if each named gateway has answered, accepts the new generation,
@@ -209,8 +223,8 @@ The report:
   its next poll. Also that no token is printed or saved.
 - That `halt` and `resume` change just the gateways that they name, that `resume` starts a row afresh,
   and that a run notices them and `release` at its next poll and keeps waiting meanwhile.
-- That `retire` sends the order that it has decided on, asks again afterwards, and sends none once the
-  generation is gone. Also its messages.
+- That `retire` sends the order that it has decided on, asks again afterwards, and exits with 0 if the
+  generation is gone. Also its messages, and that it orders nothing if the generation was gone already.
 - That every refusal and success is recorded, and remembered across runs. Also the reason that a run
   gives for a halt, and that it obeys one that it can't save.
 - The order of switches, that they begin without waiting for another poll, that a laptop has only one
