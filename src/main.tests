@@ -2268,6 +2268,59 @@ test "retire sends no order that it can't save, and saves nothing if it has none
   })
 }
 
+// ## Withdrawn generations
+
+// A pilot has switched bo to generation 2, which is then withdrawn by hand at these gateways. The
+// new generation is now 3, with no pilot. Ann is awake and on 1.
+fn with_withdrawal(gateways: [Text], scene: fn()) {
+  Peers.order_delay_ms = 10
+  for name in ["ann", "bo"] { Peers.enroll(name, is_awake: true) }
+  with_company(2, () => {
+    configure(2, `"pilot": ["bo"]`)
+    expect run_command(quick_run).exit_code == 1 and is_on("bo", 2)
+    for name in gateways { Peers.accepted[name] = [1] }
+    Peers.note_lockouts()
+    write_file("rotation.json", config_text(3))
+    scene()
+  })
+}
+
+test "a laptop that sleeps on a withdrawn generation keeps its way back alive" {
+  with_withdrawal(gateway_names, () => {
+    Peers.laptops["bo"].is_awake = false
+    result = run_command(quick_run)
+    expect result.exit_code == 1 and is_on("ann", 3) and gateways_accepting(1) == gateway_names
+    for name in gateway_names {
+      expect result.stdout.contains("""
+        {name} accepts generations 1 and 3.
+          Generation 1 is kept alive by 1 laptop:
+            bo: absent, no other route
+          It no longer accepts the token of 1 laptop:
+            bo: absent, no other route
+
+        """)
+    }
+
+    for name in gateway_names { expect_no_order("retire {name} 1", 1, "off:\n    bo\n") }
+    expect run_command("run --deadline 0s --cut-spare-routes").exit_code == 1
+    expect gateways_accepting(1) == gateway_names
+
+    for name in gateway_names { Peers.laptops["bo"].connected[name] = 1 }
+    Peers.laptops["bo"].is_awake = true
+    expect run_command(quick_run).exit_code == 0 and is_on("bo", 3)
+  })
+}
+
+test "a laptop that's awake on a withdrawn generation is told to keep its way back" {
+  with_withdrawal(["vpn"], () => {
+    since = checkpoint()
+    expect run_command(quick_run).exit_code == 0 and is_on("bo", 3)
+    installs = since.outgoing_calls("POST /install")
+      .filter(call => call.body.contains(`"laptop":"bo","gateway":"vpn"`))
+    expect installs.size == 1 and installs[0].body.contains(`"keep":1`)
+  })
+}
+
 // ## Several gateways of each role
 
 const two_of_each: List<Text> = ["wifi-1", "mdm-1", "vpn-1", "wifi-2", "mdm-2", "vpn-2"]
