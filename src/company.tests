@@ -35,7 +35,7 @@ pub shared type Company {
   pub laptops: Map<Text, Laptop> = Map(),
   // The laptops that the test has written off.
   pub written_off: Set<Text> = Set(),
-  // The laptops that had no route when the test last called `note_lockouts`.
+  // The laptops that had no way in when the test last called `note_lockouts`.
   pub locked_out: Set<Text> = Set(),
   // How long a laptop takes to answer an order.
   pub order_delay_ms: Int = 1000,
@@ -82,11 +82,41 @@ pub fn Company.can_use(self, name: Str, gateway: Str) -> Bool {
     and laptop.tokens.get(key) == token_for(name, gateway, generation)
 }
 
-pub fn Company.has_route(self, name: Str, avoided: [Text] = []) -> Bool {
-  roles = @accepted.keys()
-    .filter(gateway => @can_use(name, gateway) and not avoided.has(gateway))
-    .map(gateway => role_of(gateway))
+// Returns the token that would let the laptop in: its latest, or else an older one that it holds.
+pub fn Company.working_token(self, name: Str, gateway: Str) -> Int? {
+  laptop = @laptops[name]
+  latest = try laptop.connected.get(gateway)
+  @accepted[gateway]
+    .filter(generation => {
+      key: (Text, Int) = (gateway, generation)
+      generation <= latest and laptop.tokens.get(key) == token_for(name, gateway, generation)
+    })
+    .max()
+}
+
+pub fn Company.can_get_in(self, name: Str, gateway: Str) -> Bool {
+  @working_token(name, gateway) is not none
+}
+
+// Has the laptop connect with an older token, wherever its latest is refused.
+pub fn Company.go_back(edit self, name: Str) {
+  for gateway in @accepted.keys() {
+    if @working_token(name, gateway) is some(older) { @laptops[name].connected[gateway] = older }
+  }
+}
+
+pub fn is_route(gateways: [Text]) -> Bool {
+  roles = gateways.map(gateway => role_of(gateway))
   roles.has("management") and (roles.has("wireless") or roles.has("remote_access"))
+}
+
+pub fn Company.has_route(self, name: Str, avoided: [Text] = []) -> Bool {
+  is_route(@accepted.keys().filter(gateway => @can_use(name, gateway) and not avoided.has(gateway)))
+}
+
+// Whether the laptop has a route, even one that it would have to go back to.
+fn Company.has_way_in(self, name: Str) -> Bool {
+  is_route(@accepted.keys().filter(gateway => @can_get_in(name, gateway)))
 }
 
 // Whether any laptop can use the gateway with a later token than this.
@@ -104,21 +134,21 @@ pub fn Company.can_reach(self, name: Str) -> Bool { @laptops[name].is_awake and 
 
 // A laptop may have no route from the start, or be reinstated after it has lost its last.
 pub fn Company.note_lockouts(edit self) {
-  @locked_out = Set.of(@laptops.keys().filter(name => not @has_route(name)))
+  @locked_out = Set.of(@laptops.keys().filter(name => not @has_way_in(name)))
 }
 
 fn Company.expect_no_lockout(self) {
   for name, _ in @laptops {
-    expect @has_route(name) or @written_off.has(name) or @locked_out.has(name)
+    expect @has_way_in(name) or @written_off.has(name) or @locked_out.has(name)
   }
 }
 
-// Returns each laptop and gateway between which there's a working link.
+// Returns each laptop and gateway between which some token works.
 pub fn Company.links(self) -> List<(Text, Text)> {
   var links = List<(Text, Text)>()
   for name, _ in @laptops {
     for gateway, _ in @accepted {
-      if @can_use(name, gateway) { links.push((name, gateway)) }
+      if @can_get_in(name, gateway) { links.push((name, gateway)) }
     }
   }
 
@@ -201,7 +231,7 @@ fn Company.relay(edit self, order: Str, request: PeerRequest) -> FakeResponse {
   generation = request.int_at("generation")
   key: (Text, Int) = (gateway, generation)
   is_accepted = @accepted[gateway].has(generation)
-  was_usable = @can_use(name, gateway)
+  (was_usable, could_get_in) = (@can_use(name, gateway), @can_get_in(name, gateway))
   if not @can_reach(name) { return FakeResponse { status: 409 } }
 
   edit laptop = @laptops[name]
@@ -232,8 +262,10 @@ fn Company.relay(edit self, order: Str, request: PeerRequest) -> FakeResponse {
     else => panic("a laptop takes no such order")
   }
 
-  // No order costs a laptop a working link, even a spare one.
+  // No order costs a laptop a working link, even a spare one or one that it would have to go back
+  // to.
   expect @can_use(name, gateway) or not was_usable
+  expect @can_get_in(name, gateway) or not could_get_in
   @expect_no_lockout()
   FakeResponse { delay_ms: @order_delay_ms }
 }

@@ -51,11 +51,21 @@ pub spec fn has_route(fleet: Fleet, laptop: Str, avoided: Str?) -> Bool {
     })
 }
 
-// A route may exist even if it can't be relied on: a silent gateway might let anyone through, and
-// an order to retire might never be carried out.
+// Whether this is the token that the laptop would get in with: the one that it's listed on, or the
+// first that works as it goes back from that.
+pub spec fn counts_as_on(gateway: Gateway, laptop: Str, generation: Generation) -> Bool {
+  gateway.laptops.get(laptop) is some(listed)
+    and generation <= listed
+    and gateway.accepted.has(generation)
+    and every other in gateway.accepted { other <= generation or other > listed }
+}
+
+// A route may exist even if it can't be relied on: a silent gateway might let anyone through, an
+// order to retire might never be carried out, and a laptop might still hold an older token.
 spec fn may_let_through(gateway: Gateway, laptop: Str) -> Bool {
   gateway.contact is not :current
-    or (gateway.laptops.get(laptop) is some(generation) and gateway.accepted.has(generation))
+    or (gateway.laptops.get(laptop) is some(listed)
+      and any generation in gateway.accepted { generation <= listed })
 }
 
 pub spec fn may_have_route(fleet: Fleet, laptop: Str) -> Bool {

@@ -1,5 +1,5 @@
 // Decides when a gateway gets the new generation, and when it gives up an old one.
-import ./fleet { Fleet, Generation, SpareRoutes, has_route, in_pilot }
+import ./fleet { Fleet, Generation, SpareRoutes, counts_as_on, has_route, in_pilot }
 import ./records { Records }
 
 pub fn should_add(fleet: Fleet, name: Str, new_generation: Generation) -> Bool {
@@ -82,8 +82,9 @@ pub fn order_retirement(
   // That holds even for a laptop whose route was in doubt: whoever loses a token has a sure route
   // left, and has lost a spare one only if the operator asked for that.
   claim if result is some(retired) {
-    every laptop, used in (old fleet).gateways[name].laptops {
-      if used == retired and not (old fleet).records.write_offs.has(laptop) {
+    every laptop: Text {
+      if counts_as_on((old fleet).gateways[name], laptop, retired)
+          and not (old fleet).records.write_offs.has(laptop) {
         spare_routes is :cut and has_route(fleet, laptop, none)
       }
     }
@@ -91,8 +92,9 @@ pub fn order_retirement(
 
   // Nor is a spare route cut unless the gateway is left with a laptop whose token it accepts.
   claim if result is some(retired) {
-    every laptop, used in fleet.gateways[name].laptops {
-      if used == retired and not fleet.records.write_offs.has(laptop) {
+    every laptop: Text {
+      if counts_as_on(fleet.gateways[name], laptop, retired)
+          and not fleet.records.write_offs.has(laptop) {
         any _, newer in fleet.gateways[name].laptops {
           newer > retired and fleet.gateways[name].accepted.has(newer)
         }
@@ -102,8 +104,9 @@ pub fn order_retirement(
 
   // While any gateway is halted, or this one is in its pilot, only write-offs lose a token.
   claim if result is some(retired) {
-    every laptop, used in fleet.gateways[name].laptops {
-      if used == retired and not fleet.records.write_offs.has(laptop) {
+    every laptop: Text {
+      if counts_as_on(fleet.gateways[name], laptop, retired)
+          and not fleet.records.write_offs.has(laptop) {
         not in_pilot(old fleet, name)
           and every other, _ in fleet.gateways { not fleet.records.halts.has(other) }
       }

@@ -7,7 +7,7 @@ import server/scenarios {
   read_file, run_command, set_disk_fault, set_peer, set_peer_behavior, start_command, wait,
   write_file,
 }
-import ./company { Company, Laptop, config_text, gateway_names }
+import ./company { Company, Laptop, config_text, gateway_names, is_route }
 
 with scenarios
 with Peers = Company {}
@@ -2305,7 +2305,7 @@ test "a laptop that sleeps on a withdrawn generation keeps its way back alive" {
     expect run_command("run --deadline 0s --cut-spare-routes").exit_code == 1
     expect gateways_accepting(1) == gateway_names
 
-    for name in gateway_names { Peers.laptops["bo"].connected[name] = 1 }
+    Peers.go_back("bo")
     Peers.laptops["bo"].is_awake = true
     expect run_command(quick_run).exit_code == 0 and is_on("bo", 3)
   })
@@ -2318,6 +2318,35 @@ test "a laptop that's awake on a withdrawn generation is told to keep its way ba
     installs = since.outgoing_calls("POST /install")
       .filter(call => call.body.contains(`"laptop":"bo","gateway":"vpn"`))
     expect installs.size == 1 and installs[0].body.contains(`"keep":1`)
+  })
+}
+
+test "whatever is withdrawn, and whichever number is next, nobody is locked out" (seed: u64) {
+  set_time_limit(300s)
+  var rng = random.new(seed)
+  for name in ["ann", "bo"] { Peers.enroll(name, is_awake: true) }
+  Peers.order_delay_ms = 10
+  with_company(2, () => {
+    configure(3, `"pilot": ["bo"]`)
+    expect run_command("run --deadline 3s").exit_code == 1 and is_on("bo", 3)
+    for name in gateway_names {
+      if rng.chance(0.7) { Peers.accepted[name] = [1] }
+    }
+
+    Peers.laptops["bo"].is_awake = rng.chance(0.5)
+    write_file("rotation.json", config_text(rng.between(2, 4)))
+    for _ in 0..3 {
+      _ = run_command(pick<Text>(edit rng, [
+        "run --deadline 8s",
+        "run --deadline 8s --cut-spare-routes",
+        "retire {pick(edit rng, gateway_names)} 1",
+      ]))
+    }
+
+    Peers.go_back("bo")
+    Peers.laptops["bo"].is_awake = true
+    write_file("rotation.json", config_text(4))
+    expect run_command("run --deadline 2m").exit_code == 0 and is_on("ann", 4) and is_on("bo", 4)
   })
 }
 
@@ -2632,6 +2661,11 @@ fn found_company(edit rng: random.Rng) {
       // No gateway accepts generation 0.
       generation = if rng.chance(0.1) { 0 } else { pick(edit rng, Peers.accepted[gateway]) }
       Peers.link(laptop, gateway, generation)
+
+      // It may have gone on to a generation that was then withdrawn.
+      if generation > 0 and not Peers.accepted[gateway].has(generation + 1) and rng.chance(0.2) {
+        Peers.link(laptop, gateway, generation + 1)
+      }
     }
   }
 }
@@ -2656,11 +2690,13 @@ fn change_laptops(edit rng: random.Rng) {
   Peers.note_lockouts()
 }
 
-// Returns the lines that the report should have for the laptops on a gateway's generation.
+// Returns the lines that the report should have for the laptops that need a gateway's generation,
+// or whose latest token it is, if it's gone.
 fn expected_lines(gateway: Str, generation: Int, silent: [Text], cuts: Bool) -> List<Text> {
   var lines = List<Text>()
   for name in Peers.laptops.keys().sorted() {
-    if Peers.laptops[name].connected.get(gateway) != generation { continue }
+    is_latest = Peers.laptops[name].connected.get(gateway) == generation
+    if not is_latest and Peers.working_token(name, gateway) != generation { continue }
     has_spare = Peers.has_route(name, avoided: silent + ["{gateway}"])
     if Peers.written_off.has(name) or (cuts and has_spare) { continue }
     presence = if Peers.can_reach(name) { "awake" } else { "absent" }
@@ -2689,7 +2725,8 @@ fn expected_pilot_line(gateway: Str) -> Text? {
 fn expect_true_report(report: Str, gateway: Str, silent: [Text], cuts: Bool) {
   accepted = Peers.accepted[gateway]
   var stranded = List<Text>(), held_back = 0
-  for generation in 0..3 {
+  for generation in 0..=4 {
+    if generation == 3 and accepted.has(3) { continue }
     listed = listed_lines(report, gateway, "Generation {generation} is kept")
     is_held_back = cuts and (may_not_cut(gateway) or not Peers.has_moved_on(gateway, generation))
     if accepted.has(generation) {
@@ -2719,7 +2756,7 @@ fn expect_true_report(report: Str, gateway: Str, silent: [Text], cuts: Bool) {
 fn expect_true_write_offs(report: Str, silent: [Text]) {
   for name in Peers.written_off {
     open = Peers.accepted.keys()
-      .filter(gateway => Peers.can_use(name, gateway) and not silent.has(gateway))
+      .filter(gateway => Peers.can_get_in(name, gateway) and not silent.has(gateway))
     note = if not open.is_empty() {
       " (still accepted at {open.join(", ")})"
     } else if silent.is_empty() and Peers.laptops[name].connected.is_empty() {
@@ -2777,7 +2814,7 @@ fn check_one_run(edit rng: random.Rng) {
   // A link is lost only on request, and then a route is left whose gateways all answered, and the
   // gateway still works for somebody.
   for (name, gateway) in links_before {
-    if Peers.can_use(name, gateway) or Peers.written_off.has(name) { continue }
+    if Peers.can_get_in(name, gateway) or Peers.written_off.has(name) { continue }
     expect cuts and Peers.has_route(name, avoided: silent)
     expect Peers.halted.is_empty() and not pilots_before.has(gateway)
     expect Peers.laptops.any((other, _) => Peers.can_use(other, gateway))
@@ -2802,6 +2839,7 @@ test "in any company, each run is safe and reports the truth, and the last finis
         fails_at: none,
       }
 
+      Peers.go_back(name)
       if not Peers.has_route(name) { write_off_laptop(name) }
     }
 
@@ -2860,10 +2898,9 @@ test "in any company, whatever is held back, each run is safe and reports the tr
 
 // Whether the laptop would have a route if the silent gateways let everyone through.
 fn could_have_route(name: Str, silent: [Text]) -> Bool {
-  open =
-    Peers.accepted.keys().filter(gateway => silent.has(gateway) or Peers.can_use(name, gateway))
-  open.any(gateway => gateway.starts_with("mdm"))
-    and open.any(gateway => not gateway.starts_with("mdm"))
+  is_route(
+    Peers.accepted.keys().filter(gateway => silent.has(gateway) or Peers.can_get_in(name, gateway))
+  )
 }
 
 // A plain version of the decision, from what the company really has.
@@ -2873,8 +2910,8 @@ fn may_retire(gateway: Str, generation: Int, silent: [Text]) -> Bool {
     return false
   }
 
-  Peers.laptops.all((name, laptop) => {
-    laptop.connected.get(gateway) != generation
+  Peers.laptops.all((name, _) => {
+    Peers.working_token(name, gateway) != generation
       or Peers.written_off.has(name)
       or not could_have_route(name, silent)
       or (Peers.has_route(name, avoided: silent + ["{gateway}"])

@@ -1,6 +1,8 @@
 // Decides whether a generation that the operator names may be retired without waiting for laptops.
 import system
-import ./fleet { Fleet, Gateway, Generation, ReasonToStay, has_route, in_pilot, may_have_route }
+import ./fleet {
+  Fleet, Gateway, Generation, ReasonToStay, counts_as_on, has_route, in_pilot, may_have_route,
+}
 import ./records { Records }
 
 pub type Obstacle =
@@ -21,7 +23,7 @@ pub fn is_gone(gateway: Gateway, generation: Generation) -> Bool {
 // Whether retiring the generation might take a route from a laptop that isn't written off.
 spec fn relies_on(fleet: Fleet, name: Str, generation: Generation, laptop: Str) -> Bool {
   fleet.gateways.get(name) is some(gateway)
-    and gateway.laptops.get(laptop) == generation
+    and counts_as_on(gateway, laptop, generation)
     and not fleet.records.write_offs.has(laptop)
     and may_have_route(fleet, laptop)
 }
