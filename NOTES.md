@@ -1,17 +1,14 @@
 # Notes
 
 ## Open questions
-- **Should a leak outrank rules 1, 7 and 12?** The ticket has `retire` wait for no laptop, but doesn't
-  name those rules, so they stand. It exits with 1, and orders nothing, if a laptop that isn't written
-  off might lose its last route. It does the same if one would lose a spare route while any gateway is
-  halted, at a gateway in its pilot, or at one that lists no laptop on the newer generation. So at the
-  only management gateway, every laptop with a route has to be switched or written off first.
-- **Should a laptop that already has no route stop `retire`?** It doesn't, since it has none to lose.
-  It loses its token, and then counts as locked out. That goes by the gateways' answers, which don't
-  show a token that was installed but never used.
+- **May a lower number follow a withdrawn generation?** If 3 is withdrawn and 2 is added beside 1, a
+  laptop that's listed on 3 counts as on 2, which it never held, and 1 would be retired under it. Rule
+  1 outranks that, so a run adds no generation while a laptop that isn't written off is listed on a
+  later one at that gateway, and the report says so.
 
 ## Rules that must always hold
-1. No laptop loses its last accepted route to management, unless I have written it off.
+1. No laptop loses its last accepted route to management, even one that it would have to go back to,
+   unless I have written it off.
 2. A laptop counts as switched only after the gateway has seen it connect with the new token.
 3. A laptop's working token is never replaced without a way back to it.
 4. No gateway is asked to accept a third generation, or to give up its newest.
@@ -39,12 +36,19 @@
 - By default a generation stays while any laptop that isn't written off is on it, even one that has
   another route, since a retirement can't be undone. `--cut-spare-routes` and `retire` are the
   exceptions.
+- A leak doesn't outrank rules 1, 7 and 12. So at the only management gateway, every laptop with a
+  route has to be switched or written off before `retire` goes ahead.
+- A laptop that already has no route doesn't stop `retire`. It loses its token, and then counts as
+  locked out. That goes by the gateways' answers, which don't show a token that was never used.
+- A laptop that would have to go back to an older token isn't a sign that new tokens work, and doesn't
+  count as switched in a pilot. If that's its only route it counts as locked out, until it has gone back.
 - `retire` reads the records first, so it exits with 3 if they're damaged, even when the generation is
   gone. It asks the other gateways only if its own still accepts the generation, and one that hangs
   then delays it by up to 30 seconds. It starts again if another command has ordered a retirement
   meanwhile. It never asks the management server.
 - For `retire`, a route that's in doubt may be a laptop's last, but is never the one that it's left
-  with. That's a route through a silent gateway, or on a generation that has been ordered retired.
+  with. That's a route through a silent gateway, on a generation that has been ordered retired, or by a
+  token that the laptop would have to go back to.
 - `retire` asks its gateway again after the order, even if that failed. An order that wasn't carried
   out stays in the records. Repeating the command decides afresh, sends it again, and keeps the first
   order's time. A run sends it again only if it would have retired that generation anyway.

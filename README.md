@@ -71,7 +71,7 @@ With that option, the report lists the laptops that keep an old generation alive
 which it's a spare route. One that's listed at two gateways may be able to spare only one of them.
 
 A laptop that's written off keeps whatever access it has. Its line in the report names each gateway
-whose last answer lists it on an accepted generation:
+whose last answer lists it on an accepted generation, or on one from which it could go back to that:
 
     Written off: bo: stolen (still accepted at wifi, vpn, mdm)
 
@@ -115,6 +115,19 @@ report has these lines under a gateway:
 
 Once this version has saved anything in `state/`, earlier versions refuse that folder as damaged.
 
+### Withdrawing a bad generation
+
+`retire` never takes a gateway's newest generation. To give up on one, stop any run, set `new_generation`
+to a higher number than the bad one, and send each gateway `DELETE /generations/2` yourself.
+
+A laptop that's listed on a generation that its gateway doesn't accept counts as on the newest older one
+that the gateway does accept, if any. It keeps that generation alive, and is told to keep that token when
+it's switched. The report lists it there, and under "no longer accepts" too.
+
+**A laptop that never held the older token can't go back to it.** The gateway's answer doesn't show that,
+so a laptop that was enrolled on the withdrawn generation still keeps the older one alive. It can't be
+switched there, and stays in the report until you enroll it again or write it off.
+
 ### When a generation leaks
 
 `retire vpn 1` retires generation 1 at once, if it's the older of two that vpn accepts. The laptops
@@ -149,8 +162,9 @@ doesn't answer, the call may be sent twice more within 30 seconds, even after a 
 (see [REVIEWS.md](REVIEWS.md)).
 
 A laptop has a *route* to management if a wireless or remote-access gateway and a management gateway
-both accept its token. A route is *in doubt* if one of them is silent, or has been ordered to retire
-that generation. Such a route doesn't count below, except where it's mentioned.
+both accept its token. A route is *in doubt* if one of them is silent or has been ordered to retire that
+generation, or if the laptop would have to go back to an older token. Such a route doesn't count below,
+except where it's mentioned. A laptop is *on* the generation that it counts as on, as described above.
 
 Retiring and adding:
 - A decision to retire a generation leaves every laptop that had a route to management with one,
@@ -164,9 +178,9 @@ Retiring and adding:
   command's save leaves out an order that it read.
 - A gateway is told to add only the new generation, and only if it has room and nothing as new.
 - No decision adds, retires or switches anything at a gateway that is silent, halted or past the new
-  generation. At any other, a run decides to add that generation if it's missing and there's room,
-  to retire the older of two if no laptop keeps it alive, and to switch a laptop that's behind and
-  isn't written off or held back by the pilot.
+  generation. At any other, a run decides to add that generation if it's missing, there's room and only
+  written-off laptops are listed on a later one. It decides to retire the older of two if no laptop keeps
+  it alive, and to switch a laptop that's behind and isn't written off or held back by the pilot.
 
 The `retire` command:
 - It orders and records nothing but the generation that it names, at the gateway that it names. It adds
@@ -183,8 +197,9 @@ The `retire` command:
 Switching:
 - A switch succeeds only if the gateway has said that the laptop connected with the new token, or a
   later one. What's known of a gateway's laptops is taken from its own surveys alone.
-- A laptop is always told to keep the token that the gateway last saw it use. It's given only the
-  token that the gateway issued for it, and is told to connect only after the install has succeeded.
+- A laptop is always told to keep the token that the gateway last saw it use or, if that's refused, the
+  newest older one that's accepted, if any. It's given only the token that the gateway issued for it,
+  and is told to connect only after the install has succeeded.
 - A run starts work only after it has read the records, and begins no switch for a laptop that it
   knows to be written off.
 
@@ -206,10 +221,11 @@ The report:
 - The laptops that are worked out to keep a generation alive are exactly those that are on it, aren't
   written off and, if its spare routes may be cut, have no other route. Those that are worked out to
   have it as a spare route are all the others on it that aren't written off. Those that are worked
-  out to be stranded are exactly those that are on a generation that's gone and aren't written off.
+  out to be stranded are exactly those that are listed on a generation that's gone and aren't written
+  off.
 - The pilot's two lists are worked out to have exactly its laptops that aren't written off, and the
   first has those that the gateway lists on the new generation.
-- The gateways that are worked out to still accept a laptop are exactly those whose last answers list
+- The gateways that are worked out to still accept a laptop are exactly those whose last answers put
   it on a generation that they accept.
 - Unless `state/` or the output fails, the exit code that's chosen for the report is 0 just if every
   gateway has answered with the new generation alone, and no laptop is locked out.
@@ -238,8 +254,8 @@ and whose management server reaches only laptops that have a route. They add kil
 lost or late calls, and compare the reports with the truth in generated companies of two to six
 gateways, with and without pilots and halts. Scripts also run the built program on two gateways of
 each role, on 50,000 laptops, of which it switches 500, with a pilot of 20,000, with 20,000
-write-offs, and with `retire` during a run. Only one test has a laptop go back to an older token after
-it has connected.
+write-offs, and with `retire` during a run. The generated companies include laptops on withdrawn
+generations, and the fake counts a token that a laptop would have to go back to.
 
 ### Checked at run time
 A survey counts as no answer if it names another gateway, has no list of laptops, lists one twice,

@@ -95,6 +95,21 @@ pub spec fn in_pilot(fleet: Fleet, name: Str) -> Bool {
     }
 }
 
+// Returns the generation that a laptop gets in with, if it's listed on this one. When its token is
+// refused, it goes back to the older ones that it holds.
+pub fn working_generation(accepted: Generations, listed: Generation) -> Generation? {
+  accepted.last_where(generation => generation <= listed)
+}
+
+// Returns the accepted generation that the laptop counts as on.
+fn Gateway.generation_of(self, laptop: Str) -> Generation? {
+  claim every generation: Generation {
+    (result == generation) == counts_as_on(self, laptop, generation)
+  }
+
+  working_generation(@accepted, try @laptops.get(laptop))
+}
+
 pub fn Fleet.is_written_off(self, laptop: Str) -> Bool { @records.write_offs.has(laptop) }
 
 pub fn Fleet.is_halted(self, name: Str) -> Bool { @records.halts.has(name) }
@@ -148,19 +163,18 @@ pub fn Fleet.is_stranger(self, laptop: Str) -> Bool {
   @gateways.all((_, gateway) => gateway.contact is not :unknown and not gateway.laptops.has(laptop))
 }
 
-// Returns the gateways whose last answers accept the laptop's token, in the operator's order. This
-// is for a warning, so a gateway counts even if it has fallen silent or been ordered to retire it.
+// Returns the gateways whose last answers would let the laptop in, in the operator's order. This is
+// for a warning, so a gateway counts even if the route through it is in doubt.
 pub fn Fleet.gateways_open_to(self, laptop: Str) -> List<Text> {
   claim every name: Text {
     result.has(name)
       == (@gateways.get(name) is some(gateway)
-        and gateway.laptops.get(laptop) is some(used)
-        and gateway.accepted.has(used))
+        and any generation in gateway.accepted { counts_as_on(gateway, laptop, generation) })
   }
 
   var open = List<Text>()
   for name, gateway in @gateways {
-    if gateway.laptops.get(laptop) is some(used) and gateway.accepted.has(used) { open.push(name) }
+    if gateway.generation_of(laptop) is not none { open.push(name) }
   }
 
   open
@@ -190,8 +204,7 @@ pub fn Fleet.has_route_around(self, avoided: Str?, laptop: Str) -> Bool {
 }
 
 fn Gateway.may_admit(self, laptop: Str) -> Bool {
-  if @contact is not :current { return true }
-  @laptops.get(laptop) is some(used) and @accepted.has(used)
+  @contact is not :current or @generation_of(laptop) is not none
 }
 
 // Returns false only if the gateways' answers rule out every route.
@@ -239,7 +252,7 @@ pub fn Fleet.keepers(
   require @gateways.has(name)
   claim every laptop: Text {
     result.has(laptop)
-      == (@gateways[name].laptops.get(laptop) == generation
+      == (counts_as_on(@gateways[name], laptop, generation)
         and not @records.write_offs.has(laptop)
         and (spare_routes is :keep
           or @why_spare_routes_stay(name, generation) is not none
@@ -248,8 +261,12 @@ pub fn Fleet.keepers(
 
   may_cut = spare_routes is :cut and @why_spare_routes_stay(name, generation) is none
   var keepers = List<Text>()
-  for laptop, used in @gateways[name].laptops {
-    if used != generation or @is_written_off(laptop) { continue }
+  gateway = @gateways[name]
+  for laptop, listed in gateway.laptops {
+    if working_generation(gateway.accepted, listed) != generation or @is_written_off(laptop) {
+      continue
+    }
+
     if not may_cut or not @has_route_around(name, laptop) { keepers.push(laptop) }
   }
 
@@ -267,7 +284,7 @@ pub fn Fleet.spare_users(
   require @gateways.has(name)
   claim every laptop: Text {
     result.has(laptop)
-      == (@gateways[name].laptops.get(laptop) == generation
+      == (counts_as_on(@gateways[name], laptop, generation)
         and not @records.write_offs.has(laptop)
         and not @keepers(name, generation, spare_routes).has(laptop))
   }
@@ -290,6 +307,20 @@ pub fn Fleet.stranded(self, name: Str) -> List<Text> {
   gateway.laptops.keys().filter(laptop => {
     not gateway.accepted.has(gateway.laptops[laptop]) and not @is_written_off(laptop)
   })
+}
+
+// Whether adding the generation would make a laptop count as on it, in place of its real way back.
+// That happens if the laptop is listed on a later one, which has been withdrawn.
+pub fn Fleet.would_hide_way_back(self, name: Str, added: Generation) -> Bool {
+  require @gateways.has(name)
+  claim result
+    == (not @gateways[name].accepted.is_empty() and any laptop, listed in @gateways[name].laptops {
+      listed > added and not @records.write_offs.has(laptop)
+    })
+
+  gateway = @gateways[name]
+  not gateway.accepted.is_empty()
+    and gateway.laptops.any((laptop, listed) => listed > added and not @is_written_off(laptop))
 }
 
 // Returns the laptops that are stranded at some gateway, and have no route to management left.

@@ -43,9 +43,18 @@ test "a laptop is stranded if its generation is gone, unless it's written off" {
   expect fleet.stranded("wifi") == ["bo"]
 }
 
+test "a laptop counts as on the newest accepted generation that isn't later than its own" {
+  (listed, counted) = each<(Generation, Generation?)>((0, none), (1, 1), (2, 1), (3, 3), (4, 3))
+  var fleet = halfway()
+  fleet.gateways["vpn"] = gateway(:remote_access, [1, 3], [("bo", listed)])
+  generation = each<Generation>(1, 3)
+  expect fleet.keepers("vpn", generation, :keep).has("bo") == (generation == counted)
+}
+
 test "a route isn't spare if the other one is in doubt" {
   var fleet = halfway()
-  match each("silent", "not accepted", "being retired") {
+  match each("silent", "not accepted", "withdrawn", "being retired") {
+    "withdrawn" => fleet.gateways["vpn"] = gateway(:remote_access, [1, 3], [("bo", 2)])
     "silent" => fleet.gateways["vpn"].contact = :stale
     "not accepted" => fleet.gateways["vpn"].accepted = [2]
     else => fleet.records.retirements.push(records.Retirement {

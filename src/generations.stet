@@ -14,11 +14,12 @@ pub fn should_add(fleet: Fleet, name: Str, new_generation: Generation) -> Bool {
   }
 
   // A gateway that has answered, and has only older generations and room for another, does get it
-  // unless it's halted.
+  // unless it's halted, or that would hide a laptop's way back.
   claim if fleet.gateways[name].contact is :current and not fleet.records.halts.has(name) {
     match fleet.gateways[name].accepted {
       [] => result
-      [only] => result == (only < new_generation)
+      [only] =>
+        result == (only < new_generation and not fleet.would_hide_way_back(name, new_generation))
       else => not result
     }
   }
@@ -28,6 +29,7 @@ pub fn should_add(fleet: Fleet, name: Str, new_generation: Generation) -> Bool {
     and not fleet.is_halted(name)
     and gateway.accepted.size < 2
     and gateway.accepted.all(generation => generation < new_generation)
+    and not fleet.would_hide_way_back(name, new_generation)
 }
 
 // Returns the generation that the gateway can do without, if there is one. It's only ever the older

@@ -2321,6 +2321,29 @@ test "a laptop that's awake on a withdrawn generation is told to keep its way ba
   })
 }
 
+test "a laptop that never held the older token keeps it alive, and stays in the report" {
+  with_withdrawal(["vpn"], () => {
+    Peers.enroll("cy", is_awake: true, generation: 2)
+    report = run_command(quick_run).stdout
+    expect gateways_accepting(1) == ["vpn"] and listed_keepers(report, "vpn", 1) == ["cy"]
+    expect listed_lines(report, "vpn", "It no longer accepts") == ["cy: awake, has another route"]
+  })
+}
+
+test "no generation is added between a withdrawn one and the way back from it" {
+  Peers.enroll("bo", is_awake: false)
+  Peers.link("bo", "mdm", 3)
+  with_company(2, () => {
+    report = run_command(quick_run).stdout
+    expect gateways_accepting(2) == ["wifi", "vpn"]
+      and section_of(report, "mdm")[0]
+        == "  Generation 2 can't be added while a laptop is listed on a later one."
+
+    write_off_laptop("bo")
+    expect run_command(quick_run).exit_code == 0
+  })
+}
+
 test "whatever is withdrawn, and whichever number is next, nobody is locked out" (seed: u64) {
   set_time_limit(300s)
   var rng = random.new(seed)

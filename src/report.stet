@@ -77,6 +77,8 @@ fn Report.gateway_lines(self, name: Str, gateway: Gateway) -> List<Text> {
     lines.push(match gateway.accepted {
       [older, _] =>
         "  Generation {@new_generation} has no room until generation {older} is retired."
+      _ if @fleet.would_hide_way_back(name, @new_generation) =>
+        "  Generation {@new_generation} can't be added while a laptop is listed on a later one."
       else => "  Generation {@new_generation} hasn't been added."
     })
   }

@@ -1,6 +1,6 @@
 // Moves one laptop to a newer token at one gateway.
 import error
-import ./fleet { Fleet, Generation, in_pilot }
+import ./fleet { Fleet, Generation, Generations, in_pilot, working_generation }
 import ./gateway_api { GatewayApi }
 import ./server_api { ServerApi }
 
@@ -75,6 +75,7 @@ pub Refused is Shown {
 pub fn switch(
   server: ServerApi,
   gateway: GatewayApi,
+  accepted: Generations,
   laptop: Str,
   generation: Generation,
 ) -> Outcome {
@@ -93,12 +94,15 @@ pub fn switch(
       and last GatewayApi.latest_connection returned seen
       and seen < generation)
 
-  // The laptop is told to keep the token that last worked, and the new one never takes its place.
+  // The laptop is told to keep the token that last worked, or the one that it would go back to if
+  // that has been withdrawn. The new one never takes its place.
   claim before ServerApi.install(_, who, place, installed, _, kept) {
     last GatewayApi.latest_connection(witness, asked) returned seen
       and witness.name == place
       and asked == who
-      and kept == seen
+      and kept <= seen
+      and (accepted.has(kept) or (kept == seen and every other in accepted { other > seen }))
+      and (every other in accepted { other <= kept or other > seen })
       and kept < installed
   }
 
@@ -120,11 +124,12 @@ pub fn switch(
   }
 
   // The survey may be a poll old, and the way back has to be the token that works now.
-  working = gateway.latest_connection(laptop)
-  if working >= generation { return :already_switched }
+  latest = gateway.latest_connection(laptop)
+  if latest >= generation { return :already_switched }
+  way_back = working_generation(accepted, latest) else latest
 
   token = gateway.issue_token(laptop, generation)
-  server.install(laptop, gateway.name, generation, token, keep: working)
+  server.install(laptop, gateway.name, generation, token, keep: way_back)
 
   // Reconnecting can cut off the reply, and a laptop can be wrong about its own success. So the
   // gateway decides, whatever this call says.

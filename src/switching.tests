@@ -12,6 +12,7 @@ fn switch_with(take replies: List<web.SendResult>) -> (Outcome?, Int) {
     switch(
       ServerApi { client: client() },
       GatewayApi { name: "wifi", client: client() },
+      [1, 2],
       "ann",
       2,
     ) catch _ {
@@ -46,6 +47,7 @@ test "a laptop is refused only if the server says that it tried, and the gateway
     _ = switch(
       ServerApi { client: client() },
       GatewayApi { name: "wifi", client: client() },
+      [1, 2],
       "ann",
       2,
     )

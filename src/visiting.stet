@@ -95,10 +95,11 @@ fn take_turn(setup: Config, turn: Visit) {
 // Returns false if a switch was tried, and failed.
 fn visit(setup: Config, gateway: GatewayApi, laptop: Str) -> Bool {
   // Each switch is decided afresh, so one isn't begun once a write-off or a halt has been noticed.
-  claim before switching.switch(_, place, who, generation) {
+  claim before switching.switch(_, place, accepted, who, generation) {
     who == laptop
       and last Board.fleet returned known
       and known.gateways.has(place.name)
+      and accepted == known.gateways[place.name].accepted
       and not switching.is_held_back(known, place.name, who)
       and switching.destination(known, place.name, who, setup.new_generation) == generation
   }
@@ -114,9 +115,11 @@ fn visit(setup: Config, gateway: GatewayApi, laptop: Str) -> Bool {
     }
   }
 
+  fleet = Board.fleet()
   generation =
-    switching.due_switch(Board.fleet(), gateway.name, laptop, setup.new_generation) else return true
-  outcome = switching.switch(setup.server, gateway, laptop, generation) catch e {
+    switching.due_switch(fleet, gateway.name, laptop, setup.new_generation) else return true
+  accepted = fleet.gateways[gateway.name].accepted
+  outcome = switching.switch(setup.server, gateway, accepted, laptop, generation) catch e {
     if not tasks.is_canceled() and Board.set_problem(gateway.name, laptop, "{e}") {
       board.log(gateway.name, "couldn't switch {laptop}: {e}")
     }
