@@ -2268,6 +2268,58 @@ test "retire sends no order that it can't save, and saves nothing if it has none
   })
 }
 
+// ## Orders that are tried again
+
+// The gateway doesn't carry out an order for this generation. It says to try again in five seconds,
+// or with `:stall` says nothing.
+fn put_off_orders(gateway: Str, generation: Int, response: scenarios.PeerResponse = :status(503)) {
+  headers: List<(Text, Text)> = [("retry-after", "5")]
+  set_peer_behavior(gateway, Behavior { path: "/generations/{generation}", response, headers })
+}
+
+test "a run doesn't repeat an order to retire after a halt or a reinstatement" {
+  (halts, reinstates) = (each(true, false), each(true, false))
+  with_leak(() => {
+    write_off_laptop("bo")
+    for name in ["wifi", "vpn"] { halt_gateway(name) }
+    put_off_orders("mdm", 1, each<scenarios.PeerResponse>(:status(503), :stall))
+    since = checkpoint()
+    process = start_command("run --deadline 13s --poll 200ms")
+    wait(1s)
+    set_peer("mdm", :ok)
+    if halts { halt_gateway("mdm") }
+    if reinstates { reinstate_laptop("bo") }
+    expect process.wait_for_exit(20s) == 1
+
+    is_forbidden = halts or reinstates
+    expect since.outgoing_calls("DELETE").size == if is_forbidden { 1 } else { 2 }
+    expect Peers.accepted["mdm"].has(1) == is_forbidden
+  })
+}
+
+test "retire doesn't repeat its order after a halt, and says why" {
+  with_leak(() => {
+    put_off_orders("vpn", 1)
+    process = start_command("retire vpn 1")
+    wait(1s)
+    set_peer("vpn", :ok)
+    halt_gateway("vpn")
+    expect process.wait_for_exit(10s) == 1 and Peers.accepted["vpn"] == [1, 2]
+    expect process.stderr().contains("vpn is halted (audit). Resume it first.")
+  })
+}
+
+test "a run doesn't repeat an order to add a generation after a halt" {
+  with_company(2, () => {
+    put_off_orders("vpn", 2)
+    process = start_command("run --deadline 13s --poll 200ms")
+    wait(1s)
+    set_peer("vpn", :ok)
+    halt_gateway("vpn")
+    expect process.wait_for_exit(20s) == 1 and Peers.accepted["vpn"] == [1]
+  })
+}
+
 // ## Withdrawn generations
 
 // A pilot has switched bo to generation 2, which is then withdrawn by hand at these gateways. The
