@@ -22,11 +22,16 @@ pub fn GatewayApi.survey(self) -> Survey {
   survey
 }
 
+// An order is sent once, so that a claim about one of these calls is about every try.
 pub fn GatewayApi.add(self, generation: Generation) {
+  claim web.Http.send.calls.size <= 1
+
   _ = @client.request("/generations/{generation}", web.Request { method: "PUT" })
 }
 
 pub fn GatewayApi.retire(self, generation: Generation) {
+  claim web.Http.send.calls.size <= 1
+
   _ = @client.request("/generations/{generation}", web.Request { method: "DELETE" })
 }
 

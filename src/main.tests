@@ -5,7 +5,7 @@ import unix
 import server/scenarios {
   Behavior, CommandResult, Peers, check_all_or_nothing, check_concurrent, checkpoint, move_clock,
   read_file, run_command, set_disk_fault, set_peer, set_peer_behavior, start_command, wait,
-  write_file,
+  wait_for, write_file,
 }
 import ./company { Company, Laptop, config_text, gateway_names, is_route }
 
@@ -2318,6 +2318,63 @@ test "a run doesn't repeat an order to add a generation after a halt" {
     halt_gateway("vpn")
     expect process.wait_for_exit(20s) == 1 and Peers.accepted["vpn"] == [1]
   })
+}
+
+// Each sends the VPN an order. Bo is written off, and has the wireless too.
+table Sender | command: Str                           | generation: Int | cuts: Bool {
+  adding     | "run --deadline 25s --poll 1s"         | 3               | false
+  waiting    | "run --deadline 25s --poll 1s"         | 1               | false
+  last_round | "run --deadline 0s"                    | 1               | false
+  cutting    | "run --deadline 0s --cut-spare-routes" | 1               | true
+  retire     | "retire vpn 1"                         | 1               | true
+}
+
+type Setback = busy | too_many_calls | no_answer | hangs_up
+
+test "whatever sends an order and whatever delays it, it's tried again just if it's still allowed" (
+  sender: Sender,
+  setback: Setback,
+  is_third_try: Bool,
+  halted: Set<GatewayName>,
+  reinstates: Bool,
+) {
+  set_time_limit(300s)
+  with_leak(() => {
+    // Cy makes sure that the wireless stays.
+    Peers.enroll("cy", is_awake: false, gateways: ["wifi", "mdm"])
+    write_off_laptop("bo")
+    if sender is :adding {
+      Peers.accepted["vpn"] = [2]
+      write_file("rotation.json", config_text(3))
+    }
+
+    path = "/generations/{sender.generation}"
+    match setback {
+      :busy => put_off_orders("vpn", sender.generation)
+      :too_many_calls => put_off_orders("vpn", sender.generation, :status(429))
+      :no_answer => put_off_orders("vpn", sender.generation, :stall)
+      :hangs_up => set_peer_behavior("vpn", Behavior { path, response: :drop, delay: 5s })
+    }
+
+    since = checkpoint()
+    _ = start_command(sender.command)
+    tries = if is_third_try { 2 } else { 1 }
+    wait_for(15s, () => orders_to("vpn", path, since) == tries)
+    set_peer("vpn", :ok)
+    for name in halted { halt_gateway(name.name) }
+    if reinstates { reinstate_laptop("bo") }
+    wait(30s)
+
+    needs_cut = reinstates and sender is not :adding
+    is_allowed = not halted.has(:vpn) and (not needs_cut or (sender.cuts and halted.is_empty()))
+    expect orders_to("vpn", path, since) == if is_allowed { tries + 1 } else { tries }
+  })
+}
+
+type GatewayName = wifi | vpn | mdm
+
+fn orders_to(gateway: Str, path: Str, since: scenarios.Checkpoint) -> Int {
+  since.outgoing_calls("").count(call => call.peer == gateway and call.contains(path))
 }
 
 // ## Withdrawn generations
