@@ -27,6 +27,8 @@
 12. No spare route is cut while any gateway is halted, or at a gateway in its pilot.
 13. `retire` retires nothing but the generation that it names, at the gateway that it names.
 14. `retire` exits with 0 only after the gateway has said that it doesn't accept that generation.
+15. No try of an order goes out, first or repeated, if a halt or a reinstatement that the command has
+    had a poll to notice rules it out.
 
 ## Other rules
 - The gateways and the management server speak PROTOCOL.md. Real equipment needs an adapter that
@@ -79,8 +81,10 @@
 - A run notices a write-off at its next poll, and a switch that has begun is finished. A name isn't
   checked when it's written off, but the report marks one that no gateway knows.
 - A run keeps waiting for laptops that are held back. A halt alone doesn't affect the exit code.
-- A halt also stops a retirement that was ordered before it from being sent, or sent again. A halt of
-  a gateway that's no longer in rotation.json has no effect until that gateway is put back.
+- An order to add or retire is tried up to three times in 30 seconds, and the records are read before
+  each try. A retirement that they stop stays in the records, since an earlier try may still arrive.
+  `retire` then exits with 1 and says why, unless its gateway says that the generation is gone.
+- A halt of a gateway that's no longer in rotation.json has no effect until that gateway is put back.
 - A release is for one generation, and can't be undone. It doesn't lift a halt. Releasing again asks
   the gateway again, and one that now falls short makes it exit with 1, but stays released.
 - A gateway that has fallen silent is reported as in its pilot if its last answer put it there.

@@ -157,10 +157,6 @@ All of this assumes that the services keep the promises in PROTOCOL.md.
 The proofs are about the gateways' latest answers and the records as they were read. They say nothing
 of what has changed since, or of a token that was installed but never used.
 
-The proofs cover the first try of a call to a gateway, and not its retries. If the gateway is busy or
-doesn't answer, the call may be sent twice more within 30 seconds, even after a `halt` or a `reinstate`
-(see [REVIEWS.md](REVIEWS.md)).
-
 A laptop has a *route* to management if a wireless or remote-access gateway and a management gateway
 both accept its token. A route is *in doubt* if one of them is silent or has been ordered to retire that
 generation, or if the laptop would have to go back to an older token. Such a route doesn't count below,
@@ -176,6 +172,8 @@ Retiring and adding:
 - A gateway is told to retire only the generation that was decided on, and only after a save of
   records that have the order has succeeded. That save leaves the write-offs as they were, and no
   command's save leaves out an order that it read.
+- Each try of an order to add or retire, first or repeated, is decided afresh on records that were
+  read for that try.
 - A gateway is told to add only the new generation, and only if it has room and nothing as new.
 - No decision adds, retires or switches anything at a gateway that is silent, halted or past the new
   generation. At any other, a run decides to add that generation if it's missing, there's room and only
@@ -245,7 +243,8 @@ The report:
   gives for a halt, and that it obeys one that it can't save.
 - The order of switches, that they begin without waiting for another poll, that a laptop has only one
   at a time, and that a slow gateway doesn't stop the others.
-- The retries, the deadline and Ctrl-C. `--at-once` and `--poll` are proved to reach the code that
+- That an order that's still allowed is tried again, the other retries, the deadline and Ctrl-C.
+  `--at-once` and `--poll` are proved to reach the code that
   visits laptops, but that they're obeyed is tested.
 - That the work gets finished, and that running it again after a kill carries on.
 

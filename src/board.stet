@@ -1,12 +1,14 @@
 // What the tasks of one run have learned so far.
 import error
 import io
+import semaphore
 import system
 import tasks
 import ./braking { Trial, keeps_decisions }
 import ./fleet { Fleet }
 import ./gateway_api { GatewayApi, Survey }
 import ./records { Records }
+import ./store
 
 pub shared port Board = Findings {
   fleet,
@@ -24,6 +26,9 @@ pub shared port Board = Findings {
 // This is woken after every survey, whether or not the gateway answered, and after a run has read
 // the records or added a trial.
 pub const news = tasks.Notify.new()
+
+// Tasks take turns to read the records, so that older ones never replace newer ones on the board.
+pub shared port ReadingTurn = semaphore.Semaphore
 
 // Why the latest try at a switch failed, by gateway and laptop.
 pub type Problems = Map<(Text, Text), LogLine>
@@ -130,6 +135,24 @@ pub fn Findings.clear_problem(edit self, gateway: Str, laptop: Str) {
 
   key: (Text, Text) = (gateway, laptop)
   @failed_switches.swap_remove(key)
+}
+
+// Another process may have written off or reinstated a laptop, or halted or released a gateway.
+pub fn load_records() {
+  claim if succeeds {
+    last store.load returned loaded
+      and last Board.set_records(given) returned _
+      and identical(given, loaded)
+  }
+
+  semaphore.with_permit(
+    ReadingTurn,
+    () => Board.set_records(store.load()),
+  ) catch tasks.CancelReason(_) {
+    fail io.error("state", :canceled)
+  }
+
+  news.wake_all()
 }
 
 pub fn survey(gateway: GatewayApi) {

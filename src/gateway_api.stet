@@ -23,17 +23,39 @@ pub fn GatewayApi.survey(self) -> Survey {
 }
 
 // An order is sent once, so that a claim about one of these calls is about every try.
-pub fn GatewayApi.add(self, generation: Generation) {
+pub fn GatewayApi.add(self, generation: Generation) -> web.SendResult {
   claim web.Http.send.calls.size <= 1
 
-  _ = @client.request("/generations/{generation}", web.Request { method: "PUT" })
+  @client.send("/generations/{generation}", web.Request { method: "PUT", effect: :once })
 }
 
-pub fn GatewayApi.retire(self, generation: Generation) {
+pub fn GatewayApi.retire(self, generation: Generation) -> web.SendResult {
   claim web.Http.send.calls.size <= 1
 
-  _ = @client.request("/generations/{generation}", web.Request { method: "DELETE" })
+  @client.send("/generations/{generation}", web.Request { method: "DELETE", effect: :once })
 }
+
+// Either order is a write that's safe to repeat.
+fn any_order() -> web.Request { web.Request { method: "PUT" } }
+
+// Repeats an order as the client would, but stops as soon as `try_once` fails. So each try can
+// check that the order is still allowed.
+pub fn GatewayApi.with_retries<E>(self, try_once: fn() -> web.SendResult fails E) -> web.SendResult
+    fails E {
+  retry = @client.retry else return try_once()
+  var objection: E? = none
+  sent = web.with_retries(any_order(), web.Retry { ..retry, keep_last_response: true }, () => {
+    try_once() catch e {
+      objection = e
+      :invalid("the order was called off")
+    }
+  })
+
+  if take objection is some(e) { fail e }
+  sent
+}
+
+pub fn require_success(take sent: web.SendResult) { _ = sent.require_success(any_order()) }
 
 data Connection is Json { generation: Generation }
 

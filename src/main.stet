@@ -2,10 +2,11 @@
 import cli
 import client
 import io
+import semaphore
 import sockets
 import tasks
 import time
-import ./board { Board, Findings }
+import ./board { Board, Findings, ReadingTurn }
 import ./config { Config }
 import ./fleet { Fleet, Generation, Pilot, SpareRoutes, is_locked_out }
 import ./records { Records }
@@ -21,8 +22,10 @@ import ./tending
 import ./visiting
 
 // The functions that have the safety claims are the only ways to change a gateway or a laptop.
-claim never uses GatewayApi.add except [tending.add_if_room]
+claim never uses GatewayApi.add except [tending.try_adding]
 claim never uses GatewayApi.retire except [tending.retire_if_free, tending.retire_now]
+claim never uses GatewayApi.retire except [tending.try_retiring_if_free, tending.try_retiring_now]
+claim never uses tending.try_adding except [tending.add_if_room]
 claim never uses tending.retire_now except [retire]
 claim never uses ServerApi.install except [switching.switch]
 claim never uses ServerApi.connect except [switching.switch]
@@ -365,9 +368,9 @@ fn try_retiring(setup: Config, name: Str, generation: Generation) -> u8? {
 
   if retiring.is_gone(Board.fleet().gateways[name], generation) { return 0 }
   refusal: retiring.Obstacle? = {
-    tending.retire_now(gateway, generation, setup.new_generation)
+    late_refusal = tending.retire_now(gateway, generation, setup.new_generation)
     rotation.survey_all([gateway])
-    none
+    late_refusal
   } catch e {
     match e {
       retiring.Obstacle(obstacle) => obstacle
@@ -409,7 +412,7 @@ fn main() -> u8 {
     }
   }
 
-  with Http = client.new_pool(quiet: true) {
+  with Http = client.new_pool(quiet: true), ReadingTurn = semaphore.Semaphore.new(1) {
     match options.command {
       :run(details) => run(setup, details)
       :status => status(setup)

@@ -790,9 +790,16 @@ test "a laptop may fall asleep at any step, and finish when it next wakes" {
   orders = each(1..6)
   Peers.laptops["ann"].orders_left = orders
   with_company(2, () => {
+    since = checkpoint()
     report = run_command("run --deadline 1m").stdout
-    for index, gateway in gateway_names {
-      expect Peers.accepted[gateway].has(1) == (orders < 2 * (index + 1))
+
+    // Each switch takes two orders, and whichever gateway is ready first goes first.
+    finished = since.outgoing_calls("POST /install")
+      .first_items(orders / 2)
+      .map(call => "{json.parse(call.body).at("gateway").text()}")
+    expect Set.of(finished).size == orders / 2
+    for gateway in gateway_names {
+      expect Peers.accepted[gateway].has(1) == not finished.has(gateway)
     }
 
     expect report.contains("ann: absent")
@@ -2306,6 +2313,29 @@ test "retire doesn't repeat its order after a halt, and says why" {
     halt_gateway("vpn")
     expect process.wait_for_exit(10s) == 1 and Peers.accepted["vpn"] == [1, 2]
     expect process.stderr().contains("vpn is halted (audit). Resume it first.")
+  })
+}
+
+test "retire still repeats its order after another retirement, if the gateways' new answers allow it" {
+  with_leak(() => {
+    put_off_orders("vpn", 1)
+    process = start_command("retire vpn 1")
+    wait(1s)
+    set_peer("vpn", :ok)
+    Peers.link("bo", "wifi", 2)
+    expect run_command("retire wifi 1") == CommandResult {}
+    expect process.wait_for_exit(10s) == 0 and gateways_accepting(1) == ["mdm"]
+  })
+}
+
+test "retire succeeds if its first try was carried out, though a halt stops the second" {
+  with_leak(() => {
+    set_peer_behavior("vpn", Behavior { path: "/generations/1", response: :slow(15s) })
+    process = start_command("retire vpn 1")
+    wait(1s)
+    Peers.accepted["vpn"] = [2]
+    halt_gateway("vpn")
+    expect process.wait_for_exit(11s) == 0
   })
 }
 

@@ -18,10 +18,10 @@ pub data Schedule { deadline: Moment, poll: Duration, max_visits: Int }
 // Returns when the rotation is finished, the deadline has come, or the caller is canceled.
 pub fn work(setup: Config, schedule: Schedule) {
   // No task starts until the write-offs are known, or one could give a token to a stolen laptop.
-  claim before visiting.visit_laptops { load_records returned _ }
-  claim before tending.tend { load_records returned _ }
+  claim before visiting.visit_laptops { board.load_records returned _ }
+  claim before tending.tend { board.load_records returned _ }
 
-  load_records()
+  board.load_records()
   tasks.cancel_when(
     () => wait_for_end(setup, schedule),
     () => _ = tasks.all(
@@ -35,21 +35,9 @@ pub fn work(setup: Config, schedule: Schedule) {
   )
 }
 
-fn load_records() {
-  claim if succeeds {
-    last store.load returned loaded
-      and last Board.set_records(given) returned _
-      and identical(given, loaded)
-  }
-
-  Board.set_records(store.load())
-  board.news.wake_all()
-}
-
 fn wait_for_end(setup: Config, schedule: Schedule) {
   loop {
-    // Another process may have written off a laptop, or halted or released a gateway.
-    load_records()
+    board.load_records()
     if is_finished(Board.fleet(), setup.new_generation) { return }
 
     // The clock is read each time, in case this machine has been asleep too.

@@ -1,5 +1,7 @@
 // Adds and retires a gateway's generations.
+import error
 import io
+import web
 import ./board { Board }
 import ./braking
 import ./fleet { Fleet, Generation, SpareRoutes }
@@ -28,9 +30,22 @@ fn add_if_room(gateway: GatewayApi, new_generation: Generation) {
   }
 
   if not generations.should_add(Board.fleet(), gateway.name, new_generation) { return }
-  gateway.add(new_generation)
+  gateway_api.require_success(gateway.with_retries(() => try_adding(gateway, new_generation)))
   board.log(gateway.name, "added generation {new_generation}")
   board.survey(gateway)
+}
+
+fn try_adding(gateway: GatewayApi, new_generation: Generation) -> web.SendResult {
+  // Each try has its own reading of the records.
+  claim before GatewayApi.add { GatewayApi.add never called }
+  claim before Board.fleet { board.load_records returned _ }
+
+  board.load_records()
+  if not generations.should_add(Board.fleet(), gateway.name, new_generation) {
+    fail error.other("the order to add generation {new_generation} is no longer allowed")
+  }
+
+  gateway.add(new_generation)
 }
 
 pub fn retire_if_free(gateway: GatewayApi, new_generation: Generation, spare_routes: SpareRoutes) {
@@ -53,12 +68,37 @@ pub fn retire_if_free(gateway: GatewayApi, new_generation: Generation, spare_rou
   }
 
   generation = save_order(gateway.name, new_generation, spare_routes) else return
-
-  // The run may have halted the gateway while the order was being saved.
-  if Board.fleet().is_halted(gateway.name) { return }
-  gateway.retire(generation)
+  gateway_api.require_success(
+    gateway.with_retries(
+      () => try_retiring_if_free(gateway, generation, new_generation, spare_routes)
+    )
+  )
   board.log(gateway.name, "retired generation {generation}")
   board.survey(gateway)
+}
+
+fn try_retiring_if_free(
+  gateway: GatewayApi,
+  generation: Generation,
+  new_generation: Generation,
+  spare_routes: SpareRoutes,
+) -> web.SendResult {
+  // Each try is decided afresh, on its own reading of the records.
+  claim before Board.fleet { board.load_records returned _ }
+  claim before GatewayApi.retire(told, retired) {
+    GatewayApi.retire never called
+      and last Board.fleet returned known
+      and known.gateways.has(told.name)
+      and generations.retirable(known, told.name, new_generation, spare_routes) == retired
+  }
+
+  board.load_records()
+  if generations.retirable(Board.fleet(), gateway.name, new_generation, spare_routes)
+      != generation {
+    fail error.other("the order to retire generation {generation} is no longer allowed")
+  }
+
+  gateway.retire(generation)
 }
 
 // Decides under the records' lock, so that a laptop that has just been reinstated is counted.
@@ -113,10 +153,15 @@ fn save_order(name: Str, new_generation: Generation, spare_routes: SpareRoutes) 
 pub data Overtaken {}
 
 // Orders the retirement that the operator named. Only a later survey can show that it was obeyed,
-// so a call that fails is just logged.
-pub fn retire_now(gateway: GatewayApi, generation: Generation, new_generation: Generation) {
-  // The decision is given the gateways' latest answers, and records that were read under their
-  // lock.
+// so a call that fails is just logged. Fails with an obstacle if it orders nothing, and returns one
+// that stops it later, when an earlier try may have been carried out.
+pub fn retire_now(
+  gateway: GatewayApi,
+  generation: Generation,
+  new_generation: Generation,
+) -> retiring.Obstacle? {
+  // Each decision is given the gateways' latest answers, and the records that were last read. The
+  // first is made under their lock.
   claim before store.load { io.lock returned _ }
   claim before retiring.order(given, name, decided, target, _) {
     name == gateway.name
@@ -149,15 +194,50 @@ pub fn retire_now(gateway: GatewayApi, generation: Generation, new_generation: G
   }
 
   store.update((edit saved) => {
-    known = Board.fleet()
-    if saved.retirements != known.records.retirements { fail Overtaken {} }
+    add_named_order(edit saved, gateway.name, generation, new_generation)
 
-    // A refusal is explained from the records that it was decided on.
+    // Its own order doesn't overtake it.
     Board.set_records(saved)
-    var fleet = Fleet { ..known, records: saved }
-    retiring.order(edit fleet, gateway.name, generation, new_generation, Clock.now())
-    saved = fleet.records
   })
 
-  gateway.retire(generation) catch e { board.log(gateway.name, "{e}") }
+  sent = gateway.with_retries(
+    () => try_retiring_now(gateway, generation, new_generation)
+  ) catch retiring.Obstacle(obstacle) {
+    return obstacle
+  }
+
+  gateway_api.require_success(sent) catch e { board.log(gateway.name, "{e}") }
+  none
+}
+
+fn try_retiring_now(
+  gateway: GatewayApi,
+  generation: Generation,
+  new_generation: Generation,
+) -> web.SendResult {
+  // Each try is decided afresh, on its own reading of the records.
+  claim before GatewayApi.retire {
+    GatewayApi.retire never called and store.load returned _ and retiring.order returned _
+  }
+
+  var saved = store.load()
+  add_named_order(edit saved, gateway.name, generation, new_generation)
+  gateway.retire(generation)
+}
+
+// Puts the order in these records, or fails if they don't allow it.
+fn add_named_order(
+  edit saved: Records,
+  name: Str,
+  generation: Generation,
+  new_generation: Generation,
+) {
+  known = Board.fleet()
+  if saved.retirements != known.records.retirements { fail Overtaken {} }
+
+  // A refusal is explained from the records that it was decided on.
+  Board.set_records(saved)
+  var fleet = Fleet { ..known, records: saved }
+  retiring.order(edit fleet, name, generation, new_generation, Clock.now())
+  saved = fleet.records
 }
