@@ -1554,6 +1554,27 @@ test "whatever fails, a halt is saved whole or not at all" {
   with_company(2, () => check_all_or_nothing("halt wifi vpn --reason audit", reads: ["status"]))
 }
 
+test "a laptop that's written off or halted while it sleeps isn't switched when it wakes" {
+  (command, switched) =
+    each<(Text, List<Text>)>(("write-off bo", []), ("halt vpn", ["wifi", "mdm"]))
+  Peers.order_delay_ms = 10
+  Peers.enroll("bo", is_awake: false)
+  with_company(2, () => {
+    set_peer_behavior("server", Behavior { path: "/awake", delay: 1s })
+    process = start_command("run --deadline 17s")
+    wait(10500ms)
+    if command == "halt vpn" { halt_gateway("vpn") } else { write_off_laptop("bo") }
+    wait(1s)
+    Peers.laptops["bo"].is_awake = true
+    expect process.wait_for_exit(10s) is not none and given_tokens("bo", 2) == switched
+  })
+}
+
+// Returns the gateways for which the laptop holds a token of this generation.
+fn given_tokens(laptop: Str, generation: Int) -> List<Text> {
+  gateway_names.filter(gateway => Peers.laptops[laptop].tokens.has((gateway, generation)))
+}
+
 // ## The pilot
 
 const quick_run = "run --deadline 3s --poll 200ms"
