@@ -1570,6 +1570,30 @@ test "a laptop that's written off or halted while it sleeps isn't switched when 
   })
 }
 
+test "whenever a hold is put on a sleeping laptop, and however slow the services, it's obeyed" (
+  seed: u64,
+) {
+  set_time_limit(300s)
+  var rng = random.new(seed)
+  Peers.order_delay_ms = 10
+  Peers.enroll("bo", is_awake: false)
+  with_company(2, () => {
+    for name in gateway_names + ["server"] {
+      path = if name == "server" { "/awake" } else { "/status" }
+      set_peer_behavior(name, Behavior { path, delay: 100ms * rng.below(15) })
+    }
+
+    _ = start_command("run --deadline 1h --poll {rng.between(2, 6)}s")
+    wait(100ms * rng.below(150))
+    halted: Text? = if rng.chance(0.5) { pick(edit rng, gateway_names) } else { none }
+    if halted is some(name) { halt_gateway(name) } else { write_off_laptop("bo") }
+    Peers.laptops["bo"].is_awake = true
+    wait(15s)
+    expect given_tokens("bo", 2)
+      == gateway_names.filter(name => halted is some(other) and other != name)
+  })
+}
+
 // Returns the gateways for which the laptop holds a token of this generation.
 fn given_tokens(laptop: Str, generation: Int) -> List<Text> {
   gateway_names.filter(gateway => Peers.laptops[laptop].tokens.has((gateway, generation)))

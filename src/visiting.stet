@@ -8,6 +8,7 @@ import ./fleet { Fleet, Generation }
 import ./gateway_api { GatewayApi }
 import ./lineup { Lineup, Visit }
 import ./records { Refusal }
+import ./server_api { ServerApi }
 import ./switching { Refused }
 
 const lineup_changed = tasks.Notify.new()
@@ -16,6 +17,11 @@ shared port Line = Lineup { end_shares, awake_laptops, set_awake, set_line, star
 
 // Runs until it's canceled.
 pub fn visit_laptops(setup: Config, poll: Duration, max_visits: Int) {
+  // The server's word that a laptop is awake is acted on only with records that were read after it.
+  claim before Lineup.set_awake {
+    after ServerApi.awake_laptops returned _ { board.load_records returned _ }
+  }
+
   with Line = Lineup.new(poll, share: max_visits.ceil_div(setup.gateways.size)) {
     _ = tasks.all(
       () => watch_server(setup, poll),
