@@ -78,8 +78,9 @@
 - A write-off lasts until it's undone, so it covers a later laptop of the same name. The gateways
   that still accept the laptop are named in the order of rotation.json, even one that has since
   fallen silent, and they don't affect the exit code.
-- A run notices a write-off at its next poll, and a switch that has begun is finished. A name isn't
-  checked when it's written off, but the report marks one that no gateway knows.
+- Once `write-off` or `halt` has exited, a poll of the management server that begins later starts no
+  switch that it forbids. A switch that has begun is finished.
+- A name isn't checked when it's written off, but the report marks one that no gateway knows.
 - A run keeps waiting for laptops that are held back. A halt alone doesn't affect the exit code.
 - An order to add or retire is tried up to three times in 30 seconds, and the records are read before
   each try. A retirement that they stop stays in the records, since an earlier try may still arrive.

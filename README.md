@@ -199,7 +199,8 @@ Switching:
   newest older one that's accepted, if any. It's given only the token that the gateway issued for it,
   and is told to connect only after the install has succeeded.
 - A run starts work only after it has read the records, and begins no switch for a laptop that it
-  knows to be written off.
+  knows to be written off. It reads them again after each of the management server's lists of awake
+  laptops, before it acts on that list.
 
 Holding back:
 - At a gateway that it knows to be halted, a run begins no switch, and no call to add or retire a

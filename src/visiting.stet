@@ -38,7 +38,11 @@ pub fn visit_laptops(setup: Config, poll: Duration, max_visits: Int) {
 
 fn watch_server(setup: Config, poll: Duration) {
   board.repeat("management server", poll, () => {
-    Line.set_awake(setup.server.awake_laptops().keys())
+    awake = setup.server.awake_laptops()
+
+    // A laptop may have been written off, or a gateway halted, while it slept.
+    board.load_records()
+    Line.set_awake(awake.keys())
     for gateway in setup.gateways { line_up(setup, gateway.name) }
   })
 }
