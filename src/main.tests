@@ -1,11 +1,13 @@
 // These tests run the real main against the fake company, on a simulated network, disk and clock.
+import file_details
+import io
 import json
 import random
 import unix
 import server/scenarios {
-  Behavior, CommandResult, Peers, check_all_or_nothing, check_concurrent, checkpoint, move_clock,
-  read_file, run_command, set_disk_fault, set_peer, set_peer_behavior, start_command, wait,
-  wait_for, write_file,
+  Behavior, CommandResult, Peers, check_all_or_nothing, check_concurrent, checkpoint, main_host,
+  move_clock, read_file, run_command, set_disk_fault, set_peer, set_peer_behavior, start_command,
+  wait, wait_for, write_file,
 }
 import ./company { Company, Laptop, config_text, gateway_names, is_route }
 
@@ -2450,6 +2452,74 @@ type GatewayName = wifi | vpn | mdm
 
 fn orders_to(gateway: Str, path: Str, since: scenarios.Checkpoint) -> Int {
   since.outgoing_calls("").count(call => call.peer == gateway and call.contains(path))
+}
+
+// ## Records that go away
+
+type Loss = linked_folder | folder | file | linked_file
+
+// Puts the links in place, before there are any records.
+fn prepare_for(loss: Loss) {
+  main_host()
+    .run_function(
+      () => match loss {
+        :linked_folder => {
+          io.make_folders("share")
+          file_details.make_symlink("share", "state")
+        }
+        :linked_file => {
+          io.make_folders("state")
+          io.save("state/real.json", "\{\}")
+          file_details.make_symlink("real.json", "state/records.json")
+        }
+        :folder | :file => {}
+      } catch e {
+        panic("the test's disk works: {e}")
+      }
+    )
+}
+
+fn lose_records(loss: Loss) {
+  main_host()
+    .run_function(
+      () => match loss {
+        :linked_folder => io.rename("share", "moved")
+        :folder => io.rename("state", "moved")
+        :file => io.remove("state/records.json")
+        :linked_file => io.remove("state/real.json")
+      } catch e {
+        panic("the test's disk works: {e}")
+      }
+    )
+}
+
+test "a run whose records go away ends with 3, and changes nothing that they held back" {
+  loss = each(Loss.all)
+  Peers.order_delay_ms = 10
+  for name in ["ann", "bo", "cy"] { Peers.enroll(name, is_awake: name != "bo") }
+  with_company(2, () => {
+    prepare_for(loss)
+    write_off_laptop("cy")
+    halt_gateway("vpn")
+    process = start_command(quick_run)
+    wait(1s)
+    lose_records(loss)
+    expect process.wait_for_exit(1s) == 3 and process.stdout().is_empty()
+    expect process.stderr().lines().last() is some(line) and line.contains("state")
+    expect Peers.accepted["vpn"] == [1] and Peers.laptops["cy"].tokens.size == 3
+    expect read_file("state/records.json") is none
+  })
+}
+
+test "a link to nothing isn't taken for a folder that has never had records" {
+  loss = each<Loss>(:linked_folder, :linked_file)
+  with_company(2, () => {
+    prepare_for(loss)
+    halt_gateway("vpn")
+    lose_records(loss)
+    command = each("status", "run --deadline 1m", "retire vpn 1", "write-off bo --reason lost")
+    expect_refusal(command, 3, "state")
+  })
 }
 
 // ## Withdrawn generations
