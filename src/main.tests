@@ -2511,6 +2511,51 @@ test "a run whose records go away ends with 3, and changes nothing that they hel
   })
 }
 
+// What might lead a run to do something, once its records have gone.
+type Temptation = waking | free_generation | busy_gateway | refusal_to_save | signal | new_folder
+
+test "however and whenever a run loses its records, it changes nothing more" (
+  loss: Loss,
+  temptation: Temptation,
+  starts_with_records: Bool,
+  polls_again: Bool,
+) {
+  set_time_limit(300s)
+  Peers.accepted["wifi"] = [1, 2]
+  Peers.enroll("bo", is_awake: false, gateways: ["vpn", "mdm"])
+  Peers.enroll("ann", is_awake: temptation is :refusal_to_save, gateways: ["vpn", "mdm"])
+  Peers.laptops["ann"].fails_at = "vpn"
+  with_company(2, () => {
+    configure(2, `"halt_after": 1`)
+    prepare_for(loss)
+    if starts_with_records { write_off_laptop("cy") }
+    if temptation is :busy_gateway { put_off_orders("vpn", 2) }
+
+    // Nobody uses the wireless, so the run saves an order to retire there.
+    process = start_command("run --deadline 10s --poll {if polls_again { "1s" } else { "1h" }}")
+    wait(500ms)
+    lose_records(loss)
+    since = checkpoint()
+    starts_afresh = temptation is :new_folder and loss is :folder
+    match temptation {
+      :waking => Peers.laptops["bo"].is_awake = true
+      :free_generation => Peers.laptops.clear()
+      :signal => process.signal(:int)
+      :new_folder => if starts_afresh { halt_gateway("wifi") }
+      :busy_gateway | :refusal_to_save => {}
+    }
+
+    expect process.wait_for_exit(15s) == if temptation is :signal { 130 } else { 3 }
+    expect process.stdout().is_empty() and process.stderr().contains("state")
+    for call in ["PUT", "DELETE"] { expect since.outgoing_calls(call).is_empty() }
+    expect Peers.laptops.get("bo") is none or Peers.laptops["bo"].tokens.size == 2
+    expect (read_file("state/records.json") is not none) == starts_afresh
+    if loss is :folder {
+      expect (read_file("state/records.lock") is not none) == starts_afresh
+    }
+  })
+}
+
 test "a link to nothing isn't taken for a folder that has never had records" {
   loss = each<Loss>(:linked_folder, :linked_file)
   with_company(2, () => {
