@@ -5,6 +5,9 @@
   laptop that's listed on 3 counts as on 2, which it never held, and 1 would be retired under it. Rule
   1 outranks that, so a run adds no generation while a laptop that isn't written off is listed on a
   later one at that gateway, and the report says so.
+- **Should the records carry an identity?** A run can't tell if `state/records.json` alone is removed
+  and another command starts fresh records before the run next reads them. It does notice that of the
+  whole folder, since `state/run.lock` goes with it. So removing that lock ends a run too.
 
 ## Rules that must always hold
 1. No laptop loses its last accepted route to management, even one that it would have to go back to,
@@ -29,6 +32,7 @@
 14. `retire` exits with 0 only after the gateway has said that it doesn't accept that generation.
 15. No try of an order goes out, first or repeated, if a halt or a reinstatement that the command has
     had a poll to notice rules it out.
+16. A halt or a write-off is obeyed until I undo it, or else the run stops.
 
 ## Other rules
 - The gateways and the management server speak PROTOCOL.md. Real equipment needs an adapter that
@@ -101,6 +105,9 @@
 - A service that fails is logged and tried again until the deadline. So is a retirement order that
   can't be saved, which isn't sent. Records that can't be read end the run, and it changes nothing
   until it has first read them.
+- Every command that needs the records exits with 3 if `state` or `state/records.json` is a link to
+  nothing, and so does `retire` if they go while it works. A command that starts after they have been
+  removed, with no link left, takes the folder for one that has never had any.
 - At the deadline the gateways are surveyed once more and what's free is retired, so one that hangs
   delays the report, by up to 30 seconds for each call. Ctrl-C, SIGTERM or SIGHUP prints the report
   within about a minute, and retires nothing more. A second Ctrl-C ends the command at once.

@@ -49,7 +49,8 @@ a folder that has a `rotation.json`:
 
 There may be several gateways of each role. Put each one's API key in `keys/gateway-NAME`, and the
 server's in `keys/server`. Write-offs, retirement orders, releases, halts and refusals are saved in
-`state/`. Keep that folder, and use just the one for a fleet.
+`state/`. Keep that folder, and use just the one for a fleet. If the records go away during a run, it ends
+with 3, and begins nothing more. `status` exits with 3 if `state` or the records' file is a link to nothing.
 
 | Command | What it does |
 |-|-|
@@ -231,7 +232,7 @@ The report:
 
 ### Only tested
 - The HTTP calls, reading rotation.json, and what the saved file holds. Also that the lock is held
-  until the save, and that a save survives a power cut.
+  until the save, that a save survives a power cut, and that a run stops if its records are gone.
 - The report's text, including which laptops it prints and when it calls a generation retired, and
   that the command then exits with the chosen code.
 - That `write-off` and `reinstate` change just the laptops that they name, and that a run notices at

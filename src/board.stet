@@ -181,14 +181,16 @@ pub fn log(service: Str, message: LogLine) {
   Log.line("{Clock.now()} {system.unquoted_line(service)}: {message}")
 }
 
-// Runs `step` at every poll until it's canceled. A failure is logged, unless it repeats the last.
-pub fn repeat(service: Str, poll: Duration, step: fn() fails error.Error | io.Error) {
+// Runs `step` at every poll until it's canceled, or finds that the records are gone. Any other
+// failure is logged, unless it repeats the last.
+pub fn repeat(service: Str, poll: Duration, step: fn() fails error.Error | io.Error | store.Gone) {
   var last_problem: LogLine? = none
   loop {
     problem: LogLine? = {
       step()
       none
     } catch e {
+      if e is store.Gone(gone) { fail gone }
       "{e}"
     }
 

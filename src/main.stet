@@ -16,7 +16,7 @@ import ./retiring
 import ./rotation { Schedule }
 import ./gateway_api { GatewayApi }
 import ./server_api { ServerApi }
-import ./store
+import ./store { Files, Seen }
 import ./switching
 import ./tending
 import ./visiting
@@ -412,7 +412,9 @@ fn main() -> u8 {
     }
   }
 
-  with Http = client.new_pool(quiet: true), ReadingTurn = semaphore.Semaphore.new(1) {
+  with Http = client.new_pool(quiet: true),
+      ReadingTurn = semaphore.Semaphore.new(1),
+      Seen = Files {} {
     match options.command {
       :run(details) => run(setup, details)
       :status => status(setup)

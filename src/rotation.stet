@@ -15,23 +15,25 @@ const max_last_save_time = 5s
 
 pub data Schedule { deadline: Moment, poll: Duration, max_visits: Int }
 
-// Returns when the rotation is finished, the deadline has come, or the caller is canceled.
+// Returns when the rotation is finished, the deadline has come, or the caller is canceled. It fails
+// as soon as any of its tasks finds that the records are gone.
 pub fn work(setup: Config, schedule: Schedule) {
   // No task starts until the write-offs are known, or one could give a token to a stolen laptop.
   claim before visiting.visit_laptops { board.load_records returned _ }
   claim before tending.tend { board.load_records returned _ }
 
   board.load_records()
-  tasks.cancel_when(
-    () => wait_for_end(setup, schedule),
-    () => _ = tasks.all(
-      () => tasks.map(
-        setup.gateways,
-        gateway => tending.tend(gateway, setup.new_generation, schedule.poll),
-      ),
-      () => visiting.visit_laptops(setup, schedule.poll, schedule.max_visits),
-      () => keep_trials_saved(schedule.poll),
+  _ = tasks.all(
+    () => {
+      wait_for_end(setup, schedule)
+      tasks.cancel_siblings()
+    },
+    () => tasks.map(
+      setup.gateways,
+      gateway => tending.tend(gateway, setup.new_generation, schedule.poll),
     ),
+    () => visiting.visit_laptops(setup, schedule.poll, schedule.max_visits),
+    () => keep_trials_saved(schedule.poll),
   )
 }
 
