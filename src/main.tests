@@ -1860,6 +1860,60 @@ test "a halt after the deadline still stops routes being cut, unless its gateway
   })
 }
 
+// ## Raising the new generation during a pilot
+
+// Ann and bo are awake, and the pilot is ann.
+fn with_ann_as_pilot(scene: fn()) {
+  Peers.order_delay_ms = 10
+  for name in ["ann", "bo"] { Peers.enroll(name, is_awake: true) }
+  with_company(2, () => {
+    set_new_generation(2)
+    scene()
+  })
+}
+
+fn set_new_generation(generation: Int) { configure(generation, `"pilot": ["ann"]`) }
+
+test "raising the new generation moves nobody to one that was never released" {
+  with_ann_as_pilot(() => {
+    expect run_command(quick_run).exit_code == 1 and is_on("ann", 2)
+    set_new_generation(3)
+    result = run_command(quick_run)
+    expect result.exit_code == 1 and is_on("bo", 1)
+    expect result.stdout == run_command("status").stdout and result.stdout.contains("""
+      vpn accepts generations 1 and 2.
+        Generation 2 was never released, so no laptop is moved to it.
+        Generation 3 has no room until generation 1 is retired.
+        Generation 1 is kept alive by 1 laptop:
+          bo: awake, has another route
+        Generation 2 is kept alive by 1 laptop:
+          ann: awake, has another route
+      mdm accepts
+      """)
+
+    expect_no_order("retire vpn 1", 1, "since it is in its pilot.")
+    report = run_command("run --deadline 0s --cut-spare-routes").stdout
+    expect gateways_accepting(1) == gateway_names
+    expect reasons_to_stay(report, "vpn") == ["it is in its pilot."]
+
+    set_new_generation(2)
+    expect run_command("release wifi vpn mdm") == CommandResult {}
+    set_new_generation(3)
+    expect run_command(quick_run).exit_code == 1 and is_on("bo", 2) and is_on("ann", 3)
+  })
+}
+
+test "a generation that had no pilot needs no release when the next one has" {
+  with_ann_as_pilot(() => {
+    write_file("rotation.json", config_text(2))
+    Peers.laptops["bo"].is_awake = false
+    expect run_command(quick_run).exit_code == 1
+    Peers.laptops["bo"].is_awake = true
+    set_new_generation(3)
+    expect run_command(quick_run).exit_code == 1 and is_on("bo", 2) and is_on("ann", 3)
+  })
+}
+
 // ## Halting by itself
 
 // These laptops' new VPN tokens never work.
