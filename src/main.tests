@@ -1903,6 +1903,66 @@ test "raising the new generation moves nobody to one that was never released" {
   })
 }
 
+type Ending = deadline | last_round_alone | signal | kill
+
+test "however a pilot ends and whatever follows, just the released gateways move on" (
+  ending: Ending,
+  was_added_by_hand: Bool,
+  released: Set<GatewayName>,
+  cuts: Bool,
+  is_raised_twice: Bool,
+) {
+  set_time_limit(300s)
+  with_ann_as_pilot(() => {
+    if was_added_by_hand or ending is :last_round_alone {
+      for name in gateway_names { Peers.accepted[name] = [1, 2] }
+    }
+
+    if ending is :last_round_alone {
+      for name in gateway_names {
+        Peers.link("ann", name, 2)
+        set_peer(name, :slow(1s))
+      }
+    }
+
+    process =
+      start_command("run --deadline {if ending is :last_round_alone { "0s" } else { "3s" }}")
+    wait_for(2s, () => is_on("ann", 2))
+    if ending is :signal { process.signal(:int) }
+    if ending is :kill { process.signal(:kill) }
+    expect process.wait_for_exit(10s) is not none
+    for name in gateway_names { set_peer(name, :ok) }
+    for name in released {
+      expect run_command("release {name.name}") == CommandResult {}
+    }
+
+    for generation in 3..=(if is_raised_twice { 4 } else { 3 }) {
+      set_new_generation(generation)
+      report =
+        run_command("run --deadline 3s {if cuts { "--cut-spare-routes" } else { "" }}").stdout
+      for gateway in GatewayName.all {
+        is_held = not released.has(gateway)
+        expect Peers.working_token("bo", gateway.name) == if is_held { 1 } else { 2 }
+        expect section_of(report, gateway.name).any(line => line.contains("2 was never released"))
+          == is_held
+      }
+    }
+  })
+}
+
+test "whatever fails during a pilot, raising the new generation doesn't get around it" {
+  set_time_limit(300s)
+  Peers.set_gateways(["wifi", "mdm"])
+  for name in ["ann", "bo"] { Peers.enroll(name, is_awake: true, Peers.accepted.keys()) }
+  with_company(2, () => {
+    set_new_generation(2)
+    _ = simulate(() => run_command("run --deadline 1s"))
+    wait(1m)
+    set_new_generation(3)
+    expect run_command("run --deadline 10s").exit_code == 1 and is_on("bo", 1)
+  })
+}
+
 test "a generation that had no pilot needs no release when the next one has" {
   with_ann_as_pilot(() => {
     write_file("rotation.json", config_text(2))
