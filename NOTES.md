@@ -33,6 +33,7 @@
 15. No try of an order goes out, first or repeated, if a halt or a reinstatement that the command has
     had a poll to notice rules it out.
 16. A halt or a write-off is obeyed until I undo it, or else the run stops.
+17. Raising `new_generation` moves no laptop to a generation that's still in its pilot.
 
 ## Other rules
 - The gateways and the management server speak PROTOCOL.md. Real equipment needs an adapter that
@@ -61,8 +62,9 @@
 - A laptop must be able to hold three tokens for a gateway. One that is given a token in each of
   three rotations, and connects with none, needs room for a fourth. A laptop that has no room keeps
   its working token, and stays in the report.
-- A gateway that is full of old generations has its laptops moved to the newer one, so that the older
-  can be retired and make room. A gateway that is past `new_generation` is left alone.
+- A gateway that is full of old generations has its laptops moved to the newer one, unless that's still
+  in its pilot, so that the older can be retired and make room. A gateway that is past `new_generation`
+  is left alone.
 - A route doesn't count if a gateway on it didn't answer the latest survey, or if its generation has
   ever been ordered retired, since that order may still arrive.
 - A laptop on a newer generation lets spare routes be cut even if it's written off. Where they can't
@@ -92,6 +94,10 @@
 - A halt of a gateway that's no longer in rotation.json has no effect until that gateway is put back.
 - A release is for one generation, and can't be undone. It doesn't lift a halt. Releasing again asks
   the gateway again, and one that now falls short makes it exit with 1, but stays released.
+- A run saves that a gateway is in its pilot before it adds the generation or switches a laptop there.
+  A save that fails is logged and tried again, and holds those back. `status` saves nothing.
+- A generation that was saved as in its pilot needs a release whenever rotation.json has a pilot, even if
+  a run without one has moved laptops to it since. It needs none once the older generation is retired.
 - A gateway that has fallen silent is reported as in its pilot if its last answer put it there.
 - Refusals aren't recorded while there's no `halt_after`. So if it's added after a bad run, the
   laptops that were refused then can still halt their gateway.

@@ -48,7 +48,7 @@ a folder that has a `rotation.json`:
     }
 
 There may be several gateways of each role. Put each one's API key in `keys/gateway-NAME`, and the
-server's in `keys/server`. Write-offs, retirement orders, releases, halts and refusals are saved in
+server's in `keys/server`. Write-offs, retirement orders, pilots, releases, halts and refusals are saved in
 `state/`. Keep that folder, and use just the one for a fleet. If the records go away during a run, it ends
 with 3, and begins nothing more. `status` exits with 3 if `state` or the records' file is a link to nothing.
 
@@ -93,8 +93,18 @@ A switch can't be undone, so rotation.json has two optional keys that limit what
       "halt_after": 3
 
 With a `pilot`, a gateway is *in its pilot* while it accepts both the new generation and an older one,
-and hasn't been released for the new one. Only the pilot's laptops are switched there. Moves between
-old generations, write-offs and ordinary retirements aren't held back.
+and hasn't been released for the new one. Only the pilot's laptops are switched there. Write-offs and
+ordinary retirements aren't held back, and nor are moves between old generations, with one exception.
+
+**Raising `new_generation` doesn't end a pilot** that a run has found. While rotation.json has a pilot, and
+the gateway accepts that unreleased generation and an older one, no laptop is moved to it, and no spare
+route is cut there. The report says:
+
+      Generation 2 was never released, so no laptop is moved to it.
+
+There are two ways on. Put the number back, `release` the gateway, and raise it again. Or
+[withdraw that generation](#withdrawing-a-bad-generation) by hand. Earlier versions didn't save their
+pilots, so if you upgrade during one, give `run --deadline 0s` before you raise the number.
 
 `release` asks each gateway that it names. Each has to answer, accept the new generation, and list on
 it a pilot laptop that isn't written off. Otherwise it exits with 1, names those that fell short, and
@@ -179,7 +189,7 @@ Retiring and adding:
 - No decision adds, retires or switches anything at a gateway that is silent, halted or past the new
   generation. At any other, a run decides to add that generation if it's missing, there's room and only
   written-off laptops are listed on a later one. It decides to retire the older of two if no laptop keeps
-  it alive, and to switch a laptop that's behind and isn't written off or held back by the pilot.
+  it alive, and to switch a laptop that's behind and isn't written off or held back by a pilot.
 
 The `retire` command:
 - It orders and records nothing but the generation that it names, at the gateway that it names. It adds
@@ -205,9 +215,14 @@ Switching:
 
 Holding back:
 - At a gateway that it knows to be halted, a run begins no switch, and no call to add or retire a
-  generation. It begins no switch outside the pilot at a gateway that it knows to be in its pilot.
-- No decision cuts a spare route while any gateway is halted, or at a gateway in its pilot. What's
-  proved of routes and of the report holds whatever is held back.
+  generation. It begins no switch outside the pilot at a gateway that it knows to be in its pilot, and
+  none there at all until the records have that pilot.
+- If the records have a gateway's pilot and no release, and `new_generation` has been raised, a run begins
+  no switch there, for as long as there's a pilot and the gateway accepts that generation and an older
+  one. No command's save leaves out a pilot that it read.
+- No decision cuts a spare route while any gateway is halted, or at a gateway in its pilot, even for a
+  generation that's no longer the new one. What's proved of routes and of the report holds whatever is
+  held back.
 - The decision to release succeeds just if each named gateway has answered, accepts the new generation,
   and lists on it a pilot laptop that isn't written off. It releases just those gateways, for just that
   generation, and `release` saves nothing else.
@@ -241,6 +256,7 @@ The report:
   and that a run notices them and `release` at its next poll and keeps waiting meanwhile.
 - That `retire` sends the order that it has decided on, asks again afterwards, and exits with 0 if the
   generation is gone. Also its messages, and that it orders nothing if the generation was gone already.
+- That a run saves each pilot that it finds, and does so before it adds the generation.
 - That every refusal and success is recorded, and remembered across runs. Also the reason that a run
   gives for a halt, and that it obeys one that it can't save.
 - The order of switches, that they begin without waiting for another poll, that a laptop has only one

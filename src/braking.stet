@@ -12,11 +12,12 @@ pub fn Trial.counts(self, records: Records) -> Bool {
   }
 }
 
-// Whether the operator's decisions and the retirement orders are all still there, as they were.
+// Whether the operator's decisions, the retirement orders and the pilots are all as they were.
 pub spec fn keeps_decisions(before: Records, after: Records) -> Bool {
   identical(after.write_offs, before.write_offs)
     and identical(after.retirements, before.retirements)
     and identical(after.releases, before.releases)
+    and identical(after.pilots, before.pilots)
     and every gateway, reason in before.halts { after.halts.get(gateway) == reason }
 }
 

@@ -95,6 +95,22 @@ pub spec fn in_pilot(fleet: Fleet, name: Str) -> Bool {
     }
 }
 
+// Whether the gateway was in its pilot for a generation that's no longer the new one, and has never
+// been released for it.
+pub spec fn in_abandoned_pilot(fleet: Fleet, name: Str) -> Bool {
+  fleet.pilot is some(pilot)
+    and fleet.gateways.get(name) is some(gateway)
+    and any start in fleet.records.pilots {
+      start.gateway == name
+        and start.generation < pilot.generation
+        and gateway.accepted.has(start.generation)
+        and (any older in gateway.accepted { older < start.generation })
+        and every release in fleet.records.releases {
+          release.gateway != name or release.generation != start.generation
+        }
+    }
+}
+
 // Returns the generation that a laptop gets in with, if it's listed on this one. When its token is
 // refused, it goes back to the older ones that it holds.
 pub fn working_generation(accepted: Generations, listed: Generation) -> Generation? {
@@ -130,6 +146,27 @@ pub fn Fleet.is_in_pilot(self, name: Str) -> Bool {
   claim result == in_pilot(self, name)
 
   @pilot_at(name) is not none
+}
+
+// Returns the generation that the gateway was still in its pilot for when the new one was raised.
+pub fn Fleet.abandoned_generation(self, name: Str) -> Generation? {
+  require @gateways.has(name)
+  claim (result is not none) == in_abandoned_pilot(self, name)
+
+  pilot = try @pilot
+  [_, newer] = @gateways[name].accepted else return none
+  is_unreleased = @records.has_pilot(name, newer) and not @records.has_release(name, newer)
+  if newer < pilot.generation and is_unreleased { newer } else { none }
+}
+
+// Whether no laptop may be switched at the gateway, not even a pilot's. A pilot waits until it's in
+// the records, so that whatever happens to the run, the next one knows of it.
+pub fn Fleet.is_closed(self, name: Str) -> Bool {
+  require @gateways.has(name)
+
+  @is_halted(name)
+    or @abandoned_generation(name) is not none
+    or (@pilot_at(name) is some(pilot) and not @records.has_pilot(name, pilot.generation))
 }
 
 // Returns the pilot laptops that the gateway lists on the new generation, and then the rest. Those
@@ -235,10 +272,11 @@ pub fn Fleet.why_spare_routes_stay(self, name: Str, generation: Generation) -> R
   claim (result is none)
     == ((every other, _ in @gateways { not @records.halts.has(other) })
       and not in_pilot(self, name)
+      and not in_abandoned_pilot(self, name)
       and @gateways[name].has_laptop_past(generation))
 
   if @gateways.any((other, _) => @is_halted(other)) { return :halt }
-  if @is_in_pilot(name) { return :pilot }
+  if @is_in_pilot(name) or @abandoned_generation(name) is not none { return :pilot }
   if @gateways[name].has_laptop_past(generation) { none } else { :untried }
 }
 

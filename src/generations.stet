@@ -1,5 +1,7 @@
 // Decides when a gateway gets the new generation, and when it gives up an old one.
-import ./fleet { Fleet, Generation, SpareRoutes, counts_as_on, has_route, in_pilot }
+import ./fleet {
+  Fleet, Generation, SpareRoutes, counts_as_on, has_route, in_abandoned_pilot, in_pilot,
+}
 import ./records { Records }
 
 pub fn should_add(fleet: Fleet, name: Str, new_generation: Generation) -> Bool {
@@ -110,6 +112,7 @@ pub fn order_retirement(
       if counts_as_on(fleet.gateways[name], laptop, retired)
           and not fleet.records.write_offs.has(laptop) {
         not in_pilot(old fleet, name)
+          and not in_abandoned_pilot(old fleet, name)
           and every other, _ in fleet.gateways { not fleet.records.halts.has(other) }
       }
     }

@@ -34,12 +34,13 @@ claim never uses switching.switch except [visiting.visit]
 // What's known of a gateway comes from its own answers, and never from how a switch seemed to go.
 claim never uses Board.set_survey except [board.survey]
 
-// No command forgets a retirement order, since it may still arrive.
+// No command forgets a retirement order, since it may still arrive, or that there was a pilot.
 claim never uses files except [files.read, store.update, store.lock_run]
 
 claim before store.save(written) inside store.update {
   last store.load returned loaded
     and loaded.retirements.all(order => written.retirements.has(order))
+    and loaded.pilots.all(start => written.pilots.has(start))
 }
 
 // Replaces a laptop fleet's tokens, as rotation.json in this folder says, without locking any out.
@@ -173,6 +174,7 @@ fn work_and_report(setup: Config, schedule: Schedule, cuts_spare_routes: Bool) -
   spare_routes: SpareRoutes = if cuts_spare_routes { :cut } else { :keep }
   if not tasks.is_canceled() {
     rotation.survey_all(setup.gateways)
+    rotation.save_last_pilots(setup.gateways)
     rotation.retire_remaining(setup, spare_routes)
   }
 
@@ -183,6 +185,7 @@ fn work_and_report(setup: Config, schedule: Schedule, cuts_spare_routes: Bool) -
   // A run that's interrupted cuts no more routes, so every laptop keeps its generation alive.
   tasks.uncanceled(forever, () => {
     rotation.survey_all(setup.gateways)
+    rotation.save_last_pilots(setup.gateways)
     print_report(setup, :keep)
   })
 }

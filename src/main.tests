@@ -1891,10 +1891,12 @@ test "raising the new generation moves nobody to one that was never released" {
       mdm accepts
       """)
 
-    expect_no_order("retire vpn 1", 1, "since it is in its pilot.")
+    expect_no_order("retire vpn 1", 1, "in its pilot. Put new_generation back to 2 and release it")
     report = run_command("run --deadline 0s --cut-spare-routes").stdout
     expect gateways_accepting(1) == gateway_names
-    expect reasons_to_stay(report, "vpn") == ["it is in its pilot."]
+
+    // The reason is given under each of the two old generations.
+    expect reasons_to_stay(report, "vpn") == ["it is in its pilot.", "it is in its pilot."]
 
     set_new_generation(2)
     expect run_command("release wifi vpn mdm") == CommandResult {}
@@ -1960,6 +1962,79 @@ test "whatever fails during a pilot, raising the new generation doesn't get arou
     wait(1m)
     set_new_generation(3)
     expect run_command("run --deadline 10s").exit_code == 1 and is_on("bo", 1)
+  })
+}
+
+test "an unreleased generation can be withdrawn by hand, or let out by removing the pilot" {
+  is_withdrawn = each(true, false)
+  with_ann_as_pilot(() => {
+    _ = run_command(quick_run)
+    if is_withdrawn {
+      // Ann is still listed on 2 at the VPN.
+      for name in gateway_names { Peers.accepted[name] = [1] }
+      for name in ["wifi", "mdm"] { Peers.laptops["ann"].connected[name] = 1 }
+      set_new_generation(3)
+    } else {
+      write_file("rotation.json", config_text(3))
+    }
+
+    expect not run_command(quick_run).stdout.contains("never released") and is_on("ann", 3)
+    expect is_on("bo", if is_withdrawn { 1 } else { 3 })
+  })
+}
+
+test "not even a pilot laptop is moved to a generation that was never released" {
+  with_ann_as_pilot(() => {
+    Peers.laptops["ann"].is_awake = false
+    _ = run_command(quick_run)
+    Peers.laptops["ann"].is_awake = true
+    set_new_generation(3)
+    expect run_command(quick_run).exit_code == 1 and is_on("ann", 1)
+  })
+}
+
+test "a pilot that can't be saved doesn't begin, and is tried again" {
+  Peers.accepted["vpn"] = [1, 2]
+  with_ann_as_pilot(() => {
+    for name in gateway_names { set_peer(name, :down) }
+    process = start_command("run --deadline 1h")
+    wait(1s)
+    set_disk_fault(:full)
+    for name in gateway_names { set_peer(name, :ok) }
+    wait(1m)
+    expect gateways_accepting(2) == ["vpn"]
+      and is_on("ann", 1)
+      and process.stderr().contains("state")
+    set_disk_fault(:ok)
+    wait(6s)
+    expect is_on("ann", 2)
+  })
+}
+
+test "records from before pilots were saved are still read and obeyed" {
+  with_ann_as_pilot(() => {
+    set_new_generation(3)
+    for name in gateway_names + ["server"] { set_peer(name, :down) }
+    write_file(
+      "state/records.json",
+      """
+        \{"write_offs": \{"cy": "stolen"\}, "halts": \{"vpn": "audit"\}, "refusals": [], "rows": \{\},
+        "retirements": [\{"gateway": "mdm", "generation": 1, "ordered_at": "2027-01-08T21:21:25Z"\}],
+        "releases": [\{"gateway": "mdm", "generation": 2\}]\}
+        """,
+    )
+    for command in ["run --deadline 1s --poll 200ms", "status"] {
+      result = run_command(command)
+      expect result.exit_code == 1 and result.stdout == """
+        wifi didn't answer.
+        vpn didn't answer.
+          Halted: audit
+        mdm didn't answer.
+        Written off: cy: stolen
+        The rotation is unfinished.
+
+        """
+    }
   })
 }
 

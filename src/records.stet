@@ -12,6 +12,7 @@ pub data Records {
   refusals: Set<Refusal> = Set(),
   // For each gateway, the laptops first refused since its last successful switch or resumption.
   rows: Map<Text, Set<Text>> = Map(),
+  pilots: List<PilotStart> = [],
 }
 
 pub Records is Json { is_saved = true }
@@ -35,6 +36,13 @@ pub data Release { gateway: Text, generation: Generation }
 
 pub fn Records.has_release(self, gateway: Str, generation: Generation) -> Bool {
   @releases.any(release => release.gateway == gateway and release.generation == generation)
+}
+
+// A run has found the gateway in its pilot for this generation, or has been about to put it there.
+pub data PilotStart { gateway: Text, generation: Generation }
+
+pub fn Records.has_pilot(self, gateway: Str, generation: Generation) -> Bool {
+  @pilots.any(start => start.gateway == gateway and start.generation == generation)
 }
 
 // A laptop tried this token, and its gateway then still showed it on an older generation.

@@ -57,6 +57,10 @@ fn Report.gateway_lines(self, name: Str, gateway: Gateway) -> List<Text> {
     lines.push("  In its pilot. Switched: {listed(switched)}. Not switched: {listed(others)}.")
   }
 
+  if @fleet.abandoned_generation(name) is some(abandoned) {
+    lines.push("  Generation {abandoned} was never released, so no laptop is moved to it.")
+  }
+
   for order in @fleet.records.retirements {
     if order.gateway != name { continue }
     outcome = if gateway.accepted.has(order.generation) {

@@ -1,7 +1,8 @@
 // Decides whether a generation that the operator names may be retired without waiting for laptops.
 import system
 import ./fleet {
-  Fleet, Gateway, Generation, ReasonToStay, counts_as_on, has_route, in_pilot, may_have_route,
+  Fleet, Gateway, Generation, ReasonToStay, counts_as_on, has_route, in_abandoned_pilot, in_pilot,
+  may_have_route,
 }
 import ./records { Records }
 
@@ -53,6 +54,7 @@ pub fn order(
               not (old fleet).records.halts.has(other)
             })
             and not in_pilot(old fleet, name)
+            and not in_abandoned_pilot(old fleet, name)
             and any _, used in (old fleet).gateways[name].laptops { used == newer }
         }
       })
@@ -106,16 +108,18 @@ pub fn Obstacle.lines(self, fleet: Fleet, name: Str, generation: Generation) -> 
     :halted(reason) => ["Gateway {name} is halted ({reason}). Resume it first."]
     :routes(at_risk, spare_ones_stay) => {
       var lines = List<LogLine>()
-      if spare_ones_stay is some(reason) { lines.push(spare_route_line(fleet, reason)) }
+      if spare_ones_stay is some(reason) { lines.push(spare_route_line(fleet, name, reason)) }
       if not at_risk.is_empty() { lines.append(last_route_lines(fleet, name, at_risk)) }
       lines
     }
   }
 }
 
-fn spare_route_line(fleet: Fleet, reason: ReasonToStay) -> LogLine {
+fn spare_route_line(fleet: Fleet, name: Str, reason: ReasonToStay) -> LogLine {
   remedy: Text = match reason {
-    :halt => "Resume {fleet.gateways.keys().filter(name => fleet.is_halted(name)).join(", ")}"
+    :halt => "Resume {fleet.gateways.keys().filter(other => fleet.is_halted(other)).join(", ")}"
+    :pilot if fleet.abandoned_generation(name) is some(abandoned) =>
+      "Put new_generation back to {abandoned} and release it"
     :pilot => "Release it"
     :untried => "Have a run switch one"
   }

@@ -10,7 +10,7 @@ import ./switching
 import ./tending
 import ./visiting
 
-// The report waits for the last save, which might otherwise wait for ever for the records' lock.
+// The report waits for each last save, which might otherwise wait for ever for the records' lock.
 const max_last_save_time = 5s
 
 pub data Schedule { deadline: Moment, poll: Duration, max_visits: Int }
@@ -78,6 +78,18 @@ pub fn save_last_trials() {
     board.log("state", "the latest refusals and halts may not be saved: {e}")
     return
   }
+}
+
+// The last surveys may be the first to find a gateway in its pilot.
+pub fn save_last_pilots(gateways: [GatewayApi]) {
+  tasks.uncanceled(
+    max_last_save_time,
+    () => for gateway in gateways {
+      tending.save_pilot_if_begun(gateway.name) catch e {
+        board.log(gateway.name, "its pilot may not be saved: {e}")
+      }
+    },
+  )
 }
 
 // A laptop whose spare route an earlier run cut is still worth waiting for, even if it's held back.

@@ -57,12 +57,12 @@ fn watch_gateway(setup: Config, name: Str) {
   }
 }
 
-data Stage { newest: Generation?, is_halted: Bool, is_in_pilot: Bool }
+data Stage { newest: Generation?, is_closed: Bool, is_in_pilot: Bool }
 
 fn stage(fleet: Fleet, name: Str) -> Stage {
   Stage {
     newest: fleet.gateways[name].newest(),
-    is_halted: fleet.is_halted(name),
+    is_closed: fleet.is_closed(name),
     is_in_pilot: fleet.is_in_pilot(name),
   }
 }
