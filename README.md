@@ -271,8 +271,9 @@ and whose management server reaches only laptops that have a route. They add kil
 lost or late calls, and compare the reports with the truth in generated companies of two to six
 gateways, with and without pilots and halts. Scripts also run the built program on two gateways of
 each role, on 50,000 laptops, of which it switches 500, with a pilot of 20,000, with 20,000
-write-offs, and with `retire` during a run. The generated companies include laptops on withdrawn
-generations, and the fake counts a token that a laptop would have to go back to.
+write-offs, with `retire` during a run, and with an abandoned pilot that's then withdrawn. The generated
+companies include laptops on withdrawn generations, and the fake counts a token that a laptop would have
+to go back to.
 
 ### Checked at run time
 A survey counts as no answer if it names another gateway, has no list of laptops, lists one twice,
