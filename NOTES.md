@@ -48,7 +48,8 @@
 - A laptop that already has no route doesn't stop `retire`. It loses its token, and then counts as
   locked out. That goes by the gateways' answers, which don't show a token that was never used.
 - A laptop that would have to go back to an older token isn't a sign that new tokens work, and doesn't
-  count as switched in a pilot. If that's its only route it counts as locked out, until it has gone back.
+  count as switched in a pilot. If that's its only route it counts as locked out, until it has gone
+  back.
 - `retire` reads the records first, so it exits with 3 if they're damaged, even when the generation is
   gone. It asks the other gateways only if its own still accepts the generation, and one that hangs
   then delays it by up to 30 seconds. It starts again if another command has ordered a retirement
@@ -96,8 +97,9 @@
   the gateway again, and one that now falls short makes it exit with 1, but stays released.
 - A run saves that a gateway is in its pilot before it adds the generation or switches a laptop there.
   A save that fails is logged and tried again, and holds those back. `status` saves nothing.
-- A generation that was saved as in its pilot needs a release whenever rotation.json has a pilot, even if
-  a run without one has moved laptops to it since. It needs none once the older generation is retired.
+- A generation that was saved as in its pilot needs a release whenever rotation.json has a pilot, even
+  if a run without one has moved laptops to it since. It needs none once the older generation is
+  retired.
 - A gateway that has fallen silent is reported as in its pilot if its last answer put it there.
 - Refusals aren't recorded while there's no `halt_after`. So if it's added after a bad run, the
   laptops that were refused then can still halt their gateway.

@@ -48,9 +48,10 @@ a folder that has a `rotation.json`:
     }
 
 There may be several gateways of each role. Put each one's API key in `keys/gateway-NAME`, and the
-server's in `keys/server`. Write-offs, retirement orders, pilots, releases, halts and refusals are saved in
-`state/`. Keep that folder, and use just the one for a fleet. If the records go away during a run, it ends
-with 3, and begins nothing more. `status` exits with 3 if `state` or the records' file is a link to nothing.
+server's in `keys/server`. Write-offs, retirement orders, pilots, releases, halts and refusals are
+saved in `state/`. Keep that folder, and use just the one for a fleet. If the records go away during a
+run, it ends with 3, and begins nothing more. `status` exits with 3 if `state` or the records' file is
+a link to nothing.
 
 | Command | What it does |
 |-|-|
@@ -96,9 +97,9 @@ With a `pilot`, a gateway is *in its pilot* while it accepts both the new genera
 and hasn't been released for the new one. Only the pilot's laptops are switched there. Write-offs and
 ordinary retirements aren't held back, and nor are moves between old generations, with one exception.
 
-**Raising `new_generation` doesn't end a pilot** that a run has found. While rotation.json has a pilot, and
-the gateway accepts that unreleased generation and an older one, no laptop is moved to it, and no spare
-route is cut there. The report says:
+**Raising `new_generation` doesn't end a pilot** that a run has found. While rotation.json has a
+pilot, and the gateway accepts that unreleased generation and an older one, no laptop is moved to it,
+and no spare route is cut there. The report says:
 
       Generation 2 was never released, so no laptop is moved to it.
 
@@ -128,16 +129,19 @@ Once this version has saved anything in `state/`, earlier versions refuse that f
 
 ### Withdrawing a bad generation
 
-`retire` never takes a gateway's newest generation. To give up on one, stop any run, set `new_generation`
-to a higher number than the bad one, and send each gateway `DELETE /generations/2` yourself.
+`retire` never takes a gateway's newest generation. To give up on one, stop any run, set
+`new_generation` to a higher number than the bad one, and send each gateway `DELETE /generations/2`
+yourself.
 
-A laptop that's listed on a generation that its gateway doesn't accept counts as on the newest older one
-that the gateway does accept, if any. It keeps that generation alive, and is told to keep that token when
-it's switched. The report lists it there, and under "no longer accepts" too.
+A laptop that's listed on a generation that its gateway doesn't accept counts as on the newest older
+one that the gateway does accept, if any. It keeps that generation alive, and is told to keep that
+token when it's switched. The report lists it there, and under "no longer accepts" too.
 
-**A laptop that never held the older token can't go back to it.** The gateway's answer doesn't show that,
-so a laptop that was enrolled on the withdrawn generation still keeps the older one alive. It can't be
-switched there, and stays in the report until you enroll it again or write it off.
+**A laptop that never held the older token can't go back to it.** The gateway's answer doesn't show
+that, so a laptop that was enrolled on the withdrawn generation still keeps the older one alive. It
+can't be switched there, and stays in the report until you enroll it again or write it off. For the
+same reason, never put a generation between a withdrawn one and the way back from it. A run won't
+while a laptop that isn't written off is listed on the withdrawn one.
 
 ### When a generation leaks
 
@@ -166,7 +170,8 @@ All of this assumes that the services keep the promises in PROTOCOL.md.
 
 ### Proved
 The proofs are about the gateways' latest answers and the records as they were read. They say nothing
-of what has changed since, or of a token that was installed but never used.
+of what has changed since, or of a token that was installed but never used. They take a laptop on a
+withdrawn generation to hold the older token that it counts as on.
 
 A laptop has a *route* to management if a wireless or remote-access gateway and a management gateway
 both accept its token. A route is *in doubt* if one of them is silent or has been ordered to retire that
@@ -187,9 +192,10 @@ Retiring and adding:
   read for that try.
 - A gateway is told to add only the new generation, and only if it has room and nothing as new.
 - No decision adds, retires or switches anything at a gateway that is silent, halted or past the new
-  generation. At any other, a run decides to add that generation if it's missing, there's room and only
-  written-off laptops are listed on a later one. It decides to retire the older of two if no laptop keeps
-  it alive, and to switch a laptop that's behind and isn't written off or held back by a pilot.
+  generation. At any other, a run decides to add that generation if it's missing, there's room and
+  only written-off laptops are listed on a later one. It decides to retire the older of two if no
+  laptop keeps it alive, and to switch a laptop that's behind and isn't written off or held back by a
+  pilot.
 
 The `retire` command:
 - It orders and records nothing but the generation that it names, at the gateway that it names. It adds
@@ -201,7 +207,7 @@ The `retire` command:
   - Every laptop on it is written off, has a route that avoids this gateway, or has no route to lose,
     not even one in doubt.
   - Either no laptop loses a spare route, or spare routes may be cut: this gateway lists a laptop on
-    the newer generation and isn't in its pilot, and no gateway is halted.
+    the newer generation and isn't in a pilot for it, and no gateway is halted.
 
 Switching:
 - A switch succeeds only if the gateway has said that the laptop connected with the new token, or a
@@ -217,9 +223,9 @@ Holding back:
 - At a gateway that it knows to be halted, a run begins no switch, and no call to add or retire a
   generation. It begins no switch outside the pilot at a gateway that it knows to be in its pilot, and
   none there at all until the records have that pilot.
-- If the records have a gateway's pilot and no release, and `new_generation` has been raised, a run begins
-  no switch there, for as long as there's a pilot and the gateway accepts that generation and an older
-  one. No command's save leaves out a pilot that it read.
+- If the records have a gateway's pilot and no release, and `new_generation` has been raised, a run
+  begins no switch there, for as long as there's a pilot and the gateway accepts that generation and
+  an older one. No command's save leaves out a pilot that it read.
 - No decision cuts a spare route while any gateway is halted, or at a gateway in its pilot, even for a
   generation that's no longer the new one. What's proved of routes and of the report holds whatever is
   held back.
@@ -262,8 +268,8 @@ The report:
 - The order of switches, that they begin without waiting for another poll, that a laptop has only one
   at a time, and that a slow gateway doesn't stop the others.
 - That an order that's still allowed is tried again, the other retries, the deadline and Ctrl-C.
-  `--at-once` and `--poll` are proved to reach the code that
-  visits laptops, but that they're obeyed is tested.
+  `--at-once` and `--poll` are proved to reach the code that visits laptops, but that they're obeyed is
+  tested.
 - That the work gets finished, and that running it again after a kill carries on.
 
 The tests run the whole command against a fake company that checks for lockouts after every change,

@@ -55,9 +55,14 @@ fn add_if_room(gateway: GatewayApi, new_generation: Generation) {
 }
 
 fn try_adding(gateway: GatewayApi, new_generation: Generation) -> web.SendResult {
-  // Each try has its own reading of the records.
-  claim before GatewayApi.add { GatewayApi.add never called }
+  // Each try is decided afresh, on its own reading of the records.
   claim before Board.fleet { board.load_records returned _ }
+  claim before GatewayApi.add(told, added) {
+    GatewayApi.add never called
+      and last Board.fleet returned known
+      and known.gateways.has(told.name)
+      and generations.should_add(known, told.name, added)
+  }
 
   board.load_records()
   if not generations.should_add(Board.fleet(), gateway.name, new_generation) {
@@ -235,9 +240,8 @@ fn try_retiring_now(
   new_generation: Generation,
 ) -> web.SendResult {
   // Each try is decided afresh, on its own reading of the records.
-  claim before GatewayApi.retire {
-    GatewayApi.retire never called and store.load returned _ and retiring.order returned _
-  }
+  claim before retiring.order { store.load returned _ }
+  claim before GatewayApi.retire { GatewayApi.retire never called and retiring.order returned _ }
 
   var saved = store.load()
   add_named_order(edit saved, gateway.name, generation, new_generation)
