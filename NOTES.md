@@ -1,39 +1,30 @@
 # Notes
 
-## Open questions
-- **May a lower number follow a withdrawn generation?** If 3 is withdrawn and 2 is added beside 1, a
-  laptop that's listed on 3 counts as on 2, which it never held, and 1 would be retired under it. Rule
-  1 outranks that, so a run adds no generation while a laptop that isn't written off is listed on a
-  later one at that gateway, and the report says so.
-- **Should the records carry an identity?** A run can't tell if `state/records.json` alone is removed
-  and another command starts fresh records before the run next reads them. It does notice that of the
-  whole folder, since `state/run.lock` goes with it. So removing that lock ends a run too.
-
 ## Rules that must always hold
 1. No laptop loses its last accepted route to management, even one that it would have to go back to,
-   unless I have written it off.
+   unless I have written it off. A pilot, a halt or a leak is no exception.
 2. A laptop counts as switched only after the gateway has seen it connect with the new token.
 3. A laptop's working token is never replaced without a way back to it.
-4. No gateway is asked to accept a third generation, or to give up its newest.
-5. The report names exactly the laptops that keep each old generation alive, and calls a generation
-   retired only when its gateway no longer accepts it.
-6. Killing the command, or losing a call or its reply, breaks none of these, and running it again
-   carries on.
-7. No spare route is cut at a gateway that lists no laptop on a newer accepted generation.
-8. Exit code 0 from `run` or `status` means that every old generation is retired and no laptop is
-   locked out.
-9. Wherever the report says who keeps a generation alive, it names every laptop on it that isn't
-   written off.
-10. A run begins nothing that it knows is held back: no change at a halted gateway, and no switch
-    outside the pilot at a gateway in its pilot.
-11. Holding back costs no laptop its route to management, or its place in the report.
-12. No spare route is cut while any gateway is halted, or at a gateway in its pilot.
-13. `retire` retires nothing but the generation that it names, at the gateway that it names.
-14. `retire` exits with 0 only after the gateway has said that it doesn't accept that generation.
-15. No try of an order goes out, first or repeated, if a halt or a reinstatement that the command has
-    had a poll to notice rules it out.
-16. A halt or a write-off is obeyed until I undo it, or else the run stops.
-17. Raising `new_generation` moves no laptop to a generation that's still in its pilot.
+4. A run adds no generation beside an older one while a laptop that isn't written off is listed on a
+   later one at that gateway, and the report says so. That laptop would count as on a generation that
+   it never held, and its real way back would be retired under it.
+5. No gateway is asked to accept a third generation, or to give up its newest.
+6. No spare route is cut while any gateway is halted, at a gateway in its pilot, or at one that lists
+   no laptop on a newer accepted generation.
+7. A halt or a write-off is obeyed until I undo it, and a pilot until it ends, or else the run stops.
+   So a run begins no change at a gateway that it knows to be halted, and no switch outside the pilot
+   at one in its pilot. No try of an order goes out, first or repeated, if a halt or a reinstatement
+   that the command has had a poll to notice rules it out.
+8. Raising `new_generation` moves no laptop to a generation that's still in its pilot.
+9. `retire` retires nothing but the generation that it names, at the gateway that it names, and exits
+   with 0 only after that gateway has said that it doesn't accept the generation.
+10. The report names exactly the laptops that keep each old generation alive, and beside them every
+    other laptop on it that isn't written off, whatever is held back. It calls a generation retired
+    only when its gateway no longer accepts it.
+11. Exit code 0 from `run` or `status` means that every old generation is retired and no laptop is
+    locked out.
+12. Killing the command, or losing a call or its reply, breaks none of these, and running it again
+    carries on.
 
 ## Other rules
 - The gateways and the management server speak PROTOCOL.md. Real equipment needs an adapter that
@@ -43,8 +34,8 @@
 - By default a generation stays while any laptop that isn't written off is on it, even one that has
   another route, since a retirement can't be undone. `--cut-spare-routes` and `retire` are the
   exceptions.
-- A leak doesn't outrank rules 1, 7 and 12. So at the only management gateway, every laptop with a
-  route has to be switched or written off before `retire` goes ahead.
+- At the only management gateway, every laptop with a route has to be switched or written off before
+  `retire` goes ahead.
 - A laptop that already has no route doesn't stop `retire`. It loses its token, and then counts as
   locked out. That goes by the gateways' answers, which don't show a token that was never used.
 - A laptop that would have to go back to an older token isn't a sign that new tokens work, and doesn't

@@ -285,3 +285,9 @@ to go back to.
 A survey counts as no answer if it names another gateway, has no list of laptops, lists one twice,
 or has more than two generations or has them out of order. An empty token is refused, and so are
 damaged records.
+
+## Known limits
+
+- A run can't tell if `state/records.json` alone is removed, and another command starts fresh records
+  before the run next reads them. It does notice when the whole folder is replaced, because
+  `state/run.lock` goes with it. So removing that lock ends a run too.
