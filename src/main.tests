@@ -210,6 +210,7 @@ test "damaged records are refused, and not overwritten" {
     result = run_command(
       each(
         "status",
+        "run --deadline 1s",
         "write-off bo --reason lost",
         "reinstate bo",
         "halt vpn --reason audit",
@@ -218,7 +219,8 @@ test "damaged records are refused, and not overwritten" {
         "retire vpn 1",
       )
     )
-    expect result.exit_code == 3 and result.stderr.contains("state/records.json is damaged")
+    expect result.exit_code == 3 and result.stdout.is_empty()
+    expect result.stderr.contains("state/records.json is damaged")
     expect read_file("state/records.json") == "\{"
   })
 }
@@ -1453,6 +1455,34 @@ test "gateways are halted and resumed while no service answers" {
   })
 }
 
+test "today's records open, and a halt of a gateway that has been dropped isn't reported" {
+  with_company(2, () => {
+    for name in gateway_names + ["server"] { set_peer(name, :down) }
+    write_file(
+      "state/records.json",
+      """
+        \{"write_offs": \{"cy": "stolen"\}, "retirements": [], "releases": [], "refusals": [],
+        "halts": \{"vpn": "calls drop", "lan": "unplugged"\}, "rows": \{\},
+        "pilots": [\{"gateway": "mdm", "generation": 2\}]\}
+        """,
+    )
+    halt_gateway("vpn")
+    expect_refusal("reinstate cy bo", 2, "bo")
+    result = run_command("status")
+    expect result.exit_code == 1 and result.stdout == """
+      wifi didn't answer.
+      vpn didn't answer.
+        Halted: audit
+      mdm didn't answer.
+      Written off: cy: stolen
+      The rotation is unfinished.
+
+      """
+    expect_refusal("release wifi", 2, "pilot")
+    expect_refusal("run --deadline 2020-01-01T00:00:00Z", 2, "deadline")
+  })
+}
+
 test "halting again replaces the reason, and the halt lasts into a later rotation" {
   with_company(2, () => {
     expect run_command("run --deadline 1m").exit_code == 0
@@ -1952,6 +1982,35 @@ test "however a pilot ends and whatever follows, just the released gateways move
   })
 }
 
+test "a pilot that's first found after Ctrl-C is saved, and reported even of a silent gateway" {
+  for name in gateway_names { Peers.accepted[name] = [1, 2] }
+  with_ann_as_pilot(() => {
+    Peers.enroll("ann", is_awake: true, generation: 2)
+    for name in gateway_names { set_peer(name, :down) }
+    interrupted = start_command("run --deadline 1h --poll 1h")
+    wait(1m)
+    for name in gateway_names { set_peer(name, :ok) }
+    interrupted.signal(:int)
+    expect interrupted.wait_for_exit(5s) == 130
+    for name in gateway_names {
+      expect pilot_line(interrupted.stdout(), name)
+        == "In its pilot. Switched: ann. Not switched: none."
+    }
+
+    set_new_generation(3)
+    expect run_command(quick_run).exit_code == 1 and is_on("bo", 1)
+
+    process = start_command(quick_run)
+    wait(1s)
+    set_peer("vpn", :down)
+    expect process.wait_for_exit(10s) == 1 and process.stdout().contains("""
+      vpn didn't answer. When it last did, it accepted generations 1 and 2.
+        Generation 2 was never released, so no laptop is moved to it.
+
+      """)
+  })
+}
+
 test "whatever fails during a pilot, raising the new generation doesn't get around it" {
   set_time_limit(300s)
   Peers.set_gateways(["wifi", "mdm"])
@@ -2185,6 +2244,20 @@ test "resuming during a run starts the row afresh, and the same laptops don't ha
     }
 
     expect process.wait_for_exit(1m) == 1 and not process.stdout().contains("Halted")
+  })
+}
+
+test "resuming one gateway leaves another's row alone" {
+  with_bad_tokens(["ann", "bo"], 2, () => {
+    Peers.laptops["bo"].is_awake = false
+    expect not run_command(quick_run).stdout.contains("Halted")
+    expect Peers.laptops["ann"].connected == Map.of_pairs([("wifi", 2), ("vpn", 1), ("mdm", 2)])
+
+    halt_gateway("wifi")
+    resume_gateway("wifi")
+    Peers.laptops["bo"].is_awake = true
+    expect halt_line(run_command(quick_run).stdout, "vpn")
+      == "Halted: new tokens were refused for ann, bo"
   })
 }
 
@@ -2697,6 +2770,20 @@ test "a run whose records go away ends with 3, and changes nothing that they hel
     expect process.stderr().lines().last() is some(line) and line.contains("state")
     expect Peers.accepted["vpn"] == [1] and Peers.laptops["cy"].tokens.size == 3
     expect read_file("state/records.json") is none
+  })
+}
+
+test "a run doesn't take fresh records in a new folder for its own" {
+  Peers.enroll("ann", is_awake: true)
+  Peers.enroll("bo", is_awake: false)
+  with_company(2, () => {
+    halt_gateway("vpn")
+    process = start_command("run --deadline 8s")
+    wait(1s)
+    lose_records(:folder)
+    halt_gateway("wifi")
+    expect process.wait_for_exit(10s) == 3 and process.stdout().is_empty()
+    expect Peers.accepted["vpn"] == [1]
   })
 }
 
