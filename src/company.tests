@@ -56,6 +56,10 @@ pub fn Company.set_gateways(edit self, names: [Text]) {
   @accepted = Map.of(names, name => (name, [1]))
 }
 
+pub fn Company.accept_everywhere(edit self, generations: [Int]) {
+  for name in @accepted.keys() { @accepted[name] = generations }
+}
+
 pub fn Company.enroll(
   edit self,
   name: Str,

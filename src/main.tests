@@ -24,6 +24,15 @@ fn with_company(new_generation: Int, scene: fn()) {
   })
 }
 
+fn set_every_gateway(response: scenarios.PeerResponse) {
+  for name in Peers.accepted.keys() { set_peer(name, response) }
+}
+
+fn set_every_service(response: scenarios.PeerResponse) {
+  set_every_gateway(response)
+  set_peer("server", response)
+}
+
 // ## Status
 
 test "status lists who keeps each old generation alive" {
@@ -153,7 +162,7 @@ test "a laptop that's written off keeps nothing alive, until it's reinstated" {
 }
 
 test "the report says where a laptop that's written off can still get in" {
-  for name in gateway_names { Peers.accepted[name] = [2] }
+  Peers.accept_everywhere([2])
   Peers.enroll("ann", is_awake: false, generation: 2)
   Peers.link("ann", "wifi", 1)
   with_company(2, () => {
@@ -184,7 +193,7 @@ test "a gateway that has fallen silent is still named for a laptop that it last 
 
 test "while no service answers, a write-off is listed with no note" {
   with_company(2, () => {
-    for name in gateway_names + ["server"] { set_peer(name, :down) }
+    set_every_service(:down)
     expect run_command("write-off bo --reason stolen") == CommandResult {}
     result = run_command(each("status", "run --deadline 1s --cut-spare-routes"))
     expect result.exit_code == 1 and result.stdout == """
@@ -338,7 +347,7 @@ test "a write-off lets a waiting run finish" {
 }
 
 test "a laptop that was reinstated since the last poll isn't locked out" {
-  for name in gateway_names { Peers.accepted[name] = [1, 2] }
+  Peers.accept_everywhere([1, 2])
   Peers.enroll("cy", is_awake: false)
   with_company(2, () => {
     write_off_laptop("cy")
@@ -369,7 +378,7 @@ test "a full gateway gets the new generation once it has room, and a later one i
 
 test "a gateway that is past the new generation is left alone, even if it has room" {
   accepted = each<List<Int>>([3], [1, 3], [2, 3])
-  for name in gateway_names { Peers.accepted[name] = accepted }
+  Peers.accept_everywhere(accepted)
   Peers.enroll("ann", is_awake: true, generation: accepted[0])
   Peers.enroll("bo", is_awake: false, generation: 3)
   with_company(2, () => {
@@ -404,7 +413,7 @@ test "a retirement isn't reported as done just because its gateway has fallen si
 }
 
 test "a run, a write-off and a reinstatement at once lose none of each other's records" {
-  for name in gateway_names { Peers.accepted[name] = [1, 2] }
+  Peers.accept_everywhere([1, 2])
   with_company(2, () => {
     write_off_laptop("ann")
     commands: [Str] = ["run --deadline 10s", "write-off bo --reason sold", "reinstate ann"]
@@ -476,7 +485,7 @@ test "Ctrl-C prints the report even if it comes after the deadline, while a serv
     ("wifi", "/generations/1", ["wifi", "vpn", "mdm"]),
     ("server", "/awake", ["mdm"]),
   )
-  for name in gateway_names { Peers.accepted[name] = [1, 2] }
+  Peers.accept_everywhere([1, 2])
   Peers.enroll("bo", is_awake: false, generation: 2)
   Peers.link("bo", "mdm", 1)
   with_company(2, () => {
@@ -545,7 +554,7 @@ test "a second Ctrl-C doesn't wait for the report" {
 test "the last round retires what has come free, unless a signal ended the run" {
   (signal, exit_code) =
     each<(unix.SignalKind?, Int)>((none, 0), (:int, 130), (:term, 143), (:hup, 129))
-  for name in gateway_names { Peers.accepted[name] = [1, 2] }
+  Peers.accept_everywhere([1, 2])
   Peers.enroll("cy", is_awake: false)
   with_company(2, () => {
     process = start_command("run --deadline 1m --poll 1h")
@@ -560,7 +569,7 @@ test "the last round retires what has come free, unless a signal ended the run" 
 }
 
 test "in the last round, a gateway that fails holds up no other" {
-  for name in gateway_names { Peers.accepted[name] = [1, 2] }
+  Peers.accept_everywhere([1, 2])
   with_company(2, () => {
     set_peer_behavior("wifi", Behavior { path: "/generations/1", response: :status(500) })
     expect run_command("run --deadline 0s").exit_code == 1
@@ -569,7 +578,7 @@ test "in the last round, a gateway that fails holds up no other" {
 }
 
 test "an order that can't be saved isn't sent, and is tried again" {
-  for name in gateway_names { Peers.accepted[name] = [1, 2] }
+  Peers.accept_everywhere([1, 2])
   Peers.enroll("cy", is_awake: false)
   with_company(2, () => {
     process = start_command("run --deadline 8h")
@@ -639,7 +648,7 @@ test "a rotation isn't a success while a laptop that was reinstated too late has
 }
 
 test "a laptop isn't locked out if it has lost only a spare route, or has lost no token" {
-  for name in gateway_names { Peers.accepted[name] = [2] }
+  Peers.accept_everywhere([2])
   Peers.enroll("ann", is_awake: false, generation: 2)
   Peers.link("ann", "wifi", 1)
   Peers.enroll("printer", is_awake: false, gateways: ["wifi"], generation: 2)
@@ -654,7 +663,7 @@ test "while no service answers, a late reinstatement just leaves the rotation un
     name => `{"gateway": "` + name + `", "generation": 1, "ordered_at": "2027-01-08T21:21:25Z"}`
   )
   with_company(2, () => {
-    for name in gateway_names + ["server"] { set_peer(name, :down) }
+    set_every_service(:down)
     write_file(
       "state/records.json",
       `{"write_offs": {"cy": "left in a taxi"}, "retirements": [` + orders.join(", ") + "]\}",
@@ -712,7 +721,7 @@ test "a run that's shorter than one poll switches a laptop that's awake" {
 }
 
 test "a gateway's first answer starts its switches, even if the server has stopped listing" {
-  for name in gateway_names { Peers.accepted[name] = [1, 2] }
+  Peers.accept_everywhere([1, 2])
   Peers.enroll("ann", is_awake: true)
   with_company(2, () => {
     set_peer("vpn", :down)
@@ -726,7 +735,7 @@ test "a gateway's first answer starts its switches, even if the server has stopp
 }
 
 test "a gateway that's back from an outage doesn't wait for another poll either" {
-  for name in gateway_names { Peers.accepted[name] = [1, 2] }
+  Peers.accept_everywhere([1, 2])
   Peers.enroll("ann", is_awake: false)
   with_company(2, () => {
     _ = start_command("run --deadline 8h --poll 10m")
@@ -845,7 +854,7 @@ test "a laptop that goes back to its old token keeps it alive, until it's switch
 }
 
 test "laptops that are two generations behind get there in two steps" {
-  for name in gateway_names { Peers.accepted[name] = [1, 2] }
+  Peers.accept_everywhere([1, 2])
   Peers.enroll("ann", is_awake: true)
   Peers.enroll("bo", is_awake: true, generation: 2)
   with_company(3, () => {
@@ -856,7 +865,7 @@ test "laptops that are two generations behind get there in two steps" {
 
 test "a laptop that can't hold a third token keeps its working one, and stays in the report" {
   room = each(2, 3)
-  for name in gateway_names { Peers.accepted[name] = [3] }
+  Peers.accept_everywhere([3])
   Peers.accepted["wifi"] = [1, 3]
   Peers.enroll("ann", is_awake: true, generation: 3)
   Peers.laptops["ann"].tokens.retain((held, _) => held.0 != "wifi")
@@ -920,7 +929,7 @@ test "a laptop that's enrolled during a run counts, and one that has left no lon
 }
 
 test "a laptop that keeps failing is tried less and less often" {
-  for name in gateway_names { Peers.accepted[name] = [1, 2] }
+  Peers.accept_everywhere([1, 2])
   Peers.enroll("ann", is_awake: true, generation: 2)
   Peers.link("ann", "wifi", 1)
   with_company(2, () => {
@@ -934,7 +943,7 @@ test "a laptop that keeps failing is tried less and less often" {
 }
 
 test "a failure that a later switch has overcome isn't in the report" {
-  for name in gateway_names { Peers.accepted[name] = [1, 2] }
+  Peers.accept_everywhere([1, 2])
   Peers.enroll("ann", is_awake: true)
   Peers.enroll("cy", is_awake: false)
   Peers.laptops["ann"].fails_at = "wifi"
@@ -965,7 +974,7 @@ test "a laptop that the server lists twice is switched, and so are the others" {
 }
 
 test "in whatever order a run starts up, a laptop that's written off is given no token" {
-  for name in gateway_names { Peers.accepted[name] = [1, 2] }
+  Peers.accept_everywhere([1, 2])
   Peers.enroll("stolen", is_awake: true)
   with_company(2, () => {
     write_off_laptop("stolen")
@@ -1017,7 +1026,7 @@ test "whichever call is slow at one gateway, the others finish within a minute a
 
 test "--at-once is how many laptops are switched at the same time" {
   (option, at_once) = each(("--at-once 1", 1), ("--at-once 5", 5), ("", 64), ("--at-once 70", 70))
-  for name in gateway_names { Peers.accepted[name] = [1, 2] }
+  Peers.accept_everywhere([1, 2])
   for number in 0..at_once + 3 { Peers.enroll("laptop-{number}", is_awake: true) }
   with_company(2, () => {
     // No switch ends within the ten seconds that a call has, so this counts those that overlap.
@@ -1030,7 +1039,7 @@ test "--at-once is how many laptops are switched at the same time" {
 
 test "a gateway keeps to its share of --at-once only until all are ready, or for one poll" {
   (vpn, at_first) = each<(scenarios.PeerResponse, Int)>((:slow(1s), 6), (:down, 2))
-  for name in gateway_names { Peers.accepted[name] = [1, 2] }
+  Peers.accept_everywhere([1, 2])
   for number in 0..8 {
     Peers.enroll("laptop-{number}", is_awake: true, generation: 2)
     Peers.link("laptop-{number}", "wifi", 1)
@@ -1059,16 +1068,16 @@ test "one at a time, every laptop still gets its turn, even behind one that keep
 }
 
 test "after an outage, a laptop that has just woken goes before those that are always on" {
-  for name in gateway_names { Peers.accepted[name] = [1, 2] }
+  Peers.accept_everywhere([1, 2])
   Peers.enroll("bo", is_awake: false)
   for number in 0..10 { Peers.enroll("desk-{number}", is_awake: true) }
   with_company(2, () => {
-    for name in gateway_names { set_peer(name, :down) }
+    set_every_gateway(:down)
     _ = start_command("run --deadline 1h --at-once 1")
     wait(1m)
     Peers.laptops["bo"].is_awake = true
     wait(10s)
-    for name in gateway_names { set_peer(name, :ok) }
+    set_every_gateway(:ok)
 
     // Each laptop takes 6 s.
     wait(25s)
@@ -1130,7 +1139,7 @@ test "whatever has held them up, laptops are switched with the latest to wake fi
 
 test "--poll is how often each service is asked, and doesn't move the deadline" {
   (option, polls) = each(("--poll 2s", 29), ("", 12), ("--poll 25s", 3), ("--poll 1h", 1))
-  for name in gateway_names { Peers.accepted[name] = [1, 2] }
+  Peers.accept_everywhere([1, 2])
   Peers.enroll("cy", is_awake: false)
   with_company(2, () => {
     (since, started) = (checkpoint(), Clock.now())
@@ -1250,7 +1259,7 @@ test "a spare route is cut only at the deadline, and a later run restores it" {
 }
 
 test "a run waits for a laptop whose route was cut, though nothing is left to retire" {
-  for name in gateway_names { Peers.accepted[name] = [2] }
+  Peers.accept_everywhere([2])
   Peers.enroll("bo", is_awake: false, generation: 2)
   Peers.laptops["bo"].connected["wifi"] = 1
   with_company(2, () => {
@@ -1316,7 +1325,7 @@ test "a laptop that could spare either of two routes is listed under both" {
 }
 
 test "spare routes are listed even if no laptop keeps their generation alive" {
-  for name in gateway_names { Peers.accepted[name] = [1, 2] }
+  Peers.accept_everywhere([1, 2])
   Peers.enroll("ann", is_awake: false, generation: 2)
   for name in ["cy", "bo", "stolen"] { Peers.enroll(name, is_awake: false) }
   with_company(2, () => {
@@ -1421,7 +1430,7 @@ fn expect_refusal(command: Str, exit_code: Int, named: Str) {
 
 test "gateways are halted and resumed while no service answers" {
   with_company(2, () => {
-    for name in gateway_names + ["server"] { set_peer(name, :down) }
+    set_every_service(:down)
     write_file("state/records.json", `{"write_offs": {"cy": "left in a taxi"}, "retirements": []}`)
     since = checkpoint()
     expect run_command("halt mdm vpn --reason 'calls drop'") == CommandResult {}
@@ -1457,7 +1466,7 @@ test "gateways are halted and resumed while no service answers" {
 
 test "today's records open, and a halt of a gateway that has been dropped isn't reported" {
   with_company(2, () => {
-    for name in gateway_names + ["server"] { set_peer(name, :down) }
+    set_every_service(:down)
     write_file(
       "state/records.json",
       """
@@ -1517,7 +1526,7 @@ test "nothing changes at a halted gateway, which is still a route, and the other
 }
 
 test "a halt lets the switch that has begun finish, and no other begins" {
-  for name in gateway_names { Peers.accepted[name] = [1, 2] }
+  Peers.accept_everywhere([1, 2])
   Peers.order_delay_ms = 5000
   for name in ["ann", "bo"] {
     Peers.enroll(name, is_awake: true, generation: 2)
@@ -1535,7 +1544,7 @@ test "a halt lets the switch that has begun finish, and no other begins" {
 }
 
 test "a gateway that was halted since the last poll has nothing retired" {
-  for name in gateway_names { Peers.accepted[name] = [1, 2] }
+  Peers.accept_everywhere([1, 2])
   with_company(2, () => {
     set_peer_behavior("vpn", Behavior { path: "/status", delay: 5s })
     process = start_command("run --deadline 1m --poll 30s")
@@ -1547,7 +1556,7 @@ test "a gateway that was halted since the last poll has nothing retired" {
 }
 
 test "a run waits for a laptop that a halt holds back, and switches it at the poll after resume" {
-  for name in gateway_names { Peers.accepted[name] = [2] }
+  Peers.accept_everywhere([2])
   Peers.enroll("ann", is_awake: true, generation: 2)
   Peers.link("ann", "wifi", 1)
   with_company(2, () => {
@@ -1705,7 +1714,7 @@ test "a gateway that has fallen silent is still reported as in its pilot" {
 
 test "the pilot holds back no move between old generations" {
   Peers.order_delay_ms = 10
-  for name in gateway_names { Peers.accepted[name] = [1, 2] }
+  Peers.accept_everywhere([1, 2])
   Peers.enroll("ann", is_awake: true, generation: 2)
   Peers.enroll("cy", is_awake: true)
   with_company(3, () => {
@@ -1874,7 +1883,7 @@ test "the pilot is given as the reason even if no laptop is on a newer generatio
 
 test "a halt after the deadline still stops routes being cut, unless its gateway has been dropped" {
   Peers.set_gateways(gateway_names + ["vpn-2"])
-  for name in Peers.accepted.keys() { Peers.accepted[name] = [1, 2] }
+  Peers.accept_everywhere([1, 2])
   Peers.enroll("ann", is_awake: false, generation: 2)
   Peers.enroll("bo", is_awake: false)
   with_company(2, () => {
@@ -1946,9 +1955,7 @@ test "however a pilot ends and whatever follows, just the released gateways move
 ) {
   set_time_limit(300s)
   with_ann_as_pilot(() => {
-    if was_added_by_hand or ending is :last_round_alone {
-      for name in gateway_names { Peers.accepted[name] = [1, 2] }
-    }
+    if was_added_by_hand or ending is :last_round_alone { Peers.accept_everywhere([1, 2]) }
 
     if ending is :last_round_alone {
       for name in gateway_names {
@@ -1963,7 +1970,7 @@ test "however a pilot ends and whatever follows, just the released gateways move
     if ending is :signal { process.signal(:int) }
     if ending is :kill { process.signal(:kill) }
     expect process.wait_for_exit(10s) is not none
-    for name in gateway_names { set_peer(name, :ok) }
+    set_every_gateway(:ok)
     for name in released {
       expect run_command("release {name.name}") == CommandResult {}
     }
@@ -1983,13 +1990,13 @@ test "however a pilot ends and whatever follows, just the released gateways move
 }
 
 test "a pilot that's first found after Ctrl-C is saved, and reported even of a silent gateway" {
-  for name in gateway_names { Peers.accepted[name] = [1, 2] }
+  Peers.accept_everywhere([1, 2])
   with_ann_as_pilot(() => {
     Peers.enroll("ann", is_awake: true, generation: 2)
-    for name in gateway_names { set_peer(name, :down) }
+    set_every_gateway(:down)
     interrupted = start_command("run --deadline 1h --poll 1h")
     wait(1m)
-    for name in gateway_names { set_peer(name, :ok) }
+    set_every_gateway(:ok)
     interrupted.signal(:int)
     expect interrupted.wait_for_exit(5s) == 130
     for name in gateway_names {
@@ -2030,7 +2037,7 @@ test "an unreleased generation can be withdrawn by hand, or let out by removing 
     _ = run_command(quick_run)
     if is_withdrawn {
       // Ann is still listed on 2 at the VPN.
-      for name in gateway_names { Peers.accepted[name] = [1] }
+      Peers.accept_everywhere([1])
       for name in ["wifi", "mdm"] { Peers.laptops["ann"].connected[name] = 1 }
       set_new_generation(3)
     } else {
@@ -2055,11 +2062,11 @@ test "not even a pilot laptop is moved to a generation that was never released" 
 test "a pilot that can't be saved doesn't begin, and is tried again" {
   Peers.accepted["vpn"] = [1, 2]
   with_ann_as_pilot(() => {
-    for name in gateway_names { set_peer(name, :down) }
+    set_every_gateway(:down)
     process = start_command("run --deadline 1h")
     wait(1s)
     set_disk_fault(:full)
-    for name in gateway_names { set_peer(name, :ok) }
+    set_every_gateway(:ok)
     wait(1m)
     expect gateways_accepting(2) == ["vpn"]
       and is_on("ann", 1)
@@ -2073,7 +2080,7 @@ test "a pilot that can't be saved doesn't begin, and is tried again" {
 test "records from before pilots were saved are still read and obeyed" {
   with_ann_as_pilot(() => {
     set_new_generation(3)
-    for name in gateway_names + ["server"] { set_peer(name, :down) }
+    set_every_service(:down)
     write_file(
       "state/records.json",
       """
@@ -2183,7 +2190,7 @@ test "no other failure halts a gateway" {
 }
 
 test "finding that a laptop has already switched doesn't start a row afresh" {
-  for name in gateway_names { Peers.accepted[name] = [1, 2] }
+  Peers.accept_everywhere([1, 2])
   with_bad_tokens(["bo", "cy", "ann"], 2, () => {
     process = start_command("run --deadline 1s --at-once 1")
 
@@ -2331,7 +2338,7 @@ test "a halt that couldn't be saved is saved at a later poll, or as the run ends
 // Every gateway accepts 1 and 2. Ann is awake and on 2, and bo is asleep and on 1.
 fn with_leak(scene: fn()) {
   Peers.order_delay_ms = 10
-  for name in gateway_names { Peers.accepted[name] = [1, 2] }
+  Peers.accept_everywhere([1, 2])
   Peers.enroll("ann", is_awake: true, generation: 2)
   Peers.enroll("bo", is_awake: false)
   with_company(2, scene)
@@ -2393,7 +2400,7 @@ test "retire leaves alone a gateway that's past the new generation, and adds non
 
 test "while no service answers, retire orders nothing, and an earlier order isn't taken for done" {
   with_company(2, () => {
-    for name in gateway_names + ["server"] { set_peer(name, :down) }
+    set_every_service(:down)
     expect_no_order("retire vpn 1", 1, "vpn didn't answer.")
     expect_no_order("retire lan 1", 2, "lan")
     order = `{"gateway": "wifi", "generation": 1, "ordered_at": "2027-01-08T21:21:25Z"}`
@@ -3019,7 +3026,7 @@ test "whatever fails, nobody is locked out and the next run finishes the job" {
 test "whatever fails as routes are cut, a laptop keeps one of its two ways to management" {
   set_time_limit(300s)
   Peers.set_gateways(["mdm-1", "mdm-2", "wifi"])
-  for name in Peers.accepted.keys() { Peers.accepted[name] = [1, 2] }
+  Peers.accept_everywhere([1, 2])
   Peers.enroll("ann", is_awake: false, Peers.accepted.keys(), generation: 2)
   Peers.enroll("bo", is_awake: false, Peers.accepted.keys())
   with_company(2, () => {
@@ -3034,16 +3041,16 @@ test "whatever fails as routes are cut, a laptop keeps one of its two ways to ma
 
 test "calls that are lost, or carried out late, lock nobody out of a two-step rotation" {
   set_time_limit(300s)
-  for name in gateway_names { Peers.accepted[name] = [1, 2] }
+  Peers.accept_everywhere([1, 2])
   Peers.enroll("ann", is_awake: true)
   Peers.enroll("bo", is_awake: false)
   with_company(3, () => {
-    for name in gateway_names + ["server"] { set_peer(name, :flaky(30)) }
+    set_every_service(:flaky(30))
     simulate(only: [], () => {
       for _ in 0..2 { _ = run_command("run --deadline 1m --cut-spare-routes") }
     })
 
-    for name in gateway_names + ["server"] { set_peer(name, :ok) }
+    set_every_service(:ok)
     Peers.laptops["bo"].is_awake = true
     expect run_command("run --deadline 5m").exit_code == 0 and is_on("ann", 3) and is_on("bo", 3)
   })
@@ -3072,7 +3079,7 @@ test "whatever fails, bad tokens halt their gateway, and it can be resumed and f
 
 test "a run's own halt, an operator's and a resumption at once lose none of each other's records" {
   set_time_limit(300s)
-  for name in gateway_names { Peers.accepted[name] = [1, 2] }
+  Peers.accept_everywhere([1, 2])
   delay = 1ms * each(0, 10, 20, 30)
   with_bad_tokens(["ann"], 1, () => {
     halt_gateway("wifi")
@@ -3196,7 +3203,7 @@ fn listed_keepers(report: Str, gateway: Str, generation: Int) -> List<Text> {
 
 test "the report matches what the company really has" (samples: Samples, cuts: Bool) {
   set_time_limit(300s)
-  for name in gateway_names { Peers.accepted[name] = [1, 2] }
+  Peers.accept_everywhere([1, 2])
   for index, sample in samples {
     Peers.enroll(
       "l{index}",
@@ -3563,7 +3570,7 @@ test "in any company, retire goes ahead just when no rule forbids it" (seed: u64
 test "in any company that has retired everything, the lockouts decide the outcome" (seed: u64) {
   var rng = random.new(seed)
   found_company(edit rng)
-  for name in Peers.accepted.keys() { Peers.accepted[name] = [3] }
+  Peers.accept_everywhere([3])
   with_company(3, () => {
     change_laptops(edit rng)
     result = run_command(pick<Text>(edit rng, ["status", "run --deadline 0s"]))
