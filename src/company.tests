@@ -1,13 +1,13 @@
 // A fake company: gateways, a management server and the laptops, as PROTOCOL.md has them.
 // It shares no logic with the program.
 import json { Json }
-import server/scenarios { FakeResponse, PeerRequest, Peers, peer_address }
+import server/scenarios { FakeResponse, PeerRequest, Peers }
 
 // The gateways that a company has, unless its test calls `set_gateways`.
 pub const gateway_names: List<Text> = ["wifi", "vpn", "mdm"]
 
 // A gateway's name starts with its kind, as in "wifi" or "mdm-2".
-fn role_of(gateway: Str) -> Text {
+pub fn role_of(gateway: Str) -> Text {
   match gateway.cut('-').0 {
     "wifi" => "wireless"
     "vpn" => "remote_access"
@@ -272,12 +272,4 @@ fn Company.relay(edit self, order: Str, request: PeerRequest) -> FakeResponse {
   expect @can_get_in(name, gateway) or not could_get_in
   @expect_no_lockout()
   FakeResponse { delay_ms: @order_delay_ms }
-}
-
-data GatewayEntry { name: Text, role: Text, url: Text }
-data ConfigFile is Json { new_generation: Int, server: Text, gateways: List<GatewayEntry> }
-
-pub fn config_text(new_generation: Int, names: [Text] = gateway_names) -> Text {
-  gateways = names.map(name => GatewayEntry { name, role: role_of(name), url: peer_address(name) })
-  json.encode(ConfigFile { new_generation, server: peer_address("server"), gateways })
 }

@@ -1,27 +1,68 @@
 // These tests run the real main against the fake company, on a simulated network, disk and clock.
 import file_details
 import io
-import json
+import json { Json }
 import random
 import unix
 import server/scenarios {
   Behavior, CommandResult, Peers, check_all_or_nothing, check_concurrent, checkpoint, main_host,
-  move_clock, read_file, run_command, set_disk_fault, set_peer, set_peer_behavior, start_command,
-  wait, wait_for, write_file,
+  move_clock, peer_address, read_file, run_command, set_disk_fault, set_peer, set_peer_behavior,
+  start_command, wait, wait_for, write_file,
 }
-import ./company { Company, Laptop, config_text, gateway_names, is_route }
+import ./company { Company, Laptop, gateway_names, is_route, role_of }
 
 with scenarios
 with Peers = Company {}
 
 fn with_company(new_generation: Int, scene: fn()) {
   scenarios.run(main, autostart: false, () => {
-    names = Peers.accepted.keys()
-    write_file("rotation.json", config_text(new_generation, names))
+    write_config(new_generation)
     write_file("keys/server", "key-of-server\n")
-    for name in names { write_file("keys/gateway-{name}", "key-of-{name}\n") }
+    for name in Peers.accepted.keys() { write_file("keys/gateway-{name}", "key-of-{name}\n") }
     scene()
   })
+}
+
+data GatewayEntry { name: Text, role: Text, url: Text }
+
+data ConfigFile {
+  new_generation: Int,
+  server: Text,
+  gateways: List<GatewayEntry>,
+  pilot: List<Text>?,
+  halt_after: Int?,
+}
+
+ConfigFile is Json { null_is_none = false }
+
+// Replaces rotation.json. It lists all of the company's gateways, unless others are given.
+fn write_config(
+  new_generation: Int,
+  pilot: List<Text>? = none,
+  halt_after: Int? = none,
+  gateways: List<Text>? = none,
+) {
+  names = gateways else Peers.accepted.keys()
+  file = ConfigFile {
+    new_generation,
+    server: peer_address("server"),
+    gateways: names.map(name => GatewayEntry {
+      name,
+      role: role_of(name),
+      url: peer_address(name),
+    }),
+    pilot,
+    halt_after,
+  }
+
+  write_file("rotation.json", json.encode(file))
+}
+
+// Puts a mistake in rotation.json.
+fn spoil_config(good: Str, bad: Str) {
+  text = read_file("rotation.json") else panic("with_company has written it")
+  expect text.contains(good)
+  write_file("rotation.json", text.replace(good, bad))
 }
 
 fn set_every_gateway(response: scenarios.PeerResponse) {
@@ -73,7 +114,7 @@ test "a service that doesn't answer is never taken for good news" {
     silent_gateway = run_command("status")
     expect silent_gateway.exit_code == 1 and silent_gateway.stdout.contains("vpn didn't answer.\n")
 
-    write_file("rotation.json", config_text(2))
+    write_config(2)
     set_peer("server", :stall)
     expect run_command("status").stdout.contains("bo: not known to be awake, no other route\n")
   })
@@ -128,7 +169,7 @@ test "a mistake in the setup is named" {
     ("http", "ftp", "needs an http or https URL"),
   )
   with_company(2, () => {
-    write_file("rotation.json", config_text(2).replace(good, bad))
+    spoil_config(good, bad)
     result = run_command("status")
     expect result.exit_code == 2 and result.stderr.contains(message)
   })
@@ -445,7 +486,7 @@ test "a gateway that has stopped answering is reported as it last was, and the r
 test "the report lists the retirements of earlier rotations too" {
   with_company(2, () => {
     expect run_command("run --deadline 1m").exit_code == 0
-    write_file("rotation.json", config_text(3))
+    write_config(3)
     expect untimed(run_command("run --deadline 1m").stdout).starts_with(
       "wifi accepts generation 3.\n  Generation 1 is retired.\n  Generation 2 is retired.\nvpn"
     )
@@ -1498,7 +1539,7 @@ test "halting again replaces the reason, and the halt lasts into a later rotatio
     expect run_command("halt vpn vpn --reason first") == CommandResult {}
     halt_gateway("vpn")
     expect run_command("status").exit_code == 0
-    write_file("rotation.json", config_text(3))
+    write_config(3)
     expect untimed(run_command("run --deadline 1m").stdout)
       .contains("vpn accepts generation 2.\n  Halted: audit\n  Generation 1 is retired.\n")
   })
@@ -1644,18 +1685,12 @@ fn given_tokens(laptop: Str, generation: Int) -> List<Text> {
 
 const quick_run = "run --deadline 3s --poll 200ms"
 
-// Writes rotation.json with some more keys.
-fn configure(new_generation: Int, keys: Str) {
-  usual = config_text(new_generation, Peers.accepted.keys())
-  write_file("rotation.json", "{usual.trim_suffix("\}")}, {keys}\}")
-}
-
 // The pilot is bo, who's asleep, and ann. Cy is awake too.
 fn with_pilot(scene: fn()) {
   Peers.order_delay_ms = 10
   for name in ["ann", "bo", "cy"] { Peers.enroll(name, is_awake: name != "bo") }
   with_company(2, () => {
-    configure(2, `"pilot": ["bo", "ann"]`)
+    write_config(2, pilot: ["bo", "ann"])
     scene()
   })
 }
@@ -1663,7 +1698,8 @@ fn with_pilot(scene: fn()) {
 test "a pilot has to list one or more different laptops" {
   value = each("[]", `["ann", "ann"]`, `"ann"`, "[1]", "[null]", "null", "true", "\{\}")
   with_company(2, () => {
-    configure(2, `"pilot": ` + value)
+    write_config(2, pilot: ["ann"])
+    spoil_config(`["ann"]`, value)
     expect_refusal("status", 2, "pilot")
     if value == `["ann", "ann"]` { expect_refusal("status", 2, "different laptops") }
   })
@@ -1691,7 +1727,7 @@ test "the pilot's lists are in the operator's order, with strangers and without 
   for name in ["ann", "bo", "ed"] { Peers.enroll(name, is_awake: false, generation: 2) }
   Peers.enroll("cy", is_awake: false)
   with_company(2, () => {
-    configure(2, `"pilot": ["zoe", "ed", "cy", "bo", "ann", "di"]`)
+    write_config(2, pilot: ["zoe", "ed", "cy", "bo", "ann", "di"])
     for name in ["bo", "di"] { write_off_laptop(name) }
     halt_gateway("wifi")
     report = run_command("status").stdout
@@ -1718,7 +1754,7 @@ test "the pilot holds back no move between old generations" {
   Peers.enroll("ann", is_awake: true, generation: 2)
   Peers.enroll("cy", is_awake: true)
   with_company(3, () => {
-    configure(3, `"pilot": ["ann"]`)
+    write_config(3, pilot: ["ann"])
     report = run_command(quick_run).stdout
     expect is_on("ann", 3) and is_on("cy", 2)
     for name in gateway_names {
@@ -1756,7 +1792,7 @@ test "a release lets the other laptops follow, at that gateway and for that gene
     expect run_command("release vpn mdm") == CommandResult {}
     expect run_command(quick_run).exit_code == 0
 
-    configure(3, `"pilot": ["bo", "ann"]`)
+    write_config(3, pilot: ["bo", "ann"])
     report = run_command(quick_run).stdout
     expect is_on("cy", 2)
     for name in gateway_names {
@@ -1849,7 +1885,7 @@ test "spare routes stay at a gateway in its pilot, and everywhere while one is h
   Peers.order_delay_ms = 10
   for name in ["ann", "bo"] { Peers.enroll(name, is_awake: name == "ann") }
   with_company(2, () => {
-    configure(2, `"pilot": ["ann"]`)
+    write_config(2, pilot: ["ann"])
     for reason in ["it is in its pilot.", "a gateway is halted."] {
       if reason == "a gateway is halted." {
         expect run_command("release wifi") == CommandResult {}
@@ -1876,7 +1912,7 @@ test "spare routes stay at a gateway in its pilot, and everywhere while one is h
 test "the pilot is given as the reason even if no laptop is on a newer generation" {
   Peers.enroll("ann", is_awake: false)
   with_company(2, () => {
-    configure(2, `"pilot": ["ann"]`)
+    write_config(2, pilot: ["ann"])
     expect reasons_to_stay(run_command(quick_cutting_run).stdout, "vpn") == ["it is in its pilot."]
   })
 }
@@ -1893,7 +1929,7 @@ test "a halt after the deadline still stops routes being cut, unless its gateway
     halt_gateway("vpn-2")
     expect process.wait_for_exit(1m) == 1 and gateways_accepting(1).size == 4
 
-    write_file("rotation.json", config_text(2))
+    write_config(2, gateways: gateway_names)
     _ = run_command("run --deadline 0s --cut-spare-routes")
     expect Peers.accepted["wifi"] == [2]
   })
@@ -1906,17 +1942,15 @@ fn with_ann_as_pilot(scene: fn()) {
   Peers.order_delay_ms = 10
   for name in ["ann", "bo"] { Peers.enroll(name, is_awake: true) }
   with_company(2, () => {
-    set_new_generation(2)
+    write_config(2, pilot: ["ann"])
     scene()
   })
 }
 
-fn set_new_generation(generation: Int) { configure(generation, `"pilot": ["ann"]`) }
-
 test "raising the new generation moves nobody to one that was never released" {
   with_ann_as_pilot(() => {
     expect run_command(quick_run).exit_code == 1 and is_on("ann", 2)
-    set_new_generation(3)
+    write_config(3, pilot: ["ann"])
     result = run_command(quick_run)
     expect result.exit_code == 1 and is_on("bo", 1)
     expect result.stdout == run_command("status").stdout and result.stdout.contains("""
@@ -1937,9 +1971,9 @@ test "raising the new generation moves nobody to one that was never released" {
     // The reason is given under each of the two old generations.
     expect reasons_to_stay(report, "vpn") == ["it is in its pilot.", "it is in its pilot."]
 
-    set_new_generation(2)
+    write_config(2, pilot: ["ann"])
     expect run_command("release wifi vpn mdm") == CommandResult {}
-    set_new_generation(3)
+    write_config(3, pilot: ["ann"])
     expect run_command(quick_run).exit_code == 1 and is_on("bo", 2) and is_on("ann", 3)
   })
 }
@@ -1976,7 +2010,7 @@ test "however a pilot ends and whatever follows, just the released gateways move
     }
 
     for generation in 3..=(if is_raised_twice { 4 } else { 3 }) {
-      set_new_generation(generation)
+      write_config(generation, pilot: ["ann"])
       report =
         run_command("run --deadline 3s {if cuts { "--cut-spare-routes" } else { "" }}").stdout
       for gateway in GatewayName.all {
@@ -2004,7 +2038,7 @@ test "a pilot that's first found after Ctrl-C is saved, and reported even of a s
         == "In its pilot. Switched: ann. Not switched: none."
     }
 
-    set_new_generation(3)
+    write_config(3, pilot: ["ann"])
     expect run_command(quick_run).exit_code == 1 and is_on("bo", 1)
 
     process = start_command(quick_run)
@@ -2023,10 +2057,10 @@ test "whatever fails during a pilot, raising the new generation doesn't get arou
   Peers.set_gateways(["wifi", "mdm"])
   for name in ["ann", "bo"] { Peers.enroll(name, is_awake: true, Peers.accepted.keys()) }
   with_company(2, () => {
-    set_new_generation(2)
+    write_config(2, pilot: ["ann"])
     _ = simulate(() => run_command("run --deadline 1s"))
     wait(1m)
-    set_new_generation(3)
+    write_config(3, pilot: ["ann"])
     expect run_command("run --deadline 10s").exit_code == 1 and is_on("bo", 1)
   })
 }
@@ -2039,9 +2073,9 @@ test "an unreleased generation can be withdrawn by hand, or let out by removing 
       // Ann is still listed on 2 at the VPN.
       Peers.accept_everywhere([1])
       for name in ["wifi", "mdm"] { Peers.laptops["ann"].connected[name] = 1 }
-      set_new_generation(3)
+      write_config(3, pilot: ["ann"])
     } else {
-      write_file("rotation.json", config_text(3))
+      write_config(3)
     }
 
     expect not run_command(quick_run).stdout.contains("never released") and is_on("ann", 3)
@@ -2054,7 +2088,7 @@ test "not even a pilot laptop is moved to a generation that was never released" 
     Peers.laptops["ann"].is_awake = false
     _ = run_command(quick_run)
     Peers.laptops["ann"].is_awake = true
-    set_new_generation(3)
+    write_config(3, pilot: ["ann"])
     expect run_command(quick_run).exit_code == 1 and is_on("ann", 1)
   })
 }
@@ -2079,7 +2113,7 @@ test "a pilot that can't be saved doesn't begin, and is tried again" {
 
 test "records from before pilots were saved are still read and obeyed" {
   with_ann_as_pilot(() => {
-    set_new_generation(3)
+    write_config(3, pilot: ["ann"])
     set_every_service(:down)
     write_file(
       "state/records.json",
@@ -2106,11 +2140,11 @@ test "records from before pilots were saved are still read and obeyed" {
 
 test "a generation that had no pilot needs no release when the next one has" {
   with_ann_as_pilot(() => {
-    write_file("rotation.json", config_text(2))
+    write_config(2)
     Peers.laptops["bo"].is_awake = false
     expect run_command(quick_run).exit_code == 1
     Peers.laptops["bo"].is_awake = true
-    set_new_generation(3)
+    write_config(3, pilot: ["ann"])
     expect run_command(quick_run).exit_code == 1 and is_on("bo", 2) and is_on("ann", 3)
   })
 }
@@ -2126,7 +2160,7 @@ fn with_bad_tokens(names: [Text], halt_after: Int, scene: fn()) {
   }
 
   with_company(2, () => {
-    configure(2, "\"halt_after\": {halt_after}")
+    write_config(2, halt_after: halt_after)
     scene()
   })
 }
@@ -2149,7 +2183,8 @@ fn told_to_connect(since: scenarios.Checkpoint) -> List<Text> {
 test "halt_after has to be a whole number from 1 up" {
   value = each("0", "-1", "1.5", `"3"`, "[3]", "null", "true")
   with_company(2, () => {
-    configure(2, `"halt_after": ` + value)
+    write_config(2, halt_after: 3)
+    spoil_config(`"halt_after":3`, `"halt_after":` + value)
     expect_refusal("status", 2, "halt_after")
   })
 }
@@ -2283,12 +2318,12 @@ test "a run that has no halt_after records no refusal, but its successes still e
   for name in ["bo", "cy"] { Peers.enroll(name, is_awake: false) }
   with_bad_tokens(["ann"], 2, () => {
     _ = run_command(quick_run)
-    write_file("rotation.json", config_text(2))
+    write_config(2)
     for name in ["bo", "cy"] { Peers.laptops[name].is_awake = true }
     Peers.laptops["cy"].fails_at = "vpn"
     _ = run_command(quick_run)
 
-    configure(2, `"halt_after": 1`)
+    write_config(2, halt_after: 1)
     expect halt_line(run_command(quick_run).stdout, "vpn")
       == "Halted: new tokens were refused for cy"
   })
@@ -2390,10 +2425,10 @@ test "retire orders nothing for any other generation, or at a halted gateway" {
 
 test "retire leaves alone a gateway that's past the new generation, and adds none to a full one" {
   with_leak(() => {
-    write_file("rotation.json", config_text(1))
+    write_config(1)
     expect_no_order("retire vpn 1", 1, "at vpn:\n  It's past the new_generation in rotation.json")
     expect_no_order("retire vpn 0", 0)
-    write_file("rotation.json", config_text(3))
+    write_config(3)
     expect run_command("retire vpn 1") == CommandResult {} and Peers.accepted["vpn"] == [2]
   })
 }
@@ -2497,16 +2532,16 @@ test "retire doesn't count on a route that's gone, may go at any moment or is si
 
 test "retire cuts no spare route under a halt, in a pilot, or before a laptop has switched" {
   with_leak(() => {
-    configure(2, `"pilot": ["ann"]`)
+    write_config(2, pilot: ["ann"])
     Peers.link("ann", "vpn", 1)
     halt_gateway("mdm")
     expect_no_order("retire vpn 1", 1, "since a gateway is halted. Resume mdm first.\n")
     resume_gateway("mdm")
     expect_no_order("retire vpn 1", 1, "since it is in its pilot. Release it first.\n")
-    write_file("rotation.json", config_text(2))
+    write_config(2)
     expect_no_order("retire vpn 1", 1, "on a newer generation. Have a run switch one first.\n")
 
-    configure(2, `"pilot": ["ann"]`)
+    write_config(2, pilot: ["ann"])
     Peers.link("ann", "vpn", 2)
     expect run_command("release vpn") == CommandResult {}
     expect run_command("retire vpn 1") == CommandResult {}
@@ -2515,7 +2550,7 @@ test "retire cuts no spare route under a halt, in a pilot, or before a laptop ha
 
 test "nothing at another gateway stops retire where no laptop has a route to lose" {
   with_leak(() => {
-    configure(2, `"pilot": ["ann"]`)
+    write_config(2, pilot: ["ann"])
     Peers.enroll("printer", is_awake: false, gateways: ["vpn"])
     Peers.note_lockouts()
     write_off_laptop("bo")
@@ -2691,7 +2726,7 @@ test "whatever sends an order and whatever delays it, it's tried again just if i
     write_off_laptop("bo")
     if sender is :adding {
       Peers.accepted["vpn"] = [2]
-      write_file("rotation.json", config_text(3))
+      write_config(3)
     }
 
     path = "/generations/{sender.generation}"
@@ -2809,7 +2844,7 @@ test "however and whenever a run loses its records, it changes nothing more" (
   Peers.enroll("ann", is_awake: temptation is :refusal_to_save, gateways: ["vpn", "mdm"])
   Peers.laptops["ann"].fails_at = "vpn"
   with_company(2, () => {
-    configure(2, `"halt_after": 1`)
+    write_config(2, halt_after: 1)
     prepare_for(loss)
     if starts_with_records { write_off_laptop("cy") }
     if temptation is :busy_gateway { put_off_orders("vpn", 2) }
@@ -2858,11 +2893,11 @@ fn with_withdrawal(gateways: [Text], scene: fn()) {
   Peers.order_delay_ms = 10
   for name in ["ann", "bo"] { Peers.enroll(name, is_awake: true) }
   with_company(2, () => {
-    configure(2, `"pilot": ["bo"]`)
+    write_config(2, pilot: ["bo"])
     expect run_command(quick_run).exit_code == 1 and is_on("bo", 2)
     for name in gateways { Peers.accepted[name] = [1] }
     Peers.note_lockouts()
-    write_file("rotation.json", config_text(3))
+    write_config(3)
     scene()
   })
 }
@@ -2932,14 +2967,14 @@ test "whatever is withdrawn, and whichever number is next, nobody is locked out"
   for name in ["ann", "bo"] { Peers.enroll(name, is_awake: true) }
   Peers.order_delay_ms = 10
   with_company(2, () => {
-    configure(3, `"pilot": ["bo"]`)
+    write_config(3, pilot: ["bo"])
     expect run_command("run --deadline 3s").exit_code == 1 and is_on("bo", 3)
     for name in gateway_names {
       if rng.chance(0.7) { Peers.accepted[name] = [1] }
     }
 
     Peers.laptops["bo"].is_awake = rng.chance(0.5)
-    write_file("rotation.json", config_text(rng.between(2, 4)))
+    write_config(rng.between(2, 4))
     for _ in 0..3 {
       _ = run_command(pick<Text>(edit rng, [
         "run --deadline 8s",
@@ -2950,7 +2985,7 @@ test "whatever is withdrawn, and whichever number is next, nobody is locked out"
 
     Peers.go_back("bo")
     Peers.laptops["bo"].is_awake = true
-    write_file("rotation.json", config_text(4))
+    write_config(4)
     expect run_command("run --deadline 2m").exit_code == 0 and is_on("ann", 4) and is_on("bo", 4)
   })
 }
@@ -3033,7 +3068,7 @@ test "whatever fails as routes are cut, a laptop keeps one of its two ways to ma
     _ = simulate(() => run_command("run --deadline 0s --cut-spare-routes"))
 
     // With the order turned round, only the saved records say which of the two was given up.
-    write_file("rotation.json", config_text(2, Peers.accepted.keys().reversed()))
+    write_config(2, gateways: Peers.accepted.keys().reversed())
     _ = run_command("run --deadline 0s --cut-spare-routes")
     expect gateways_accepting(1).size == 2 and Peers.has_route("bo")
   })
@@ -3492,7 +3527,7 @@ test "in any company, whatever is held back, each run is safe and reports the tr
   rng.shuffle(edit Peers.pilot)
   Peers.unreleased = Map.of(Peers.accepted.keys(), name => (name, 3))
   with_company(3, () => {
-    configure(3, `"pilot": ` + json.encode(Peers.pilot))
+    write_config(3, pilot: Peers.pilot)
     for _ in 0..3 {
       change_laptops(edit rng)
       change_holds(edit rng)
@@ -3557,7 +3592,7 @@ test "in any company, retire goes ahead just when no rule forbids it" (seed: u64
     if rng.chance(0.3) {
       Peers.pilot = Peers.laptops.keys()
       Peers.unreleased = Map.of(Peers.accepted.keys(), name => (name, 3))
-      configure(3, `"pilot": ` + json.encode(Peers.pilot))
+      write_config(3, pilot: Peers.pilot)
       change_holds(edit rng)
     }
 
