@@ -1,17 +1,4 @@
-fn gateway(role: Role, accepted: Generations, laptops: [(Text, Generation)]) -> Gateway {
-  Gateway { role, contact: :current, accepted, laptops: Frozen.of(Map.of_pairs(laptops)) }
-}
-
-// Ann has switched. Bo hasn't, and has two ways in. Cy hasn't either, and has only the wireless.
-fn halfway() -> Fleet {
-  Fleet {
-    gateways: Map.of_pairs([
-      ("wifi", gateway(:wireless, [1, 2], [("ann", 2), ("bo", 1), ("cy", 1)])),
-      ("vpn", gateway(:remote_access, [1, 2], [("ann", 2), ("bo", 1)])),
-      ("mdm", gateway(:management, [1, 2], [("ann", 2), ("bo", 1), ("cy", 1)])),
-    ]),
-  }
-}
+import ./sample_fleet { gateway, halfway }
 
 test "every laptop on a generation keeps it alive, until it's written off" {
   var fleet = halfway()

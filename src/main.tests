@@ -120,7 +120,7 @@ test "a service that doesn't answer is never taken for good news" {
   })
 }
 
-test "a refusal is logged with its status" {
+test "a call that a service rejects is logged with its status" {
   Peers.enroll("ann", is_awake: true)
   with_company(2, () => {
     write_file("keys/gateway-vpn", "wrong")
@@ -1462,11 +1462,12 @@ fn halt_gateway(name: Str) {
 
 fn resume_gateway(name: Str) { expect run_command("resume {name}") == CommandResult {} }
 
-fn expect_refusal(command: Str, exit_code: Int, named: Str) {
+// Expects the command to exit with this code and message, and to leave the records as they were.
+fn expect_no_save(command: Str, exit_code: Int, message: Str) {
   before = read_file("state/records.json")
   result = run_command(command)
   expect result.exit_code == exit_code and result.stdout.is_empty()
-  expect result.stderr.contains(named) and read_file("state/records.json") == before
+  expect result.stderr.contains(message) and read_file("state/records.json") == before
 }
 
 test "gateways are halted and resumed while no service answers" {
@@ -1475,8 +1476,8 @@ test "gateways are halted and resumed while no service answers" {
     write_file("state/records.json", `{"write_offs": {"cy": "left in a taxi"}, "retirements": []}`)
     since = checkpoint()
     expect run_command("halt mdm vpn --reason 'calls drop'") == CommandResult {}
-    expect_refusal("resume mdm wifi", 2, "wifi isn't halted")
-    expect_refusal("halt wifi lan --reason audit", 2, "lan isn't a gateway")
+    expect_no_save("resume mdm wifi", 2, "wifi isn't halted")
+    expect_no_save("halt wifi lan --reason audit", 2, "lan isn't a gateway")
     expect since.outgoing_calls("").is_empty()
 
     result = run_command("run --deadline 1s --cut-spare-routes")
@@ -1517,7 +1518,7 @@ test "today's records open, and a halt of a gateway that has been dropped isn't 
         """,
     )
     halt_gateway("vpn")
-    expect_refusal("reinstate cy bo", 2, "bo")
+    expect_no_save("reinstate cy bo", 2, "bo")
     result = run_command("status")
     expect result.exit_code == 1 and result.stdout == """
       wifi didn't answer.
@@ -1528,8 +1529,8 @@ test "today's records open, and a halt of a gateway that has been dropped isn't 
       The rotation is unfinished.
 
       """
-    expect_refusal("release wifi", 2, "pilot")
-    expect_refusal("run --deadline 2020-01-01T00:00:00Z", 2, "deadline")
+    expect_no_save("release wifi", 2, "pilot")
+    expect_no_save("run --deadline 2020-01-01T00:00:00Z", 2, "deadline")
   })
 }
 
@@ -1685,12 +1686,19 @@ fn given_tokens(laptop: Str, generation: Int) -> List<Text> {
 
 const quick_run = "run --deadline 3s --poll 200ms"
 
-// The pilot is bo, who's asleep, and ann. Cy is awake too.
-fn with_pilot(scene: fn()) {
+// The pilot's laptops, all of the company's, and those that are asleep.
+table Cast   | pilot: List<Text> | laptops: List<Text> | asleep: List<Text> {
+  ann_alone  | ["ann"]           | ["ann", "bo"]       | []
+  bo_alone   | ["bo"]            | ["ann", "bo"]       | []
+  bo_and_ann | ["bo", "ann"]     | ["ann", "bo", "cy"] | ["bo"]
+}
+
+// Every laptop is on generation 1, and the rotation to 2 has a pilot.
+fn with_pilot(cast: Cast, scene: fn()) {
   Peers.order_delay_ms = 10
-  for name in ["ann", "bo", "cy"] { Peers.enroll(name, is_awake: name != "bo") }
+  for name in cast.laptops { Peers.enroll(name, is_awake: not cast.asleep.has(name)) }
   with_company(2, () => {
-    write_config(2, pilot: ["bo", "ann"])
+    write_config(2, pilot: cast.pilot)
     scene()
   })
 }
@@ -1700,13 +1708,13 @@ test "a pilot has to list one or more different laptops" {
   with_company(2, () => {
     write_config(2, pilot: ["ann"])
     spoil_config(`["ann"]`, value)
-    expect_refusal("status", 2, "pilot")
-    if value == `["ann", "ann"]` { expect_refusal("status", 2, "different laptops") }
+    expect_no_save("status", 2, "pilot")
+    if value == `["ann", "ann"]` { expect_no_save("status", 2, "different laptops") }
   })
 }
 
 test "only pilot laptops are switched, and a run waits for the others" {
-  with_pilot(() => {
+  with_pilot(:bo_and_ann, () => {
     (since, started) = (checkpoint(), Clock.now())
     result = run_command(quick_run)
     expect is_on("ann", 2) and since.outgoing_calls("POST /tokens").size == 3
@@ -1738,7 +1746,7 @@ test "the pilot's lists are in the operator's order, with strangers and without 
 }
 
 test "a gateway that has fallen silent is still reported as in its pilot" {
-  with_pilot(() => {
+  with_pilot(:bo_and_ann, () => {
     process = start_command("run --deadline 1m")
     wait(30s)
     set_peer("vpn", :down)
@@ -1764,7 +1772,7 @@ test "the pilot holds back no move between old generations" {
 }
 
 test "a gateway leaves its pilot when its old generation comes free and is retired" {
-  with_pilot(() => {
+  with_pilot(:bo_and_ann, () => {
     // Cy has lost the wireless already, so keeps nothing alive there.
     Peers.accepted["wifi"] = [1, 2]
     Peers.link("cy", "wifi", 0)
@@ -1779,7 +1787,7 @@ test "a gateway leaves its pilot when its old generation comes free and is retir
 }
 
 test "a release lets the other laptops follow, at that gateway and for that generation" {
-  with_pilot(() => {
+  with_pilot(:bo_and_ann, () => {
     expect run_command(quick_run).exit_code == 1
     process = start_command(quick_run)
     wait(1s)
@@ -1801,32 +1809,35 @@ test "a release lets the other laptops follow, at that gateway and for that gene
   })
 }
 
-fn pilot_line(report: Str, gateway: Str) -> Text? {
+fn line_starting(report: Str, gateway: Str, start: Str) -> Text? {
   section_of(report, gateway)
-    .first_where(line => line.starts_with("  In its"))
+    .first_where(line => line.starts_with("  {start}"))
     .map(line => "{line.trim()}")
 }
 
+fn pilot_line(report: Str, gateway: Str) -> Text? { line_starting(report, gateway, "In its") }
+fn halt_line(report: Str, gateway: Str) -> Text? { line_starting(report, gateway, "Halted") }
+
 test "a release needs a pilot laptop on the new generation that isn't written off" {
-  with_pilot(() => {
+  with_pilot(:bo_and_ann, () => {
     Peers.laptops["ann"].fails_at = "vpn"
     report = run_command(quick_run).stdout
     expect pilot_line(report, "vpn") == "In its pilot. Switched: none. Not switched: bo, ann."
 
     // A laptop outside the pilot is no help.
     Peers.enroll("new", is_awake: false, generation: 2)
-    expect_refusal("release wifi vpn", 1, "vpn can't be released: it lists no pilot laptop")
+    expect_no_save("release wifi vpn", 1, "vpn can't be released: it lists no pilot laptop")
     expect pilot_line(run_command("status").stdout, "wifi") is not none
 
     expect run_command("write-off ann --reason stolen") == CommandResult {}
-    expect_refusal("release wifi", 1, "wifi")
+    expect_no_save("release wifi", 1, "wifi")
     expect pilot_line(run_command("status").stdout, "wifi")
       == "In its pilot. Switched: none. Not switched: bo."
   })
 }
 
 test "a release asks only its own gateways, and names each that falls short" {
-  with_pilot(() => {
+  with_pilot(:bo_and_ann, () => {
     Peers.enroll("ann", is_awake: true, generation: 2)
     Peers.accepted["mdm"] = [1, 2]
     set_peer("wifi", :down)
@@ -1839,26 +1850,26 @@ test "a release asks only its own gateways, and names each that falls short" {
     expect read_file("state/records.json") is none
 
     since = checkpoint()
-    expect_refusal("release mdm lan", 2, "lan")
+    expect_no_save("release mdm lan", 2, "lan")
     expect run_command("release mdm mdm") == CommandResult {}
     expect since.outgoing_calls("").size == 1
   })
 }
 
 test "a release lifts no halt, and a later one that falls short doesn't undo it" {
-  with_pilot(() => {
+  with_pilot(:bo_and_ann, () => {
     _ = run_command(quick_run)
     halt_gateway("wifi")
     expect run_command("release wifi") == CommandResult {}
     write_off_laptop("ann")
-    expect_refusal("release wifi", 1, "wifi")
+    expect_no_save("release wifi", 1, "wifi")
     report = run_command(quick_run).stdout
     expect is_on("cy", 1) and pilot_line(report, "wifi") is none
   })
 }
 
 test "a run switches the other laptops at the poll after a release" {
-  with_pilot(() => {
+  with_pilot(:bo_and_ann, () => {
     _ = start_command("run --deadline 8h --poll 10m")
     wait(5m)
     set_peer_behavior("server", Behavior { path: "/awake", response: :status(500) })
@@ -1869,7 +1880,7 @@ test "a run switches the other laptops at the poll after a release" {
 }
 
 test "a release and a write-off of its only pilot laptop take turns" {
-  with_pilot(() => {
+  with_pilot(:bo_and_ann, () => {
     _ = run_command(quick_run)
     check_concurrent("release wifi", "write-off ann --reason stolen")
   })
@@ -1937,18 +1948,8 @@ test "a halt after the deadline still stops routes being cut, unless its gateway
 
 // ## Raising the new generation during a pilot
 
-// Ann and bo are awake, and the pilot is ann.
-fn with_ann_as_pilot(scene: fn()) {
-  Peers.order_delay_ms = 10
-  for name in ["ann", "bo"] { Peers.enroll(name, is_awake: true) }
-  with_company(2, () => {
-    write_config(2, pilot: ["ann"])
-    scene()
-  })
-}
-
 test "raising the new generation moves nobody to one that was never released" {
-  with_ann_as_pilot(() => {
+  with_pilot(:ann_alone, () => {
     expect run_command(quick_run).exit_code == 1 and is_on("ann", 2)
     write_config(3, pilot: ["ann"])
     result = run_command(quick_run)
@@ -1988,7 +1989,7 @@ test "however a pilot ends and whatever follows, just the released gateways move
   is_raised_twice: Bool,
 ) {
   set_time_limit(300s)
-  with_ann_as_pilot(() => {
+  with_pilot(:ann_alone, () => {
     if was_added_by_hand or ending is :last_round_alone { Peers.accept_everywhere([1, 2]) }
 
     if ending is :last_round_alone {
@@ -2025,7 +2026,7 @@ test "however a pilot ends and whatever follows, just the released gateways move
 
 test "a pilot that's first found after Ctrl-C is saved, and reported even of a silent gateway" {
   Peers.accept_everywhere([1, 2])
-  with_ann_as_pilot(() => {
+  with_pilot(:ann_alone, () => {
     Peers.enroll("ann", is_awake: true, generation: 2)
     set_every_gateway(:down)
     interrupted = start_command("run --deadline 1h --poll 1h")
@@ -2067,7 +2068,7 @@ test "whatever fails during a pilot, raising the new generation doesn't get arou
 
 test "an unreleased generation can be withdrawn by hand, or let out by removing the pilot" {
   is_withdrawn = each(true, false)
-  with_ann_as_pilot(() => {
+  with_pilot(:ann_alone, () => {
     _ = run_command(quick_run)
     if is_withdrawn {
       // Ann is still listed on 2 at the VPN.
@@ -2084,7 +2085,7 @@ test "an unreleased generation can be withdrawn by hand, or let out by removing 
 }
 
 test "not even a pilot laptop is moved to a generation that was never released" {
-  with_ann_as_pilot(() => {
+  with_pilot(:ann_alone, () => {
     Peers.laptops["ann"].is_awake = false
     _ = run_command(quick_run)
     Peers.laptops["ann"].is_awake = true
@@ -2095,7 +2096,7 @@ test "not even a pilot laptop is moved to a generation that was never released" 
 
 test "a pilot that can't be saved doesn't begin, and is tried again" {
   Peers.accepted["vpn"] = [1, 2]
-  with_ann_as_pilot(() => {
+  with_pilot(:ann_alone, () => {
     set_every_gateway(:down)
     process = start_command("run --deadline 1h")
     wait(1s)
@@ -2112,7 +2113,7 @@ test "a pilot that can't be saved doesn't begin, and is tried again" {
 }
 
 test "records from before pilots were saved are still read and obeyed" {
-  with_ann_as_pilot(() => {
+  with_pilot(:ann_alone, () => {
     write_config(3, pilot: ["ann"])
     set_every_service(:down)
     write_file(
@@ -2139,7 +2140,7 @@ test "records from before pilots were saved are still read and obeyed" {
 }
 
 test "a generation that had no pilot needs no release when the next one has" {
-  with_ann_as_pilot(() => {
+  with_pilot(:ann_alone, () => {
     write_config(2)
     Peers.laptops["bo"].is_awake = false
     expect run_command(quick_run).exit_code == 1
@@ -2167,12 +2168,6 @@ fn with_bad_tokens(names: [Text], halt_after: Int, scene: fn()) {
 
 fn twenty_laptops() -> List<Text> { List.filled_by(20, number => "l{number.zero_pad(2)}") }
 
-fn halt_line(report: Str, gateway: Str) -> Text? {
-  section_of(report, gateway)
-    .first_where(line => line.starts_with("  Halted"))
-    .map(line => "{line.trim()}")
-}
-
 // Returns the laptops that have been told to connect at the VPN, once for each order.
 fn told_to_connect(since: scenarios.Checkpoint) -> List<Text> {
   since.outgoing_calls("POST /connect")
@@ -2185,7 +2180,7 @@ test "halt_after has to be a whole number from 1 up" {
   with_company(2, () => {
     write_config(2, halt_after: 3)
     spoil_config(`"halt_after":3`, `"halt_after":` + value)
-    expect_refusal("status", 2, "halt_after")
+    expect_no_save("status", 2, "halt_after")
   })
 }
 
@@ -2371,7 +2366,7 @@ test "a halt that couldn't be saved is saved at a later poll, or as the run ends
 // ## Retiring at once
 
 // Every gateway accepts 1 and 2. Ann is awake and on 2, and bo is asleep and on 1.
-fn with_leak(scene: fn()) {
+fn with_bo_behind(scene: fn()) {
   Peers.order_delay_ms = 10
   Peers.accept_everywhere([1, 2])
   Peers.enroll("ann", is_awake: true, generation: 2)
@@ -2382,12 +2377,12 @@ fn with_leak(scene: fn()) {
 // Expects the command to exit with this code, and to send and record no order.
 fn expect_no_order(command: Str, exit_code: Int, message: Str = "") {
   since = checkpoint()
-  expect_refusal(command, exit_code, message)
+  expect_no_save(command, exit_code, message)
   expect since.outgoing_calls("").size == since.outgoing_calls("GET /status").size
 }
 
 test "retire doesn't wait for a sleeping laptop, which a run switches when it wakes" {
-  with_leak(() => {
+  with_bo_behind(() => {
     (since, started) = (checkpoint(), Clock.now())
     expect run_command("retire vpn 1") == CommandResult {}
     expect gateways_accepting(1) == ["wifi", "mdm"] and gateways_accepting(2) == gateway_names
@@ -2412,7 +2407,7 @@ test "retire doesn't wait for a sleeping laptop, which a run switches when it wa
 }
 
 test "retire orders nothing for any other generation, or at a halted gateway" {
-  with_leak(() => {
+  with_bo_behind(() => {
     expect_no_order("retire vpn 2", 1, "at vpn:\n  That's the newest generation that it accepts.")
     expect_no_order("retire vpn 3", 1, "at vpn:\n  It accepts neither that generation nor a later")
     expect_no_order("retire vpn 0", 0)
@@ -2424,7 +2419,7 @@ test "retire orders nothing for any other generation, or at a halted gateway" {
 }
 
 test "retire leaves alone a gateway that's past the new generation, and adds none to a full one" {
-  with_leak(() => {
+  with_bo_behind(() => {
     write_config(1)
     expect_no_order("retire vpn 1", 1, "at vpn:\n  It's past the new_generation in rotation.json")
     expect_no_order("retire vpn 0", 0)
@@ -2457,7 +2452,7 @@ test "while no service answers, retire orders nothing, and an earlier order isn'
 }
 
 test "retire doesn't believe a gateway that goes on accepting the generation, and can be repeated" {
-  with_leak(() => {
+  with_bo_behind(() => {
     Peers.stubborn.add("vpn")
     expect run_command("retire vpn 1") == CommandResult {
       exit_code: 1,
@@ -2476,7 +2471,7 @@ test "retire doesn't believe a gateway that goes on accepting the generation, an
 }
 
 test "retire works during a run" {
-  with_leak(() => {
+  with_bo_behind(() => {
     process = start_command(quick_run)
     wait(1s)
     expect run_command("retire wifi 1") == CommandResult {}
@@ -2487,7 +2482,7 @@ test "retire works during a run" {
 }
 
 test "retire names the laptops that would be locked out, and goes ahead once they're dealt with" {
-  with_leak(() => {
+  with_bo_behind(() => {
     Peers.enroll("al\nx", is_awake: false)
     since = checkpoint()
     expect run_command("retire mdm 1") == CommandResult {
@@ -2509,7 +2504,7 @@ test "retire names the laptops that would be locked out, and goes ahead once the
 }
 
 test "retire doesn't count on a route that's gone, may go at any moment or is silent" {
-  with_leak(() => {
+  with_bo_behind(() => {
     message: Text = match each("gone", "going", "silent") {
       "gone" => {
         expect run_command("retire wifi 1") == CommandResult {}
@@ -2531,7 +2526,7 @@ test "retire doesn't count on a route that's gone, may go at any moment or is si
 }
 
 test "retire cuts no spare route under a halt, in a pilot, or before a laptop has switched" {
-  with_leak(() => {
+  with_bo_behind(() => {
     write_config(2, pilot: ["ann"])
     Peers.link("ann", "vpn", 1)
     halt_gateway("mdm")
@@ -2549,7 +2544,7 @@ test "retire cuts no spare route under a halt, in a pilot, or before a laptop ha
 }
 
 test "nothing at another gateway stops retire where no laptop has a route to lose" {
-  with_leak(() => {
+  with_bo_behind(() => {
     write_config(2, pilot: ["ann"])
     Peers.enroll("printer", is_awake: false, gateways: ["vpn"])
     Peers.note_lockouts()
@@ -2561,7 +2556,7 @@ test "nothing at another gateway stops retire where no laptop has a route to los
 }
 
 test "retire goes by what has happened while it waited for a slow gateway" {
-  with_leak(() => {
+  with_bo_behind(() => {
     Peers.enroll("cy", is_awake: false, gateways: ["vpn", "mdm"])
     write_off_laptop("cy")
     set_peer("wifi", :slow(5s))
@@ -2581,7 +2576,7 @@ test "retire goes by what has happened while it waited for a slow gateway" {
 }
 
 test "retire asks the gateways again if another retirement has been ordered since they answered" {
-  with_leak(() => {
+  with_bo_behind(() => {
     set_peer("mdm", :slow(5s))
     process = start_command("retire vpn 1")
     wait(1s)
@@ -2597,7 +2592,7 @@ test "retire asks the gateways again if another retirement has been ordered sinc
 test "after an order that seems to have failed, the gateway's answer decides" {
   (response, exit_code) =
     each<(scenarios.PeerResponse, Int)>((:status(500), 1), (:stall, 1), (:slow(15s), 0))
-  with_leak(() => {
+  with_bo_behind(() => {
     set_peer_behavior("vpn", Behavior { path: "/generations/1", response })
     result = run_command("retire vpn 1")
     expect result.exit_code == exit_code and result.stdout.is_empty()
@@ -2606,7 +2601,7 @@ test "after an order that seems to have failed, the gateway's answer decides" {
 }
 
 test "retire doesn't succeed if its gateway obeys and then falls silent" {
-  with_leak(() => {
+  with_bo_behind(() => {
     set_peer_behavior("vpn", Behavior { path: "/generations/1", delay: 5s })
     process = start_command("retire vpn 1")
     wait(2s)
@@ -2617,7 +2612,7 @@ test "retire doesn't succeed if its gateway obeys and then falls silent" {
 }
 
 test "retire sends no order that it can't save, and saves nothing if it has none to send" {
-  with_leak(() => {
+  with_bo_behind(() => {
     write_off_laptop("cy")
     expect_no_order("retire mdm 1", 1)
     set_disk_fault(:full)
@@ -2637,7 +2632,7 @@ fn put_off_orders(gateway: Str, generation: Int, response: scenarios.PeerRespons
 
 test "a run doesn't repeat an order to retire after a halt or a reinstatement" {
   (halts, reinstates) = (each(true, false), each(true, false))
-  with_leak(() => {
+  with_bo_behind(() => {
     write_off_laptop("bo")
     for name in ["wifi", "vpn"] { halt_gateway(name) }
     put_off_orders("mdm", 1, each<scenarios.PeerResponse>(:status(503), :stall))
@@ -2656,7 +2651,7 @@ test "a run doesn't repeat an order to retire after a halt or a reinstatement" {
 }
 
 test "retire doesn't repeat its order after a halt, and says why" {
-  with_leak(() => {
+  with_bo_behind(() => {
     put_off_orders("vpn", 1)
     process = start_command("retire vpn 1")
     wait(1s)
@@ -2668,7 +2663,7 @@ test "retire doesn't repeat its order after a halt, and says why" {
 }
 
 test "retire still repeats its order after another retirement, if the gateways' new answers allow it" {
-  with_leak(() => {
+  with_bo_behind(() => {
     put_off_orders("vpn", 1)
     process = start_command("retire vpn 1")
     wait(1s)
@@ -2680,7 +2675,7 @@ test "retire still repeats its order after another retirement, if the gateways' 
 }
 
 test "retire succeeds if its first try was carried out, though a halt stops the second" {
-  with_leak(() => {
+  with_bo_behind(() => {
     set_peer_behavior("vpn", Behavior { path: "/generations/1", response: :slow(15s) })
     process = start_command("retire vpn 1")
     wait(1s)
@@ -2720,7 +2715,7 @@ test "whatever sends an order and whatever delays it, it's tried again just if i
   reinstates: Bool,
 ) {
   set_time_limit(300s)
-  with_leak(() => {
+  with_bo_behind(() => {
     // Cy makes sure that the wireless stays.
     Peers.enroll("cy", is_awake: false, gateways: ["wifi", "mdm"])
     write_off_laptop("bo")
@@ -2881,7 +2876,7 @@ test "a link to nothing isn't taken for a folder that has never had records" {
     halt_gateway("vpn")
     lose_records(loss)
     command = each("status", "run --deadline 1m", "retire vpn 1", "write-off bo --reason lost")
-    expect_refusal(command, 3, "state")
+    expect_no_save(command, 3, "state")
   })
 }
 
@@ -2890,10 +2885,7 @@ test "a link to nothing isn't taken for a folder that has never had records" {
 // A pilot has switched bo to generation 2, which is then withdrawn by hand at these gateways. The
 // new generation is now 3, with no pilot. Ann is awake and on 1.
 fn with_withdrawal(gateways: [Text], scene: fn()) {
-  Peers.order_delay_ms = 10
-  for name in ["ann", "bo"] { Peers.enroll(name, is_awake: true) }
-  with_company(2, () => {
-    write_config(2, pilot: ["bo"])
+  with_pilot(:bo_alone, () => {
     expect run_command(quick_run).exit_code == 1 and is_on("bo", 2)
     for name in gateways { Peers.accepted[name] = [1] }
     Peers.note_lockouts()
@@ -3132,7 +3124,7 @@ test "a run's own halt, an operator's and a resumption at once lose none of each
 
 test "whatever fails, retire succeeds only if it's done, and bo keeps one of his two ways in" {
   set_time_limit(300s)
-  with_leak(() => {
+  with_bo_behind(() => {
     result = simulate(() => run_command("retire vpn 1"))
     is_retired = not Peers.accepted["vpn"].has(1)
     expect is_retired or result.exit_code != 0
@@ -3148,7 +3140,7 @@ test "whatever fails, retire succeeds only if it's done, and bo keeps one of his
 }
 
 test "an order that's carried out late locks nobody out" {
-  with_leak(() => {
+  with_bo_behind(() => {
     set_peer_behavior("vpn", Behavior { path: "/generations/1", response: :late(1m) })
     expect run_command("retire vpn 1").exit_code == 1
     expect run_command(each("retire wifi 1", quick_cutting_run)).exit_code == 1
@@ -3160,7 +3152,7 @@ test "an order that's carried out late locks nobody out" {
 test "two retirements and a run that cuts routes, all at once, take just one of bo's ways in" {
   set_time_limit(300s)
   delay = 1ms * each(0, 5, 10, 20)
-  with_leak(() => {
+  with_bo_behind(() => {
     commands: [Str] = ["run --deadline 0s --cut-spare-routes", "retire vpn 1", "retire wifi 1"]
     results = simulate(only: [], () => tasks.map(commands, command => {
       if command == commands[0] { wait(delay) }
@@ -3179,7 +3171,7 @@ test "two retirements and a run that cuts routes, all at once, take just one of 
 test "a retirement and a write-off at once are both kept, even as the laptop is being switched" {
   set_time_limit(300s)
   delay = 1ms * each(0, 20, 40, 60)
-  with_leak(() => {
+  with_bo_behind(() => {
     Peers.laptops["bo"].is_awake = true
     commands: [Str] = ["run --deadline 20s", "retire vpn 1", "write-off cy --reason sold"]
     results = simulate(only: [], () => tasks.map(commands, command => {

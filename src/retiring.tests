@@ -1,19 +1,5 @@
-import ./fleet { Generations, Pilot, Role }
-
-fn gateway(role: Role, accepted: Generations, laptops: [(Text, Generation)]) -> Gateway {
-  Gateway { role, contact: :current, accepted, laptops: Frozen.of(Map.of_pairs(laptops)) }
-}
-
-// Ann has switched. Bo hasn't, and has two ways in. Cy hasn't either, and has only the wireless.
-fn halfway() -> Fleet {
-  Fleet {
-    gateways: Map.of_pairs([
-      ("wifi", gateway(:wireless, [1, 2], [("ann", 2), ("bo", 1), ("cy", 1)])),
-      ("vpn", gateway(:remote_access, [1, 2], [("ann", 2), ("bo", 1)])),
-      ("mdm", gateway(:management, [1, 2], [("ann", 2), ("bo", 1), ("cy", 1)])),
-    ]),
-  }
-}
+import ./fleet { Generations, Pilot }
+import ./sample_fleet { gateway, halfway }
 
 // Returns what stands in the way of retiring a generation in a rotation to generation 2.
 fn obstacle(take fleet: Fleet, name: Str, generation: Generation = 1) -> Obstacle? {
