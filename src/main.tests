@@ -1,78 +1,32 @@
 // These tests run the real main against the fake company, on a simulated network, disk and clock.
 import file_details
 import io
-import json { Json }
+import json
 import random
+import tasks
+import time
 import unix
 import server/scenarios {
   Behavior, CommandResult, Peers, check_all_or_nothing, check_concurrent, checkpoint, main_host,
-  move_clock, peer_address, read_file, run_command, set_disk_fault, set_peer, set_peer_behavior,
-  start_command, wait, wait_for, write_file,
+  move_clock, read_file, run_command, set_disk_fault, set_peer, set_peer_behavior, start_command,
+  wait, wait_for, write_file,
 }
-import ./company { Company, Laptop, gateway_names, is_route, role_of }
+import ./scenes/helpers/company { Company, Laptop, gateway_names, is_route }
+import ./scenes/helpers/operator {
+  expect_no_order, expect_no_save, halt_gateway, quick_cutting_run, quick_run, reinstate_laptop,
+  resume_gateway, write_off_laptop,
+}
+import ./scenes/helpers/reading {
+  gateways_accepting, halt_line, is_on, listed_keepers, listed_lines, pilot_line, reasons_to_stay,
+  section_of, switched_at, untimed,
+}
+import ./scenes/helpers/setup {
+  GatewayName, pick, put_off_orders, set_every_gateway, set_every_service, spoil_config,
+  with_bad_tokens, with_bo_behind, with_company, with_pilot, write_config,
+}
 
 with scenarios
 with Peers = Company {}
-
-fn with_company(new_generation: Int, scene: fn()) {
-  scenarios.run(main, autostart: false, () => {
-    write_config(new_generation)
-    write_file("keys/server", "key-of-server\n")
-    for name in Peers.accepted.keys() { write_file("keys/gateway-{name}", "key-of-{name}\n") }
-    scene()
-  })
-}
-
-data GatewayEntry { name: Text, role: Text, url: Text }
-
-data ConfigFile {
-  new_generation: Int,
-  server: Text,
-  gateways: List<GatewayEntry>,
-  pilot: List<Text>?,
-  halt_after: Int?,
-}
-
-ConfigFile is Json { null_is_none = false }
-
-// Replaces rotation.json. It lists all of the company's gateways, unless others are given.
-fn write_config(
-  new_generation: Int,
-  pilot: List<Text>? = none,
-  halt_after: Int? = none,
-  gateways: List<Text>? = none,
-) {
-  names = gateways else Peers.accepted.keys()
-  file = ConfigFile {
-    new_generation,
-    server: peer_address("server"),
-    gateways: names.map(name => GatewayEntry {
-      name,
-      role: role_of(name),
-      url: peer_address(name),
-    }),
-    pilot,
-    halt_after,
-  }
-
-  write_file("rotation.json", json.encode(file))
-}
-
-// Puts a mistake in rotation.json.
-fn spoil_config(good: Str, bad: Str) {
-  text = read_file("rotation.json") else panic("with_company has written it")
-  expect text.contains(good)
-  write_file("rotation.json", text.replace(good, bad))
-}
-
-fn set_every_gateway(response: scenarios.PeerResponse) {
-  for name in Peers.accepted.keys() { set_peer(name, response) }
-}
-
-fn set_every_service(response: scenarios.PeerResponse) {
-  set_every_gateway(response)
-  set_peer("server", response)
-}
 
 // ## Status
 
@@ -320,27 +274,6 @@ test "whatever fails, a write-off is saved whole or not at all" {
 }
 
 // ## Adding and retiring generations
-
-// Returns the report without the times of the retirements.
-fn untimed(report: Str) -> Text {
-  report.lines()
-    .map(line => if line.cut_text(" (ordered at") is (start, some(_)) {
-      "{start}."
-    } else {
-      "{line}"
-    })
-    .join("\n")
-}
-
-fn write_off_laptop(name: Str) {
-  Peers.written_off.add(name)
-  expect run_command("write-off {name} --reason lost") == CommandResult {}
-}
-
-fn reinstate_laptop(name: Str) {
-  expect run_command("reinstate {name}") == CommandResult {}
-  Peers.written_off.swap_remove(name)
-}
 
 test "an absent laptop keeps its own generations alive, and the others are retired" {
   Peers.enroll("cy", is_awake: false, gateways: ["wifi", "mdm"])
@@ -722,12 +655,6 @@ test "while no service answers, a late reinstatement just leaves the rotation un
 }
 
 // ## Switching laptops
-
-fn is_on(name: Str, generation: Int) -> Bool {
-  Peers.laptops[name].connected.all(
-    (gateway, used) => used == generation and Peers.can_use(name, gateway)
-  )
-}
 
 test "laptops are switched as they wake, and the run ends when the last one has" {
   Peers.enroll("ann", is_awake: true)
@@ -1126,17 +1053,6 @@ test "after an outage, a laptop that has just woken goes before those that are a
   })
 }
 
-// Returns the laptops in the order in which the log has their switches at a gateway.
-fn switched_at(gateway: Str, log: Str) -> List<Text> {
-  var names = List<Text>()
-  for line in log.lines() {
-    [_, service, name, "connected", ..] = line.words().list() else continue
-    if service == "{gateway}:" { names.push(name.trim_chars(`"`)) }
-  }
-
-  names
-}
-
 type Obstacle = outage | no_new_generation | write_off
 
 test "whatever has held them up, laptops are switched with the latest to wake first" (
@@ -1384,8 +1300,6 @@ test "spare routes are listed even if no laptop keeps their generation alive" {
   })
 }
 
-const quick_cutting_run = "run --deadline 3s --poll 200ms --cut-spare-routes"
-
 test "no route is cut at a gateway whose new tokens have worked for nobody" {
   Peers.order_delay_ms = 10
   for name in ["ann", "bo", "cy", "di", "ed"] {
@@ -1455,20 +1369,6 @@ test "spare routes stay until some laptop is on a newer generation" {
 }
 
 // ## Halts
-
-fn halt_gateway(name: Str) {
-  expect run_command("halt {name} --reason audit") == CommandResult {}
-}
-
-fn resume_gateway(name: Str) { expect run_command("resume {name}") == CommandResult {} }
-
-// Expects the command to exit with this code and message, and to leave the records as they were.
-fn expect_no_save(command: Str, exit_code: Int, message: Str) {
-  before = read_file("state/records.json")
-  result = run_command(command)
-  expect result.exit_code == exit_code and result.stdout.is_empty()
-  expect result.stderr.contains(message) and read_file("state/records.json") == before
-}
 
 test "gateways are halted and resumed while no service answers" {
   with_company(2, () => {
@@ -1684,25 +1584,6 @@ fn given_tokens(laptop: Str, generation: Int) -> List<Text> {
 
 // ## The pilot
 
-const quick_run = "run --deadline 3s --poll 200ms"
-
-// The pilot's laptops, all of the company's, and those that are asleep.
-table Cast   | pilot: List<Text> | laptops: List<Text> | asleep: List<Text> {
-  ann_alone  | ["ann"]           | ["ann", "bo"]       | []
-  bo_alone   | ["bo"]            | ["ann", "bo"]       | []
-  bo_and_ann | ["bo", "ann"]     | ["ann", "bo", "cy"] | ["bo"]
-}
-
-// Every laptop is on generation 1, and the rotation to 2 has a pilot.
-fn with_pilot(cast: Cast, scene: fn()) {
-  Peers.order_delay_ms = 10
-  for name in cast.laptops { Peers.enroll(name, is_awake: not cast.asleep.has(name)) }
-  with_company(2, () => {
-    write_config(2, pilot: cast.pilot)
-    scene()
-  })
-}
-
 test "a pilot has to list one or more different laptops" {
   value = each("[]", `["ann", "ann"]`, `"ann"`, "[1]", "[null]", "null", "true", "\{\}")
   with_company(2, () => {
@@ -1809,15 +1690,6 @@ test "a release lets the other laptops follow, at that gateway and for that gene
   })
 }
 
-fn line_starting(report: Str, gateway: Str, start: Str) -> Text? {
-  section_of(report, gateway)
-    .first_where(line => line.starts_with("  {start}"))
-    .map(line => "{line.trim()}")
-}
-
-fn pilot_line(report: Str, gateway: Str) -> Text? { line_starting(report, gateway, "In its") }
-fn halt_line(report: Str, gateway: Str) -> Text? { line_starting(report, gateway, "Halted") }
-
 test "a release needs a pilot laptop on the new generation that isn't written off" {
   with_pilot(:bo_and_ann, () => {
     Peers.laptops["ann"].fails_at = "vpn"
@@ -1884,12 +1756,6 @@ test "a release and a write-off of its only pilot laptop take turns" {
     _ = run_command(quick_run)
     check_concurrent("release wifi", "write-off ann --reason stolen")
   })
-}
-
-// Returns how each gateway's lines about its spare routes end.
-fn reasons_to_stay(report: Str, gateway: Str) -> List<Text> {
-  section_of(report, gateway)
-    .filter_map(line => "{try line.strip_prefix("  Its spare routes stay, since ")}")
 }
 
 test "spare routes stay at a gateway in its pilot, and everywhere while one is halted" {
@@ -2152,20 +2018,6 @@ test "a generation that had no pilot needs no release when the next one has" {
 
 // ## Halting by itself
 
-// These laptops' new VPN tokens never work.
-fn with_bad_tokens(names: [Text], halt_after: Int, scene: fn()) {
-  Peers.order_delay_ms = 10
-  for name in names {
-    Peers.enroll(name, is_awake: true)
-    Peers.laptops[name].fails_at = "vpn"
-  }
-
-  with_company(2, () => {
-    write_config(2, halt_after: halt_after)
-    scene()
-  })
-}
-
 fn twenty_laptops() -> List<Text> { List.filled_by(20, number => "l{number.zero_pad(2)}") }
 
 // Returns the laptops that have been told to connect at the VPN, once for each order.
@@ -2364,22 +2216,6 @@ test "a halt that couldn't be saved is saved at a later poll, or as the run ends
 }
 
 // ## Retiring at once
-
-// Every gateway accepts 1 and 2. Ann is awake and on 2, and bo is asleep and on 1.
-fn with_bo_behind(scene: fn()) {
-  Peers.order_delay_ms = 10
-  Peers.accept_everywhere([1, 2])
-  Peers.enroll("ann", is_awake: true, generation: 2)
-  Peers.enroll("bo", is_awake: false)
-  with_company(2, scene)
-}
-
-// Expects the command to exit with this code, and to send and record no order.
-fn expect_no_order(command: Str, exit_code: Int, message: Str = "") {
-  since = checkpoint()
-  expect_no_save(command, exit_code, message)
-  expect since.outgoing_calls("").size == since.outgoing_calls("GET /status").size
-}
 
 test "retire doesn't wait for a sleeping laptop, which a run switches when it wakes" {
   with_bo_behind(() => {
@@ -2623,13 +2459,6 @@ test "retire sends no order that it can't save, and saves nothing if it has none
 
 // ## Orders that are tried again
 
-// The gateway doesn't carry out an order for this generation. It says to try again in five seconds,
-// or with `:stall` says nothing.
-fn put_off_orders(gateway: Str, generation: Int, response: scenarios.PeerResponse = :status(503)) {
-  headers: List<(Text, Text)> = [("retry-after", "5")]
-  set_peer_behavior(gateway, Behavior { path: "/generations/{generation}", response, headers })
-}
-
 test "a run doesn't repeat an order to retire after a halt or a reinstatement" {
   (halts, reinstates) = (each(true, false), each(true, false))
   with_bo_behind(() => {
@@ -2746,8 +2575,6 @@ test "whatever sends an order and whatever delays it, it's tried again just if i
     expect orders_to("vpn", path, since) == if is_allowed { tries + 1 } else { tries }
   })
 }
-
-type GatewayName = wifi | vpn | mdm
 
 fn orders_to(gateway: Str, path: Str, since: scenarios.Checkpoint) -> Int {
   since.outgoing_calls("").count(call => call.peer == gateway and call.contains(path))
@@ -2986,10 +2813,6 @@ test "whatever is withdrawn, and whichever number is next, nobody is locked out"
 
 const two_of_each: List<Text> = ["wifi-1", "mdm-1", "vpn-1", "wifi-2", "mdm-2", "vpn-2"]
 
-fn gateways_accepting(generation: Int) -> List<Text> {
-  Peers.accepted.keys().filter(name => Peers.accepted[name].has(generation))
-}
-
 test "a laptop is switched at each of its gateways, and keeps alive only those" {
   Peers.set_gateways(two_of_each)
   Peers.enroll("ann", is_awake: true, two_of_each)
@@ -3195,39 +3018,6 @@ type OrderCount = Int where 0 <= it <= 12
 data Sample { links: Links, is_behind: Bool, orders: OrderCount, is_written_off: Bool }
 type Samples = List<Sample> where it.size <= 5
 
-// Returns the indented lines that the report has for this gateway.
-fn section_of(report: Str, gateway: Str) -> List<Text> {
-  var lines = List<Text>(), section = ""
-  for line in report.lines() {
-    if not line.starts_with(" ") {
-      section = line
-    } else if section.starts_with("{gateway} ") {
-      lines.push(line)
-    }
-  }
-
-  lines
-}
-
-// Returns the lines under one of this gateway's headings, without any reason for a failed switch.
-fn listed_lines(report: Str, gateway: Str, wanted_heading: Str) -> List<Text> {
-  var lines = List<Text>(), heading = ""
-  for line in section_of(report, gateway) {
-    if not line.starts_with("    ") {
-      heading = line
-    } else if heading.starts_with("  {wanted_heading}") {
-      lines.push(line.trim().cut(';').0)
-    }
-  }
-
-  lines
-}
-
-// Returns the laptops that the report lists under this gateway's generation.
-fn listed_keepers(report: Str, gateway: Str, generation: Int) -> List<Text> {
-  listed_lines(report, gateway, "Generation {generation} is kept").map(line => "{line.cut(':').0}")
-}
-
 test "the report matches what the company really has" (samples: Samples, cuts: Bool) {
   set_time_limit(300s)
   Peers.accept_everywhere([1, 2])
@@ -3274,8 +3064,6 @@ test "the report matches what the company really has" (samples: Samples, cuts: B
 // Each has two to six gateways, at any stage of a rotation to generation 3, and several runs.
 
 const stages: List<List<Int>> = [[1], [2], [1, 2], [1, 2], [1, 3], [2, 3], [2, 3], [3], [2, 4], [4]]
-
-fn pick<T: Copy>(edit rng: random.Rng, items: [T]) -> T { items[rng.below(items.size)] }
 
 fn found_company(edit rng: random.Rng) {
   var names: List<Text> = ["mdm", pick<Text>(edit rng, ["wifi", "vpn"])]
