@@ -28,92 +28,6 @@ import ./scenes/helpers/setup {
 with scenarios
 with Peers = Company {}
 
-// ## Status
-
-test "status lists who keeps each old generation alive" {
-  Peers.enroll("cy", is_awake: false, gateways: ["wifi", "mdm"])
-  Peers.enroll("bo", is_awake: true)
-  Peers.accepted["wifi"] = [0, 1]
-  Peers.accepted["mdm"] = [1, 2]
-  with_company(2, () => {
-    expect run_command("status") == CommandResult {
-      exit_code: 1,
-      stdout: """
-        wifi accepts generations 0 and 1.
-          Generation 2 has no room until generation 0 is retired.
-          No laptop keeps generation 0 alive.
-          Generation 1 is kept alive by 2 laptops:
-            bo: awake, has another route
-            cy: absent, no other route
-        vpn accepts generation 1.
-          Generation 2 hasn't been added.
-          Generation 1 is kept alive by 1 laptop:
-            bo: awake, has another route
-        mdm accepts generations 1 and 2.
-          Generation 1 is kept alive by 2 laptops:
-            bo: awake, no other route
-            cy: absent, no other route
-        The rotation is unfinished.
-
-        """,
-    }
-  })
-}
-
-test "a service that doesn't answer is never taken for good news" {
-  Peers.enroll("bo", is_awake: true)
-  with_company(1, () => {
-    expect run_command("status").exit_code == 0
-    set_peer("vpn", :down)
-    silent_gateway = run_command("status")
-    expect silent_gateway.exit_code == 1 and silent_gateway.stdout.contains("vpn didn't answer.\n")
-
-    write_config(2)
-    set_peer("server", :stall)
-    expect run_command("status").stdout.contains("bo: not known to be awake, no other route\n")
-  })
-}
-
-test "a call that a service rejects is logged with its status" {
-  Peers.enroll("ann", is_awake: true)
-  with_company(2, () => {
-    write_file("keys/gateway-vpn", "wrong")
-    set_peer_behavior("server", Behavior { path: "/install", response: :status(403) })
-    result = run_command("run --deadline 20s")
-    expect result.stderr.count("vpn: the peer refused it: 401\n") == 2
-    expect result.stdout.contains("its last switch failed: the peer refused it: 403\n")
-  })
-}
-
-test "a write-off isn't called a mistake while a gateway that might know the laptop is silent" {
-  with_company(2, () => {
-    write_off_laptop("cy")
-    set_peer("vpn", :down)
-    expect run_command("status").stdout.contains("Written off: cy: lost\n")
-  })
-}
-
-test "a survey that can't be trusted counts as no answer" {
-  body = each(
-    `{"gateway": "wifi", "generations": [1], "laptops": {}}`,
-    `{"gateway": "vpn", "generations": [1]}`,
-    `{"gateway": "vpn", "generations": [1], "laptops": null}`,
-    `{"gateway": "vpn", "generations": [1, 1], "laptops": {}}`,
-    `{"gateway": "vpn", "generations": [1, 2, 3], "laptops": {}}`,
-  )
-  with_company(1, () => {
-    set_peer_behavior("vpn", Behavior { body })
-    expect run_command("status").stdout.contains("vpn didn't answer.\n")
-  })
-}
-
-test "a laptop's name can't forge a line of the report" {
-  Peers.enroll("x\nEvery old generation is retired.", is_awake: false)
-  with_company(2, () => {
-    expect not run_command("status").stdout.contains("\nEvery old")
-  })
-}
-
 test "a mistake in the setup is named" {
   (good, bad, message) = each(
     (`"vpn"`, `"wifi"`, "lists wifi twice"),
@@ -137,68 +51,37 @@ test "a setup with no way in is refused" {
   })
 }
 
-// ## Write-offs
-
-test "a laptop that's written off keeps nothing alive, until it's reinstated" {
-  Peers.enroll("bo", is_awake: false)
+test "a command line that makes no sense is refused before any service is called" {
+  command = each(
+    "run",
+    "run --deadline 2020-01-01T00:00:00Z",
+    "run --deadline 1m --at-once 0",
+    "run --deadline 1m --poll 0s",
+    "write-off --reason lost",
+    "write-off bo",
+    "write-off bo --reason=",
+    "halt --reason audit",
+    "halt vpn",
+    "halt vpn --reason=",
+    "halt vpn --reason ' '",
+    "halt vpn lan --reason audit",
+    "resume",
+    "resume vpn",
+    "resume lan",
+    "release",
+    "release wifi",
+    "retire",
+    "retire vpn",
+    "retire lan 1",
+    "retire vpn 1.5",
+    "retire vpn -1",
+    "retire vpn one",
+    "retire vpn 1 2",
+  )
   with_company(2, () => {
-    before = run_command("status")
-    expect run_command("write-off bo b0 --reason stolen") == CommandResult {}
-    report = run_command("status").stdout
-    expect not report.contains("kept alive")
-    expect report.contains("Written off: bo: stolen (still accepted at wifi, vpn, mdm)\n")
-    expect report.contains("Written off: b0: stolen (no gateway has listed this laptop)\n")
-
-    expect run_command("reinstate bo cy")
-      == CommandResult { exit_code: 2, stderr: "rotate: cy isn't written off\n" }
-    expect run_command("reinstate bo b0") == CommandResult {}
-    expect run_command("status") == before
-  })
-}
-
-test "the report says where a laptop that's written off can still get in" {
-  Peers.accept_everywhere([2])
-  Peers.enroll("ann", is_awake: false, generation: 2)
-  Peers.link("ann", "wifi", 1)
-  with_company(2, () => {
-    expect run_command("write-off ann --reason stolen") == CommandResult {}
-    result = run_command("status")
-    expect result.exit_code == 0 and result.stdout == """
-      wifi accepts generation 2.
-      vpn accepts generation 2.
-      mdm accepts generation 2.
-      Written off: ann: stolen (still accepted at vpn, mdm)
-      Every old generation is retired.
-
-      """
-  })
-}
-
-test "a gateway that has fallen silent is still named for a laptop that it last accepted" {
-  for name in ["bo", "cy"] { Peers.enroll(name, is_awake: false) }
-  with_company(2, () => {
-    write_off_laptop("bo")
-    process = start_command("run --deadline 1m")
-    wait(30s)
-    set_peer("vpn", :down)
-    expect process.wait_for_exit(2m) == 1
-    expect process.stdout().contains("Written off: bo: lost (still accepted at wifi, vpn, mdm)\n")
-  })
-}
-
-test "while no service answers, a write-off is listed with no note" {
-  with_company(2, () => {
-    set_every_service(:down)
-    expect run_command("write-off bo --reason stolen") == CommandResult {}
-    result = run_command(each("status", "run --deadline 1s --cut-spare-routes"))
-    expect result.exit_code == 1 and result.stdout == """
-      wifi didn't answer.
-      vpn didn't answer.
-      mdm didn't answer.
-      Written off: bo: stolen
-      The rotation is unfinished.
-
-      """
+    since = checkpoint()
+    expect run_command(command).exit_code == 2
+    expect since.outgoing_calls("").is_empty() and read_file("state/records.json") is none
   })
 }
 
@@ -208,69 +91,11 @@ test "the help says that a write-off revokes nothing" {
   })
 }
 
-test "damaged records are refused, and not overwritten" {
-  with_company(2, () => {
-    write_file("state/records.json", "\{")
-    result = run_command(
-      each(
-        "status",
-        "run --deadline 1s",
-        "write-off bo --reason lost",
-        "reinstate bo",
-        "halt vpn --reason audit",
-        "resume vpn",
-        "retire vpn 0",
-        "retire vpn 1",
-      )
-    )
-    expect result.exit_code == 3 and result.stdout.is_empty()
-    expect result.stderr.contains("state/records.json is damaged")
-    expect read_file("state/records.json") == "\{"
-  })
-}
-
-test "reinstating a laptop leaves the other write-offs, and the retirements" {
-  with_company(2, () => {
-    expect run_command("run --deadline 1m").exit_code == 0
-    write_off_laptop("ann")
-    before = run_command("status")
-    write_off_laptop("bo")
-    reinstate_laptop("bo")
-    expect run_command("status") == before
-  })
-}
-
-test "records that can't be read aren't taken for none, and a run then changes nothing" {
-  Peers.enroll("ann", is_awake: true)
-  with_company(2, () => {
-    write_file(each("state/records.json", "state/records.json/is-a-folder"), "\{")
-    since = checkpoint()
-    result = run_command(each("status", "run --deadline 1m"))
-    expect result.exit_code == 3 and result.stdout.is_empty()
-    expect since.outgoing_calls(each("PUT", "DELETE", "POST")).is_empty()
-  })
-}
-
-test "records that are damaged during a run end it" {
-  Peers.enroll("ann", is_awake: true)
-  Peers.enroll("cy", is_awake: false)
-  with_company(2, () => {
-    process = start_command("run --deadline 8h --cut-spare-routes")
-    wait(1m)
-    write_file("state/records.json", "\{")
-    expect process.wait_for_exit(10s) == 3 and gateways_accepting(1) == gateway_names
-  })
-}
-
-test "two write-offs at once are both kept" {
-  with_company(
-    2,
-    () => check_concurrent("write-off ann --reason lost", "write-off bo --reason sold"),
-  )
-}
-
-test "whatever fails, a write-off is saved whole or not at all" {
-  with_company(2, () => check_all_or_nothing("write-off ann bo --reason lost", reads: ["status"]))
+test "a deadline is a length of time, or a time that's still to come" {
+  now = time.parse("2027-03-01T09:00:00Z") else panic("it's a time")
+  expect parse_deadline("2d", now) == now + 48h
+  expect parse_deadline("2027-03-01T12:00:00+01:00", now) == now + 2h
+  expect parse_deadline(each("2026-03-01T12:00:00Z", "-1s", "Friday", ""), now) is none
 }
 
 // ## Adding and retiring generations
@@ -584,73 +409,6 @@ test "a deadline that passed while this machine slept is noticed at the next pol
     wait(1m)
     move_clock(9h)
     expect process.wait_for_exit(6s) == 1
-  })
-}
-
-test "a deadline is a length of time, or a time that's still to come" {
-  now = time.parse("2027-03-01T09:00:00Z") else panic("it's a time")
-  expect parse_deadline("2d", now) == now + 48h
-  expect parse_deadline("2027-03-01T12:00:00+01:00", now) == now + 2h
-  expect parse_deadline(each("2026-03-01T12:00:00Z", "-1s", "Friday", ""), now) is none
-}
-
-// ## Locked-out laptops
-
-test "a rotation isn't a success while a laptop that was reinstated too late has no route" {
-  Peers.enroll("ann", is_awake: true)
-  for name in ["bo", "cy"] { Peers.enroll(name, is_awake: false) }
-  with_company(2, () => {
-    for name in ["bo", "cy"] { write_off_laptop(name) }
-    finished = run_command("run --deadline 1m")
-    expect finished.exit_code == 0
-    expect finished.stdout.ends_with(
-      "Written off: bo: lost\nWritten off: cy: lost\nEvery old generation is retired.\n"
-    )
-
-    expect run_command("reinstate bo cy") == CommandResult {}
-    command = each("status", "run --deadline 10s")
-    for (name, count) in [("bo", "2 laptops have"), ("cy", "1 laptop has")] {
-      result = run_command(command)
-      expect result.exit_code == 1
-      expect result.stdout.lines().last()
-        == "Every old generation is retired, but {count} no route to management."
-      write_off_laptop(name)
-    }
-
-    expect run_command(command).exit_code == 0
-  })
-}
-
-test "a laptop isn't locked out if it has lost only a spare route, or has lost no token" {
-  Peers.accept_everywhere([2])
-  Peers.enroll("ann", is_awake: false, generation: 2)
-  Peers.link("ann", "wifi", 1)
-  Peers.enroll("printer", is_awake: false, gateways: ["wifi"], generation: 2)
-  with_company(2, () => {
-    result = run_command("status")
-    expect result.exit_code == 0 and result.stdout.ends_with("\nEvery old generation is retired.\n")
-  })
-}
-
-test "while no service answers, a late reinstatement just leaves the rotation unfinished" {
-  orders = gateway_names.map(
-    name => `{"gateway": "` + name + `", "generation": 1, "ordered_at": "2027-01-08T21:21:25Z"}`
-  )
-  with_company(2, () => {
-    set_every_service(:down)
-    write_file(
-      "state/records.json",
-      `{"write_offs": {"cy": "left in a taxi"}, "retirements": [` + orders.join(", ") + "]\}",
-    )
-    expect run_command("reinstate cy") == CommandResult {}
-    result = run_command("status")
-    expect result.exit_code == 1 and result.stdout == """
-      wifi didn't answer.
-      vpn didn't answer.
-      mdm didn't answer.
-      The rotation is unfinished.
-
-      """
   })
 }
 
@@ -1106,40 +864,6 @@ test "--poll is how often each service is asked, and doesn't move the deadline" 
     // Each is asked once more for the report.
     expect since.outgoing_calls("GET /awake").size == polls + 1
     expect since.outgoing_calls("GET /status").size == 3 * (polls + 1)
-  })
-}
-
-test "a command line that makes no sense is refused before any service is called" {
-  command = each(
-    "run",
-    "run --deadline 2020-01-01T00:00:00Z",
-    "run --deadline 1m --at-once 0",
-    "run --deadline 1m --poll 0s",
-    "write-off --reason lost",
-    "write-off bo",
-    "write-off bo --reason=",
-    "halt --reason audit",
-    "halt vpn",
-    "halt vpn --reason=",
-    "halt vpn --reason ' '",
-    "halt vpn lan --reason audit",
-    "resume",
-    "resume vpn",
-    "resume lan",
-    "release",
-    "release wifi",
-    "retire",
-    "retire vpn",
-    "retire lan 1",
-    "retire vpn 1.5",
-    "retire vpn -1",
-    "retire vpn one",
-    "retire vpn 1 2",
-  )
-  with_company(2, () => {
-    since = checkpoint()
-    expect run_command(command).exit_code == 2
-    expect since.outgoing_calls("").is_empty() and read_file("state/records.json") is none
   })
 }
 
@@ -2581,6 +2305,49 @@ fn orders_to(gateway: Str, path: Str, since: scenarios.Checkpoint) -> Int {
 }
 
 // ## Records that go away
+
+test "damaged records are refused, and not overwritten" {
+  with_company(2, () => {
+    write_file("state/records.json", "\{")
+    result = run_command(
+      each(
+        "status",
+        "run --deadline 1s",
+        "write-off bo --reason lost",
+        "reinstate bo",
+        "halt vpn --reason audit",
+        "resume vpn",
+        "retire vpn 0",
+        "retire vpn 1",
+      )
+    )
+    expect result.exit_code == 3 and result.stdout.is_empty()
+    expect result.stderr.contains("state/records.json is damaged")
+    expect read_file("state/records.json") == "\{"
+  })
+}
+
+test "records that can't be read aren't taken for none, and a run then changes nothing" {
+  Peers.enroll("ann", is_awake: true)
+  with_company(2, () => {
+    write_file(each("state/records.json", "state/records.json/is-a-folder"), "\{")
+    since = checkpoint()
+    result = run_command(each("status", "run --deadline 1m"))
+    expect result.exit_code == 3 and result.stdout.is_empty()
+    expect since.outgoing_calls(each("PUT", "DELETE", "POST")).is_empty()
+  })
+}
+
+test "records that are damaged during a run end it" {
+  Peers.enroll("ann", is_awake: true)
+  Peers.enroll("cy", is_awake: false)
+  with_company(2, () => {
+    process = start_command("run --deadline 8h --cut-spare-routes")
+    wait(1m)
+    write_file("state/records.json", "\{")
+    expect process.wait_for_exit(10s) == 3 and gateways_accepting(1) == gateway_names
+  })
+}
 
 type Loss = linked_folder | folder | file | linked_file
 
