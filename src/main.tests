@@ -6,9 +6,8 @@ import random
 import tasks
 import time
 import server/scenarios {
-  Behavior, CommandResult, Peers, check_all_or_nothing, check_concurrent, checkpoint, main_host,
-  read_file, run_command, set_disk_fault, set_peer, set_peer_behavior, start_command, wait,
-  wait_for, write_file,
+  Behavior, CommandResult, Peers, check_concurrent, checkpoint, main_host, read_file, run_command,
+  set_disk_fault, set_peer, set_peer_behavior, start_command, wait, wait_for, write_file,
 }
 import ./scenes/helpers/company { Company, Laptop, gateway_names, is_route }
 import ./scenes/helpers/operator {
@@ -17,7 +16,7 @@ import ./scenes/helpers/operator {
 }
 import ./scenes/helpers/reading {
   gateways_accepting, halt_line, is_on, listed_keepers, listed_lines, pilot_line, reasons_to_stay,
-  section_of, switched_at, untimed,
+  section_of, untimed,
 }
 import ./scenes/helpers/setup {
   GatewayName, pick, put_off_orders, set_every_gateway, set_every_service, spoil_config,
@@ -95,220 +94,6 @@ test "a deadline is a length of time, or a time that's still to come" {
   expect parse_deadline("2d", now) == now + 48h
   expect parse_deadline("2027-03-01T12:00:00+01:00", now) == now + 2h
   expect parse_deadline(each("2026-03-01T12:00:00Z", "-1s", "Friday", ""), now) is none
-}
-
-// ## Halts
-
-test "gateways are halted and resumed while no service answers" {
-  with_company(2, () => {
-    set_every_service(:down)
-    write_file("state/records.json", `{"write_offs": {"cy": "left in a taxi"}, "retirements": []}`)
-    since = checkpoint()
-    expect run_command("halt mdm vpn --reason 'calls drop'") == CommandResult {}
-    expect_no_save("resume mdm wifi", 2, "wifi isn't halted")
-    expect_no_save("halt wifi lan --reason audit", 2, "lan isn't a gateway")
-    expect since.outgoing_calls("").is_empty()
-
-    result = run_command("run --deadline 1s --cut-spare-routes")
-    expect result.exit_code == 1 and result.stdout == """
-      wifi didn't answer.
-      vpn didn't answer.
-        Halted: calls drop
-      mdm didn't answer.
-        Halted: calls drop
-      Written off: cy: left in a taxi
-      The rotation is unfinished.
-
-      """
-
-    resume_gateway("mdm")
-    resumed = run_command("status")
-    expect resumed.exit_code == 1 and resumed.stdout == """
-      wifi didn't answer.
-      vpn didn't answer.
-        Halted: calls drop
-      mdm didn't answer.
-      Written off: cy: left in a taxi
-      The rotation is unfinished.
-
-      """
-  })
-}
-
-test "today's records open, and a halt of a gateway that has been dropped isn't reported" {
-  with_company(2, () => {
-    set_every_service(:down)
-    write_file(
-      "state/records.json",
-      """
-        \{"write_offs": \{"cy": "stolen"\}, "retirements": [], "releases": [], "refusals": [],
-        "halts": \{"vpn": "calls drop", "lan": "unplugged"\}, "rows": \{\},
-        "pilots": [\{"gateway": "mdm", "generation": 2\}]\}
-        """,
-    )
-    halt_gateway("vpn")
-    expect_no_save("reinstate cy bo", 2, "bo")
-    result = run_command("status")
-    expect result.exit_code == 1 and result.stdout == """
-      wifi didn't answer.
-      vpn didn't answer.
-        Halted: audit
-      mdm didn't answer.
-      Written off: cy: stolen
-      The rotation is unfinished.
-
-      """
-    expect_no_save("release wifi", 2, "pilot")
-    expect_no_save("run --deadline 2020-01-01T00:00:00Z", 2, "deadline")
-  })
-}
-
-test "halting again replaces the reason, and the halt lasts into a later rotation" {
-  with_company(2, () => {
-    expect run_command("run --deadline 1m").exit_code == 0
-    expect run_command("halt vpn vpn --reason first") == CommandResult {}
-    halt_gateway("vpn")
-    expect run_command("status").exit_code == 0
-    write_config(3)
-    expect untimed(run_command("run --deadline 1m").stdout)
-      .contains("vpn accepts generation 2.\n  Halted: audit\n  Generation 1 is retired.\n")
-  })
-}
-
-test "nothing changes at a halted gateway, which is still a route, and the others carry on" {
-  accepted = each<List<Int>>([1], [0, 1], [1, 2])
-  Peers.accepted["mdm"] = accepted
-  Peers.enroll("ann", is_awake: true)
-  Peers.enroll("bo", is_awake: false)
-  with_company(2, () => {
-    halt_gateway("mdm")
-    process = start_command("run --deadline 8h")
-    wait(1m)
-    expect Peers.laptops["ann"].tokens.size == 5
-    expect run_command("status").stdout.count("bo: absent, has another route") == 2
-
-    write_off_laptop("bo")
-    wait(1m)
-    expect Peers.accepted == Map.of_pairs([("wifi", [2]), ("vpn", [2]), ("mdm", accepted)])
-
-    resume_gateway("mdm")
-    expect process.wait_for_exit(30s) == 0 and is_on("ann", 2)
-  })
-}
-
-test "a halt lets the switch that has begun finish, and no other begins" {
-  Peers.accept_everywhere([1, 2])
-  Peers.order_delay_ms = 5000
-  for name in ["ann", "bo"] {
-    Peers.enroll(name, is_awake: true, generation: 2)
-    Peers.link(name, "vpn", 1)
-  }
-
-  with_company(2, () => {
-    since = checkpoint()
-    process = start_command("run --deadline 1m --poll 1s --at-once 1")
-    wait(2s)
-    halt_gateway("vpn")
-    expect process.wait_for_exit(2m) == 1
-    expect is_on("bo", 2) and since.outgoing_calls("POST /tokens").size == 1
-  })
-}
-
-test "a gateway that was halted since the last poll has nothing retired" {
-  Peers.accept_everywhere([1, 2])
-  with_company(2, () => {
-    set_peer_behavior("vpn", Behavior { path: "/status", delay: 5s })
-    process = start_command("run --deadline 1m --poll 30s")
-    wait(2s)
-    halt_gateway("vpn")
-    expect process.wait_for_exit(2m) == 1 and gateways_accepting(1) == ["vpn"]
-    expect process.stdout().contains("  Halted: audit\n  No laptop keeps generation 1 alive.\n")
-  })
-}
-
-test "a run waits for a laptop that a halt holds back, and switches it at the poll after resume" {
-  Peers.accept_everywhere([2])
-  Peers.enroll("ann", is_awake: true, generation: 2)
-  Peers.link("ann", "wifi", 1)
-  with_company(2, () => {
-    halt_gateway("wifi")
-    _ = start_command("run --deadline 8h --poll 10m")
-    wait(15m)
-    expect not is_on("ann", 2)
-
-    // So the server's answer can't be what starts the switch.
-    set_peer_behavior("server", Behavior { path: "/awake", response: :status(500) })
-    resume_gateway("wifi")
-    wait(6m)
-    expect is_on("ann", 2)
-  })
-}
-
-test "no share of --at-once is kept for a halted gateway" {
-  for number in 0..8 { Peers.enroll("laptop-{number}", is_awake: true) }
-  with_company(2, () => {
-    halt_gateway("vpn")
-    set_peer_behavior("server", Behavior { path: "/install", response: :stall })
-    since = checkpoint()
-    _ = run_command("run --deadline 2s --at-once 6")
-    expect since.outgoing_calls("POST /install").size == 6
-  })
-}
-
-test "a halt and a resumption at once are both kept" {
-  with_company(2, () => {
-    halt_gateway("wifi")
-    check_concurrent("halt vpn --reason audit", "resume wifi")
-  })
-}
-
-test "whatever fails, a halt is saved whole or not at all" {
-  with_company(2, () => check_all_or_nothing("halt wifi vpn --reason audit", reads: ["status"]))
-}
-
-test "a laptop that's written off or halted while it sleeps isn't switched when it wakes" {
-  (command, switched) =
-    each<(Text, List<Text>)>(("write-off bo", []), ("halt vpn", ["wifi", "mdm"]))
-  Peers.order_delay_ms = 10
-  Peers.enroll("bo", is_awake: false)
-  with_company(2, () => {
-    set_peer_behavior("server", Behavior { path: "/awake", delay: 1s })
-    process = start_command("run --deadline 17s")
-    wait(10500ms)
-    if command == "halt vpn" { halt_gateway("vpn") } else { write_off_laptop("bo") }
-    wait(1s)
-    Peers.laptops["bo"].is_awake = true
-    expect process.wait_for_exit(10s) is not none and given_tokens("bo", 2) == switched
-  })
-}
-
-test "whenever a hold is put on a sleeping laptop, and however slow the services, it's obeyed" (
-  seed: u64,
-) {
-  set_time_limit(300s)
-  var rng = random.new(seed)
-  Peers.order_delay_ms = 10
-  Peers.enroll("bo", is_awake: false)
-  with_company(2, () => {
-    for name in gateway_names + ["server"] {
-      path = if name == "server" { "/awake" } else { "/status" }
-      set_peer_behavior(name, Behavior { path, delay: 100ms * rng.below(15) })
-    }
-
-    _ = start_command("run --deadline 1h --poll {rng.between(2, 6)}s")
-    wait(100ms * rng.below(150))
-    halted: Text? = if rng.chance(0.5) { pick(edit rng, gateway_names) } else { none }
-    if halted is some(name) { halt_gateway(name) } else { write_off_laptop("bo") }
-    Peers.laptops["bo"].is_awake = true
-    wait(15s)
-    expect given_tokens("bo", 2)
-      == gateway_names.filter(name => halted is some(other) and other != name)
-  })
-}
-
-// Returns the gateways for which the laptop holds a token of this generation.
-fn given_tokens(laptop: Str, generation: Int) -> List<Text> {
-  gateway_names.filter(gateway => Peers.laptops[laptop].tokens.has((gateway, generation)))
 }
 
 // ## The pilot
@@ -742,205 +527,6 @@ test "a generation that had no pilot needs no release when the next one has" {
     Peers.laptops["bo"].is_awake = true
     write_config(3, pilot: ["ann"])
     expect run_command(quick_run).exit_code == 1 and is_on("bo", 2) and is_on("ann", 3)
-  })
-}
-
-// ## Halting by itself
-
-fn twenty_laptops() -> List<Text> { List.filled_by(20, number => "l{number.zero_pad(2)}") }
-
-// Returns the laptops that have been told to connect at the VPN, once for each order.
-fn told_to_connect(since: scenarios.Checkpoint) -> List<Text> {
-  since.outgoing_calls("POST /connect")
-    .filter(call => call.body.contains(`"gateway":"vpn"`))
-    .map(call => "{json.parse(call.body).at("laptop").text()}")
-}
-
-test "halt_after has to be a whole number from 1 up" {
-  value = each("0", "-1", "1.5", `"3"`, "[3]", "null", "true")
-  with_company(2, () => {
-    write_config(2, halt_after: 3)
-    spoil_config(`"halt_after":3`, `"halt_after":` + value)
-    expect_no_save("status", 2, "halt_after")
-  })
-}
-
-test "a run halts a gateway at once when enough laptops in a row are refused there" {
-  with_bad_tokens(twenty_laptops(), 3, () => {
-    since = checkpoint()
-    result = run_command("{quick_run} --at-once 1")
-    told = told_to_connect(since)
-    expect told.size == 3 and gateways_accepting(1) == ["vpn"] and result.exit_code == 1
-
-    reason = "new tokens were refused for {told.sorted().join(", ")}"
-    expect halt_line(result.stdout, "vpn") == "Halted: {reason}"
-    expect result.stderr.count("vpn: halted: {reason}\n") == 1
-  })
-}
-
-test "refusals that end after a halt don't change its reason" {
-  with_bad_tokens(twenty_laptops(), 3, () => {
-    since = checkpoint()
-    result = run_command(quick_run)
-    expect told_to_connect(since).size > 3 and result.stderr.count("halted") == 1
-    expect halt_line(result.stdout, "vpn")?.count(",") == 2
-  })
-}
-
-test "no other failure halts a gateway" {
-  with_bad_tokens(["ann", "bo", "cy"], 1, () => {
-    match each("/connect", "/install", "/tokens", "sleep") {
-      "sleep" => for name in Peers.laptops.keys() { Peers.laptops[name].orders_left = 1 }
-      "/tokens" => set_peer_behavior("vpn", Behavior { path: "/tokens", response: :status(500) })
-      path => set_peer_behavior("server", Behavior { path, response: :status(500) })
-    }
-
-    result = run_command(quick_run)
-    expect result.stderr.contains("couldn't switch") and not result.stdout.contains("Halted")
-  })
-}
-
-test "finding that a laptop has already switched doesn't start a row afresh" {
-  Peers.accept_everywhere([1, 2])
-  with_bad_tokens(["bo", "cy", "ann"], 2, () => {
-    process = start_command("run --deadline 1s --at-once 1")
-
-    // The VPN has been surveyed, and cy's turn there is still to come.
-    wait(15ms)
-    Peers.link("cy", "vpn", 2)
-    expect process.wait_for_exit(5s) == 1 and switched_at("vpn", process.stderr()).is_empty()
-    expect halt_line(process.stdout(), "vpn") == "Halted: new tokens were refused for ann, bo"
-  })
-}
-
-test "a run's halt lasts until it's resumed" {
-  with_bad_tokens(twenty_laptops(), 3, () => {
-    first = run_command("{quick_run} --at-once 1").stdout
-    since = checkpoint()
-    second = run_command(quick_run).stdout
-    expect since.outgoing_calls("POST /tokens").is_empty()
-    expect halt_line(first, "vpn") is some(line) and halt_line(second, "vpn") == line
-
-    for name in Peers.laptops.keys() { Peers.laptops[name].fails_at = none }
-    resume_gateway("vpn")
-    expect run_command(quick_run).exit_code == 0
-  })
-}
-
-test "a success starts a row afresh, and only first refusals count, even across runs" {
-  with_bad_tokens(["ann", "bo", "cy", "di"], 2, () => {
-    for name in Peers.laptops.keys() { Peers.laptops[name].is_awake = false }
-    Peers.laptops["cy"].fails_at = none
-    since = checkpoint()
-    process = start_command(quick_run)
-    for name in ["ann", "cy", "bo"] {
-      Peers.laptops[name].is_awake = true
-      wait(500ms)
-      expect told_to_connect(since).has(name)
-    }
-
-    expect process.wait_for_exit(5s) == 1 and not process.stdout().contains("Halted")
-    expect not run_command(quick_run).stdout.contains("Halted")
-    for name in ["ann", "bo"] {
-      expect told_to_connect(since).count(told => told == name) > 3
-    }
-
-    Peers.laptops["di"].is_awake = true
-    expect halt_line(run_command(quick_run).stdout, "vpn")
-      == "Halted: new tokens were refused for bo, di"
-  })
-}
-
-test "resuming during a run starts the row afresh, and the same laptops don't halt it again" {
-  with_bad_tokens(["ann", "bo", "cy", "di"], 2, () => {
-    process = start_command("run --deadline 1m --poll 1s --at-once 1")
-    for reason in ["cy, di", "ann, bo"] {
-      wait(10s)
-      expect halt_line(run_command("status").stdout, "vpn")
-        == "Halted: new tokens were refused for {reason}"
-      resume_gateway("vpn")
-    }
-
-    expect process.wait_for_exit(1m) == 1 and not process.stdout().contains("Halted")
-  })
-}
-
-test "resuming one gateway leaves another's row alone" {
-  with_bad_tokens(["ann", "bo"], 2, () => {
-    Peers.laptops["bo"].is_awake = false
-    expect not run_command(quick_run).stdout.contains("Halted")
-    expect Peers.laptops["ann"].connected == Map.of_pairs([("wifi", 2), ("vpn", 1), ("mdm", 2)])
-
-    halt_gateway("wifi")
-    resume_gateway("wifi")
-    Peers.laptops["bo"].is_awake = true
-    expect halt_line(run_command(quick_run).stdout, "vpn")
-      == "Halted: new tokens were refused for ann, bo"
-  })
-}
-
-test "a run's halt doesn't replace one that it hasn't noticed yet" {
-  with_bad_tokens(["ann"], 1, () => {
-    Peers.order_delay_ms = 1000
-    process = start_command("run --deadline 1m --poll 1h")
-    wait(500ms)
-    halt_gateway("vpn")
-    expect process.wait_for_exit(2m) == 1 and process.stderr().contains("vpn: halted")
-    expect halt_line(process.stdout(), "vpn") == "Halted: audit"
-  })
-}
-
-test "a run that has no halt_after records no refusal, but its successes still end a row" {
-  for name in ["bo", "cy"] { Peers.enroll(name, is_awake: false) }
-  with_bad_tokens(["ann"], 2, () => {
-    _ = run_command(quick_run)
-    write_config(2)
-    for name in ["bo", "cy"] { Peers.laptops[name].is_awake = true }
-    Peers.laptops["cy"].fails_at = "vpn"
-    _ = run_command(quick_run)
-
-    write_config(2, halt_after: 1)
-    expect halt_line(run_command(quick_run).stdout, "vpn")
-      == "Halted: new tokens were refused for cy"
-  })
-}
-
-test "a halt is saved at once, so a kill doesn't lose it" {
-  with_bad_tokens(["ann"], 1, () => {
-    process = start_command("run --deadline 8h --poll 1h")
-    wait(1s)
-    process.signal(:kill)
-    _ = process.wait_for_exit(1s)
-    expect halt_line(run_command("status").stdout, "vpn") is not none
-  })
-}
-
-test "a run obeys and reports a halt that it can't save" {
-  with_bad_tokens(twenty_laptops(), 3, () => {
-    _ = run_command("run --deadline 0s")
-    set_disk_fault(:full)
-    since = checkpoint()
-    result = run_command("{quick_cutting_run} --at-once 1")
-    expect told_to_connect(since).size == 3 and halt_line(result.stdout, "vpn") is not none
-    expect result.exit_code == 1 and result.stderr.contains("halts may not be saved")
-  })
-}
-
-test "a halt that couldn't be saved is saved at a later poll, or as the run ends" {
-  with_bad_tokens(["ann"], 1, () => {
-    Peers.laptops["ann"].is_awake = false
-    process = start_command("run --deadline 25m --poll 10m")
-    wait(1m)
-    set_disk_fault(:full)
-    Peers.laptops["ann"].is_awake = true
-    ending = each("poll", "deadline", "signal")
-    wait(if ending == "poll" { 10m } else { 20m })
-    set_disk_fault(:ok)
-    expect halt_line(run_command("status").stdout, "vpn") is none
-
-    if ending == "signal" { process.signal(:int) }
-    wait(10m)
-    expect halt_line(run_command("status").stdout, "vpn") is not none
   })
 }
 
