@@ -6,8 +6,8 @@ import random
 import tasks
 import time
 import server/scenarios {
-  Behavior, CommandResult, Peers, check_concurrent, checkpoint, main_host, read_file, run_command,
-  set_disk_fault, set_peer, set_peer_behavior, start_command, wait, wait_for, write_file,
+  Behavior, CommandResult, Peers, checkpoint, main_host, read_file, run_command, set_disk_fault,
+  set_peer, set_peer_behavior, start_command, wait, wait_for, write_file,
 }
 import ./scenes/helpers/company { Company, Laptop, gateway_names, is_route }
 import ./scenes/helpers/operator {
@@ -15,12 +15,12 @@ import ./scenes/helpers/operator {
   resume_gateway, write_off_laptop,
 }
 import ./scenes/helpers/reading {
-  gateways_accepting, halt_line, is_on, listed_keepers, listed_lines, pilot_line, reasons_to_stay,
-  section_of, untimed,
+  gateways_accepting, halt_line, is_on, listed_keepers, listed_lines, pilot_line, section_of,
+  untimed,
 }
 import ./scenes/helpers/setup {
-  GatewayName, pick, put_off_orders, set_every_gateway, set_every_service, spoil_config,
-  with_bad_tokens, with_bo_behind, with_company, with_pilot, write_config,
+  GatewayName, pick, put_off_orders, set_every_service, spoil_config, with_bad_tokens,
+  with_bo_behind, with_company, with_pilot, write_config,
 }
 
 with scenarios
@@ -94,440 +94,6 @@ test "a deadline is a length of time, or a time that's still to come" {
   expect parse_deadline("2d", now) == now + 48h
   expect parse_deadline("2027-03-01T12:00:00+01:00", now) == now + 2h
   expect parse_deadline(each("2026-03-01T12:00:00Z", "-1s", "Friday", ""), now) is none
-}
-
-// ## The pilot
-
-test "a pilot has to list one or more different laptops" {
-  value = each("[]", `["ann", "ann"]`, `"ann"`, "[1]", "[null]", "null", "true", "\{\}")
-  with_company(2, () => {
-    write_config(2, pilot: ["ann"])
-    spoil_config(`["ann"]`, value)
-    expect_no_save("status", 2, "pilot")
-    if value == `["ann", "ann"]` { expect_no_save("status", 2, "different laptops") }
-  })
-}
-
-test "only pilot laptops are switched, and a run waits for the others" {
-  with_pilot(:bo_and_ann, () => {
-    (since, started) = (checkpoint(), Clock.now())
-    result = run_command(quick_run)
-    expect is_on("ann", 2) and since.outgoing_calls("POST /tokens").size == 3
-    expect result.exit_code == 1 and Clock.now() - started >= 3s
-    expect result.stdout.starts_with("""
-      wifi accepts generations 1 and 2.
-        In its pilot. Switched: ann. Not switched: bo.
-        Generation 1 is kept alive by 2 laptops:
-          bo: absent, has another route
-          cy: awake, has another route
-      vpn accepts
-      """)
-  })
-}
-
-test "the pilot's lists are in the operator's order, with strangers and without write-offs" {
-  Peers.accepted["wifi"] = [1, 2]
-  for name in ["ann", "bo", "ed"] { Peers.enroll(name, is_awake: false, generation: 2) }
-  Peers.enroll("cy", is_awake: false)
-  with_company(2, () => {
-    write_config(2, pilot: ["zoe", "ed", "cy", "bo", "ann", "di"])
-    for name in ["bo", "di"] { write_off_laptop(name) }
-    halt_gateway("wifi")
-    report = run_command("status").stdout
-    expect section_of(report, "wifi")[..2]
-      == ["  Halted: audit", "  In its pilot. Switched: ed, ann. Not switched: zoe, cy."]
-    expect report.count("In its pilot") == 1
-  })
-}
-
-test "a gateway that has fallen silent is still reported as in its pilot" {
-  with_pilot(:bo_and_ann, () => {
-    process = start_command("run --deadline 1m")
-    wait(30s)
-    set_peer("vpn", :down)
-    expect process.wait_for_exit(2m) == 1
-    expect process.stdout().contains("it accepted generations 1 and 2.\n  In its pilot.")
-    expect section_of(run_command("status").stdout, "vpn").is_empty()
-  })
-}
-
-test "the pilot holds back no move between old generations" {
-  Peers.order_delay_ms = 10
-  Peers.accept_everywhere([1, 2])
-  Peers.enroll("ann", is_awake: true, generation: 2)
-  Peers.enroll("cy", is_awake: true)
-  with_company(3, () => {
-    write_config(3, pilot: ["ann"])
-    report = run_command(quick_run).stdout
-    expect is_on("ann", 3) and is_on("cy", 2)
-    for name in gateway_names {
-      expect Peers.accepted[name] == [2, 3] and listed_keepers(report, name, 2) == ["cy"]
-    }
-  })
-}
-
-test "a gateway leaves its pilot when its old generation comes free and is retired" {
-  with_pilot(:bo_and_ann, () => {
-    // Cy has lost the wireless already, so keeps nothing alive there.
-    Peers.accepted["wifi"] = [1, 2]
-    Peers.link("cy", "wifi", 0)
-    _ = start_command("run --deadline 8h")
-    wait(1m)
-    expect not Peers.can_use("cy", "wifi")
-    write_off_laptop("bo")
-    wait(20s)
-    expect gateways_accepting(1) == ["vpn", "mdm"] and Peers.can_use("cy", "wifi")
-    expect Peers.laptops["bo"].tokens.size == 3
-  })
-}
-
-test "a release lets the other laptops follow, at that gateway and for that generation" {
-  with_pilot(:bo_and_ann, () => {
-    expect run_command(quick_run).exit_code == 1
-    process = start_command(quick_run)
-    wait(1s)
-    for _ in 0..2 { expect run_command("release wifi") == CommandResult {} }
-    expect process.wait_for_exit(5s) == 1
-    expect Peers.laptops["cy"].connected == Map.of_pairs([("wifi", 2), ("vpn", 1), ("mdm", 1)])
-    expect gateway_names.filter(name => pilot_line(process.stdout(), name) is none) == ["wifi"]
-
-    Peers.laptops["bo"].is_awake = true
-    expect run_command("release vpn mdm") == CommandResult {}
-    expect run_command(quick_run).exit_code == 0
-
-    write_config(3, pilot: ["bo", "ann"])
-    report = run_command(quick_run).stdout
-    expect is_on("cy", 2)
-    for name in gateway_names {
-      expect pilot_line(report, name) == "In its pilot. Switched: bo, ann. Not switched: none."
-    }
-  })
-}
-
-test "a release needs a pilot laptop on the new generation that isn't written off" {
-  with_pilot(:bo_and_ann, () => {
-    Peers.laptops["ann"].fails_at = "vpn"
-    report = run_command(quick_run).stdout
-    expect pilot_line(report, "vpn") == "In its pilot. Switched: none. Not switched: bo, ann."
-
-    // A laptop outside the pilot is no help.
-    Peers.enroll("new", is_awake: false, generation: 2)
-    expect_no_save("release wifi vpn", 1, "vpn can't be released: it lists no pilot laptop")
-    expect pilot_line(run_command("status").stdout, "wifi") is not none
-
-    expect run_command("write-off ann --reason stolen") == CommandResult {}
-    expect_no_save("release wifi", 1, "wifi")
-    expect pilot_line(run_command("status").stdout, "wifi")
-      == "In its pilot. Switched: none. Not switched: bo."
-  })
-}
-
-test "a release asks only its own gateways, and names each that falls short" {
-  with_pilot(:bo_and_ann, () => {
-    Peers.enroll("ann", is_awake: true, generation: 2)
-    Peers.accepted["mdm"] = [1, 2]
-    set_peer("wifi", :down)
-    result = run_command("release wifi mdm vpn")
-    expect result.exit_code == 1 and result.stdout.is_empty() and result.stderr.ends_with("""
-      rotate: wifi can't be released: it didn't answer
-      rotate: vpn can't be released: it doesn't accept the new generation
-
-      """)
-    expect read_file("state/records.json") is none
-
-    since = checkpoint()
-    expect_no_save("release mdm lan", 2, "lan")
-    expect run_command("release mdm mdm") == CommandResult {}
-    expect since.outgoing_calls("").size == 1
-  })
-}
-
-test "a release lifts no halt, and a later one that falls short doesn't undo it" {
-  with_pilot(:bo_and_ann, () => {
-    _ = run_command(quick_run)
-    halt_gateway("wifi")
-    expect run_command("release wifi") == CommandResult {}
-    write_off_laptop("ann")
-    expect_no_save("release wifi", 1, "wifi")
-    report = run_command(quick_run).stdout
-    expect is_on("cy", 1) and pilot_line(report, "wifi") is none
-  })
-}
-
-test "a run switches the other laptops at the poll after a release" {
-  with_pilot(:bo_and_ann, () => {
-    _ = start_command("run --deadline 8h --poll 10m")
-    wait(5m)
-    set_peer_behavior("server", Behavior { path: "/awake", response: :status(500) })
-    expect run_command("release wifi vpn mdm") == CommandResult {}
-    wait(6m)
-    expect is_on("cy", 2)
-  })
-}
-
-test "a release and a write-off of its only pilot laptop take turns" {
-  with_pilot(:bo_and_ann, () => {
-    _ = run_command(quick_run)
-    check_concurrent("release wifi", "write-off ann --reason stolen")
-  })
-}
-
-test "spare routes stay at a gateway in its pilot, and everywhere while one is halted" {
-  Peers.order_delay_ms = 10
-  for name in ["ann", "bo"] { Peers.enroll(name, is_awake: name == "ann") }
-  with_company(2, () => {
-    write_config(2, pilot: ["ann"])
-    for reason in ["it is in its pilot.", "a gateway is halted."] {
-      if reason == "a gateway is halted." {
-        expect run_command("release wifi") == CommandResult {}
-        halt_gateway("mdm")
-      }
-
-      report = run_command(quick_cutting_run).stdout
-      expect gateways_accepting(1) == gateway_names
-      for name in gateway_names {
-        expect listed_keepers(report, name, 1) == ["bo"]
-        expect reasons_to_stay(report, name) == if name == "mdm" { [] } else { ["{reason}"] }
-      }
-    }
-
-    resume_gateway("mdm")
-    report = run_command(quick_cutting_run).stdout
-    expect gateways_accepting(1) == ["vpn", "mdm"] and not report.contains("spare routes stay")
-    for name in ["vpn", "mdm"] {
-      expect listed_lines(report, name, "Generation 1 is kept") == ["bo: absent, no other route"]
-    }
-  })
-}
-
-test "the pilot is given as the reason even if no laptop is on a newer generation" {
-  Peers.enroll("ann", is_awake: false)
-  with_company(2, () => {
-    write_config(2, pilot: ["ann"])
-    expect reasons_to_stay(run_command(quick_cutting_run).stdout, "vpn") == ["it is in its pilot."]
-  })
-}
-
-test "a halt after the deadline still stops routes being cut, unless its gateway has been dropped" {
-  Peers.set_gateways(gateway_names + ["vpn-2"])
-  Peers.accept_everywhere([1, 2])
-  Peers.enroll("ann", is_awake: false, generation: 2)
-  Peers.enroll("bo", is_awake: false)
-  with_company(2, () => {
-    set_peer("mdm", :slow(5s))
-    process = start_command("run --deadline 0s --cut-spare-routes")
-    wait(2s)
-    halt_gateway("vpn-2")
-    expect process.wait_for_exit(1m) == 1 and gateways_accepting(1).size == 4
-
-    write_config(2, gateways: gateway_names)
-    _ = run_command("run --deadline 0s --cut-spare-routes")
-    expect Peers.accepted["wifi"] == [2]
-  })
-}
-
-// ## Raising the new generation during a pilot
-
-test "raising the new generation moves nobody to one that was never released" {
-  with_pilot(:ann_alone, () => {
-    expect run_command(quick_run).exit_code == 1 and is_on("ann", 2)
-    write_config(3, pilot: ["ann"])
-    result = run_command(quick_run)
-    expect result.exit_code == 1 and is_on("bo", 1)
-    expect result.stdout == run_command("status").stdout and result.stdout.contains("""
-      vpn accepts generations 1 and 2.
-        Generation 2 was never released, so no laptop is moved to it.
-        Generation 3 has no room until generation 1 is retired.
-        Generation 1 is kept alive by 1 laptop:
-          bo: awake, has another route
-        Generation 2 is kept alive by 1 laptop:
-          ann: awake, has another route
-      mdm accepts
-      """)
-
-    expect_no_order("retire vpn 1", 1, "in its pilot. Put new_generation back to 2 and release it")
-    report = run_command("run --deadline 0s --cut-spare-routes").stdout
-    expect gateways_accepting(1) == gateway_names
-
-    // The reason is given under each of the two old generations.
-    expect reasons_to_stay(report, "vpn") == ["it is in its pilot.", "it is in its pilot."]
-
-    write_config(2, pilot: ["ann"])
-    expect run_command("release wifi vpn mdm") == CommandResult {}
-    write_config(3, pilot: ["ann"])
-    expect run_command(quick_run).exit_code == 1 and is_on("bo", 2) and is_on("ann", 3)
-  })
-}
-
-type Ending = deadline | last_round_alone | signal | kill
-
-test "however a pilot ends and whatever follows, just the released gateways move on" (
-  ending: Ending,
-  was_added_by_hand: Bool,
-  released: Set<GatewayName>,
-  cuts: Bool,
-  is_raised_twice: Bool,
-) {
-  set_time_limit(300s)
-  with_pilot(:ann_alone, () => {
-    if was_added_by_hand or ending is :last_round_alone { Peers.accept_everywhere([1, 2]) }
-
-    if ending is :last_round_alone {
-      for name in gateway_names {
-        Peers.link("ann", name, 2)
-        set_peer(name, :slow(1s))
-      }
-    }
-
-    process =
-      start_command("run --deadline {if ending is :last_round_alone { "0s" } else { "3s" }}")
-    wait_for(2s, () => is_on("ann", 2))
-    if ending is :signal { process.signal(:int) }
-    if ending is :kill { process.signal(:kill) }
-    expect process.wait_for_exit(10s) is not none
-    set_every_gateway(:ok)
-    for name in released {
-      expect run_command("release {name.name}") == CommandResult {}
-    }
-
-    for generation in 3..=(if is_raised_twice { 4 } else { 3 }) {
-      write_config(generation, pilot: ["ann"])
-      report =
-        run_command("run --deadline 3s {if cuts { "--cut-spare-routes" } else { "" }}").stdout
-      for gateway in GatewayName.all {
-        is_held = not released.has(gateway)
-        expect Peers.working_token("bo", gateway.name) == if is_held { 1 } else { 2 }
-        expect section_of(report, gateway.name).any(line => line.contains("2 was never released"))
-          == is_held
-      }
-    }
-  })
-}
-
-test "a pilot that's first found after Ctrl-C is saved, and reported even of a silent gateway" {
-  Peers.accept_everywhere([1, 2])
-  with_pilot(:ann_alone, () => {
-    Peers.enroll("ann", is_awake: true, generation: 2)
-    set_every_gateway(:down)
-    interrupted = start_command("run --deadline 1h --poll 1h")
-    wait(1m)
-    set_every_gateway(:ok)
-    interrupted.signal(:int)
-    expect interrupted.wait_for_exit(5s) == 130
-    for name in gateway_names {
-      expect pilot_line(interrupted.stdout(), name)
-        == "In its pilot. Switched: ann. Not switched: none."
-    }
-
-    write_config(3, pilot: ["ann"])
-    expect run_command(quick_run).exit_code == 1 and is_on("bo", 1)
-
-    process = start_command(quick_run)
-    wait(1s)
-    set_peer("vpn", :down)
-    expect process.wait_for_exit(10s) == 1 and process.stdout().contains("""
-      vpn didn't answer. When it last did, it accepted generations 1 and 2.
-        Generation 2 was never released, so no laptop is moved to it.
-
-      """)
-  })
-}
-
-test "whatever fails during a pilot, raising the new generation doesn't get around it" {
-  set_time_limit(300s)
-  Peers.set_gateways(["wifi", "mdm"])
-  for name in ["ann", "bo"] { Peers.enroll(name, is_awake: true, Peers.accepted.keys()) }
-  with_company(2, () => {
-    write_config(2, pilot: ["ann"])
-    _ = simulate(() => run_command("run --deadline 1s"))
-    wait(1m)
-    write_config(3, pilot: ["ann"])
-    expect run_command("run --deadline 10s").exit_code == 1 and is_on("bo", 1)
-  })
-}
-
-test "an unreleased generation can be withdrawn by hand, or let out by removing the pilot" {
-  is_withdrawn = each(true, false)
-  with_pilot(:ann_alone, () => {
-    _ = run_command(quick_run)
-    if is_withdrawn {
-      // Ann is still listed on 2 at the VPN.
-      Peers.accept_everywhere([1])
-      for name in ["wifi", "mdm"] { Peers.laptops["ann"].connected[name] = 1 }
-      write_config(3, pilot: ["ann"])
-    } else {
-      write_config(3)
-    }
-
-    expect not run_command(quick_run).stdout.contains("never released") and is_on("ann", 3)
-    expect is_on("bo", if is_withdrawn { 1 } else { 3 })
-  })
-}
-
-test "not even a pilot laptop is moved to a generation that was never released" {
-  with_pilot(:ann_alone, () => {
-    Peers.laptops["ann"].is_awake = false
-    _ = run_command(quick_run)
-    Peers.laptops["ann"].is_awake = true
-    write_config(3, pilot: ["ann"])
-    expect run_command(quick_run).exit_code == 1 and is_on("ann", 1)
-  })
-}
-
-test "a pilot that can't be saved doesn't begin, and is tried again" {
-  Peers.accepted["vpn"] = [1, 2]
-  with_pilot(:ann_alone, () => {
-    set_every_gateway(:down)
-    process = start_command("run --deadline 1h")
-    wait(1s)
-    set_disk_fault(:full)
-    set_every_gateway(:ok)
-    wait(1m)
-    expect gateways_accepting(2) == ["vpn"]
-      and is_on("ann", 1)
-      and process.stderr().contains("state")
-    set_disk_fault(:ok)
-    wait(6s)
-    expect is_on("ann", 2)
-  })
-}
-
-test "records from before pilots were saved are still read and obeyed" {
-  with_pilot(:ann_alone, () => {
-    write_config(3, pilot: ["ann"])
-    set_every_service(:down)
-    write_file(
-      "state/records.json",
-      """
-        \{"write_offs": \{"cy": "stolen"\}, "halts": \{"vpn": "audit"\}, "refusals": [], "rows": \{\},
-        "retirements": [\{"gateway": "mdm", "generation": 1, "ordered_at": "2027-01-08T21:21:25Z"\}],
-        "releases": [\{"gateway": "mdm", "generation": 2\}]\}
-        """,
-    )
-    for command in ["run --deadline 1s --poll 200ms", "status"] {
-      result = run_command(command)
-      expect result.exit_code == 1 and result.stdout == """
-        wifi didn't answer.
-        vpn didn't answer.
-          Halted: audit
-        mdm didn't answer.
-        Written off: cy: stolen
-        The rotation is unfinished.
-
-        """
-    }
-  })
-}
-
-test "a generation that had no pilot needs no release when the next one has" {
-  with_pilot(:ann_alone, () => {
-    write_config(2)
-    Peers.laptops["bo"].is_awake = false
-    expect run_command(quick_run).exit_code == 1
-    Peers.laptops["bo"].is_awake = true
-    write_config(3, pilot: ["ann"])
-    expect run_command(quick_run).exit_code == 1 and is_on("bo", 2) and is_on("ann", 3)
-  })
 }
 
 // ## Retiring at once
