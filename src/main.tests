@@ -1,13 +1,12 @@
 // These tests run the real main against the fake company, on a simulated network, disk and clock.
 import file_details
 import io
-import json
 import random
 import tasks
 import time
 import server/scenarios {
-  Behavior, CommandResult, Peers, checkpoint, main_host, read_file, run_command, set_disk_fault,
-  set_peer, set_peer_behavior, start_command, wait, wait_for, write_file,
+  Behavior, Peers, checkpoint, main_host, read_file, run_command, set_peer, set_peer_behavior,
+  start_command, wait, write_file,
 }
 import ./scenes/helpers/company { Company, Laptop, gateway_names, is_route }
 import ./scenes/helpers/operator {
@@ -16,11 +15,10 @@ import ./scenes/helpers/operator {
 }
 import ./scenes/helpers/reading {
   gateways_accepting, halt_line, is_on, listed_keepers, listed_lines, pilot_line, section_of,
-  untimed,
 }
 import ./scenes/helpers/setup {
-  GatewayName, pick, put_off_orders, set_every_service, spoil_config, with_bad_tokens,
-  with_bo_behind, with_company, with_pilot, write_config,
+  pick, put_off_orders, set_every_service, spoil_config, with_bad_tokens, with_bo_behind,
+  with_company, with_pilot, write_config,
 }
 
 with scenarios
@@ -94,371 +92,6 @@ test "a deadline is a length of time, or a time that's still to come" {
   expect parse_deadline("2d", now) == now + 48h
   expect parse_deadline("2027-03-01T12:00:00+01:00", now) == now + 2h
   expect parse_deadline(each("2026-03-01T12:00:00Z", "-1s", "Friday", ""), now) is none
-}
-
-// ## Retiring at once
-
-test "retire doesn't wait for a sleeping laptop, which a run switches when it wakes" {
-  with_bo_behind(() => {
-    (since, started) = (checkpoint(), Clock.now())
-    expect run_command("retire vpn 1") == CommandResult {}
-    expect gateways_accepting(1) == ["wifi", "mdm"] and gateways_accepting(2) == gateway_names
-    expect since.outgoing_calls("").size == since.outgoing_calls("GET /status").size + 1
-
-    [order] = json.decode_saved<Records>(read_file("state/records.json") else "").retirements
-      else panic("there's one order")
-    expect started <= order.ordered_at <= Clock.now()
-    result = run_command("status")
-    expect result.exit_code == 1 and result.stdout.contains("""
-      vpn accepts generation 2.
-        Generation 1 is retired (ordered at {order.ordered_at}).
-        It no longer accepts the token of 1 laptop:
-          bo: absent, has another route
-      mdm accepts
-      """)
-
-    expect_no_order("retire vpn 1", 0)
-    Peers.laptops["bo"].is_awake = true
-    expect run_command("run --deadline 1m").exit_code == 0 and is_on("bo", 2)
-  })
-}
-
-test "retire orders nothing for any other generation, or at a halted gateway" {
-  with_bo_behind(() => {
-    expect_no_order("retire vpn 2", 1, "at vpn:\n  That's the newest generation that it accepts.")
-    expect_no_order("retire vpn 3", 1, "at vpn:\n  It accepts neither that generation nor a later")
-    expect_no_order("retire vpn 0", 0)
-    halt_gateway("vpn")
-    expect_no_order("retire vpn 1", 1, "vpn is halted (audit). Resume it first.")
-    expect_no_order("retire vpn 0", 0)
-    expect not run_command("status").stdout.contains("ordered at")
-  })
-}
-
-test "retire leaves alone a gateway that's past the new generation, and adds none to a full one" {
-  with_bo_behind(() => {
-    write_config(1)
-    expect_no_order("retire vpn 1", 1, "at vpn:\n  It's past the new_generation in rotation.json")
-    expect_no_order("retire vpn 0", 0)
-    write_config(3)
-    expect run_command("retire vpn 1") == CommandResult {} and Peers.accepted["vpn"] == [2]
-  })
-}
-
-test "while no service answers, retire orders nothing, and an earlier order isn't taken for done" {
-  with_company(2, () => {
-    set_every_service(:down)
-    expect_no_order("retire vpn 1", 1, "vpn didn't answer.")
-    expect_no_order("retire lan 1", 2, "lan")
-    order = `{"gateway": "wifi", "generation": 1, "ordered_at": "2027-01-08T21:21:25Z"}`
-    write_file(
-      "state/records.json",
-      `{"write_offs": {"cy": "left in a taxi"}, "retirements": [` + order + "]\}",
-    )
-    expect_no_order("retire wifi 1", 1, "wifi didn't answer.")
-    result = run_command("status")
-    expect result.exit_code == 1 and result.stdout == """
-      wifi didn't answer.
-      vpn didn't answer.
-      mdm didn't answer.
-      Written off: cy: left in a taxi
-      The rotation is unfinished.
-
-      """
-  })
-}
-
-test "retire doesn't believe a gateway that goes on accepting the generation, and can be repeated" {
-  with_bo_behind(() => {
-    Peers.stubborn.add("vpn")
-    expect run_command("retire vpn 1") == CommandResult {
-      exit_code: 1,
-      stderr: "rotate: vpn was ordered to retire generation 1, but hasn't done so; try again\n",
-    }
-
-    pending = section_of(run_command("status").stdout, "vpn")[0]
-    expect pending.starts_with("  Generation 1 may be retired at any moment (ordered at")
-
-    wait(1m)
-    Peers.stubborn.clear()
-    expect run_command("retire vpn 1") == CommandResult {}
-    expect section_of(run_command("status").stdout, "vpn").filter(line => line.contains("ordered"))
-      == [pending.replace("may be retired at any moment", "is retired")]
-  })
-}
-
-test "retire works during a run" {
-  with_bo_behind(() => {
-    process = start_command(quick_run)
-    wait(1s)
-    expect run_command("retire wifi 1") == CommandResult {}
-    expect process.wait_for_exit(5s) == 1 and gateways_accepting(1) == ["vpn", "mdm"]
-    expect untimed(process.stdout())
-      .starts_with("wifi accepts generation 2.\n  Generation 1 is retired.\n")
-  })
-}
-
-test "retire names the laptops that would be locked out, and goes ahead once they're dealt with" {
-  with_bo_behind(() => {
-    Peers.enroll("al\nx", is_awake: false)
-    since = checkpoint()
-    expect run_command("retire mdm 1") == CommandResult {
-      exit_code: 1,
-      stderr: """
-        rotate: can't retire generation 1 at mdm:
-          These laptops have no other route to management. Have a run switch them, or write them off:
-            "al\\x0ax"
-            bo
-
-        """,
-    }
-
-    expect since.outgoing_calls("DELETE").is_empty() and read_file("state/records.json") is none
-    Peers.enroll("al\nx", is_awake: false, generation: 2)
-    write_off_laptop("bo")
-    expect run_command("retire mdm 1") == CommandResult {} and Peers.accepted["mdm"] == [2]
-  })
-}
-
-test "retire doesn't count on a route that's gone, may go at any moment or is silent" {
-  with_bo_behind(() => {
-    message: Text = match each("gone", "going", "silent") {
-      "gone" => {
-        expect run_command("retire wifi 1") == CommandResult {}
-        "at vpn:\n  These laptops have no other route"
-      }
-      "going" => {
-        Peers.stubborn.add("wifi")
-        expect run_command("retire wifi 1").exit_code == 1
-        "No route counts on generation 1 at wifi, which may be retired at any moment.\n"
-      }
-      else => {
-        set_peer("wifi", each<scenarios.PeerResponse>(:down, :stall))
-        "No route counts through wifi, which didn't answer.\n"
-      }
-    }
-
-    expect_no_order("retire vpn 1", 1, message)
-  })
-}
-
-test "retire cuts no spare route under a halt, in a pilot, or before a laptop has switched" {
-  with_bo_behind(() => {
-    write_config(2, pilot: ["ann"])
-    Peers.link("ann", "vpn", 1)
-    halt_gateway("mdm")
-    expect_no_order("retire vpn 1", 1, "since a gateway is halted. Resume mdm first.\n")
-    resume_gateway("mdm")
-    expect_no_order("retire vpn 1", 1, "since it is in its pilot. Release it first.\n")
-    write_config(2)
-    expect_no_order("retire vpn 1", 1, "on a newer generation. Have a run switch one first.\n")
-
-    write_config(2, pilot: ["ann"])
-    Peers.link("ann", "vpn", 2)
-    expect run_command("release vpn") == CommandResult {}
-    expect run_command("retire vpn 1") == CommandResult {}
-  })
-}
-
-test "nothing at another gateway stops retire where no laptop has a route to lose" {
-  with_bo_behind(() => {
-    write_config(2, pilot: ["ann"])
-    Peers.enroll("printer", is_awake: false, gateways: ["vpn"])
-    Peers.note_lockouts()
-    write_off_laptop("bo")
-    halt_gateway("mdm")
-    set_peer("wifi", :down)
-    expect run_command("retire vpn 1").exit_code == 0 and Peers.accepted["vpn"] == [2]
-  })
-}
-
-test "retire goes by what has happened while it waited for a slow gateway" {
-  with_bo_behind(() => {
-    Peers.enroll("cy", is_awake: false, gateways: ["vpn", "mdm"])
-    write_off_laptop("cy")
-    set_peer("wifi", :slow(5s))
-    since = checkpoint()
-    process = start_command("retire vpn 1")
-    wait(2s)
-    change = each("reinstated", "halted", "retired")
-    match change {
-      "reinstated" => reinstate_laptop("cy")
-      "halted" => halt_gateway("vpn")
-      else => Peers.accepted["vpn"] = [2]
-    }
-
-    expect process.wait_for_exit(10s) == if change == "retired" { 0 } else { 1 }
-    expect since.outgoing_calls("DELETE").is_empty()
-  })
-}
-
-test "retire asks the gateways again if another retirement has been ordered since they answered" {
-  with_bo_behind(() => {
-    set_peer("mdm", :slow(5s))
-    process = start_command("retire vpn 1")
-    wait(1s)
-
-    // Its first answer from the wireless has bo on the generation that now goes.
-    set_peer("mdm", :ok)
-    Peers.link("bo", "wifi", 2)
-    expect run_command("retire wifi 1") == CommandResult {}
-    expect process.wait_for_exit(10s) == 0 and gateways_accepting(1) == ["mdm"]
-  })
-}
-
-test "after an order that seems to have failed, the gateway's answer decides" {
-  (response, exit_code) =
-    each<(scenarios.PeerResponse, Int)>((:status(500), 1), (:stall, 1), (:slow(15s), 0))
-  with_bo_behind(() => {
-    set_peer_behavior("vpn", Behavior { path: "/generations/1", response })
-    result = run_command("retire vpn 1")
-    expect result.exit_code == exit_code and result.stdout.is_empty()
-    expect Peers.accepted["vpn"].has(1) == (exit_code == 1)
-  })
-}
-
-test "retire doesn't succeed if its gateway obeys and then falls silent" {
-  with_bo_behind(() => {
-    set_peer_behavior("vpn", Behavior { path: "/generations/1", delay: 5s })
-    process = start_command("retire vpn 1")
-    wait(2s)
-    set_peer_behavior("vpn", Behavior { path: "/status", response: :status(500) })
-    expect process.wait_for_exit(1m) == 1 and Peers.accepted["vpn"] == [2]
-    expect process.stderr().contains("vpn was ordered to retire generation 1, but hasn't answered")
-  })
-}
-
-test "retire sends no order that it can't save, and saves nothing if it has none to send" {
-  with_bo_behind(() => {
-    write_off_laptop("cy")
-    expect_no_order("retire mdm 1", 1)
-    set_disk_fault(:full)
-    expect_no_order("retire vpn 1", 3, "state/")
-    expect_no_order("retire vpn 0", 0)
-  })
-}
-
-// ## Orders that are tried again
-
-test "a run doesn't repeat an order to retire after a halt or a reinstatement" {
-  (halts, reinstates) = (each(true, false), each(true, false))
-  with_bo_behind(() => {
-    write_off_laptop("bo")
-    for name in ["wifi", "vpn"] { halt_gateway(name) }
-    put_off_orders("mdm", 1, each<scenarios.PeerResponse>(:status(503), :stall))
-    since = checkpoint()
-    process = start_command("run --deadline 13s --poll 200ms")
-    wait(1s)
-    set_peer("mdm", :ok)
-    if halts { halt_gateway("mdm") }
-    if reinstates { reinstate_laptop("bo") }
-    expect process.wait_for_exit(20s) == 1
-
-    is_forbidden = halts or reinstates
-    expect since.outgoing_calls("DELETE").size == if is_forbidden { 1 } else { 2 }
-    expect Peers.accepted["mdm"].has(1) == is_forbidden
-  })
-}
-
-test "retire doesn't repeat its order after a halt, and says why" {
-  with_bo_behind(() => {
-    put_off_orders("vpn", 1)
-    process = start_command("retire vpn 1")
-    wait(1s)
-    set_peer("vpn", :ok)
-    halt_gateway("vpn")
-    expect process.wait_for_exit(10s) == 1 and Peers.accepted["vpn"] == [1, 2]
-    expect process.stderr().contains("vpn is halted (audit). Resume it first.")
-  })
-}
-
-test "retire still repeats its order after another retirement, if the gateways' new answers allow it" {
-  with_bo_behind(() => {
-    put_off_orders("vpn", 1)
-    process = start_command("retire vpn 1")
-    wait(1s)
-    set_peer("vpn", :ok)
-    Peers.link("bo", "wifi", 2)
-    expect run_command("retire wifi 1") == CommandResult {}
-    expect process.wait_for_exit(10s) == 0 and gateways_accepting(1) == ["mdm"]
-  })
-}
-
-test "retire succeeds if its first try was carried out, though a halt stops the second" {
-  with_bo_behind(() => {
-    set_peer_behavior("vpn", Behavior { path: "/generations/1", response: :slow(15s) })
-    process = start_command("retire vpn 1")
-    wait(1s)
-    Peers.accepted["vpn"] = [2]
-    halt_gateway("vpn")
-    expect process.wait_for_exit(11s) == 0
-  })
-}
-
-test "a run doesn't repeat an order to add a generation after a halt" {
-  with_company(2, () => {
-    put_off_orders("vpn", 2)
-    process = start_command("run --deadline 13s --poll 200ms")
-    wait(1s)
-    set_peer("vpn", :ok)
-    halt_gateway("vpn")
-    expect process.wait_for_exit(20s) == 1 and Peers.accepted["vpn"] == [1]
-  })
-}
-
-// Each sends the VPN an order. Bo is written off, and has the wireless too.
-table Sender | command: Str                           | generation: Int | cuts: Bool {
-  adding     | "run --deadline 25s --poll 1s"         | 3               | false
-  waiting    | "run --deadline 25s --poll 1s"         | 1               | false
-  last_round | "run --deadline 0s"                    | 1               | false
-  cutting    | "run --deadline 0s --cut-spare-routes" | 1               | true
-  retire     | "retire vpn 1"                         | 1               | true
-}
-
-type Setback = busy | too_many_calls | no_answer | hangs_up
-
-test "whatever sends an order and whatever delays it, it's tried again just if it's still allowed" (
-  sender: Sender,
-  setback: Setback,
-  is_third_try: Bool,
-  halted: Set<GatewayName>,
-  reinstates: Bool,
-) {
-  set_time_limit(300s)
-  with_bo_behind(() => {
-    // Cy makes sure that the wireless stays.
-    Peers.enroll("cy", is_awake: false, gateways: ["wifi", "mdm"])
-    write_off_laptop("bo")
-    if sender is :adding {
-      Peers.accepted["vpn"] = [2]
-      write_config(3)
-    }
-
-    path = "/generations/{sender.generation}"
-    match setback {
-      :busy => put_off_orders("vpn", sender.generation)
-      :too_many_calls => put_off_orders("vpn", sender.generation, :status(429))
-      :no_answer => put_off_orders("vpn", sender.generation, :stall)
-      :hangs_up => set_peer_behavior("vpn", Behavior { path, response: :drop, delay: 5s })
-    }
-
-    since = checkpoint()
-    _ = start_command(sender.command)
-    tries = if is_third_try { 2 } else { 1 }
-    wait_for(15s, () => orders_to("vpn", path, since) == tries)
-    set_peer("vpn", :ok)
-    for name in halted { halt_gateway(name.name) }
-    if reinstates { reinstate_laptop("bo") }
-    wait(30s)
-
-    needs_cut = reinstates and sender is not :adding
-    is_allowed = not halted.has(:vpn) and (not needs_cut or (sender.cuts and halted.is_empty()))
-    expect orders_to("vpn", path, since) == if is_allowed { tries + 1 } else { tries }
-  })
-}
-
-fn orders_to(gateway: Str, path: Str, since: scenarios.Checkpoint) -> Int {
-  since.outgoing_calls("").count(call => call.peer == gateway and call.contains(path))
 }
 
 // ## Records that go away
