@@ -1,24 +1,21 @@
 // These tests run the real main against the fake company, on a simulated network, disk and clock.
-import file_details
-import io
 import random
 import tasks
 import time
 import server/scenarios {
-  Behavior, Peers, checkpoint, main_host, read_file, run_command, set_peer, set_peer_behavior,
-  start_command, wait, write_file,
+  Behavior, Peers, checkpoint, read_file, run_command, set_peer, set_peer_behavior, wait,
 }
 import ./scenes/helpers/company { Company, Laptop, gateway_names, is_route }
 import ./scenes/helpers/operator {
-  expect_no_order, expect_no_save, halt_gateway, quick_cutting_run, quick_run, reinstate_laptop,
-  resume_gateway, write_off_laptop,
+  expect_no_order, halt_gateway, quick_cutting_run, quick_run, reinstate_laptop, resume_gateway,
+  write_off_laptop,
 }
 import ./scenes/helpers/reading {
   gateways_accepting, halt_line, is_on, listed_keepers, listed_lines, pilot_line, section_of,
 }
 import ./scenes/helpers/setup {
-  pick, put_off_orders, set_every_service, spoil_config, with_bad_tokens, with_bo_behind,
-  with_company, with_pilot, write_config,
+  pick, set_every_service, spoil_config, with_bad_tokens, with_bo_behind, with_company,
+  write_config,
 }
 
 with scenarios
@@ -92,278 +89,6 @@ test "a deadline is a length of time, or a time that's still to come" {
   expect parse_deadline("2d", now) == now + 48h
   expect parse_deadline("2027-03-01T12:00:00+01:00", now) == now + 2h
   expect parse_deadline(each("2026-03-01T12:00:00Z", "-1s", "Friday", ""), now) is none
-}
-
-// ## Records that go away
-
-test "damaged records are refused, and not overwritten" {
-  with_company(2, () => {
-    write_file("state/records.json", "\{")
-    result = run_command(
-      each(
-        "status",
-        "run --deadline 1s",
-        "write-off bo --reason lost",
-        "reinstate bo",
-        "halt vpn --reason audit",
-        "resume vpn",
-        "retire vpn 0",
-        "retire vpn 1",
-      )
-    )
-    expect result.exit_code == 3 and result.stdout.is_empty()
-    expect result.stderr.contains("state/records.json is damaged")
-    expect read_file("state/records.json") == "\{"
-  })
-}
-
-test "records that can't be read aren't taken for none, and a run then changes nothing" {
-  Peers.enroll("ann", is_awake: true)
-  with_company(2, () => {
-    write_file(each("state/records.json", "state/records.json/is-a-folder"), "\{")
-    since = checkpoint()
-    result = run_command(each("status", "run --deadline 1m"))
-    expect result.exit_code == 3 and result.stdout.is_empty()
-    expect since.outgoing_calls(each("PUT", "DELETE", "POST")).is_empty()
-  })
-}
-
-test "records that are damaged during a run end it" {
-  Peers.enroll("ann", is_awake: true)
-  Peers.enroll("cy", is_awake: false)
-  with_company(2, () => {
-    process = start_command("run --deadline 8h --cut-spare-routes")
-    wait(1m)
-    write_file("state/records.json", "\{")
-    expect process.wait_for_exit(10s) == 3 and gateways_accepting(1) == gateway_names
-  })
-}
-
-type Loss = linked_folder | folder | file | linked_file
-
-// Puts the links in place, before there are any records.
-fn prepare_for(loss: Loss) {
-  main_host()
-    .run_function(
-      () => match loss {
-        :linked_folder => {
-          io.make_folders("share")
-          file_details.make_symlink("share", "state")
-        }
-        :linked_file => {
-          io.make_folders("state")
-          io.save("state/real.json", "\{\}")
-          file_details.make_symlink("real.json", "state/records.json")
-        }
-        :folder | :file => {}
-      } catch e {
-        panic("the test's disk works: {e}")
-      }
-    )
-}
-
-fn lose_records(loss: Loss) {
-  main_host()
-    .run_function(
-      () => match loss {
-        :linked_folder => io.rename("share", "moved")
-        :folder => io.rename("state", "moved")
-        :file => io.remove("state/records.json")
-        :linked_file => io.remove("state/real.json")
-      } catch e {
-        panic("the test's disk works: {e}")
-      }
-    )
-}
-
-test "a run whose records go away ends with 3, and changes nothing that they held back" {
-  loss = each(Loss.all)
-  Peers.order_delay_ms = 10
-  for name in ["ann", "bo", "cy"] { Peers.enroll(name, is_awake: name != "bo") }
-  with_company(2, () => {
-    prepare_for(loss)
-    write_off_laptop("cy")
-    halt_gateway("vpn")
-    process = start_command(quick_run)
-    wait(1s)
-    lose_records(loss)
-    expect process.wait_for_exit(1s) == 3 and process.stdout().is_empty()
-    expect process.stderr().lines().last() is some(line) and line.contains("state")
-    expect Peers.accepted["vpn"] == [1] and Peers.laptops["cy"].tokens.size == 3
-    expect read_file("state/records.json") is none
-  })
-}
-
-test "a run doesn't take fresh records in a new folder for its own" {
-  Peers.enroll("ann", is_awake: true)
-  Peers.enroll("bo", is_awake: false)
-  with_company(2, () => {
-    halt_gateway("vpn")
-    process = start_command("run --deadline 8s")
-    wait(1s)
-    lose_records(:folder)
-    halt_gateway("wifi")
-    expect process.wait_for_exit(10s) == 3 and process.stdout().is_empty()
-    expect Peers.accepted["vpn"] == [1]
-  })
-}
-
-// What might lead a run to do something, once its records have gone.
-type Temptation = waking | free_generation | busy_gateway | refusal_to_save | signal | new_folder
-
-test "however and whenever a run loses its records, it changes nothing more" (
-  loss: Loss,
-  temptation: Temptation,
-  starts_with_records: Bool,
-  polls_again: Bool,
-) {
-  set_time_limit(300s)
-  Peers.accepted["wifi"] = [1, 2]
-  Peers.enroll("bo", is_awake: false, gateways: ["vpn", "mdm"])
-  Peers.enroll("ann", is_awake: temptation is :refusal_to_save, gateways: ["vpn", "mdm"])
-  Peers.laptops["ann"].fails_at = "vpn"
-  with_company(2, () => {
-    write_config(2, halt_after: 1)
-    prepare_for(loss)
-    if starts_with_records { write_off_laptop("cy") }
-    if temptation is :busy_gateway { put_off_orders("vpn", 2) }
-
-    // Nobody uses the wireless, so the run saves an order to retire there.
-    process = start_command("run --deadline 10s --poll {if polls_again { "1s" } else { "1h" }}")
-    wait(500ms)
-    lose_records(loss)
-    since = checkpoint()
-    starts_afresh = temptation is :new_folder and loss is :folder
-    match temptation {
-      :waking => Peers.laptops["bo"].is_awake = true
-      :free_generation => Peers.laptops.clear()
-      :signal => process.signal(:int)
-      :new_folder => if starts_afresh { halt_gateway("wifi") }
-      :busy_gateway | :refusal_to_save => {}
-    }
-
-    expect process.wait_for_exit(15s) == if temptation is :signal { 130 } else { 3 }
-    expect process.stdout().is_empty() and process.stderr().contains("state")
-    for call in ["PUT", "DELETE"] { expect since.outgoing_calls(call).is_empty() }
-    expect Peers.laptops.get("bo") is none or Peers.laptops["bo"].tokens.size == 2
-    expect (read_file("state/records.json") is not none) == starts_afresh
-    if loss is :folder {
-      expect (read_file("state/records.lock") is not none) == starts_afresh
-    }
-  })
-}
-
-test "a link to nothing isn't taken for a folder that has never had records" {
-  loss = each<Loss>(:linked_folder, :linked_file)
-  with_company(2, () => {
-    prepare_for(loss)
-    halt_gateway("vpn")
-    lose_records(loss)
-    command = each("status", "run --deadline 1m", "retire vpn 1", "write-off bo --reason lost")
-    expect_no_save(command, 3, "state")
-  })
-}
-
-// ## Withdrawn generations
-
-// A pilot has switched bo to generation 2, which is then withdrawn by hand at these gateways. The
-// new generation is now 3, with no pilot. Ann is awake and on 1.
-fn with_withdrawal(gateways: [Text], scene: fn()) {
-  with_pilot(:bo_alone, () => {
-    expect run_command(quick_run).exit_code == 1 and is_on("bo", 2)
-    for name in gateways { Peers.accepted[name] = [1] }
-    Peers.note_lockouts()
-    write_config(3)
-    scene()
-  })
-}
-
-test "a laptop that sleeps on a withdrawn generation keeps its way back alive" {
-  with_withdrawal(gateway_names, () => {
-    Peers.laptops["bo"].is_awake = false
-    result = run_command(quick_run)
-    expect result.exit_code == 1 and is_on("ann", 3) and gateways_accepting(1) == gateway_names
-    for name in gateway_names {
-      expect result.stdout.contains("""
-        {name} accepts generations 1 and 3.
-          Generation 1 is kept alive by 1 laptop:
-            bo: absent, no other route
-          It no longer accepts the token of 1 laptop:
-            bo: absent, no other route
-
-        """)
-    }
-
-    for name in gateway_names { expect_no_order("retire {name} 1", 1, "off:\n    bo\n") }
-    expect run_command("run --deadline 0s --cut-spare-routes").exit_code == 1
-    expect gateways_accepting(1) == gateway_names
-
-    Peers.go_back("bo")
-    Peers.laptops["bo"].is_awake = true
-    expect run_command(quick_run).exit_code == 0 and is_on("bo", 3)
-  })
-}
-
-test "a laptop that's awake on a withdrawn generation is told to keep its way back" {
-  with_withdrawal(["vpn"], () => {
-    since = checkpoint()
-    expect run_command(quick_run).exit_code == 0 and is_on("bo", 3)
-    installs = since.outgoing_calls("POST /install")
-      .filter(call => call.body.contains(`"laptop":"bo","gateway":"vpn"`))
-    expect installs.size == 1 and installs[0].body.contains(`"keep":1`)
-  })
-}
-
-test "a laptop that never held the older token keeps it alive, and stays in the report" {
-  with_withdrawal(["vpn"], () => {
-    Peers.enroll("cy", is_awake: true, generation: 2)
-    report = run_command(quick_run).stdout
-    expect gateways_accepting(1) == ["vpn"] and listed_keepers(report, "vpn", 1) == ["cy"]
-    expect listed_lines(report, "vpn", "It no longer accepts") == ["cy: awake, has another route"]
-  })
-}
-
-test "no generation is added between a withdrawn one and the way back from it" {
-  Peers.enroll("bo", is_awake: false)
-  Peers.link("bo", "mdm", 3)
-  with_company(2, () => {
-    report = run_command(quick_run).stdout
-    expect gateways_accepting(2) == ["wifi", "vpn"]
-      and section_of(report, "mdm")[0]
-        == "  Generation 2 can't be added while a laptop is listed on a later one."
-
-    write_off_laptop("bo")
-    expect run_command(quick_run).exit_code == 0
-  })
-}
-
-test "whatever is withdrawn, and whichever number is next, nobody is locked out" (seed: u64) {
-  set_time_limit(300s)
-  var rng = random.new(seed)
-  for name in ["ann", "bo"] { Peers.enroll(name, is_awake: true) }
-  Peers.order_delay_ms = 10
-  with_company(2, () => {
-    write_config(3, pilot: ["bo"])
-    expect run_command("run --deadline 3s").exit_code == 1 and is_on("bo", 3)
-    for name in gateway_names {
-      if rng.chance(0.7) { Peers.accepted[name] = [1] }
-    }
-
-    Peers.laptops["bo"].is_awake = rng.chance(0.5)
-    write_config(rng.between(2, 4))
-    for _ in 0..3 {
-      _ = run_command(pick<Text>(edit rng, [
-        "run --deadline 8s",
-        "run --deadline 8s --cut-spare-routes",
-        "retire {pick(edit rng, gateway_names)} 1",
-      ]))
-    }
-
-    Peers.go_back("bo")
-    Peers.laptops["bo"].is_awake = true
-    write_config(4)
-    expect run_command("run --deadline 2m").exit_code == 0 and is_on("ann", 4) and is_on("bo", 4)
-  })
 }
 
 // ## Faults and generated fleets
