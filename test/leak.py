@@ -1,12 +1,11 @@
 #!/usr/bin/env python3
 """Has the built program retire a generation that many sleeping laptops are on, during a run."""
-import os
-import subprocess
 import sys
 from pathlib import Path
 
 sys.dont_write_bytecode = True
 from company import Company
+from program import BackgroundRun, rotate
 
 FLEET_SIZE = 50_000
 
@@ -18,15 +17,7 @@ for laptop in absent:
 company.enroll("ann", lambda _: True, generation=2)
 company.serve(Path("."))
 
-
-def rotate(*arguments):
-    command = [os.environ["PROGRAM"], *arguments]
-    return subprocess.run(command, capture_output=True, text=True, timeout=300)
-
-
-command = [os.environ["PROGRAM"], "run", "--deadline", "5m", "--poll", "1s"]
-process = subprocess.Popen(command, stdout=subprocess.DEVNULL, stderr=subprocess.DEVNULL)
-try:
+with BackgroundRun() as run:
     for _ in range(2):
         result = rotate("retire", "vpn", "1")
         assert (result.returncode, result.stdout) == (0, ""), result.stderr
@@ -39,7 +30,4 @@ try:
 
     assert company.accepted == {"wifi": [1, 2], "vpn": [2], "mdm": [1, 2]}
     assert f"It no longer accepts the token of {len(absent):,} laptops" in rotate("status").stdout
-    assert process.poll() is None, "the run ended too soon"
-finally:
-    process.kill()
-    process.wait()
+    run.assert_running()

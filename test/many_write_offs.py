@@ -1,22 +1,21 @@
 #!/usr/bin/env python3
 """Checks that the built program switches laptops as cheaply when many others are written off."""
 import os
-import subprocess
 import sys
 from pathlib import Path
 
 sys.dont_write_bytecode = True
 from company import Company
+from program import rotate
 
 AWAKE = 1_000
 WRITTEN_OFF = 20_000
 
 
-def rotate(folder, *arguments):
+def cpu_seconds(folder, *arguments):
     """Returns the seconds of CPU time that the command took."""
     before = os.times()
-    command = [os.environ["PROGRAM"], *arguments]
-    result = subprocess.run(command, cwd=folder, capture_output=True, text=True, timeout=300)
+    result = rotate(*arguments, folder=folder)
     assert result.returncode == 0, result.stderr
     after = os.times()
     return sum(after[2:4]) - sum(before[2:4])
@@ -27,8 +26,9 @@ def rotation_cost(folder, written_off):
     for number in range(AWAKE):
         company.enroll(f"awake-{number}", lambda _: True)
     company.serve(folder)
-    rotate(folder, "write-off", "--reason", "sold", *(f"sold-{n}" for n in range(written_off)))
-    return rotate(folder, "run", "--deadline", "4m", "--poll", "2s")
+    sold = [f"sold-{number}" for number in range(written_off)]
+    assert rotate("write-off", "--reason", "sold", *sold, folder=folder).returncode == 0
+    return cpu_seconds(folder, "run", "--deadline", "4m", "--poll", "2s")
 
 
 few = rotation_cost(Path("few"), 1)

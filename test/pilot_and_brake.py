@@ -1,13 +1,11 @@
 #!/usr/bin/env python3
 """Takes the built program through a large pilot, a release and a halt, over real HTTP."""
-import os
-import subprocess
 import sys
-import time
 from pathlib import Path
 
 sys.dont_write_bytecode = True
 from company import Company
+from program import BackgroundRun, rotate
 
 FLEET_SIZE = 50_000
 PILOT_SIZE = 20_000
@@ -25,34 +23,21 @@ company.broken = {(laptop, "vpn") for laptop in awake}
 company.serve(Path("."), pilot=["ann", *absent[:PILOT_SIZE]], halt_after=HALT_AFTER)
 
 
-def rotate(*arguments):
-    command = [os.environ["PROGRAM"], *arguments]
-    return subprocess.run(command, capture_output=True, text=True, timeout=300)
-
-
 def switched(gateway):
     return [laptop for laptop in ["ann", *awake] if company.connected[gateway][laptop] == 2]
-
-
-def wait_until(is_done):
-    while not is_done():
-        assert process.poll() is None, "the run ended too soon"
-        time.sleep(0.1)
 
 
 def halt_lines():
     return [line for line in rotate("status").stdout.splitlines() if line.startswith("  Halted")]
 
 
-command = [os.environ["PROGRAM"], "run", "--deadline", "5m", "--poll", "1s"]
-process = subprocess.Popen(command, stdout=subprocess.DEVNULL, stderr=subprocess.DEVNULL)
-try:
-    wait_until(lambda: all(switched(gateway) == ["ann"] for gateway in company.roles))
+with BackgroundRun() as run:
+    run.wait_until(lambda: all(switched(gateway) == ["ann"] for gateway in company.roles))
     pilot_line = f"  In its pilot. Switched: ann. Not switched: {', '.join(absent[:PILOT_SIZE])}.\n"
     assert rotate("status").stdout.count(pilot_line) == 3
 
     assert rotate("release", "wifi", "vpn").returncode == 0
-    wait_until(lambda: len(switched("wifi")) == AWAKE + 1 and halt_lines())
+    run.wait_until(lambda: len(switched("wifi")) == AWAKE + 1 and halt_lines())
     [line] = halt_lines()
     assert line.count("awake-") == HALT_AFTER
 
@@ -61,8 +46,5 @@ try:
 
     company.broken = set()
     assert rotate("resume", "vpn").returncode == 0
-    wait_until(lambda: len(switched("vpn")) == AWAKE + 1)
+    run.wait_until(lambda: len(switched("vpn")) == AWAKE + 1)
     assert switched("mdm") == ["ann"] and not halt_lines()
-finally:
-    process.kill()
-    process.wait()

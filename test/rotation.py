@@ -1,13 +1,11 @@
 #!/usr/bin/env python3
 """Takes the built program through a large rotation over real HTTP, and kills it partway."""
-import os
-import subprocess
 import sys
-import time
 from pathlib import Path
 
 sys.dont_write_bytecode = True
 from company import Company
+from program import BackgroundRun, rotate
 
 FLEET_SIZE = 50_000
 AWAKE = 500
@@ -25,27 +23,16 @@ company.accepted |= {"vpn": [1, 2], "mdm": [1, 2]}
 company.serve(Path("."))
 
 
-def rotate(*arguments):
-    command = [os.environ["PROGRAM"], *arguments]
-    return subprocess.run(command, capture_output=True, text=True, timeout=300)
-
-
-def run_until(is_done):
-    command = [os.environ["PROGRAM"], "run", "--deadline", "5m", "--poll", "1s"]
-    process = subprocess.Popen(command, stderr=subprocess.DEVNULL)
-    while not is_done():
-        assert process.poll() is None, "the run ended too soon"
-        time.sleep(0.02)
-    process.kill()
-    process.wait()
-
-
 def switched(gateway):
     return sum(company.connected[gateway][f"awake-{number}"] == 2 for number in range(AWAKE))
 
 
-run_until(lambda: switched("mdm") > AWAKE / 4)
-run_until(lambda: company.accepted["wifi"] == [2] and switched("vpn") == switched("mdm") == AWAKE)
+with BackgroundRun() as run:
+    run.wait_until(lambda: switched("mdm") > AWAKE / 4)
+with BackgroundRun() as run:
+    run.wait_until(
+        lambda: company.accepted["wifi"] == [2] and switched("vpn") == switched("mdm") == AWAKE
+    )
 
 result = rotate("run", "--deadline", "1s", "--cut-spare-routes")
 assert result.returncode == 1, result.stderr

@@ -1,12 +1,11 @@
 #!/usr/bin/env python3
 """Takes the built program through a rotation at two gateways of each role, over real HTTP."""
-import os
-import subprocess
 import sys
 from pathlib import Path
 
 sys.dont_write_bytecode = True
 from company import ROLES, Company
+from program import rotate
 
 company = Company({f"{name}-{site}": role for site in (1, 2) for name, role in ROLES.items()})
 awake = {"taxi"}
@@ -15,12 +14,6 @@ company.enroll("bo", lambda _: "bo" in awake)
 company.enroll("taxi", lambda _: "taxi" in awake, gateways=["wifi-1", "mdm-1"], generation=0)
 company.accepted = {gateway: [1, 2] for gateway in company.roles}
 company.serve(Path("."))
-
-
-def rotate(*arguments):
-    command = [os.environ["PROGRAM"], *arguments]
-    return subprocess.run(command, capture_output=True, text=True, timeout=300)
-
 
 # The new laptop lets routes be cut, and bo is left the last way in and the last management gateway.
 # Taxi is awake, but has no route.

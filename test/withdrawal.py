@@ -1,14 +1,13 @@
 #!/usr/bin/env python3
 """Has the built program give up on a large pilot, and then lose the share that has its records."""
 import json
-import os
 import subprocess
 import sys
-import time
 from pathlib import Path
 
 sys.dont_write_bytecode = True
 from company import Company
+from program import BackgroundRun, rotate
 
 FLEET_SIZE = 50_000
 
@@ -22,12 +21,6 @@ company.serve(Path("."), pilot=pilot)
 Path("share").mkdir()
 Path("state").symlink_to(Path("share").resolve())
 
-
-def rotate(*arguments):
-    command = [os.environ["PROGRAM"], *arguments]
-    return subprocess.run(command, capture_output=True, text=True, timeout=300)
-
-
 assert rotate("run", "--deadline", "0s").stdout.count("In its pilot") == 3
 config = json.loads(Path("rotation.json").read_text())
 Path("rotation.json").write_text(json.dumps(config | {"new_generation": 3, "pilot": ["ann"]}))
@@ -36,12 +29,8 @@ assert report.count("Generation 2 was never released") == 3
 assert all(company.connected[gateway]["ann"] == 1 for gateway in company.roles)
 
 company.accepted = {gateway: [1] for gateway in company.roles}
-command = [os.environ["PROGRAM"], "run", "--deadline", "5m", "--poll", "1s"]
-process = subprocess.Popen(command, stdout=subprocess.PIPE, stderr=subprocess.PIPE, text=True)
-try:
-    while not all(company.connected[gateway]["ann"] == 3 for gateway in company.roles):
-        assert process.poll() is None, "the run ended too soon"
-        time.sleep(0.1)
+with BackgroundRun(output=subprocess.PIPE) as run:
+    run.wait_until(lambda: all(company.connected[gateway]["ann"] == 3 for gateway in company.roles))
 
     heading = f"Generation 1 is kept alive by {len(pilot):,} laptops"
     assert rotate("status").stdout.count(heading) == 3
@@ -50,11 +39,8 @@ try:
     assert [line.strip() for line in result.stderr.splitlines()[2:]] == pilot
 
     Path("share").rename("moved")
-    report, log = process.communicate(timeout=60)
-    assert (process.returncode, report) == (3, "") and "state" in log.splitlines()[-1], log
-finally:
-    process.kill()
-    process.wait()
+    report, log = run.process.communicate(timeout=60)
+    assert (run.process.returncode, report) == (3, "") and "state" in log.splitlines()[-1], log
 
 assert company.accepted == {gateway: [1, 3] for gateway in company.roles}
 result = rotate("status")
