@@ -1,6 +1,7 @@
 // rotate: replaces the tokens that laptops use at their company's gateways.
 import cli
 import client
+import error
 import io
 import semaphore
 import sockets
@@ -8,6 +9,7 @@ import tasks
 import time
 import ./board { Board, Findings, ReadingTurn }
 import ./config { Config }
+import ./exits
 import ./fleet { Fleet, Generation, Pilot, SpareRoutes, is_locked_out }
 import ./records { Records }
 import ./releasing { NotReady }
@@ -85,17 +87,13 @@ Run is cli.Cli { deadline as "--deadline WHEN" }
 WriteOff is cli.Cli { reason as "--reason TEXT" }
 Halt is cli.Cli { reason as "--reason TEXT" }
 
-const exit_unfinished: u8 = 1
-const exit_bad_setup: u8 = 2
-const exit_io_failed: u8 = 3
-
 // After a signal, the report calls the gateways and then the server, and has a minute to spare.
 const max_report_time = config.max_call_time * 2 + 1m
 
 fn print_report(setup: Config, spare_routes: SpareRoutes) -> u8 {
   // Success means just that every gateway answered its latest survey with the new generation alone,
   // and that nobody is locked out.
-  claim if result != exit_io_failed {
+  claim if succeeds {
     last Board.fleet returned known
       and (result == 0)
         == ((every _, gateway in known.gateways {
@@ -117,7 +115,7 @@ fn print_report(setup: Config, spare_routes: SpareRoutes) -> u8 {
       and identical(given, loaded)
   }
 
-  Board.set_records(store.load() catch e { return io.report(exit_io_failed, "rotate: {e}") })
+  Board.set_records(store.load())
   awake: Set<Text>? = setup.server.awake_laptops() catch e {
     board.log("management server", "{e}")
     none
@@ -131,13 +129,11 @@ fn print_report(setup: Config, spare_routes: SpareRoutes) -> u8 {
     problems: Board.problems(),
   }
 
-  io.write_stdout(summary.text()) catch e {
-    return io.report(exit_io_failed, "rotate: the report was lost: {e}")
-  }
+  io.write_stdout(summary.text()) catch e { fail error.other("the report was lost: {e}") }
 
   is_success =
     summary.fleet.has_retired_all(setup.new_generation) and summary.fleet.locked_out().is_empty()
-  if is_success { 0 } else { exit_unfinished }
+  if is_success { 0 } else { exits.unfinished }
 }
 
 fn status(setup: Config) -> u8 {
@@ -167,7 +163,7 @@ fn work_and_report(setup: Config, schedule: Schedule, cuts_spare_routes: Bool) -
 
   rotation.work(setup, schedule) catch e {
     // A signal can cut short a read of the records. The report reads them again.
-    if not tasks.is_canceled() { return io.report(exit_io_failed, "rotate: {e}") }
+    if not tasks.is_canceled() { fail e }
   }
 
   rotation.save_last_trials()
@@ -202,12 +198,12 @@ fn run(setup: Config, options: Run) -> u8 {
   }
 
   deadline = parse_deadline(options.deadline, Clock.now()) else return io.report(
-    exit_bad_setup,
+    exits.bad_setup,
     "rotate: --deadline must be a length of time, or a time in the future",
   )
-  lock = store.lock_run() catch e { return io.report(exit_io_failed, "rotate: {e}") }
+  lock = store.lock_run()
   if lock is none {
-    return io.report(exit_bad_setup, "rotate: another run is using this folder")
+    return io.report(exits.bad_setup, "rotate: another run is using this folder")
   }
 
   schedule = Schedule { deadline, poll: options.poll, max_visits: options.at_once }
@@ -224,12 +220,7 @@ fn run(setup: Config, options: Run) -> u8 {
 }
 
 fn write_off(laptops: [Text], reason: Str) -> u8 {
-  store.update(
-    (edit saved) => for laptop in laptops { saved.write_offs[laptop] = reason }
-  ) catch e {
-    return io.report(exit_io_failed, "rotate: {e}")
-  }
-
+  store.update((edit saved) => for laptop in laptops { saved.write_offs[laptop] = reason })
   0
 }
 
@@ -242,12 +233,8 @@ fn reinstate(laptops: [Text]) -> u8 {
     }
 
     saved.write_offs.retain((laptop, _) => not laptops.has(laptop))
-  }) catch e {
-    return match e {
-      NotWrittenOff(refused) =>
-        io.report(exit_bad_setup, "rotate: {refused.laptop} isn't written off")
-      else => io.report(exit_io_failed, "rotate: {e}")
-    }
+  }) catch NotWrittenOff(mistake) {
+    return io.report(exits.bad_setup, "rotate: {mistake.laptop} isn't written off")
   }
 
   0
@@ -255,7 +242,7 @@ fn reinstate(laptops: [Text]) -> u8 {
 
 fn release(setup: Config, names: [Text]) -> u8 {
   pilot =
-    setup.fleet.pilot else return io.report(exit_bad_setup, "rotate: rotation.json has no pilot")
+    setup.fleet.pilot else return io.report(exits.bad_setup, "rotate: rotation.json has no pilot")
   with Board = Findings { latest: Frozen.of(setup.fleet) } {
     rotation.survey_all(setup.gateways.filter(gateway => names.has(gateway.name)))
     save_release(names, pilot)
@@ -283,27 +270,19 @@ fn save_release(names: [Text], pilot: Pilot) -> u8 {
 
   store.update((edit saved) => {
     saved.releases = releasing.release(Fleet { ..Board.fleet(), records: saved }, names, pilot)
-  }) catch e {
-    return match e {
-      NotReady(refused) => {
-        for (name, shortfall) in refused.shortfalls {
-          Log.line("rotate: {name} can't be released: {shortfall.message}")
-        }
-
-        exit_unfinished
-      }
-      else => io.report(exit_io_failed, "rotate: {e}")
+  }) catch NotReady(not_ready) {
+    for (name, shortfall) in not_ready.shortfalls {
+      Log.line("rotate: {name} can't be released: {shortfall.message}")
     }
+
+    return exits.unfinished
   }
 
   0
 }
 
 fn halt(gateways: [Text], reason: Str) -> u8 {
-  store.update((edit saved) => for gateway in gateways { saved.halts[gateway] = reason }) catch e {
-    return io.report(exit_io_failed, "rotate: {e}")
-  }
-
+  store.update((edit saved) => for gateway in gateways { saved.halts[gateway] = reason })
   0
 }
 
@@ -317,11 +296,8 @@ fn resume(gateways: [Text]) -> u8 {
 
     saved.halts.retain((gateway, _) => not gateways.has(gateway))
     saved.rows.retain((gateway, _) => not gateways.has(gateway))
-  }) catch e {
-    return match e {
-      NotHalted(refused) => io.report(exit_bad_setup, "rotate: {refused.gateway} isn't halted")
-      else => io.report(exit_io_failed, "rotate: {e}")
-    }
+  }) catch NotHalted(mistake) {
+    return io.report(exits.bad_setup, "rotate: {mistake.gateway} isn't halted")
   }
 
   0
@@ -333,7 +309,7 @@ fn retire(setup: Config, name: Str, generation: Generation) -> u8 {
   claim before tending.retire_now(_, _, target) { target == setup.new_generation }
   claim never uses GatewayApi.add
   claim never uses switching.switch
-  claim if result == 0 {
+  claim if succeeds and result == 0 {
     last try_retiring(_, asked, gone) returned code
       and code == 0
       and asked == name
@@ -350,7 +326,7 @@ fn retire(setup: Config, name: Str, generation: Generation) -> u8 {
 // Returns the exit code, or none if another command has ordered a retirement meanwhile.
 fn try_retiring(setup: Config, name: Str, generation: Generation) -> u8? {
   // Success means just that the gateway's last answer has a later generation, and not this one.
-  claim if result is some(exit_code) and exit_code != exit_io_failed {
+  claim if succeeds and result is some(exit_code) {
     last Board.fleet returned known
       and (exit_code == 0)
         == (known.gateways.get(name) is some(asked)
@@ -361,7 +337,7 @@ fn try_retiring(setup: Config, name: Str, generation: Generation) -> u8? {
 
   gateway = setup.gateways.first_where(listed => listed.name == name)
     else panic("main has checked the name")
-  Board.set_records(store.load() catch e { return io.report(exit_io_failed, "rotate: {e}") })
+  Board.set_records(store.load())
   rotation.survey_all([gateway])
   if Board.fleet().gateways[name].accepted.has(generation) {
     // The others show which routes are spare. They may be slow, so this one is then asked again.
@@ -378,7 +354,7 @@ fn try_retiring(setup: Config, name: Str, generation: Generation) -> u8? {
     match e {
       retiring.Obstacle(obstacle) => obstacle
       tending.Overtaken(_) => return none
-      else => return io.report(exit_io_failed, "rotate: {e}")
+      else => fail e
     }
   }
 
@@ -393,7 +369,7 @@ fn try_retiring(setup: Config, name: Str, generation: Generation) -> u8? {
     Log.line("rotate: {name} was ordered to retire generation {generation}, but {why}; try again")
   }
 
-  exit_unfinished
+  exits.unfinished
 }
 
 fn Command.named_gateways(self) -> List<Text> {
@@ -404,21 +380,19 @@ fn Command.named_gateways(self) -> List<Text> {
   }
 }
 
-fn main() -> u8 {
-  options = cli.read<Options>("rotate") catch e { return cli.report(e) }
-
+fn execute(command: Command) -> u8 {
   // Every command reads this, so that a write-off in the wrong folder is refused.
-  setup = config.load() catch e { return io.report(exit_bad_setup, "rotate: {e}") }
-  for name in options.command.named_gateways() {
+  setup = config.load() catch e { return io.report(exits.bad_setup, "rotate: {e}") }
+  for name in command.named_gateways() {
     if not setup.fleet.gateways.has(name) {
-      return io.report(exit_bad_setup, "rotate: {name} isn't a gateway in rotation.json")
+      return io.report(exits.bad_setup, "rotate: {name} isn't a gateway in rotation.json")
     }
   }
 
   with Http = client.new_pool(quiet: true),
       ReadingTurn = semaphore.Semaphore.new(1),
       Seen = Files {} {
-    match options.command {
+    match command {
       :run(details) => run(setup, details)
       :status => status(setup)
       :write_off(laptops, details) => write_off(laptops, details.reason)
@@ -429,4 +403,9 @@ fn main() -> u8 {
       :retire(gateway, generation) => retire(setup, gateway, generation)
     }
   }
+}
+
+fn main() -> u8 {
+  options = cli.read<Options>("rotate") catch e { return cli.report(e) }
+  execute(options.command) catch e { io.report(exits.io_failed, "rotate: {e}") }
 }
