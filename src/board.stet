@@ -176,6 +176,11 @@ pub fn survey(gateway: GatewayApi) {
   news.wake_all()
 }
 
+// Asks these gateways at the same time, and logs any that doesn't answer.
+pub fn survey_all(gateways: [GatewayApi]) {
+  _ = tasks.map(gateways, gateway => survey(gateway) catch e { log(gateway.name, "{e}") })
+}
+
 // Progress goes to standard error, so that standard output has only the report.
 pub fn log(service: Str, message: LogLine) {
   Log.line("{Clock.now()} {system.unquoted_line(service)}: {message}")

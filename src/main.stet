@@ -8,13 +8,13 @@ import sockets
 import tasks
 import time
 import ./board { Board, Findings, ReadingTurn }
+import ./commands/retire
 import ./config { Config }
 import ./exits
 import ./fleet { Fleet, Generation, Pilot, SpareRoutes, is_locked_out }
 import ./records { Records }
 import ./releasing { NotReady }
 import ./report { Report }
-import ./retiring
 import ./rotation { Schedule }
 import ./gateway_api { GatewayApi }
 import ./server_api { ServerApi }
@@ -25,10 +25,10 @@ import ./visiting
 
 // The functions that have the safety claims are the only ways to change a gateway or a laptop.
 claim never uses GatewayApi.add except [tending.try_adding]
-claim never uses GatewayApi.retire except [tending.retire_if_free, tending.retire_now]
-claim never uses GatewayApi.retire except [tending.try_retiring_if_free, tending.try_retiring_now]
+claim never uses GatewayApi.retire except [tending.retire_if_free, retire.retire_now]
+claim never uses GatewayApi.retire except [tending.try_retiring_if_free, retire.try_retiring_now]
 claim never uses tending.try_adding except [tending.add_if_room]
-claim never uses tending.retire_now except [retire]
+claim never uses retire.retire_now except [retire.execute]
 claim never uses ServerApi.install except [switching.switch]
 claim never uses ServerApi.connect except [switching.switch]
 claim never uses switching.switch except [visiting.visit]
@@ -138,7 +138,7 @@ fn print_report(setup: Config, spare_routes: SpareRoutes) -> u8 {
 
 fn status(setup: Config) -> u8 {
   with Board = Findings { latest: Frozen.of(setup.fleet) } {
-    rotation.survey_all(setup.gateways)
+    board.survey_all(setup.gateways)
     print_report(setup, :keep)
   }
 }
@@ -158,7 +158,7 @@ fn parse_deadline(text: Str, now: Moment) -> Moment? {
 fn work_and_report(setup: Config, schedule: Schedule, cuts_spare_routes: Bool) -> u8 {
   claim before tending.retire_if_free(_, target, spare_routes) {
     target == setup.new_generation
-      and (spare_routes is :keep or (cuts_spare_routes and rotation.survey_all called))
+      and (spare_routes is :keep or (cuts_spare_routes and board.survey_all called))
   }
 
   rotation.work(setup, schedule) catch e {
@@ -169,7 +169,7 @@ fn work_and_report(setup: Config, schedule: Schedule, cuts_spare_routes: Bool) -
   rotation.save_last_trials()
   spare_routes: SpareRoutes = if cuts_spare_routes { :cut } else { :keep }
   if not tasks.is_canceled() {
-    rotation.survey_all(setup.gateways)
+    board.survey_all(setup.gateways)
     rotation.save_last_pilots(setup.gateways)
     rotation.retire_remaining(setup, spare_routes)
   }
@@ -180,7 +180,7 @@ fn work_and_report(setup: Config, schedule: Schedule, cuts_spare_routes: Bool) -
 
   // A run that's interrupted cuts no more routes, so every laptop keeps its generation alive.
   tasks.uncanceled(forever, () => {
-    rotation.survey_all(setup.gateways)
+    board.survey_all(setup.gateways)
     rotation.save_last_pilots(setup.gateways)
     print_report(setup, :keep)
   })
@@ -190,7 +190,7 @@ fn run(setup: Config, options: Run) -> u8 {
   // Spare routes are cut only if the operator asked, and only once the waiting is over.
   claim before tending.retire_if_free(_, target, spare_routes) {
     target == setup.new_generation
-      and (spare_routes is :keep or (options.cut_spare_routes and rotation.survey_all called))
+      and (spare_routes is :keep or (options.cut_spare_routes and board.survey_all called))
   }
 
   claim before visiting.visit_laptops(_, poll, max_visits) {
@@ -244,7 +244,7 @@ fn release(setup: Config, names: [Text]) -> u8 {
   pilot =
     setup.fleet.pilot else return io.report(exits.bad_setup, "rotate: rotation.json has no pilot")
   with Board = Findings { latest: Frozen.of(setup.fleet) } {
-    rotation.survey_all(setup.gateways.filter(gateway => names.has(gateway.name)))
+    board.survey_all(setup.gateways.filter(gateway => names.has(gateway.name)))
     save_release(names, pilot)
   }
 }
@@ -303,75 +303,6 @@ fn resume(gateways: [Text]) -> u8 {
   0
 }
 
-fn retire(setup: Config, name: Str, generation: Generation) -> u8 {
-  // The only order is for the generation and the gateway that were named.
-  claim before GatewayApi.retire(told, retired) { told.name == name and retired == generation }
-  claim before tending.retire_now(_, _, target) { target == setup.new_generation }
-  claim never uses GatewayApi.add
-  claim never uses switching.switch
-  claim if succeeds and result == 0 {
-    last try_retiring(_, asked, gone) returned code
-      and code == 0
-      and asked == name
-      and gone == generation
-  }
-
-  with Board = Findings { latest: Frozen.of(setup.fleet) } {
-    loop {
-      if try_retiring(setup, name, generation) is some(exit_code) { return exit_code }
-    }
-  }
-}
-
-// Returns the exit code, or none if another command has ordered a retirement meanwhile.
-fn try_retiring(setup: Config, name: Str, generation: Generation) -> u8? {
-  // Success means just that the gateway's last answer has a later generation, and not this one.
-  claim if succeeds and result is some(exit_code) {
-    last Board.fleet returned known
-      and (exit_code == 0)
-        == (known.gateways.get(name) is some(asked)
-          and asked.contact is not :unknown
-          and not asked.accepted.has(generation)
-          and any later in asked.accepted { later > generation })
-  }
-
-  gateway = setup.gateways.first_where(listed => listed.name == name)
-    else panic("main has checked the name")
-  Board.set_records(store.load())
-  rotation.survey_all([gateway])
-  if Board.fleet().gateways[name].accepted.has(generation) {
-    // The others show which routes are spare. They may be slow, so this one is then asked again.
-    rotation.survey_all(setup.gateways.filter(other => other.name != name))
-    rotation.survey_all([gateway])
-  }
-
-  if retiring.is_gone(Board.fleet().gateways[name], generation) { return 0 }
-  refusal: retiring.Obstacle? = {
-    late_refusal = tending.retire_now(gateway, generation, setup.new_generation)
-    rotation.survey_all([gateway])
-    late_refusal
-  } catch e {
-    match e {
-      retiring.Obstacle(obstacle) => obstacle
-      tending.Overtaken(_) => return none
-      else => fail e
-    }
-  }
-
-  known = Board.fleet()
-  if retiring.is_gone(known.gateways[name], generation) { return 0 }
-  if refusal is some(obstacle) {
-    Log.line("rotate: can't retire generation {generation} at {name}:")
-    for line in obstacle.lines(known, name, generation) { Log.line("  {line}") }
-  } else {
-    has_answered = known.gateways[name].contact is :current
-    why: LogLine = if has_answered { "hasn't done so" } else { "hasn't answered since" }
-    Log.line("rotate: {name} was ordered to retire generation {generation}, but {why}; try again")
-  }
-
-  exits.unfinished
-}
-
 fn Command.named_gateways(self) -> List<Text> {
   match self {
     :release(gateways) | :halt(gateways, _) | :resume(gateways) => gateways
@@ -400,7 +331,7 @@ fn execute(command: Command) -> u8 {
       :release(gateways) => release(setup, gateways)
       :halt(gateways, details) => halt(gateways, details.reason)
       :resume(gateways) => resume(gateways)
-      :retire(gateway, generation) => retire(setup, gateway, generation)
+      :retire(gateway, generation) => retire.execute(setup, gateway, generation)
     }
   }
 }

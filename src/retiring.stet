@@ -1,5 +1,4 @@
 // Decides whether a generation that the operator names may be retired without waiting for laptops.
-import system
 import ./fleet {
   Fleet, Gateway, Generation, ReasonToStay, counts_as_on, has_route, in_abandoned_pilot, in_pilot,
   may_have_route,
@@ -93,60 +92,4 @@ pub fn order(
   if not at_risk.is_empty() or reason is not none { fail Obstacle.routes(at_risk, reason) }
 
   fleet.records.add_retirement(name, generation, now)
-}
-
-// Says what's in the way, and what the operator can do about it.
-pub fn Obstacle.lines(self, fleet: Fleet, name: Str, generation: Generation) -> List<LogLine> {
-  match self {
-    :silent => ["Gateway {name} didn't answer. Try again when it does."]
-    :not_older_of_two => if fleet.gateways[name].accepted.has(generation) {
-      ["That's the newest generation that it accepts. A run has to add a later one first."]
-    } else {
-      ["It accepts neither that generation nor a later one. Check the number."]
-    }
-    :ahead => ["It's past the new_generation in rotation.json, so it is left alone."]
-    :halted(reason) => ["Gateway {name} is halted ({reason}). Resume it first."]
-    :routes(at_risk, spare_ones_stay) => {
-      var lines = List<LogLine>()
-      if spare_ones_stay is some(reason) { lines.push(spare_route_line(fleet, name, reason)) }
-      if not at_risk.is_empty() { lines.append(last_route_lines(fleet, name, at_risk)) }
-      lines
-    }
-  }
-}
-
-fn spare_route_line(fleet: Fleet, name: Str, reason: ReasonToStay) -> LogLine {
-  remedy: Text = match reason {
-    :halt => "Resume {fleet.gateways.keys().filter(other => fleet.is_halted(other)).join(", ")}"
-    :pilot if fleet.abandoned_generation(name) is some(abandoned) =>
-      "Put new_generation back to {abandoned} and release it"
-    :pilot => "Release it"
-    :untried => "Have a run switch one"
-  }
-
-  system.unquoted_line("Its spare routes stay, since {reason.words}. {remedy} first.")
-}
-
-fn last_route_lines(fleet: Fleet, name: Str, at_risk: [Text]) -> List<LogLine> {
-  var lines = List<LogLine>()
-  for other, gateway in fleet.gateways {
-    if other == name { continue }
-    if gateway.contact is not :current {
-      lines.push("No route counts through {other}, which didn't answer.")
-    }
-
-    for generation in gateway.accepted {
-      if fleet.records.has_retirement(other, generation) {
-        lines.push(
-          "No route counts on generation {generation} at {other}, which may be retired at any moment."
-        )
-      }
-    }
-  }
-
-  lines.push(
-    "These laptops have no other route to management. Have a run switch them, or write them off:"
-  )
-  for laptop in at_risk.sorted() { lines.push("  {laptop}") }
-  lines
 }

@@ -111,9 +111,3 @@ pub fn retire_remaining(setup: Config, spare_routes: SpareRoutes) {
     }
   }
 }
-
-pub fn survey_all(gateways: [GatewayApi]) {
-  _ = tasks.map(gateways, gateway => board.survey(gateway) catch e {
-    board.log(gateway.name, "{e}")
-  })
-}

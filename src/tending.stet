@@ -7,8 +7,7 @@ import ./braking
 import ./fleet { Fleet, Generation, SpareRoutes }
 import ./gateway_api { GatewayApi }
 import ./generations
-import ./records { PilotStart, Records }
-import ./retiring
+import ./records { PilotStart }
 import ./store
 
 // Runs until it's canceled. Each gateway has its own task, so a slow one holds up no other.
@@ -170,97 +169,4 @@ fn save_order(name: Str, new_generation: Generation, spare_routes: SpareRoutes) 
     saved = fleet.records
     generation
   })
-}
-
-// The records have an order that's newer than the gateways' answers. Laptops may have moved off its
-// generation since, so the answers no longer show their routes.
-pub data Overtaken {}
-
-// Orders the retirement that the operator named. Only a later survey can show that it was obeyed,
-// so a call that fails is just logged. Fails with an obstacle if it orders nothing, and returns one
-// that stops it later, when an earlier try may have been carried out.
-pub fn retire_now(
-  gateway: GatewayApi,
-  generation: Generation,
-  new_generation: Generation,
-) -> retiring.Obstacle? {
-  // Each decision is given the gateways' latest answers, and the records that were last read. The
-  // first is made under their lock.
-  claim before store.load { io.lock returned _ }
-  claim before retiring.order(given, name, decided, target, _) {
-    name == gateway.name
-      and decided == generation
-      and target == new_generation
-      and last store.load returned loaded
-      and identical(given.records, loaded)
-      and last Board.fleet returned known
-      and identical(given.gateways, known.gateways)
-      and identical(given.pilot, known.pilot)
-  }
-
-  // Nothing is saved but that order.
-  claim before store.save(written) {
-    last store.load returned loaded
-      and identical(written, Records { ..loaded, retirements: written.retirements })
-      and every order in written.retirements {
-        loaded.retirements.has(order)
-          or (order.gateway == gateway.name and order.generation == generation)
-      }
-  }
-
-  // The gateway is told to retire only what was decided on and saved.
-  claim before GatewayApi.retire(told, retired) {
-    told.name == gateway.name
-      and retired == generation
-      and retiring.order returned _
-      and last store.save(written) returned _
-      and written.has_retirement(told.name, retired)
-  }
-
-  store.update((edit saved) => {
-    add_named_order(edit saved, gateway.name, generation, new_generation)
-
-    // Its own order doesn't overtake it.
-    Board.set_records(saved)
-  })
-
-  sent = gateway.with_retries(
-    () => try_retiring_now(gateway, generation, new_generation)
-  ) catch retiring.Obstacle(obstacle) {
-    return obstacle
-  }
-
-  gateway_api.require_success(sent) catch e { board.log(gateway.name, "{e}") }
-  none
-}
-
-fn try_retiring_now(
-  gateway: GatewayApi,
-  generation: Generation,
-  new_generation: Generation,
-) -> web.SendResult {
-  // Each try is decided afresh, on its own reading of the records.
-  claim before retiring.order { store.load returned _ }
-  claim before GatewayApi.retire { GatewayApi.retire never called and retiring.order returned _ }
-
-  var saved = store.load()
-  add_named_order(edit saved, gateway.name, generation, new_generation)
-  gateway.retire(generation)
-}
-
-// Puts the order in these records, or fails if they don't allow it.
-fn add_named_order(
-  edit saved: Records,
-  name: Str,
-  generation: Generation,
-  new_generation: Generation,
-) {
-  known = Board.fleet()
-  if saved.retirements != known.records.retirements { fail Overtaken {} }
-
-  // A refusal is explained from the records that it was decided on.
-  Board.set_records(saved)
-  var fleet = Fleet { ..known, records: saved }
-  retiring.order(edit fleet, name, generation, new_generation, Clock.now())
-  saved = fleet.records
 }
