@@ -23,11 +23,14 @@ import ./switching
 import ./tending
 import ./visiting
 
-// The functions that have the safety claims are the only ways to change a gateway or a laptop.
+// The functions that have the safety claims are the only ways to change a gateway or a laptop. An
+// order goes through two: a `try_` function checks each try afresh, and its one caller first saves
+// what has to be remembered.
 claim never uses GatewayApi.add except [tending.try_adding]
-claim never uses GatewayApi.retire except [tending.retire_if_free, retire.retire_now]
-claim never uses GatewayApi.retire except [tending.try_retiring_if_free, retire.try_retiring_now]
 claim never uses tending.try_adding except [tending.add_if_room]
+claim never uses GatewayApi.retire except [tending.try_retiring_if_free, retire.try_retiring_now]
+claim never uses tending.try_retiring_if_free except [tending.retire_if_free]
+claim never uses retire.try_retiring_now except [retire.retire_now]
 claim never uses retire.retire_now except [retire.execute]
 claim never uses ServerApi.install except [switching.switch]
 claim never uses ServerApi.connect except [switching.switch]

@@ -28,6 +28,56 @@ spec fn relies_on(fleet: Fleet, name: Str, generation: Generation, laptop: Str) 
     and may_have_route(fleet, laptop)
 }
 
+// The older of two goes, unless its gateway is to be left alone or a rule about routes forbids it.
+spec fn may_go(
+  fleet: Fleet,
+  name: Str,
+  generation: Generation,
+  new_generation: Generation,
+) -> Bool {
+  require fleet.gateways.has(name)
+
+  fleet.gateways[name].contact is :current
+    and not fleet.records.halts.has(name)
+    and fleet.gateways[name].accepted is [older, newer]
+    and older == generation
+    and newer <= new_generation
+    and every laptop: Text {
+      if relies_on(fleet, name, generation, laptop) {
+        has_route(fleet, laptop, name)
+          and (every other, _ in fleet.gateways { not fleet.records.halts.has(other) })
+          and not in_pilot(fleet, name)
+          and not in_abandoned_pilot(fleet, name)
+          and any _, listed in fleet.gateways[name].laptops { listed == newer }
+      }
+    }
+}
+
+// Returns what stands in the way of retiring the generation now, if anything does.
+pub fn obstacle(
+  fleet: Fleet,
+  name: Str,
+  generation: Generation,
+  new_generation: Generation,
+) -> Obstacle? {
+  require fleet.gateways.has(name)
+  claim (result is none) == may_go(fleet, name, generation, new_generation)
+
+  gateway = fleet.gateways[name]
+  if gateway.contact is not :current { return :silent }
+  if gateway.is_ahead_of(new_generation) { return :ahead }
+  if not (gateway.accepted is [older, _] and older == generation) { return :not_older_of_two }
+  if fleet.records.halts.get(name) is some(reason) { return :halted(reason) }
+
+  users =
+    fleet.keepers(name, generation, :keep).filter(laptop => fleet.may_reach_management(laptop))
+  at_risk = users.filter(laptop => not fleet.has_route_around(name, laptop))
+  has_spare_routes = users.any(laptop => fleet.has_route_around(name, laptop))
+  reason = if has_spare_routes { fleet.why_spare_routes_stay(name, generation) } else { none }
+  if not at_risk.is_empty() or reason is not none { return :routes(at_risk, reason) }
+  none
+}
+
 // Puts the order in the records, or fails with what stands in its way.
 pub fn order(
   edit fleet: Fleet,
@@ -38,25 +88,7 @@ pub fn order(
 ) {
   require fleet.gateways.has(name)
 
-  // The older of two goes, unless its gateway is to be left alone or a rule about routes forbids
-  // it.
-  claim succeeds
-    == ((old fleet).gateways[name].contact is :current
-      and not (old fleet).records.halts.has(name)
-      and (old fleet).gateways[name].accepted is [older, newer]
-      and older == generation
-      and newer <= new_generation
-      and every laptop: Text {
-        if relies_on(old fleet, name, generation, laptop) {
-          has_route(old fleet, laptop, name)
-            and (every other, _ in (old fleet).gateways {
-              not (old fleet).records.halts.has(other)
-            })
-            and not in_pilot(old fleet, name)
-            and not in_abandoned_pilot(old fleet, name)
-            and any _, used in (old fleet).gateways[name].laptops { used == newer }
-        }
-      })
+  claim succeeds == may_go(old fleet, name, generation, new_generation)
 
   // Nobody who had a route to management is left without one, unless they're written off.
   claim every laptop: Text {
@@ -78,18 +110,6 @@ pub fn order(
     retirements: fleet.records.retirements,
   })
 
-  gateway = fleet.gateways[name]
-  if gateway.contact is not :current { fail Obstacle.silent }
-  if gateway.is_ahead_of(new_generation) { fail Obstacle.ahead }
-  if not (gateway.accepted is [older, _] and older == generation) { fail Obstacle.not_older_of_two }
-  if fleet.records.halts.get(name) is some(reason) { fail Obstacle.halted(reason) }
-
-  users =
-    fleet.keepers(name, generation, :keep).filter(laptop => fleet.may_reach_management(laptop))
-  at_risk = users.filter(laptop => not fleet.has_route_around(name, laptop))
-  has_spare_routes = users.any(laptop => fleet.has_route_around(name, laptop))
-  reason = if has_spare_routes { fleet.why_spare_routes_stay(name, generation) } else { none }
-  if not at_risk.is_empty() or reason is not none { fail Obstacle.routes(at_risk, reason) }
-
+  if obstacle(fleet, name, generation, new_generation) is some(found) { fail found }
   fleet.records.add_retirement(name, generation, now)
 }

@@ -2,7 +2,7 @@ import ./fleet { Generations, Pilot }
 import ./sample_fleet { gateway, halfway }
 
 // Returns what stands in the way of retiring a generation in a rotation to generation 2.
-fn obstacle(take fleet: Fleet, name: Str, generation: Generation = 1) -> Obstacle? {
+fn obstacle_to(take fleet: Fleet, name: Str, generation: Generation = 1) -> Obstacle? {
   order(edit fleet, name, generation, 2, Moment.epoch()) catch e { return e }
   none
 }
@@ -16,10 +16,10 @@ test "a spare route goes at once, and a second order keeps the time of the first
 
 test "a last route stays, until its laptop is written off" {
   var fleet = halfway()
-  expect obstacle(fleet, "wifi") == :routes(["cy"], none)
-  expect obstacle(fleet, "mdm") == :routes(["bo", "cy"], none)
+  expect obstacle_to(fleet, "wifi") == :routes(["cy"], none)
+  expect obstacle_to(fleet, "mdm") == :routes(["bo", "cy"], none)
   fleet.records.write_offs["cy"] = "stolen"
-  expect obstacle(fleet, "wifi") is none
+  expect obstacle_to(fleet, "wifi") is none
 }
 
 test "a route that's in doubt may be a laptop's last, but is never the one that it's left with" {
@@ -31,13 +31,13 @@ test "a route that's in doubt may be a laptop's last, but is never the one that 
     else => fleet.records.add_retirement(doubted, 1, Moment.epoch())
   }
 
-  expect obstacle(fleet, "vpn") == :routes(["bo"], none)
+  expect obstacle_to(fleet, "vpn") == :routes(["bo"], none)
 }
 
 test "a laptop that has no route has none to lose" {
   var fleet = halfway()
   fleet.gateways["mdm"] = gateway(:management, [2], [("ann", 2), (each("bo", "di"), 1)])
-  expect obstacle(fleet, "vpn") is none
+  expect obstacle_to(fleet, "vpn") is none
 }
 
 test "the rules about spare routes apply only while some laptop has one to lose" {
@@ -49,11 +49,11 @@ test "the rules about spare routes apply only while some laptop has one to lose"
     :untried => fleet.gateways["wifi"] = gateway(:wireless, [1, 2], [("bo", 1), ("cy", 1)])
   }
 
-  expect obstacle(fleet, "wifi") == :routes(["cy"], reason)
+  expect obstacle_to(fleet, "wifi") == :routes(["cy"], reason)
   fleet.records.write_offs["bo"] = "stolen"
-  expect obstacle(fleet, "wifi") == :routes(["cy"], none)
+  expect obstacle_to(fleet, "wifi") == :routes(["cy"], none)
   fleet.records.write_offs["cy"] = "stolen"
-  expect obstacle(fleet, "wifi") is none
+  expect obstacle_to(fleet, "wifi") is none
 }
 
 test "only the older of two goes, and not at a gateway that's past the new generation" {
@@ -67,5 +67,5 @@ test "only the older of two goes, and not at a gateway that's past the new gener
   )
   var fleet = halfway()
   fleet.gateways["vpn"].accepted = accepted
-  expect obstacle(fleet, "vpn", generation) == expected
+  expect obstacle_to(fleet, "vpn", generation) == expected
 }

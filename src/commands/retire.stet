@@ -12,6 +12,10 @@ import ../retiring { Obstacle }
 import ../store
 import ../switching
 
+// The records have an order that's newer than the gateways' answers. Laptops may have moved off its
+// generation since, so the answers no longer show their routes, and the command starts again.
+data Overtaken {}
+
 pub fn execute(setup: Config, name: Str, generation: Generation) -> u8 {
   // The only order is for the generation and the gateway that were named.
   claim before GatewayApi.retire(told, retired) { told.name == name and retired == generation }
@@ -19,33 +23,31 @@ pub fn execute(setup: Config, name: Str, generation: Generation) -> u8 {
   claim never uses GatewayApi.add
   claim never uses switching.switch
   claim if succeeds and result == 0 {
-    last try_retiring(_, asked, gone) returned code
-      and code == 0
-      and asked == name
-      and gone == generation
+    last one_round(_, asked, gone) returned 0 and asked == name and gone == generation
   }
 
   with Board = Findings { latest: Frozen.of(setup.fleet) } {
     loop {
-      if try_retiring(setup, name, generation) is some(exit_code) { return exit_code }
+      exit_code = one_round(setup, name, generation) catch Overtaken(_) { continue }
+      return exit_code
     }
   }
 }
 
-// Returns the exit code, or none if another command has ordered a retirement meanwhile.
-fn try_retiring(setup: Config, name: Str, generation: Generation) -> u8? {
+// Asks the gateways, gives the order if it's needed and allowed, and returns the exit code.
+fn one_round(setup: Config, name: Str, generation: Generation) -> u8 {
   // Success means just that the gateway's last answer has a later generation, and not this one.
-  claim if succeeds and result is some(exit_code) {
+  claim if succeeds {
     last Board.fleet returned known
-      and (exit_code == 0)
+      and (result == 0)
         == (known.gateways.get(name) is some(asked)
           and asked.contact is not :unknown
           and not asked.accepted.has(generation)
           and any later in asked.accepted { later > generation })
   }
 
-  gateway = setup.gateways.first_where(listed => listed.name == name)
-    else panic("main has checked the name")
+  gateway =
+    setup.gateways.first_where(other => other.name == name) else panic("main has checked the name")
   Board.set_records(store.load())
   board.survey_all([gateway])
   if Board.fleet().gateways[name].accepted.has(generation) {
@@ -55,23 +57,18 @@ fn try_retiring(setup: Config, name: Str, generation: Generation) -> u8? {
   }
 
   if retiring.is_gone(Board.fleet().gateways[name], generation) { return 0 }
-  refusal: Obstacle? = {
-    late_refusal = retire_now(gateway, generation, setup.new_generation)
-    board.survey_all([gateway])
-    late_refusal
-  } catch e {
-    match e {
-      Obstacle(obstacle) => obstacle
-      Overtaken(_) => return none
-      else => fail e
-    }
+  obstacle: Obstacle? = {
+    retire_now(gateway, generation, setup.new_generation)
+    none
+  } catch Obstacle(found) {
+    found
   }
 
   known = Board.fleet()
   if retiring.is_gone(known.gateways[name], generation) { return 0 }
-  if refusal is some(obstacle) {
+  if obstacle is some(found) {
     Log.line("rotate: can't retire generation {generation} at {name}:")
-    for line in obstacle_lines(obstacle, known, name, generation) { Log.line("  {line}") }
+    for line in obstacle_lines(found, known, name, generation) { Log.line("  {line}") }
   } else {
     has_answered = known.gateways[name].contact is :current
     why: LogLine = if has_answered { "hasn't done so" } else { "hasn't answered since" }
@@ -81,30 +78,33 @@ fn try_retiring(setup: Config, name: Str, generation: Generation) -> u8? {
   exits.unfinished
 }
 
-// The records have an order that's newer than the gateways' answers. Laptops may have moved off its
-// generation since, so the answers no longer show their routes.
-data Overtaken {}
+// Whether a decision is given the gateways' latest answers, and the records that were last read.
+spec fn is_up_to_date(given: Fleet) -> Bool {
+  last store.load returned loaded
+    and identical(given.records, loaded)
+    and last Board.fleet returned known
+    and identical(given.gateways, known.gateways)
+    and identical(given.pilot, known.pilot)
+}
 
-// Orders the retirement that the operator named. Only a later survey can show that it was obeyed,
-// so a call that fails is just logged. Fails with an obstacle if it orders nothing, and returns one
-// that stops it later, when an earlier try may have been carried out.
-fn retire_now(
-  gateway: GatewayApi,
-  generation: Generation,
-  new_generation: Generation,
-) -> Obstacle? {
-  // Each decision is given the gateways' latest answers, and the records that were last read. The
-  // first is made under their lock.
+// Saves the order and sends it, or fails with the obstacle that stops it. Only a survey can show
+// that it was obeyed, so a call that fails is just logged, and the gateway is asked again.
+fn retire_now(gateway: GatewayApi, generation: Generation, new_generation: Generation) {
+  // Every decision is about this order, and is up to date. The first is made under the records'
+  // lock.
   claim before store.load { io.lock returned _ }
   claim before retiring.order(given, name, decided, target, _) {
     name == gateway.name
       and decided == generation
       and target == new_generation
-      and last store.load returned loaded
-      and identical(given.records, loaded)
-      and last Board.fleet returned known
-      and identical(given.gateways, known.gateways)
-      and identical(given.pilot, known.pilot)
+      and is_up_to_date(given)
+  }
+
+  claim before retiring.obstacle(given, name, decided, target) {
+    name == gateway.name
+      and decided == generation
+      and target == new_generation
+      and is_up_to_date(given)
   }
 
   // Nothing is saved but that order.
@@ -127,7 +127,9 @@ fn retire_now(
   }
 
   store.update((edit saved) => {
-    add_named_order(edit saved, gateway.name, generation, new_generation)
+    var fleet = adopt_records(saved)
+    retiring.order(edit fleet, gateway.name, generation, new_generation, Clock.now())
+    saved = fleet.records
 
     // Its own order doesn't overtake it.
     Board.set_records(saved)
@@ -136,11 +138,13 @@ fn retire_now(
   sent = gateway.with_retries(
     () => try_retiring_now(gateway, generation, new_generation)
   ) catch Obstacle(obstacle) {
-    return obstacle
+    // An earlier try may have been carried out.
+    board.survey_all([gateway])
+    fail obstacle
   }
 
   gateway_api.require_success(sent) catch e { board.log(gateway.name, "{e}") }
-  none
+  board.survey_all([gateway])
 }
 
 fn try_retiring_now(
@@ -149,29 +153,27 @@ fn try_retiring_now(
   new_generation: Generation,
 ) -> web.SendResult {
   // Each try is decided afresh, on its own reading of the records.
-  claim before retiring.order { store.load returned _ }
-  claim before GatewayApi.retire { GatewayApi.retire never called and retiring.order returned _ }
+  claim before retiring.obstacle { store.load returned _ }
+  claim before GatewayApi.retire {
+    GatewayApi.retire never called and last retiring.obstacle returned none
+  }
 
-  var saved = store.load()
-  add_named_order(edit saved, gateway.name, generation, new_generation)
+  fleet = adopt_records(store.load())
+  if retiring.obstacle(fleet, gateway.name, generation, new_generation) is some(obstacle) {
+    fail obstacle
+  }
+
   gateway.retire(generation)
 }
 
-// Puts the order in these records, or fails if they don't allow it.
-fn add_named_order(
-  edit saved: Records,
-  name: Str,
-  generation: Generation,
-  new_generation: Generation,
-) {
+// Returns the gateways' latest answers with these records, unless the records have overtaken them.
+fn adopt_records(saved: Records) -> Fleet {
   known = Board.fleet()
   if saved.retirements != known.records.retirements { fail Overtaken {} }
 
-  // A refusal is explained from the records that it was decided on.
+  // An obstacle is explained from the records in which it was found.
   Board.set_records(saved)
-  var fleet = Fleet { ..known, records: saved }
-  retiring.order(edit fleet, name, generation, new_generation, Clock.now())
-  saved = fleet.records
+  Fleet { ..known, records: saved }
 }
 
 // Says what's in the way, and what the operator can do about it.
