@@ -97,7 +97,7 @@ pub spec fn in_pilot(fleet: Fleet, name: Str) -> Bool {
 
 // Whether the gateway was in its pilot for a generation that's no longer the new one, and has never
 // been released for it.
-pub spec fn in_abandoned_pilot(fleet: Fleet, name: Str) -> Bool {
+pub spec fn was_never_released(fleet: Fleet, name: Str) -> Bool {
   fleet.pilot is some(pilot)
     and fleet.gateways.get(name) is some(gateway)
     and any start in fleet.records.pilots {
@@ -130,43 +130,36 @@ pub fn Fleet.is_written_off(self, laptop: Str) -> Bool { @records.write_offs.has
 
 pub fn Fleet.is_halted(self, name: Str) -> Bool { @records.halts.has(name) }
 
-// Returns the pilot, if the gateway's last answer puts it in it.
-pub fn Fleet.pilot_at(self, name: Str) -> read Pilot? {
+// Where a gateway stands with the pilot, by its last answer.
+pub type PilotStage =
+  // There's no pilot, or the gateway hasn't begun it, or has left it.
+  | outside
+  // It's in its pilot, but the records don't say so yet.
+  | unsaved
+  // It's in its pilot, and the records say so.
+  | under_way
+  // It was still in its pilot for this generation when the new one was raised.
+  | never_released(Generation)
+
+pub fn Fleet.pilot_stage(self, name: Str) -> PilotStage {
   require @gateways.has(name)
-  claim (result is not none) == in_pilot(self, name)
-  claim if result is some(pilot) { identical(@pilot, some(pilot)) }
+  claim (result is :unsaved | :under_way) == in_pilot(self, name)
+  claim (result is :under_way)
+    == (in_pilot(self, name)
+      and @pilot is some(pilot)
+      and @records.has_pilot(name, pilot.generation))
+  claim (result is :never_released(_)) == was_never_released(self, name)
 
-  pilot = try @pilot
-  [_, newer] = @gateways[name].accepted else return none
-  if newer == pilot.generation and not @records.has_release(name, newer) { pilot } else { none }
-}
+  pilot = @pilot else return :outside
+  [_, newer] = @gateways[name].accepted else return :outside
+  if newer > pilot.generation or @records.has_release(name, newer) { return :outside }
 
-pub fn Fleet.is_in_pilot(self, name: Str) -> Bool {
-  require @gateways.has(name)
-  claim result == in_pilot(self, name)
-
-  @pilot_at(name) is not none
-}
-
-// Returns the generation that the gateway was still in its pilot for when the new one was raised.
-pub fn Fleet.abandoned_generation(self, name: Str) -> Generation? {
-  require @gateways.has(name)
-  claim (result is not none) == in_abandoned_pilot(self, name)
-
-  pilot = try @pilot
-  [_, newer] = @gateways[name].accepted else return none
-  is_unreleased = @records.has_pilot(name, newer) and not @records.has_release(name, newer)
-  if newer < pilot.generation and is_unreleased { newer } else { none }
-}
-
-// Whether no laptop may be switched at the gateway, not even a pilot's. A pilot waits until it's in
-// the records, so that whatever happens to the run, the next one knows of it.
-pub fn Fleet.is_closed(self, name: Str) -> Bool {
-  require @gateways.has(name)
-
-  @is_halted(name)
-    or @abandoned_generation(name) is not none
-    or (@pilot_at(name) is some(pilot) and not @records.has_pilot(name, pilot.generation))
+  is_saved = @records.has_pilot(name, newer)
+  if newer == pilot.generation {
+    if is_saved { :under_way } else { :unsaved }
+  } else {
+    if is_saved { :never_released(newer) } else { :outside }
+  }
 }
 
 // Returns the pilot laptops that the gateway lists on the new generation, and then the rest. Those
@@ -272,11 +265,11 @@ pub fn Fleet.why_spare_routes_stay(self, name: Str, generation: Generation) -> R
   claim (result is none)
     == ((every other, _ in @gateways { not @records.halts.has(other) })
       and not in_pilot(self, name)
-      and not in_abandoned_pilot(self, name)
+      and not was_never_released(self, name)
       and @gateways[name].has_laptop_past(generation))
 
   if @gateways.any((other, _) => @is_halted(other)) { return :halt }
-  if @is_in_pilot(name) or @abandoned_generation(name) is not none { return :pilot }
+  if @pilot_stage(name) is not :outside { return :pilot }
   if @gateways[name].has_laptop_past(generation) { none } else { :untried }
 }
 

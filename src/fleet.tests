@@ -53,3 +53,25 @@ test "a route isn't spare if the other one is in doubt" {
 
   expect fleet.keepers("wifi", 1, :cut) == ["bo", "cy"]
 }
+
+test "a gateway's stage follows the new generation, the saved pilots and the releases" {
+  (new_generation, is_saved, unreleased) = each<(Generation, Bool, PilotStage)>(
+    (1, true, :outside),
+    (2, false, :unsaved),
+    (2, true, :under_way),
+    (3, false, :outside),
+    (3, true, :never_released(2)),
+  )
+  var fleet = halfway()
+  if is_saved {
+    fleet.records.pilots.push(records.PilotStart { gateway: "vpn", generation: 2 })
+  }
+
+  expect fleet.pilot_stage("vpn") == :outside
+
+  fleet.pilot = Pilot { laptops: Set.of(["ann"]), generation: new_generation }
+  expect fleet.pilot_stage("vpn") == unreleased
+
+  fleet.records.releases.push(records.Release { gateway: "vpn", generation: 2 })
+  expect fleet.pilot_stage("vpn") == :outside
+}

@@ -1,6 +1,6 @@
 // Decides when a gateway gets the new generation, and when it gives up an old one.
 import ./fleet {
-  Fleet, Generation, SpareRoutes, counts_as_on, has_route, in_abandoned_pilot, in_pilot,
+  Fleet, Generation, SpareRoutes, counts_as_on, has_route, was_never_released, in_pilot,
 }
 import ./records { Records }
 
@@ -112,7 +112,7 @@ pub fn order_retirement(
       if counts_as_on(fleet.gateways[name], laptop, retired)
           and not fleet.records.write_offs.has(laptop) {
         not in_pilot(old fleet, name)
-          and not in_abandoned_pilot(old fleet, name)
+          and not was_never_released(old fleet, name)
           and every other, _ in fleet.gateways { not fleet.records.halts.has(other) }
       }
     }

@@ -52,14 +52,7 @@ fn Report.gateway_lines(self, name: Str, gateway: Gateway) -> List<Text> {
 
   if @fleet.records.halts.get(name) is some(reason) { lines.push("  Halted: {reason}") }
   if gateway.contact is :unknown { return lines }
-  if @fleet.pilot_at(name) is some(pilot) {
-    (switched, others) = @fleet.pilot_progress(name, pilot)
-    lines.push("  In its pilot. Switched: {listed(switched)}. Not switched: {listed(others)}.")
-  }
-
-  if @fleet.abandoned_generation(name) is some(abandoned) {
-    lines.push("  Generation {abandoned} was never released, so no laptop is moved to it.")
-  }
+  if @pilot_line(name) is some(line) { lines.push(line) }
 
   for order in @fleet.records.retirements {
     if order.gateway != name { continue }
@@ -102,6 +95,19 @@ fn Report.gateway_lines(self, name: Str, gateway: Gateway) -> List<Text> {
   }
 
   lines
+}
+
+fn Report.pilot_line(self, name: Str) -> Text? {
+  pilot = try @fleet.pilot
+  match @fleet.pilot_stage(name) {
+    :outside => none
+    :unsaved | :under_way => {
+      (switched, others) = @fleet.pilot_progress(name, pilot)
+      "  In its pilot. Switched: {listed(switched)}. Not switched: {listed(others)}."
+    }
+    :never_released(generation) =>
+      "  Generation {generation} was never released, so no laptop is moved to it."
+  }
 }
 
 fn listed(laptops: [Text]) -> Text {

@@ -1,6 +1,6 @@
 // Decides whether a generation that the operator names may be retired without waiting for laptops.
 import ./fleet {
-  Fleet, Gateway, Generation, ReasonToStay, counts_as_on, has_route, in_abandoned_pilot, in_pilot,
+  Fleet, Gateway, Generation, ReasonToStay, counts_as_on, has_route, was_never_released, in_pilot,
   may_have_route,
 }
 import ./records { Records }
@@ -47,7 +47,7 @@ spec fn may_go(
         has_route(fleet, laptop, name)
           and (every other, _ in fleet.gateways { not fleet.records.halts.has(other) })
           and not in_pilot(fleet, name)
-          and not in_abandoned_pilot(fleet, name)
+          and not was_never_released(fleet, name)
           and any _, listed in fleet.gateways[name].laptops { listed == newer }
       }
     }

@@ -1,6 +1,6 @@
 // Moves one laptop to a newer token at one gateway.
 import error
-import ./fleet { Fleet, Generation, Generations, in_abandoned_pilot, in_pilot, working_generation }
+import ./fleet { Fleet, Generation, Generations, was_never_released, in_pilot, working_generation }
 import ./gateway_api { GatewayApi }
 import ./server_api { ServerApi }
 
@@ -45,7 +45,7 @@ pub fn destination(
 
 pub spec fn is_held_back(fleet: Fleet, name: Str, laptop: Str) -> Bool {
   fleet.records.halts.has(name)
-    or in_abandoned_pilot(fleet, name)
+    or was_never_released(fleet, name)
     or (in_pilot(fleet, name)
       and fleet.pilot is some(pilot)
       and not (pilot.laptops.has(laptop) and fleet.records.has_pilot(name, pilot.generation)))
@@ -61,9 +61,17 @@ pub fn due_switch(fleet: Fleet, name: Str, laptop: Str, new_generation: Generati
       destination(fleet, name, laptop, new_generation)
     }
 
-  if fleet.is_closed(name) { return none }
-  if fleet.pilot_at(name) is some(pilot) and not pilot.laptops.has(laptop) { return none }
-  destination(fleet, name, laptop, new_generation)
+  if fleet.is_halted(name) { return none }
+  may_move = match fleet.pilot_stage(name) {
+    :outside => true
+    // A pilot waits until it's in the records, so that whatever happens to the run, the next one
+    // knows of it.
+    :unsaved => false
+    :under_way => fleet.pilot is some(pilot) and pilot.laptops.has(laptop)
+    :never_released(_) => false
+  }
+
+  if may_move { destination(fleet, name, laptop, new_generation) } else { none }
 }
 
 pub type Outcome = switched | already_switched

@@ -21,7 +21,7 @@ pub fn tend(gateway: GatewayApi, new_generation: Generation, poll: Duration) {
 }
 
 pub fn save_pilot_if_begun(name: Str) {
-  if Board.fleet().is_in_pilot(name) { save_pilot(name) }
+  if Board.fleet().pilot_stage(name) is :unsaved { save_pilot(name) }
 }
 
 // Records that the new generation needs a release at this gateway, if there's a pilot.

@@ -4,7 +4,7 @@ import tasks
 import ./board { Board }
 import ./braking { Trial }
 import ./config { Config }
-import ./fleet { Fleet, Generation }
+import ./fleet { Fleet, Generation, PilotStage }
 import ./gateway_api { GatewayApi }
 import ./lineup { Lineup, Visit }
 import ./records { Refusal }
@@ -57,13 +57,13 @@ fn watch_gateway(setup: Config, name: Str) {
   }
 }
 
-data Stage { newest: Generation?, is_closed: Bool, is_in_pilot: Bool }
+data Stage { newest: Generation?, is_halted: Bool, pilot: PilotStage }
 
 fn stage(fleet: Fleet, name: Str) -> Stage {
   Stage {
     newest: fleet.gateways[name].newest(),
-    is_closed: fleet.is_closed(name),
-    is_in_pilot: fleet.is_in_pilot(name),
+    is_halted: fleet.is_halted(name),
+    pilot: fleet.pilot_stage(name),
   }
 }
 

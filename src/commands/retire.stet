@@ -204,8 +204,8 @@ fn obstacle_lines(
 fn spare_route_line(fleet: Fleet, name: Str, reason: ReasonToStay) -> LogLine {
   remedy: Text = match reason {
     :halt => "Resume {fleet.gateways.keys().filter(other => fleet.is_halted(other)).join(", ")}"
-    :pilot if fleet.abandoned_generation(name) is some(abandoned) =>
-      "Put new_generation back to {abandoned} and release it"
+    :pilot if fleet.pilot_stage(name) is :never_released(generation) =>
+      "Put new_generation back to {generation} and release it"
     :pilot => "Release it"
     :untried => "Have a run switch one"
   }
