@@ -172,20 +172,16 @@ fn work_and_report(setup: Config, schedule: Schedule, cuts_spare_routes: Bool) -
   rotation.save_last_trials()
   spare_routes: SpareRoutes = if cuts_spare_routes { :cut } else { :keep }
   if not tasks.is_canceled() {
-    board.survey_all(setup.gateways)
-    rotation.save_last_pilots(setup.gateways)
+    rotation.survey_at_end(setup.gateways)
     rotation.retire_remaining(setup, spare_routes)
   }
 
-  if not tasks.is_canceled() {
-    return tasks.uncanceled(forever, () => print_report(setup, spare_routes))
-  }
-
-  // A run that's interrupted cuts no more routes, so every laptop keeps its generation alive.
+  // A signal may have skipped that survey, or cut it short. It also stops the cutting of routes, so
+  // every laptop then keeps its generation alive.
+  is_interrupted = tasks.is_canceled()
   tasks.uncanceled(forever, () => {
-    board.survey_all(setup.gateways)
-    rotation.save_last_pilots(setup.gateways)
-    print_report(setup, :keep)
+    if is_interrupted { rotation.survey_at_end(setup.gateways) }
+    print_report(setup, if is_interrupted { :keep } else { spare_routes })
   })
 }
 

@@ -5,6 +5,7 @@ import ./braking
 import ./config { Config }
 import ./fleet { Fleet, Generation, SpareRoutes }
 import ./gateway_api { GatewayApi }
+import ./piloting
 import ./store
 import ./switching
 import ./tending
@@ -80,12 +81,13 @@ pub fn save_last_trials() {
   }
 }
 
-// The last surveys may be the first to find a gateway in its pilot.
-pub fn save_last_pilots(gateways: [GatewayApi]) {
+// Asks the gateways once the work has ended. This may be the first survey to find one in its pilot.
+pub fn survey_at_end(gateways: [GatewayApi]) {
+  board.survey_all(gateways)
   tasks.uncanceled(
     max_last_save_time,
     () => for gateway in gateways {
-      tending.save_pilot_if_begun(gateway.name) catch e {
+      piloting.save_if_found(gateway.name) catch e {
         board.log(gateway.name, "its pilot may not be saved: {e}")
       }
     },

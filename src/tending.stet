@@ -7,31 +7,17 @@ import ./braking
 import ./fleet { Fleet, Generation, SpareRoutes }
 import ./gateway_api { GatewayApi }
 import ./generations
-import ./records { PilotStart }
+import ./piloting
 import ./store
 
 // Runs until it's canceled. Each gateway has its own task, so a slow one holds up no other.
 pub fn tend(gateway: GatewayApi, new_generation: Generation, poll: Duration) {
   board.repeat(gateway.name, poll, () => {
     board.survey(gateway)
-    save_pilot_if_begun(gateway.name)
+    piloting.save_if_found(gateway.name)
     retire_if_free(gateway, new_generation, :keep)
     add_if_room(gateway, new_generation)
   })
-}
-
-pub fn save_pilot_if_begun(name: Str) {
-  if Board.fleet().pilot_stage(name) is :unsaved { save_pilot(name) }
-}
-
-// Records that the new generation needs a release at this gateway, if there's a pilot.
-fn save_pilot(name: Str) {
-  fleet = Board.fleet()
-  pilot = fleet.pilot else return
-  if fleet.records.has_pilot(name, pilot.generation) { return }
-  start = PilotStart { gateway: name, generation: pilot.generation }
-  store.update((edit saved) => { saved.pilots.push_unique(start) })
-  board.load_records()
 }
 
 fn add_if_room(gateway: GatewayApi, new_generation: Generation) {
@@ -44,10 +30,10 @@ fn add_if_room(gateway: GatewayApi, new_generation: Generation) {
   }
 
   // The pilot is saved first, since the order may be carried out after the run has been killed.
-  claim before GatewayApi.add(told, _) { save_pilot(told.name) returned _ }
+  claim before GatewayApi.add(told, _) { piloting.save(told.name) returned _ }
 
   if not generations.should_add(Board.fleet(), gateway.name, new_generation) { return }
-  save_pilot(gateway.name)
+  piloting.save(gateway.name)
   gateway_api.require_success(gateway.with_retries(() => try_adding(gateway, new_generation)))
   board.log(gateway.name, "added generation {new_generation}")
   board.survey(gateway)
