@@ -8,10 +8,11 @@ import sockets
 import tasks
 import time
 import ./board { Board, Findings, ReadingTurn }
+import ./command_line { Command, Options, Run }
 import ./commands/retire
 import ./config { Config }
 import ./exits
-import ./fleet { Fleet, Generation, Pilot, SpareRoutes, is_locked_out }
+import ./fleet { Fleet, Pilot, SpareRoutes, is_locked_out }
 import ./records { Records }
 import ./releasing { NotReady }
 import ./report { Report }
@@ -47,48 +48,6 @@ claim before store.save(written) inside store.update {
     and loaded.retirements.all(order => written.retirements.has(order))
     and loaded.pilots.all(start => written.pilots.has(start))
 }
-
-// Replaces a laptop fleet's tokens, as rotation.json in this folder says, without locking any out.
-data Options { command: Command }
-
-type Command =
-  | run(Run)  // rotate until the work is done or the deadline comes, and print the report
-  | status    // print the report, and change nothing
-  // stop waiting for these laptops, and let them be locked out; nothing is revoked
-  | write_off(laptops: Laptops, WriteOff)
-  | reinstate(laptops: Laptops)     // undo a write-off
-  | release(gateways: Gateways)     // let the other laptops follow the pilot at these gateways
-  | halt(gateways: Gateways, Halt)  // stop all change at these gateways, until they're resumed
-  | resume(gateways: Gateways)      // undo a halt
-  // retire this old generation now, without waiting for laptops that have another route
-  | retire(gateway: Text, generation: Generation)
-
-type Laptops = List<Text> where it.size > 0
-type Gateways = List<Text> where it.size > 0
-type Reason = Text where not it.is_blank(), "can't be blank"
-
-type Count = Int where it >= 1
-type Interval = Duration where it > 0s, "must be more than 0s"
-
-data Run {
-  deadline: Text,          // a length of time, as in 8h, or a time, as in 2027-03-05T17:00:00Z
-  poll: Interval = 5s,     // how often to ask the gateways and the management server for news
-  at_once: Count = 64,     // how many laptops to switch at the same time
-  cut_spare_routes: Bool,  // at the deadline, also retire what laptops with another route are on
-}
-
-data WriteOff {
-  reason: Reason,  // why, for the report
-}
-
-data Halt {
-  reason: Reason,  // why, for the report
-}
-
-Options is cli.Cli { command as "COMMAND" }
-Run is cli.Cli { deadline as "--deadline WHEN" }
-WriteOff is cli.Cli { reason as "--reason TEXT" }
-Halt is cli.Cli { reason as "--reason TEXT" }
 
 // After a signal, the report calls the gateways and then the server, and has a minute to spare.
 const max_report_time = config.max_call_time * 2 + 1m
@@ -300,14 +259,6 @@ fn resume(gateways: [Text]) -> u8 {
   }
 
   0
-}
-
-fn Command.named_gateways(self) -> List<Text> {
-  match self {
-    :release(gateways) | :halt(gateways, _) | :resume(gateways) => gateways
-    :retire(gateway, _) => [gateway]
-    :run(_) | :status | :write_off(_, _) | :reinstate(_) => []
-  }
 }
 
 fn execute(command: Command) -> u8 {
