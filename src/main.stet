@@ -1,22 +1,18 @@
 // rotate: replaces the tokens that laptops use at their company's gateways.
 import cli
 import client
-import error
 import io
 import semaphore
-import sockets
-import tasks
-import time
 import ./board { Board, Findings, ReadingTurn }
-import ./command_line { Command, Options, Run }
+import ./command_line { Command, Options }
 import ./commands/retire
+import ./commands/run
+import ./commands/status
 import ./config { Config }
 import ./exits
-import ./fleet { Fleet, Pilot, SpareRoutes, is_locked_out }
+import ./fleet { Fleet, Pilot }
 import ./records { Records }
 import ./releasing { NotReady }
-import ./report { Report }
-import ./rotation { Schedule }
 import ./gateway_api { GatewayApi }
 import ./server_api { ServerApi }
 import ./store { Files, Seen }
@@ -47,134 +43,6 @@ claim before store.save(written) inside store.update {
   last store.load returned loaded
     and loaded.retirements.all(order => written.retirements.has(order))
     and loaded.pilots.all(start => written.pilots.has(start))
-}
-
-// After a signal, the report calls the gateways and then the server, and has a minute to spare.
-const max_report_time = config.max_call_time * 2 + 1m
-
-fn print_report(setup: Config, spare_routes: SpareRoutes) -> u8 {
-  // Success means just that every gateway answered its latest survey with the new generation alone,
-  // and that nobody is locked out.
-  claim if succeeds {
-    last Board.fleet returned known
-      and (result == 0)
-        == ((every _, gateway in known.gateways {
-          gateway.contact is :current and gateway.accepted == [setup.new_generation]
-        }) and (every laptop: Text { not is_locked_out(known, laptop) }))
-  }
-
-  // The report is of the gateways' latest answers, and of records that were read for it.
-  claim before Report.text(summary) {
-    last Board.fleet returned known
-      and identical(summary.fleet, known)
-      and summary.new_generation == setup.new_generation
-      and summary.spare_routes == spare_routes
-  }
-
-  claim before Board.fleet {
-    last store.load returned loaded
-      and last Board.set_records(given) returned _
-      and identical(given, loaded)
-  }
-
-  Board.set_records(store.load())
-  awake: Set<Text>? = setup.server.awake_laptops() catch e {
-    board.log("management server", "{e}")
-    none
-  }
-
-  summary = Report {
-    fleet: Board.fleet(),
-    new_generation: setup.new_generation,
-    spare_routes,
-    awake,
-    problems: Board.problems(),
-  }
-
-  io.write_stdout(summary.text()) catch e { fail error.other("the report was lost: {e}") }
-
-  is_success =
-    summary.fleet.has_retired_all(setup.new_generation) and summary.fleet.locked_out().is_empty()
-  if is_success { 0 } else { exits.unfinished }
-}
-
-fn status(setup: Config) -> u8 {
-  with Board = Findings { latest: Frozen.of(setup.fleet) } {
-    board.survey_all(setup.gateways)
-    print_report(setup, :keep)
-  }
-}
-
-// Returns none for a time that has passed, which is likelier to be a slip than a wish.
-fn parse_deadline(text: Str, now: Moment) -> Moment? {
-  deadline = if time.parse_duration(text) is some(length) {
-    now + length
-  } else {
-    try time.parse(text)
-  }
-
-  if deadline >= now { deadline } else { none }
-}
-
-// Whenever it's canceled, it stops changing things and still prints the report.
-fn work_and_report(setup: Config, schedule: Schedule, cuts_spare_routes: Bool) -> u8 {
-  claim before tending.retire_if_free(_, target, spare_routes) {
-    target == setup.new_generation
-      and (spare_routes is :keep or (cuts_spare_routes and board.survey_all called))
-  }
-
-  rotation.work(setup, schedule) catch e {
-    // A signal can cut short a read of the records. The report reads them again.
-    if not tasks.is_canceled() { fail e }
-  }
-
-  rotation.save_last_trials()
-  spare_routes: SpareRoutes = if cuts_spare_routes { :cut } else { :keep }
-  if not tasks.is_canceled() {
-    rotation.survey_at_end(setup.gateways)
-    rotation.retire_remaining(setup, spare_routes)
-  }
-
-  // A signal may have skipped that survey, or cut it short. It also stops the cutting of routes, so
-  // every laptop then keeps its generation alive.
-  is_interrupted = tasks.is_canceled()
-  tasks.uncanceled(forever, () => {
-    if is_interrupted { rotation.survey_at_end(setup.gateways) }
-    print_report(setup, if is_interrupted { :keep } else { spare_routes })
-  })
-}
-
-fn run(setup: Config, options: Run) -> u8 {
-  // Spare routes are cut only if the operator asked, and only once the waiting is over.
-  claim before tending.retire_if_free(_, target, spare_routes) {
-    target == setup.new_generation
-      and (spare_routes is :keep or (options.cut_spare_routes and board.survey_all called))
-  }
-
-  claim before visiting.visit_laptops(_, poll, max_visits) {
-    poll == options.poll and max_visits == options.at_once
-  }
-
-  deadline = parse_deadline(options.deadline, Clock.now()) else return io.report(
-    exits.bad_setup,
-    "rotate: --deadline must be a length of time, or a time in the future",
-  )
-  lock = store.lock_run()
-  if lock is none {
-    return io.report(exits.bad_setup, "rotate: another run is using this folder")
-  }
-
-  schedule = Schedule { deadline, poll: options.poll, max_visits: options.at_once }
-  with Board = Findings { latest: Frozen.of(setup.fleet) } {
-    (exit_code, signal) = sockets.until_signal(
-      [:int, :term, :hup],
-      max_report_time,
-      () => work_and_report(setup, schedule, options.cut_spare_routes),
-    )
-
-    if signal is some(received) { Signals.exit_with_signal(received) }
-    exit_code
-  }
 }
 
 fn write_off(laptops: [Text], reason: Str) -> u8 {
@@ -274,8 +142,8 @@ fn execute(command: Command) -> u8 {
       ReadingTurn = semaphore.Semaphore.new(1),
       Seen = Files {} {
     match command {
-      :run(details) => run(setup, details)
-      :status => status(setup)
+      :run(details) => run.execute(setup, details)
+      :status => status.execute(setup)
       :write_off(laptops, details) => write_off(laptops, details.reason)
       :reinstate(laptops) => reinstate(laptops)
       :release(gateways) => release(setup, gateways)

@@ -1,5 +1,4 @@
 // The command line and the setup. The tests of each feature are in scenes/.
-import time
 import server/scenarios { Peers, checkpoint, read_file, run_command }
 import ./scenes/helpers/company { Company }
 import ./scenes/helpers/setup { spoil_config, with_company }
@@ -68,11 +67,4 @@ test "the help says that a write-off revokes nothing" {
   with_company(2, () => {
     expect run_command(each("--help", "write-off --help")).stdout.contains("nothing is revoked")
   })
-}
-
-test "a deadline is a length of time, or a time that's still to come" {
-  now = time.parse("2027-03-01T09:00:00Z") else panic("it's a time")
-  expect parse_deadline("2d", now) == now + 48h
-  expect parse_deadline("2027-03-01T12:00:00+01:00", now) == now + 2h
-  expect parse_deadline(each("2026-03-01T12:00:00Z", "-1s", "Friday", ""), now) is none
 }
