@@ -15,8 +15,10 @@ pub data Gateway {
   role: Role,
   contact: Contact = :unknown,
   accepted: Generations = [],
-  // The generation of each laptop's latest successful connection. Only the gateway's own word goes
-  // in here, which is why a switch can't count before the laptop has connected.
+  // The generation that each laptop is *listed on*, which is that of its latest successful
+  // connection. Only the gateway's own word goes in here, which is why a switch can't count before
+  // the laptop has connected. A laptop that's just *on* a generation is one that counts as on it,
+  // which differs if the listed one is no longer accepted. See `counts_as_on`.
   laptops: Frozen<Map<Text, Generation>> = Frozen.of(Map()),
 }
 
@@ -181,10 +183,10 @@ pub fn Fleet.pilot_progress(self, name: Str, pilot: Pilot) -> (List<Text>, List<
   }
 
   laptops = pilot.laptops.keys().filter(laptop => not @is_written_off(laptop))
-  listed = @gateways[name].laptops
+  enrolled = @gateways[name].laptops
   (
-    laptops.filter(laptop => listed.get(laptop) == pilot.generation),
-    laptops.filter(laptop => listed.get(laptop) != pilot.generation),
+    laptops.filter(laptop => enrolled.get(laptop) == pilot.generation),
+    laptops.filter(laptop => enrolled.get(laptop) != pilot.generation),
   )
 }
 
@@ -245,12 +247,12 @@ pub fn Fleet.may_reach_management(self, laptop: Str) -> Bool {
     and @gateways.any((_, gateway) => gateway.role is :management and gateway.may_admit(laptop))
 }
 
-// Whether any laptop, even one that's written off, is on a newer generation that's accepted. Until
-// then, nothing shows that the newer tokens work.
+// Whether any laptop, even one that's written off, is listed on a newer generation that's accepted.
+// Until then, nothing shows that the newer tokens work.
 pub fn Gateway.has_laptop_past(self, generation: Generation) -> Bool {
-  claim result == any _, used in @laptops { used > generation and @accepted.has(used) }
+  claim result == any _, listed in @laptops { listed > generation and @accepted.has(listed) }
 
-  @laptops.any((_, used) => used > generation and @accepted.has(used))
+  @laptops.any((_, listed) => listed > generation and @accepted.has(listed))
 }
 
 pub table ReasonToStay | words: Str {
@@ -324,13 +326,13 @@ pub fn Fleet.spare_users(
   @keepers(name, generation, :keep).filter(laptop => not keepers.has(laptop))
 }
 
-// Returns the laptops, apart from those written off, that are on a generation that's gone.
+// Returns the laptops, apart from those written off, that are listed on a generation that's gone.
 pub fn Fleet.stranded(self, name: Str) -> List<Text> {
   require @gateways.has(name)
   claim every laptop: Text {
     result.has(laptop)
-      == (@gateways[name].laptops.get(laptop) is some(used)
-        and not @gateways[name].accepted.has(used)
+      == (@gateways[name].laptops.get(laptop) is some(listed)
+        and not @gateways[name].accepted.has(listed)
         and not @records.write_offs.has(laptop))
   }
 
@@ -362,8 +364,10 @@ pub fn Fleet.locked_out(self) -> Set<Text> {
   for name, _ in @gateways {
     invariant every found in locked_out { is_locked_out(self, found) }
     invariant every done, gateway in @gateways {
-      every laptop, used in gateway.laptops {
-        if not _rest.has(done) and not gateway.accepted.has(used) and is_locked_out(self, laptop) {
+      every laptop, listed in gateway.laptops {
+        if not _rest.has(done)
+            and not gateway.accepted.has(listed)
+            and is_locked_out(self, laptop) {
           locked_out.has(laptop)
         }
       }

@@ -43,6 +43,10 @@ fn any_order() -> web.Request { web.Request { method: "PUT" } }
 pub fn GatewayApi.with_retries<E>(self, try_once: fn() -> web.SendResult fails E) -> web.SendResult
     fails E {
   retry = @client.retry else return try_once()
+
+  // web.with_retries takes a function that can't fail, and has no other way to be stopped. But it
+  // never repeats an invalid request, so a made-up `:invalid` ends it at once. That result is then
+  // dropped, and the failure that was set aside is passed on.
   var objection: E? = none
   sent = web.with_retries(any_order(), web.Retry { ..retry, keep_last_response: true }, () => {
     try_once() catch e {

@@ -17,7 +17,7 @@ import ./config
 import ./exits
 import ./gateway_api { GatewayApi }
 import ./server_api { ServerApi }
-import ./store { Files, Seen }
+import ./store { FilesSeen, FolderMemory }
 import ./switching
 import ./tending
 import ./visiting
@@ -58,7 +58,7 @@ fn execute(command: Command) -> u8 {
 
   with Http = client.new_pool(quiet: true),
       ReadingTurn = semaphore.Semaphore.new(1),
-      Seen = Files {} {
+      FolderMemory = FilesSeen {} {
     match command {
       :run(details) => run.execute(setup, details)
       :status => status.execute(setup)

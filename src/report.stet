@@ -103,14 +103,14 @@ fn Report.pilot_line(self, name: Str) -> Text? {
     :outside => none
     :unsaved | :under_way => {
       (switched, others) = @fleet.pilot_progress(name, pilot)
-      "  In its pilot. Switched: {listed(switched)}. Not switched: {listed(others)}."
+      "  In its pilot. Switched: {names_or_none(switched)}. Not switched: {names_or_none(others)}."
     }
     :never_released(generation) =>
       "  Generation {generation} was never released, so no laptop is moved to it."
   }
 }
 
-fn listed(laptops: [Text]) -> Text {
+fn names_or_none(laptops: [Text]) -> Text {
   if laptops.is_empty() { "none" } else { laptops.join(", ") }
 }
 

@@ -7,14 +7,15 @@ import ./records { Records }
 const records_file: Path = "state/records.json"
 const run_lock_file: Path = "state/run.lock"
 
-// What this command has found in the folder. No command ever removes either file.
-pub shared port Seen = Files { files, add_records, add_run_lock }
+// Remembers which files this command has seen in state/, so that it can tell records that have gone
+// from records that never were. No command ever removes either file.
+pub shared port FolderMemory = FilesSeen { files_seen, note_records, note_run_lock }
 
-pub data Files { has_records: Bool = false, has_run_lock: Bool = false }
+pub data FilesSeen { has_records: Bool = false, has_run_lock: Bool = false }
 
-pub fn Files.files(self) -> Files { self }
-pub fn Files.add_records(edit self) { @has_records = true }
-pub fn Files.add_run_lock(edit self) { @has_run_lock = true }
+pub fn FilesSeen.files_seen(self) -> FilesSeen { self }
+pub fn FilesSeen.note_records(edit self) { @has_records = true }
+pub fn FilesSeen.note_run_lock(edit self) { @has_run_lock = true }
 
 // There have been records, and the halts and write-offs in them are now out of reach.
 pub data Gone {}
@@ -27,15 +28,20 @@ pub Gone is Shown {
 
 // Returns empty records only if nothing shows that there have been any.
 pub fn load() -> Records {
-  seen = Seen.files()
+  seen = FolderMemory.files_seen()
   saved = io.read(records_file) catch io.Error { reason: :missing, .. } {
     if seen.has_records or is_broken_link("state") or is_broken_link(records_file) { fail Gone {} }
     return Records {}
   }
 
   // If the folder has been moved, another command may have started fresh records in a new one.
-  Seen.add_records()
-  if io.exists(run_lock_file) { Seen.add_run_lock() } else if seen.has_run_lock { fail Gone {} }
+  FolderMemory.note_records()
+  if io.exists(run_lock_file) {
+    FolderMemory.note_run_lock()
+  } else if seen.has_run_lock {
+    fail Gone {}
+  }
+
   json.decode_saved<Records>(saved) catch e {
     fail error.other("state/records.json is damaged: {e}")
   }
@@ -45,7 +51,7 @@ fn is_broken_link(path: Path) -> Bool { io.exists(path) and io.stat(path) is non
 
 // No other change comes between the read and the save, and the result survives a power cut.
 pub fn update<T: Owned, E>(change: fn(edit Records) -> T fails E) -> T {
-  if not Seen.files().has_records { io.make_folders("state") }
+  if not FolderMemory.files_seen().has_records { io.make_folders("state") }
   _lock = io.lock("state/records.lock") catch io.Error { reason: :missing, .. } { fail Gone {} }
   var now = load()
   answer = change(edit now)
@@ -55,7 +61,7 @@ pub fn update<T: Owned, E>(change: fn(edit Records) -> T fails E) -> T {
 
 fn save(changed: Records) {
   io.save(records_file, "{json.pretty(json.encode(changed))}\n")
-  Seen.add_records()
+  FolderMemory.note_records()
 }
 
 // Keeps other runs out until the result is dropped. It's none if another run has the lock.

@@ -22,16 +22,16 @@ pub fn destination(
       and target <= new_generation
       and fleet.gateways[name].accepted.has(target)
       and fleet.gateways[name].accepted.all(generation => generation <= target)
-      and fleet.gateways[name].laptops.get(laptop) is some(used)
-      and used < target
+      and fleet.gateways[name].laptops.get(laptop) is some(listed)
+      and listed < target
   }
 
   // No laptop that could move up is passed over.
   claim if fleet.gateways[name].contact is :current
       and not fleet.records.write_offs.has(laptop)
       and fleet.gateways[name].accepted.all(generation => generation <= new_generation)
-      and fleet.gateways[name].laptops.get(laptop) is some(used)
-      and fleet.gateways[name].accepted.any(generation => generation > used) {
+      and fleet.gateways[name].laptops.get(laptop) is some(listed)
+      and fleet.gateways[name].accepted.any(generation => generation > listed) {
     result is not none
   }
 
@@ -39,8 +39,8 @@ pub fn destination(
   if fleet.is_written_off(laptop) or gateway.contact is not :current { return none }
   if gateway.is_ahead_of(new_generation) { return none }
   newest = try gateway.accepted.last()
-  used = try gateway.laptops.get(laptop)
-  if used < newest { newest } else { none }
+  listed = try gateway.laptops.get(laptop)
+  if listed < newest { newest } else { none }
 }
 
 pub spec fn is_held_back(fleet: Fleet, name: Str, laptop: Str) -> Bool {
@@ -92,28 +92,29 @@ pub fn switch(
 ) -> Outcome {
   // A switch is reported only if the gateway's latest word is that the laptop has connected.
   claim if succeeds {
-    last GatewayApi.latest_connection(witness, asked) returned seen
+    last GatewayApi.latest_connection(witness, asked) returned listed
       and witness.name == gateway.name
       and asked == laptop
-      and seen >= generation
+      and listed >= generation
   }
 
-  // A refusal is reported just if the laptop has tried the token, and is then on an older one.
+  // A refusal is reported just if the laptop has tried the token, and is then listed on an older
+  // one.
   claim (fails Refused)
     == (ServerApi.connect returned _
       and GatewayApi.latest_connection.calls.size == 2
-      and last GatewayApi.latest_connection returned seen
-      and seen < generation)
+      and last GatewayApi.latest_connection returned listed
+      and listed < generation)
 
   // The laptop is told to keep the token that last worked, or the one that it would go back to if
   // that has been withdrawn. The new one never takes its place.
   claim before ServerApi.install(_, who, place, installed, _, kept) {
-    last GatewayApi.latest_connection(witness, asked) returned seen
+    last GatewayApi.latest_connection(witness, asked) returned listed
       and witness.name == place
       and asked == who
-      and kept <= seen
-      and (accepted.has(kept) or (kept == seen and every other in accepted { other > seen }))
-      and (every other in accepted { other <= kept or other > seen })
+      and kept <= listed
+      and (accepted.has(kept) or (kept == listed and every other in accepted { other > listed }))
+      and (every other in accepted { other <= kept or other > listed })
       and kept < installed
   }
 
@@ -135,9 +136,13 @@ pub fn switch(
   }
 
   // The survey may be a poll old, and the way back has to be the token that works now.
-  latest = gateway.latest_connection(laptop)
-  if latest >= generation { return :already_switched }
-  way_back = working_generation(accepted, latest) else latest
+  listed = gateway.latest_connection(laptop)
+  if listed >= generation { return :already_switched }
+
+  // If none of its tokens works here, as after its spare route has been cut, it has no way back to
+  // lose. But an install has to keep a token that the laptop holds, and the dead one that it last
+  // connected with is the only one that it's known to.
+  way_back = working_generation(accepted, listed) else listed
 
   token = gateway.issue_token(laptop, generation)
   server.install(laptop, gateway.name, generation, token, keep: way_back)

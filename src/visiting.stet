@@ -93,7 +93,7 @@ fn line_up(setup: Config, gateway: Str) {
 }
 
 fn take_turn(setup: Config, turn: Visit) {
-  gateway = setup.gateways.first_where(listed => listed.name == turn.gateway)
+  gateway = setup.gateways.first_where(other => other.name == turn.gateway)
     else panic("only the gateways in rotation.json have a line")
   has_failed = not visit(setup, gateway, turn.laptop)
   Line.end_visit(turn, has_failed, Clock.monotonic())

@@ -11,7 +11,7 @@ pub fn gateways_accepting(generation: Int) -> List<Text> {
 
 pub fn is_on(name: Str, generation: Int) -> Bool {
   Peers.laptops[name].connected.all(
-    (gateway, used) => used == generation and Peers.can_use(name, gateway)
+    (gateway, listed) => listed == generation and Peers.can_use(name, gateway)
   )
 }
 
