@@ -87,7 +87,6 @@ pub fn order(
   now: Moment,
 ) {
   require fleet.gateways.has(name)
-
   claim succeeds == may_go(old fleet, name, generation, new_generation)
 
   // Nobody who had a route to management is left without one, unless they're written off.

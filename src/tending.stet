@@ -67,10 +67,6 @@ pub fn retire_if_free(gateway: GatewayApi, new_generation: Generation, spare_rou
       and ordered == retired
   }
 
-  claim before GatewayApi.retire(told, _) {
-    last Board.fleet returned known and not known.records.halts.has(told.name)
-  }
-
   // This first look only saves a write to the disk at every poll.
   if generations.retirable(Board.fleet(), gateway.name, new_generation, spare_routes) is none {
     return
@@ -92,7 +88,7 @@ fn try_retiring_if_free(
   new_generation: Generation,
   spare_routes: SpareRoutes,
 ) -> web.SendResult {
-  // Each try is decided afresh, on its own reading of the records.
+  // Each try is decided afresh, on its own reading of the records. So a halt stops it too.
   claim before Board.fleet { board.load_records returned _ }
   claim before GatewayApi.retire(told, retired) {
     GatewayApi.retire never called
