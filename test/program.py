@@ -10,7 +10,7 @@ def rotate(*arguments, folder="."):
 
 
 class BackgroundRun:
-    """A run that's killed at the end of its `with` block. Pass subprocess.PIPE to read its output."""
+    """A run that's killed when its `with` block ends. Pass subprocess.PIPE to read its output."""
 
     def __init__(self, output=subprocess.DEVNULL):
         command = [os.environ["PROGRAM"], "run", "--deadline", "5m", "--poll", "1s"]
