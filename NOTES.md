@@ -113,8 +113,4 @@
 - A deadline that has passed is refused. `--deadline 0s` goes straight to that last round.
 - The report lists the retirements of earlier rotations too, and awake laptops that haven't switched,
   with the reason if this run tried them.
-- Replies have no size limit, so a broken service can use as much memory as it can send in ten
-  seconds.
-- `--at-once` isn't held to the limit on open files. If none is left to read the records with, the
-  run ends with 3 and no report, and says to raise the limit. The default fits in 256.
 - Laptops' tokens are never printed or saved.

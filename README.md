@@ -288,6 +288,33 @@ damaged records.
 
 ## Known limits
 
+**The program knows only what the gateways tell it.**
+- One survey that leaves laptops out is enough to retire their generation, and so to lock them out.
+- A newly enrolled laptop passes the pilot, though it has never connected, because its gateway lists it
+  on the new generation. It also counts as the sign that lets spare routes be cut.
+- A token that was installed but never used can't be seen. So `retire` can lock out a laptop that
+  relies on one, and a laptop that's written off may get in at a gateway that the report doesn't name.
+  Nor does the report name a gateway that hasn't answered this command.
+- A laptop that was enrolled on a withdrawn generation never held the older token, but still keeps it
+  alive. It can't be switched there, and stays in the report until you enroll it again or write it off.
+- The brake doesn't count a switch whose reply to `/connect` was lost. So it never trips if a bad token
+  also cuts off that reply.
+
+**An order to retire isn't the same as a retirement.**
+- An order that wasn't carried out can't be withdrawn. No route counts on that generation from then
+  on, so the order can stop a retirement at another gateway.
+- The log says "retired" before the gateway has shown it, as soon as the order is answered with success.
+  The report and the exit code wait for the gateway to show it.
+
+**A run depends on its folder and its machine.**
+- A run doesn't notice edits to rotation.json, though `status` does. Stop the run and start it again.
+- `halt` and `write-off` need every key, though they call no service. So do `resume` and `reinstate`.
+- A run stalls while nobody reads its standard error, as under `2>&1 | less`, and can miss its deadline.
 - A run can't tell if `state/records.json` alone is removed, and another command starts fresh records
   before the run next reads them. It does notice when the whole folder is replaced, because
   `state/run.lock` goes with it. So removing that lock ends a run too.
+- Replies have no size limit, so a broken service can use as much memory as it can send in ten seconds.
+- `--at-once` isn't held to the limit on open files. If none is left to read the records with, the run
+  ends with 3 and no report, and says to raise the limit. The default fits in 256.
+- Versions that didn't save their pilots refuse today's records as damaged. If you upgrade from one
+  during a pilot, give `run --deadline 0s` before you raise `new_generation`.
